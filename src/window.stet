@@ -1,0 +1,141 @@
+// The frames that are being aligned. This module has the rules that every alignment keeps, and
+// knows nothing about which frames belong together.
+//
+// The two lanes are kept level, so that frames at the same index are at the same position, not
+// counting frames that were reported missing. For that, a matched frame leaves an empty slot
+// behind, and empty slots only leave in twos, one from the front of each lane.
+import ./frame { Frame, Pair, Side }
+
+// One logger's frames, oldest first, and a history of them for the claims.
+type Lane {
+  slots: Deque<Frame?> = Deque(),
+  has_ended: Bool = false,
+  received: ProofOnly<List<Frame>> = proof_only([]),
+  matched: ProofOnly<List<Frame>> = proof_only([]),
+  missing: ProofOnly<List<Frame>> = proof_only([]),
+}
+  // Each frame that was received is in exactly one place, so none is lost or matched twice.
+  claim every frame: Frame {
+    @received.count(each => each == frame)
+      == @matched.count(each => each == frame)
+        + @missing.count(each => each == frame)
+        + @slots.count(slot => slot == frame)
+  }
+
+  // The slots stand for the latest frames, in the order that they were received.
+  claim @slots.size <= @received.size
+  claim every index in 0..@slots.size {
+    if @slots[index] is some(frame) { frame == @received[@first_number() + index] }
+  }
+
+// How many frames the logger printed before the one in the first slot.
+spec fn Lane.first_number(self) -> Int { @received.size - @slots.size }
+
+// The position of the logger's frame number `number`, leaving out the frames reported missing.
+spec fn Lane.position(self, number: Int) -> Int { number - @missing.size }
+
+fn Lane.push(edit self, take frame: Frame) {
+  @received = proof_only(@received + [frame])
+  @slots.push_back(frame)
+}
+
+fn Lane.take_matched(edit self, index: Size) -> Frame {
+  require index < @slots.size and @slots[index] is not none
+
+  frame = @slots[index].take() else panic("the slot has a frame")
+  @matched = proof_only(@matched + [frame])
+  frame
+}
+
+fn Lane.take_missing(edit self) -> Frame {
+  require @slots.size > 0 and @slots[0] is not none
+
+  some(some(frame)) = @slots.pop_front() else panic("the first slot has a frame")
+  @missing = proof_only(@missing + [frame])
+  frame
+}
+
+fn Lane.starts_with_empty_slot(self) -> Bool { @slots.size > 0 and @slots[0] is none }
+
+fn Lane.drop_empty_slot(edit self) {
+  require @starts_with_empty_slot()
+
+  @slots.pop_front()
+}
+
+// `limit` is the most frames to hold from each logger. It has to be above the reorder distance, for
+// a frame and its farthest possible partner to be in the window together.
+pub data Limits { limit: Size, reorder: Size } where reorder < limit
+
+pub type Window { pub readonly limits: Limits, a: Lane = Lane {}, b: Lane = Lane {} }
+  claim @a.slots.size <= @limits.limit and @b.slots.size <= @limits.limit
+
+  // The lanes are level.
+  claim @a.position(@a.first_number()) == @b.position(@b.first_number())
+
+pub fn Window.new(limits: Limits) -> Window { Window { limits } }
+
+fn Window.lane(self, side: Side) -> read Lane {
+  if side is :a { @a } else { @b }
+}
+
+// The number of slots that a logger's frames take up.
+pub fn Window.size(self, side: Side) -> Size { @lane(side).slots.size }
+pub fn Window.is_full(self, side: Side) -> Bool { @size(side) == @limits.limit }
+pub fn Window.has_ended(self, side: Side) -> Bool { @lane(side).has_ended }
+
+// Returns the frame at an index, unless it has been matched or hasn't arrived.
+pub fn Window.get(self, side: Side, index: Size) -> read Frame? {
+  if index < @size(side) and @lane(side).slots[index] is some(frame) { frame } else { none }
+}
+
+pub fn Window.add(edit self, side: Side, take frame: Frame) {
+  require not @is_full(side) and not @has_ended(side)
+  claim @lane(side).received == old @lane(side).received + [frame]
+
+  if side is :a { @a.push(frame) } else { @b.push(frame) }
+}
+
+// Notes that no more frames will come from a logger.
+pub fn Window.end(edit self, side: Side) {
+  if side is :a { @a.has_ended = true } else { @b.has_ended = true }
+}
+
+pub fn Window.can_match(self, index_a: Size, index_b: Size) -> Bool {
+  a = @get(:a, index_a) else return false
+  b = @get(:b, index_b) else return false
+  a.id == b.id and (index_a - index_b).abs() <= @limits.reorder
+}
+
+// Takes out two frames as a pair.
+pub fn Window.take_pair(edit self, index_a: Size, index_b: Size) -> Pair {
+  require @can_match(index_a, index_b)
+  spec number_a = (old @a).first_number() + index_a
+  spec number_b = (old @b).first_number() + index_b
+  claim result.a == @a.received[number_a] and result.b == @b.received[number_b]
+  claim result.a.id == result.b.id
+  claim (@a.position(number_a) - @b.position(number_b)).abs() <= @limits.reorder
+  claim @a.matched == old @a.matched + [result.a] and @b.matched == old @b.matched + [result.b]
+
+  pair = Pair { a: @a.take_matched(index_a), b: @b.take_matched(index_b) }
+  @drop_empty_slots()
+  pair
+}
+
+// Takes out a logger's oldest frame, as missing from the other logger.
+pub fn Window.take_missing(edit self, side: Side) -> Frame {
+  require @get(side, 0) is not none
+  claim result == old @get(side, 0)
+  claim @lane(side).missing == old @lane(side).missing + [result]
+
+  frame = if side is :a { @a.take_missing() } else { @b.take_missing() }
+  @drop_empty_slots()
+  frame
+}
+
+fn Window.drop_empty_slots(edit self) {
+  while @a.starts_with_empty_slot() and @b.starts_with_empty_slot() {
+    @a.drop_empty_slot()
+    @b.drop_empty_slot()
+  }
+}
