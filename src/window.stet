@@ -84,6 +84,11 @@ pub fn Window.size(self, side: Side) -> Size { @lane(side).slots.size }
 pub fn Window.is_full(self, side: Side) -> Bool { @size(side) == @limits.limit }
 pub fn Window.has_ended(self, side: Side) -> Bool { @lane(side).has_ended }
 
+// Whether the first `depth` slots on both sides have all that they'll ever have.
+pub fn Window.shows(self, depth: Size) -> Bool {
+  (@size(:a) >= depth or @has_ended(:a)) and (@size(:b) >= depth or @has_ended(:b))
+}
+
 // Returns the frame at an index, unless it has been matched or hasn't arrived.
 pub fn Window.get(self, side: Side, index: Size) -> read Frame? {
   if index < @size(side) and @lane(side).slots[index] is some(frame) { frame } else { none }

@@ -1,0 +1,136 @@
+import ./frame
+
+// Aligns two whole streams, with each side of the window kept as full as it can be.
+fn align(a: [Frame], b: [Frame], limits: Limits) -> List<Outcome> {
+  var aligner = Aligner.new(limits, 1ms), outcomes = List<Outcome>(), given = [0, 0]
+  loop {
+    for side in Side.all {
+      frames = if side is :a { a } else { b }
+      edit count = given[Int(side)]
+      while count < frames.size and not aligner.window.is_full(side) {
+        aligner.window.add(side, frames[count])
+        count += 1
+      }
+
+      if count == frames.size { aligner.window.end(side) }
+    }
+
+    outcomes.push(aligner.next() else return outcomes)
+  }
+}
+
+// Reads frames that have commas between them.
+fn frames_of(text: Str) -> List<Frame> {
+  var frames = List<Frame>()
+  for line in text.split(',') {
+    if not line.is_blank() { frames.push(frame.parse(line, frames.size + 1)) }
+  }
+
+  frames
+}
+
+// Names frames by their lines: "1=2" is a pair, and "A3" is a frame that only A saw.
+fn outline(a: Str, b: Str, reorder: Size = 2) -> Text {
+  align(frames_of(a), frames_of(b), Limits { limit: 32, reorder })
+    .map(outcome => match outcome {
+      :matched(pair) => "{pair.a.line}={pair.b.line}"
+      :only(side, frame) => "{side.label}{frame.line}"
+    })
+    .join(" ")
+}
+
+test "streams that agree are paired in order" {
+  expect outline("1 A 00, 2 B 01", "1 A 00, 2 B 01") == "1=1 2=2"
+  expect outline("", "") == ""
+}
+
+test "a frame that one logger dropped is reported for the other" {
+  expect outline("1 A, 2 B, 3 C", "1 A, 3 C", reorder: 0) == "1=1 A2 3=2"
+  expect outline("1 A, 3 C", "1 A, 2 B, 3 C", reorder: 0) == "1=1 B2 2=3"
+  expect outline("1 A, 2 B", "") == "A1 A2"
+}
+
+test "a late frame is matched within the reorder distance, and not beyond it" {
+  a = "1 A, 2 B, 3 C, 4 D, 5 E"
+  b = each("2 B, 3 C, 4 D, 1 A, 5 E", "1 B, 2 C, 3 D, 4 A, 5 E")  // It's stamped early or late.
+  expect outline(a, b, reorder: 3) == "1=4 2=1 3=2 4=3 5=5"
+  expect outline(a, b, reorder: 2) == "2=1 A1 3=2 4=3 5=5 B4"
+}
+
+test "drops don't use up the reorder distance" {
+  expect outline("1 1, 2 2, 3 3, 4 4, 5 A, 6 B", "6 B, 5 A", reorder: 1) == "A1 A2 A3 A4 5=2 6=1"
+}
+
+test "a dropped frame doesn't take the place of its next repeat" {
+  expect outline("1 A 00, 2 A 00, 3 A 00", "1 A 00, 3 A 00") == "1=1 3=2 A2"
+  expect outline("1 A 01, 2 A 02, 3 A 03", "1 A 01, 3 A 03") == "1=1 3=2 A2"
+}
+
+test "frames that are on time are paired though their payloads differ" {
+  expect outline("1 A 00, 2 A 00, 3 A 00", "1 A 00, 2.01 A FF, 3 A 00") == "1=1 2=2 3=3"
+  expect outline("1 A 00, 2 A 01, 3 A 02", "1 A 00, 2 A 02, 3 A 02") == "1=1 2=2 3=3"
+}
+
+test "two drops in a row aren't taken for a damaged payload" {
+  expect outline("1 A 01, 2 A 02, 4 A 04", "1 A 01, 3 A 03, 4 A 04") == "1=1 A2 3=3 B2"
+}
+
+test "drops are found even if the timestamps are all the same" {
+  expect outline("0 D, 0 E", "0 A, 0 B, 0 C, 0 D, 0 E", reorder: 0) == "B1 B2 B3 1=4 2=5"
+}
+
+// A bus with a frame every 2 ms. Two of its three identifiers never change their payload.
+fn traffic(count: Size) -> List<Frame> {
+  List.filled_by(count, index => Frame {
+    line: index + 1,
+    time: 2ms * index,
+    id: u32(index % 3),
+    payload: if index % 3 == 0 { [u8(index / 256), u8(index % 256)] } else { [0] },
+  })
+}
+
+// Expects that each frame of `traffic` was paired with itself if both loggers saw it, and was
+// reported otherwise.
+fn expect_the_truth(a: [Frame], b: [Frame], limits: Limits) {
+  lines = [Set.of(a.map(frame => frame.line)), Set.of(b.map(frame => frame.line))]
+  outcomes = align(a, b, limits)
+  expect outcomes.size == lines[0].union(lines[1]).size
+  for outcome in outcomes {
+    match outcome {
+      :matched(pair) => expect pair.a.line == pair.b.line
+      :only(side, frame) => expect not lines[Int(side.other())].has(frame.line)
+    }
+  }
+}
+
+test "a gap is found exactly, even if it's longer than the window" {
+  size = each(1, 3, 5, 30, 31, 200)
+  all = traffic(300)
+  with_gap = all[..50] + all[50 + size..]
+  limits = Limits { limit: 32, reorder: each(0, 4) }
+  expect_the_truth(all, with_gap, limits)
+  expect_the_truth(with_gap, all, limits)
+}
+
+type Mishap = nothing | dropped(Side) | damaged | swapped(Side)
+type Mishaps = List<Mishap> where it.size <= 60
+
+test "a bus with known mishaps is aligned exactly" (mishaps: Mishaps) {
+  var streams = [List<Frame>(), List<Frame>()]
+  all = traffic(2 * mishaps.size)
+
+  // Each mishap befalls the first of two frames.
+  for index, mishap in mishaps {
+    (first, second) = (all[2 * index], all[2 * index + 1])
+    for side in Side.all {
+      streams[Int(side)].extend(match mishap {
+        :dropped(logger) if logger == side => copy [second][..]
+        :damaged if side is :b => [Frame { ..first, payload: [0xEE] }, second]
+        :swapped(logger) if logger == side => [second, first]
+        else => [first, second]
+      })
+    }
+  }
+
+  expect_the_truth(streams[0], streams[1], Limits { limit: 32, reorder: 4 })
+}

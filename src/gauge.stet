@@ -1,0 +1,66 @@
+// Judges whether two frames could be the same one. Most of a bus's traffic repeats, often with the
+// same payload, so it takes the timestamps to tell one repeat from the next.
+import ./frame { Frame, Side }
+import ./window { Window }
+
+pub data Gauge {
+  // How far B's clock is thought to be ahead of A's.
+  offset: Duration,
+  // Frames that are this close are on time, and may be the same one even if their payloads differ.
+  on_time: Duration,
+  // Identical frames may be this far apart, since a logger may stamp a reordered frame late.
+  reach: Duration,
+}
+
+// How poorly two frames fit. An equal payload counts for more than a closer timestamp.
+pub data Cost { payloads_differ: Bool, gap: Duration }
+
+pub Cost is Ordered
+
+// The time of the frame that last left each side of the window.
+pub type LastTimes = [Duration?; 2]
+
+// Scales the limits to the traffic at the front of the window, so that they suit both a bus with
+// ten frames a second and one with ten thousand.
+pub fn Gauge.new(window: Window, last: LastTimes, offset: Duration, tolerance: Duration) -> Gauge {
+  // A side that dropped frames seems slower than the bus is, so go by the faster one.
+  a = pace(window, :a, last[Int(Side.a)])
+  b = pace(window, :b, last[Int(Side.b)])
+  Gauge {
+    offset,
+    on_time: max(tolerance, min(a.spacing, b.spacing) / 2),
+    reach: tolerance + min(a.span, b.span),
+  }
+}
+
+// The time that the frames within the reorder distance cover, and the average between two of them.
+data Pace { span: Duration = 0s, spacing: Duration = 0s }
+
+fn pace(window: Window, side: Side, last: Duration?) -> Pace {
+  var times = List<Duration>()
+  if last is some(time) { times.push(time) }
+  for index in 0..min(window.limits.reorder + 2, window.size(side)) {
+    if window.get(side, index) is some(frame) { times.push(frame.time) }
+  }
+
+  if times.size < 2 { return Pace {} }
+  span = (times.max() else panic("there are times")) - (times.min() else panic("there are times"))
+  Pace { span, spacing: span / (times.size - 1) }
+}
+
+// The time of one of `side`'s frames, by A's clock.
+pub fn Gauge.time_of(self, side: Side, frame: Frame) -> Duration {
+  if side is :a { frame.time } else { frame.time - @offset }
+}
+
+// Compares `own`, which is from `side`, with a frame from the other logger. Returns none if they
+// can't be the same frame.
+pub fn Gauge.cost(self, side: Side, own: Frame, other: Frame) -> Cost? {
+  claim if result is not none { own.id == other.id }
+
+  if own.id != other.id { return none }
+  gap = (@time_of(side, own) - @time_of(side.other(), other)).abs()
+  payloads_differ = own.payload != other.payload
+  if gap > (if payloads_differ { @on_time } else { @reach }) { return none }
+  Cost { payloads_differ, gap }
+}
