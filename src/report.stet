@@ -1,0 +1,121 @@
+// Turns what became of each frame into lines for the engineer, and keeps the totals.
+import ./aligner { Outcome }
+import ./frame { Frame, Pair, Side, seconds_text }
+
+pub type Finding =
+  | only(Side, Frame)
+  | differs(Pair)
+  // The clocks were apart from the first pair on. That's worth knowing, but isn't a disagreement.
+  | offset(Pair)
+  // The offset between the clocks has moved. This has what it was before.
+  | drift(Pair, Duration)
+
+pub type Report {
+  tolerance: Duration,
+  // The clocks' offset at the first pair, or at the latest one that was reported as drift.
+  baseline: Duration? = none,
+  offsets: Offsets? = none,
+  matched: Size = 0,
+  differing: Size = 0,
+  drifts: Size = 0,
+  only: [Size; 2] = [0, 0],
+}
+
+data Offsets { first: Duration, last: Duration, lowest: Duration, highest: Duration }
+
+pub fn Report.new(tolerance: Duration) -> Report { Report { tolerance } }
+
+// Counts an outcome, and returns what there is to say about it.
+pub fn Report.add(edit self, outcome: Outcome) -> List<Finding> {
+  claim if outcome is :only(side, frame) { result == [Finding.only(side, frame)] }
+  claim if outcome is :matched(pair) {
+    result.has(:differs(pair)) == (pair.a.payload != pair.b.payload)
+  }
+
+  // Drift is measured from the last report of it, so it can't creep by in small steps.
+  claim if outcome is :matched(pair) and old @baseline is some(before) {
+    if (pair.b.time - pair.a.time - before).abs() > @tolerance {
+      result.has(:drift(pair, before)) and @baseline == pair.b.time - pair.a.time
+    } else {
+      not result.any(finding => finding is :drift(_, _)) and @baseline == before
+    }
+  }
+
+  // A run that had a disagreement never passes for one that had none.
+  claim @has_disagreement()
+    == (old @has_disagreement() or result.any(finding => finding is not :offset(_)))
+
+  match outcome {
+    :only(side, frame) => {
+      @only[Int(side)] += 1
+      [:only(side, frame)]
+    }
+    :matched(pair) => @add_pair(pair)
+  }
+}
+
+fn Report.add_pair(edit self, pair: Pair) -> List<Finding> {
+  var findings = List<Finding>()
+  @matched += 1
+  if pair.a.payload != pair.b.payload {
+    @differing += 1
+    findings.push(:differs(pair))
+  }
+
+  offset = pair.offset()
+  seen = @offsets else Offsets { first: offset, last: offset, lowest: offset, highest: offset }
+  @offsets = Offsets {
+    ..seen,
+    last: offset,
+    lowest: min(seen.lowest, offset),
+    highest: max(seen.highest, offset),
+  }
+
+  if @baseline is some(before) {
+    if (offset - before).abs() > @tolerance {
+      @drifts += 1
+      @baseline = offset
+      findings.push(:drift(pair, before))
+    }
+  } else {
+    @baseline = offset
+    if offset.abs() > @tolerance { findings.push(:offset(pair)) }
+  }
+
+  findings
+}
+
+pub fn Report.has_disagreement(self) -> Bool {
+  @differing > 0 or @drifts > 0 or @only[0] > 0 or @only[1] > 0
+}
+
+pub fn Report.summary(self) -> Text {
+  counts = "summary matched={@matched} differs={@differing} only-A={@only[Int(Side.a)]}"
+    + " only-B={@only[Int(Side.b)]} drift={@drifts}\n"
+  Offsets { first, last, lowest, highest } = @offsets else return counts
+  counts
+    + "clocks first={signed(first)} last={signed(last)} min={signed(lowest)}"
+    + " max={signed(highest)}\n"
+}
+
+pub fn Finding.line(self) -> Text {
+  match self {
+    :only(side, frame) => "only-{side.label} id={frame.id_text()} {place(side, frame)}"
+      + " data={frame.payload_text()}\n"
+    :differs(pair) =>
+      "differs {places(pair)} data-A={pair.a.payload_text()}" + " data-B={pair.b.payload_text()}\n"
+    :offset(pair) => "offset {places(pair)} offset={signed(pair.offset())}\n"
+    :drift(pair, before) => "drift {places(pair)} offset={signed(pair.offset())}"
+      + " change={signed(pair.offset() - before)}\n"
+  }
+}
+
+fn place(side: Side, frame: Frame) -> Text {
+  "{side.label}:{frame.line}@{seconds_text(frame.time)}"
+}
+
+fn places(pair: Pair) -> Text {
+  "id={pair.a.id_text()} {place(:a, pair.a)} {place(:b, pair.b)}"
+}
+
+fn signed(time: Duration) -> Text { "{if time < 0s { "" } else { "+" }}{seconds_text(time)}" }
