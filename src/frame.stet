@@ -25,6 +25,8 @@ pub table Problem | message: Str {
   bad_time        | "expected a timestamp in seconds, such as 12.000345"
   bad_id          | "expected an identifier in hex, of at most 32 bits"
   bad_payload     | "expected payload bytes of two hex digits each"
+  too_long        | "the line is over 16 KiB"
+  cut_off         | "the logger was stopped partway through the line"
 }
 
 // About 3,000 years. Below this, sums and differences of a few timestamps fit in a Duration.
