@@ -2,12 +2,28 @@
 import ./frame { Frame, Pair, Side }
 import ./gauge { Gauge, LastTimes }
 import ./pairing { Move, View }
+import ./resync
 import ./window { Limits, Window }
 
 // What became of a frame. `only` has the logger that saw it.
 pub type Outcome = matched(Pair) | only(Side, Frame)
 
-pub type Aligner { pub window: Window, tolerance: Duration, last_times: LastTimes = [none, none] }
+// The loggers start together, so first frames that are further apart than this are from clocks
+// that count from different moments.
+const max_start_gap = 10s
+
+pub type Aligner {
+  pub window: Window,
+  tolerance: Duration,
+  last_times: LastTimes = [none, none],
+  // The clocks' offsets at the latest five pairs. Their median follows drift, but not a stray one.
+  offsets: [Duration; 5]? = none,
+  has_matched: Bool = false,
+  // How deep a search for a new offset has got, while it waits for more frames.
+  search_depth: Size = 0,
+  // How many moves to make before the next search.
+  moves_until_search: Size = 0,
+}
 
 pub fn Aligner.new(limits: Limits, tolerance: Duration) -> Aligner {
   Aligner { window: Window.new(limits), tolerance }
@@ -17,8 +33,19 @@ pub fn Aligner.new(limits: Limits, tolerance: Duration) -> Aligner {
 pub fn Aligner.next(edit self) -> Outcome? {
   depth = lookahead(@window.limits)
   if not @window.shows(depth) { return none }
-  gauge = Gauge.new(@window, @last_times, 0s, @tolerance)
-  move = try View { window: @window, depth, gauge }.choose()
+  if @offsets is none { @offsets = [first_guess(@window); 5] }
+  view = @view(depth, @offset())
+  var move = try view.choose()
+  if @moves_until_search > 0 {
+    @moves_until_search -= 1
+  } else if not view.is_certain(move) {
+    offset = try @search(depth)
+    if offset != @offset() {
+      move = @view(depth, offset).choose() else panic("the same frames are still there")
+      @offsets = [offset; 5]
+    }
+  }
+
   @make(move)
 }
 
@@ -26,11 +53,46 @@ pub fn Aligner.next(edit self) -> Outcome? {
 // Even with no reordering, it takes a few frames to see which side dropped some.
 fn lookahead(limits: Limits) -> Size { min(max(2 * limits.reorder + 2, 16), limits.limit) }
 
+fn Aligner.view(self, depth: Size, offset: Duration) -> View {
+  View { window: @window, depth, gauge: Gauge.new(@window, @last_times, offset, @tolerance) }
+}
+
+// How far B's clock is thought to be ahead of A's.
+fn Aligner.offset(self) -> Duration {
+  (@offsets else panic("the offset was guessed before the first move")).sorted()[2]
+}
+
+fn first_guess(window: Window) -> Duration {
+  a = window.get(:a, 0) else return 0s
+  b = window.get(:b, 0) else return 0s
+  if (b.time - a.time).abs() > max_start_gap { b.time - a.time } else { 0s }
+}
+
+// Looks ever deeper for the offset to go on with. Returns none if that takes more frames.
+fn Aligner.search(edit self, first_depth: Size) -> Duration? {
+  var depth = max(@search_depth, first_depth)
+  while @window.shows(depth) {
+    if resync.search(@view(depth, @offset()), @has_matched) is some(offset) {
+      // Resting after a deep search keeps the cost for each frame the same in any size of window.
+      @moves_until_search = max(depth - 32, 0) / 8
+      @search_depth = 0
+      return offset
+    }
+
+    depth = min(2 * depth, @window.limits.limit)
+  }
+
+  @search_depth = depth
+  none
+}
+
 fn Aligner.make(edit self, move: Move) -> Outcome {
   match move {
     :pair(index_a, index_b) => {
       pair = @window.take_pair(index_a, index_b)
       @last_times = [pair.a.time, pair.b.time]
+      @offsets = @offsets.map(last => [last[1], last[2], last[3], last[4], pair.offset()])
+      @has_matched = true
       :matched(pair)
     }
     :give_up(side) => {

@@ -134,3 +134,68 @@ test "a bus with known mishaps is aligned exactly" (mishaps: Mishaps) {
 
   expect_the_truth(streams[0], streams[1], Limits { limit: 32, reorder: 4 })
 }
+
+// Moves the timestamps of the frames from `start` on.
+fn shifted(frames: [Frame], start: Size, by: Duration) -> List<Frame> {
+  frames[..start] + frames[start..].map(frame => Frame { ..frame, time: frame.time + by })
+}
+
+test "the clocks may start anywhere, and either logger may start late" {
+  all = traffic(400)
+  late = shifted(all[each(0, 1, 7, 60)..], 0, each(0s, 3ms, 6ms, -120ms, 5s, 24h))
+  limits = Limits { limit: 256, reorder: each(0, 4) }
+  expect_the_truth(all, late, limits)
+  expect_the_truth(late, all, limits)
+}
+
+test "a short run with clocks that are apart is aligned despite its flaws" {
+  expect outline("1 A 00, 1.1 B 00, 1.2 C 00", "6 A 00, 6.1 B FF, 6.3 D 00") == "1=1 2=2 A3 B3"
+}
+
+test "a clock that jumps is followed" {
+  all = traffic(600)
+  jumped = shifted(all, each(100..103), each(3ms, 6ms, -6ms, 60ms, -60ms, 1s, 1h, -1h))
+  limits = Limits { limit: 256, reorder: each(0, 4) }
+  expect_the_truth(all, jumped, limits)
+  expect_the_truth(jumped, all, limits)
+}
+
+test "a clock that runs fast is followed through many periods of the traffic" {
+  all = traffic(2000)
+  fast = all
+    .filter(frame => frame.line % 17 != 0)
+    .map(frame => Frame { ..frame, time: frame.time * 101 / 100 })
+  expect_the_truth(all, fast, Limits { limit: 64, reorder: 4 })
+}
+
+test "a gap in traffic that never changes isn't taken for a clock that jumped" {
+  all = traffic(600).map(frame => Frame { ..frame, payload: [] })
+  expect_the_truth(all, all[..50] + all[50 + each(3, 30, 120, 300)..], Limits {
+    limit: 128,
+    reorder: 4,
+  })
+}
+
+test "swapped frames that were stamped on arrival aren't taken for damaged ones" {
+  expect outline("1 A 01, 2 A 02, 3 A 03", "1 A 02, 2 A 01, 3 A 03") == "1=2 2=1 3=3"
+}
+
+test "nor is a gap in constant frames that repeat too slowly for the window to show it" {
+  all = traffic(600).map(frame => Frame { ..frame, id: u32(frame.line % 100), payload: [] })
+  limits = Limits { limit: each(9, 64), reorder: 4 }
+  expect_the_truth(all, all[..50] + all[350..], limits)
+}
+
+test "a frame with a stray timestamp is still paired" {
+  expect outline("1 A, 2 B, 3 C, 4 D", "1 A, 500 B, 3 C, 4 D") == "1=1 2=2 3=3 4=4"
+  expect outline("1 A, 2 B, 3 C, 4 D", "1 A, 2 B, 3 C, 500 D") == "1=1 2=2 3=3 4=4"
+  all = traffic(100)
+  var stray = copy all
+  stray[each(40..43)].time += 1h
+  expect_the_truth(all, stray, Limits { limit: 32, reorder: 4 })
+}
+
+test "a clock's jump is followed in traffic that never repeats" {
+  all = traffic(600).map(frame => Frame { ..frame, id: u32(frame.line) })
+  expect_the_truth(all, shifted(all, each(0, 100, 590), 5s), Limits { limit: 300, reorder: 4 })
+}

@@ -12,6 +12,22 @@ pub data View { window: read Window, depth: Size, gauge: Gauge }
 
 pub fn View.size(self, side: Side) -> Size { min(@depth, @window.size(side)) }
 
+// Whether the view has the rest of a logger's stream, given that the window `shows` its depth.
+pub fn View.is_whole(self, side: Side) -> Bool { @window.size(side) < @depth }
+
+pub fn View.has_both_ends(self) -> Bool { @is_whole(:a) and @is_whole(:b) }
+
+// Whether a move pairs identical frames, in order and on time, and so casts no doubt on the clocks.
+pub fn View.is_certain(self, move: Move) -> Bool { move is :pair(0, 0) and @agrees_at(0) }
+
+// Whether the two frames at an index are identical and on time.
+fn View.agrees_at(self, index: Size) -> Bool {
+  if index >= @depth { return false }
+  a = @window.get(:a, index) else return false
+  b = @window.get(:b, index) else return false
+  @gauge.cost(:a, a, b) is some(cost) and not cost.payloads_differ and cost.gap <= @gauge.on_time
+}
+
 // Chooses a move, if there's any frame to make one with.
 pub fn View.choose(self) -> Move? {
   partner_of_a = @partner_of_first(:a)
@@ -24,6 +40,14 @@ pub fn View.choose(self) -> Move? {
   }
 
   first_b = @window.get(:b, 0) else return :give_up(:a)
+
+  // Identical frames in the same place, with no gap after them, only have a stray timestamp.
+  is_stray = partner_of_a is none
+    and partner_of_b is none
+    and first_a.id == first_b.id
+    and first_a.payload == first_b.payload
+    and (@agrees_at(1) or @has_both_ends())
+  if is_stray { return :pair(0, 0) }
 
   // Giving up on one side's frames brings a distant partner closer. So keep the frame whose partner
   // is nearer, or else the later one, whose partner may be yet to come.
@@ -64,20 +88,19 @@ fn View.has_rival(self, side: Side, wanted: Frame, cost: Cost) -> Bool {
 
     // A damaged payload may happen to equal that of another frame, which has a partner of its own.
     if rival_cost.payloads_differ == cost.payloads_differ { return true }
-    if @best_cost(side, rival) == rival_cost { return true }
+    if @costs(side, rival).min() == rival_cost { return true }
   }
 
   false
 }
 
-// How well the best of the other side's frames fits one of `side`'s.
-pub fn View.best_cost(self, side: Side, own: Frame) -> Cost? {
-  var best: Cost? = none
+// The cost of each of the other side's frames that could be the same as one of `side`'s.
+pub fn View.costs(self, side: Side, own: Frame) -> List<Cost> {
+  var costs = List<Cost>()
   for index in 0..@size(side.other()) {
     other = @window.get(side.other(), index) else continue
-    cost = @gauge.cost(side, own, other) else continue
-    best = min(best else cost, cost)
+    if @gauge.cost(side, own, other) is some(cost) { costs.push(cost) }
   }
 
-  best
+  costs
 }

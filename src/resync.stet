@@ -1,0 +1,177 @@
+// Finds the offset between the clocks again, when the frames stop fitting the one that's in use.
+//
+// A clock that jumps ahead looks like a logger that dropped a run of frames, and a bus repeats
+// itself enough for a wrong offset to fit many of them. So a new offset needs good evidence.
+import ./frame { Frame, Side }
+import ./gauge { Gauge }
+import ./pairing { View }
+
+// How many of a side's oldest frames an offset is tried on.
+const max_samples = 32
+
+// How many offsets to try, of each kind.
+const max_candidates = 8
+
+// Returns the offset to go on with, or none if that takes a deeper view. `is_established` says
+// whether the one in use has ever matched a frame.
+pub fn search(view: View, is_established: Bool) -> Duration? {
+  // The deepest view always gets an answer, so the search never waits for what can't come.
+  claim if view.depth >= view.window.limits.limit { result is not none }
+
+  current = fit(view, view.gauge.offset)
+  if Side.all.any(side => view.size(side) == 0) { return current.offset }
+  if current.is_convincing() and 2 * current.on_time > current.samples { return current.offset }
+  is_deepest = view.depth >= view.window.limits.limit or view.has_both_ends()
+  if view.depth < 2 * max_samples and not is_deepest { return none }
+
+  // Until the two sides overlap in time, dropped frames would explain everything. They can't
+  // overlap any better once both have ended.
+  is_refuted = overlaps(view)
+    or view.has_both_ends()
+    or (not is_established and Side.all.any(side => view.is_whole(side)))
+  if not is_refuted and not is_deepest { return none }
+  offsets = if is_refuted {
+    offsets_of(landmarks(view)) + offsets_of_first_frames(view)
+  } else {
+    offsets_despite_gap(view, is_established)
+  }
+
+  var best = current
+  for offset in offsets {
+    candidate = fit(view, offset)
+    if candidate.points() > best.points() { best = candidate }
+  }
+
+  // A first offset only has to beat a guess.
+  is_accepted = if is_refuted and not is_established {
+    best.is_convincing() or (is_deepest and best.points() > 0)
+  } else {
+    best.is_far_better_than(current)
+  }
+
+  if is_accepted { return best.offset }
+  if is_deepest or current.is_convincing() { current.offset } else { none }
+}
+
+// How a side's samples fare under an offset. Each has an identical frame that's on time, or else a
+// conflicting one that's on time, or else an identical one that's further off, or none of those.
+data Fit {
+  offset: Duration,
+  samples: Size,
+  on_time: Size = 0,
+  off_time: Size = 0,
+  conflicts: Size = 0,
+}
+
+fn Fit.agreed(self) -> Int { @on_time + @off_time }
+fn Fit.points(self) -> Int { 2 * @on_time + @off_time - @conflicts }
+
+// Under a wrong offset the constant frames may still agree, but counters and readings conflict.
+fn Fit.is_convincing(self) -> Bool { 2 * @agreed() > @samples and 16 * @conflicts <= @agreed() }
+
+// The margins keep a lucky repeat from moving the clocks.
+fn Fit.is_far_better_than(self, other: Fit) -> Bool {
+  @is_convincing() and @agreed() >= 3 and 4 * (@points() - other.points()) >= 3 * @samples
+}
+
+// Either side's samples may be frames that the other dropped, so this takes the better side.
+fn fit(view: View, offset: Duration) -> Fit {
+  shifted = View { ..view, gauge: Gauge { ..view.gauge, offset } }
+  (a, b) = (fit_of_side(shifted, :a), fit_of_side(shifted, :b))
+  if a.points() >= b.points() { a } else { b }
+}
+
+fn fit_of_side(view: View, side: Side) -> Fit {
+  frames = samples(view, side)
+  var total = Fit { offset: view.gauge.offset, samples: frames.size }
+  for frame in frames {
+    costs = view.costs(side, frame)
+    if costs.any(cost => not cost.payloads_differ and cost.gap <= view.gauge.on_time) {
+      total.on_time += 1
+    } else if costs.any(cost => cost.payloads_differ) {
+      total.conflicts += 1
+    } else if not costs.is_empty() {
+      total.off_time += 1
+    }
+  }
+
+  total
+}
+
+// These come from the front half of the view, which leaves room for their partners.
+fn samples(view: View, side: Side) -> List<read Frame> {
+  frames_of(view, side, min(max_samples, view.depth.ceil_div(2)))
+}
+
+// The unmatched frames among a side's first `count` slots.
+fn frames_of(view: View, side: Side, count: Size) -> List<read Frame> {
+  var frames = List<read Frame>()
+  for index in 0..min(count, view.size(side)) {
+    if view.window.get(side, index) is some(frame) { frames.push(frame) }
+  }
+
+  frames
+}
+
+// Whether each side has reached the time of the other's samples.
+fn overlaps(view: View) -> Bool {
+  Side.all.all(side => {
+    sample = samples(view, side).last() else return false
+    time = view.gauge.time_of(side, sample)
+    frames_of(view, side.other(), view.depth)
+      .any(frame => view.gauge.time_of(side.other(), frame) >= time)
+  })
+}
+
+// A frame that each side has just once, which is probably the same frame. If its identifier also
+// comes with other payloads, it isn't merely a constant frame with a long period.
+data Landmark { offset: Duration, is_changing: Bool }
+
+fn landmarks(view: View) -> List<Landmark> {
+  var counts = Map<u32, Int>()
+  for frame in frames_of(view, :a, view.depth) { counts.increment(frame.id) }
+
+  times_b = unique_times(view, :b)
+  unique_times(view, :a).filter_map((content, time) => {
+    b = try (try times_b.get(content))
+    Landmark { offset: b - (try time), is_changing: counts[content.0] > 1 }
+  })
+}
+
+// The time of each identifier and payload, or none if it's there more than once.
+fn unique_times(view: View, side: Side) -> Map<(u32, List<u8>), Duration?> {
+  var times = Map<(u32, List<u8>), Duration?>()
+  for frame in frames_of(view, side, view.depth) {
+    content = (frame.id, frame.payload)
+    times[content] = if times.has(content) { none } else { frame.time }
+  }
+
+  times
+}
+
+fn offsets_of(marks: [Landmark]) -> List<Duration> {
+  marks.first_items(max_candidates).map(mark => mark.offset)
+}
+
+// Constant frames look the same after a gap as after a jump, so this goes by changing ones, unless
+// the traffic hardly repeats at all. It takes a long stretch of that to overrule a working offset.
+fn offsets_despite_gap(view: View, is_established: Bool) -> List<Duration> {
+  marks = landmarks(view)
+  is_varied = 2 * marks.size > view.size(:a) and (marks.size >= 256 or not is_established)
+  offsets_of(marks.filter(mark => mark.is_changing or is_varied))
+}
+
+// If everything repeats, the likeliest partner for a frame is the first one like it.
+fn offsets_of_first_frames(view: View) -> List<Duration> {
+  var offsets = List<Duration>()
+  for side in Side.all {
+    others = frames_of(view, side.other(), view.depth)
+    for own in frames_of(view, side, max_candidates / 2) {
+      other =
+        others.first_where(each => each.id == own.id and each.payload == own.payload) else continue
+      offsets.push(if side is :a { other.time - own.time } else { own.time - other.time })
+    }
+  }
+
+  offsets
+}
