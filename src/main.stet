@@ -5,6 +5,8 @@
 import cli
 import exec
 import io
+import sockets
+import tasks
 import ./aligner { Aligner }
 import ./report { Report }
 import ./session { Event, Session }
@@ -42,10 +44,15 @@ fn Printer.print(edit self, events: [Event]) {
         @complain("logger {side.label}, line {line}: {problem.message}")
       }
       :failed(side, status) => @complain("logger {side.label} {describe(status)}")
+      :silent(side) => io.print_error(
+        "busdiff: logger {side.label} has printed nothing for {session.patience},"
+          + " so logger {side.other().label} is being held back"
+      )
     }
   }
 
-  if not lines.is_empty() { io.write_stdout(lines) }
+  // These frames have left the window, so a signal mustn't cut their lines short.
+  if not lines.is_empty() { tasks.uncanceled(forever, () => io.write_stdout(lines)) }
 }
 
 fn Printer.complain(edit self, message: Str) {
@@ -64,17 +71,33 @@ fn describe(status: exec.ExitStatus) -> Text {
   }
 }
 
+// Reports until both loggers have ended. If the task is canceled, this ends them, and still
+// accounts for every frame that they printed.
+fn report_all(edit run: Session, edit printer: Printer) {
+  while not run.is_over() and not tasks.is_canceled() { printer.print(run.advance()) }
+  tasks.uncanceled(forever, () => {
+    run.stop()
+    while not run.is_over() { printer.print(run.advance()) }
+    io.write_stdout(printer.report.summary())
+  })
+}
+
 fn compare(options: Options) -> u8 {
   limits = Limits { limit: options.window, reorder: options.reorder }
   commands: [Text; 2] = [options.logger_a.text(), options.logger_b.text()]
-  var session = Session.start(commands, Aligner.new(limits, options.tolerance))
+  var run = Session.start(commands, Aligner.new(limits, options.tolerance))
   var printer = Printer { report: Report.new(options.tolerance) }
-  while not session.is_over() { printer.print(session.advance()) }
-  io.write_stdout(printer.report.summary())
+  report_all(edit run, edit printer) catch e {
+    run.abandon()
+    return io.report(2, "busdiff: the report is incomplete: {e}")
+  }
+
   if printer.had_trouble { 2 } else if printer.report.has_disagreement() { 1 } else { 0 }
 }
 
 fn main() -> u8 {
   options = cli.read<Options>("busdiff") catch e { return cli.report(e) }
-  compare(options) catch e { io.report(2, "busdiff: the report is incomplete: {e}") }
+  (exit_code, received) = sockets.until_signal([:int, :term, :hup], 1m, () => compare(options))
+  if received is some(signal) { Signals.exit_with_signal(signal) }
+  exit_code
 }

@@ -1,6 +1,6 @@
 // These tests run the real main on a simulated machine, with scripted loggers named a and b.
 import exec { Script }
-import server/scenarios { CommandResult, run_command }
+import server/scenarios { CommandResult, run_command, start_command, wait }
 
 with scenarios
 
@@ -68,5 +68,67 @@ test "bad options are refused before a logger is started" {
   with_loggers(prints(""), prints(""), () => {
     bad = each("a", "a b --window 8", "a b --reorder -1", "a b --tolerance=-1ms")
     expect run_command(bad).exit_code == 2 and Exec.calls.is_empty()
+  })
+}
+
+// Frames with these numbers, a second apart.
+fn frames(from: Int, to: Int) -> Text {
+  List.filled_by(to - from, index => "{from + index} {from + index}\n").join("")
+}
+
+// A logger that prints this, and then keeps running.
+fn live(text: Str) -> Script { Script { steps: [:stdout(text), :sleep(24h)] } }
+
+test "a disagreement is reported while the loggers are still running" {
+  with_loggers(live(frames(1, 30)), live(frames(1, 3) + frames(4, 30)), () => {
+    process = start_command("a b")
+    wait(1s)
+    expect process.stdout() == "only-A id=003 A:3@3.000000 data=\n" and process.exit_code() is none
+  })
+}
+
+test "a signal stops the loggers, and the frames in the window are still settled" {
+  stubborn = Script { ..live("1 1\n"), ignores_signals: each(false, true) }
+  with_loggers(live("1 1\n2 2\n"), stubborn, () => {
+    process = start_command("a b")
+    wait(1s)
+    process.signal(:int)
+    expect process.wait_for_exit(10s) == 130 and process.stderr() == ""
+    expect process.stdout()
+      == "only-A id=002 A:2@2.000000 data=\n"
+        + "summary matched=1 differs=0 only-A=1 only-B=0 drift=0\n{steady_clocks}"
+  })
+}
+
+test "when one logger fails, the other is stopped once the failed one's frames are settled" {
+  slow = Script { steps: [:sleep(2s), :stdout(frames(1, 21)), :sleep(24h)] }
+  with_loggers(Script { ..prints("1 1\n2 2\n3 3 0"), code: 1 }, slow, () => {
+    process = start_command("a b")
+    expect process.wait_for_exit(10s) == 2
+    expect process.stdout().contains("summary matched=2 differs=0 only-A=0 only-B=18 drift=0\n")
+    expect process.stderr()
+      == "busdiff: logger A exited with code 1\n"
+        + "busdiff: logger A, line 3: the logger was stopped partway through the line\n"
+  })
+}
+
+test "a silent logger is mentioned once, and the other loses nothing by waiting for it" {
+  late = Script { steps: [:sleep(1h), :stdout(frames(1, 100))] }
+  with_loggers(prints(frames(1, 100)), late, () => {
+    process = start_command("a b --window 10")
+    expect process.wait_for_exit(2h) == 0
+    expect process.stdout().starts_with("summary matched=99 ")
+    expect process.stderr()
+      == "busdiff: logger B has printed nothing for 5s, so logger A is being held back\n"
+  })
+}
+
+test "a reader that goes away ends the run" {
+  with_loggers(live(frames(1, 30)), prints(""), () => {
+    process = start_command("a b")
+    process.close_output()
+    expect process.wait_for_exit(10s) == 2
+    expect process.stderr().starts_with("busdiff: the report is incomplete: ")
+    expect Exec.signals.has(:term)
   })
 }

@@ -1,6 +1,7 @@
 // Runs the two loggers, and passes their frames through the aligner as they come.
 import children { Children }
 import exec
+import tasks
 import ./aligner { Aligner, Outcome }
 import ./feed { Feed }
 import ./frame { Problem, Side }
@@ -11,8 +12,21 @@ pub type Event =
   | settled(Outcome)
   | unreadable(Side, line: Size, Problem)
   | failed(Side, exec.ExitStatus)
+  // This logger has printed nothing for `patience`, while the other is held back.
+  | silent(Side)
 
-pub type Session { loggers: Children<Side>, feeds: [Feed; 2], aligner: Aligner }
+pub const patience = 5s
+
+// How long a logger has to flush its output, between SIGTERM and SIGKILL.
+const grace = 2s
+
+pub type Session {
+  loggers: Children<Side>,
+  feeds: [Feed; 2],
+  aligner: Aligner,
+  is_stopping: Bool = false,
+  has_told_of_silence: Bool = false,
+}
 
 // `commands` has a shell command line for each side.
 pub fn Session.start(commands: [Text; 2], take aligner: Aligner) -> Session {
@@ -23,7 +37,9 @@ pub fn Session.start(commands: [Text; 2], take aligner: Aligner) -> Session {
   options = exec.Start { output: :pipe, error: :inherit, group: :tree(0s) }
   for side in Side.all {
     started = exec.start(exec.any_shell("sh", commands[Int(side)]), options)
-    if not loggers.add(side, started) { panic("each side is started once") }
+    if not loggers.add(side, started, stop: exec.StopOptions { grace }) {
+      panic("each side is started once")
+    }
   }
 
   Session { loggers, feeds: [Feed.new(), Feed.new()], aligner }
@@ -36,11 +52,23 @@ fn Session.is_exhausted(self, side: Side) -> Bool {
   @aligner.window.has_ended(side) and @aligner.window.size(side) == 0
 }
 
+// Asks both loggers to end. Keep calling `advance`, for the frames that they've already printed.
+pub fn Session.stop(edit self) {
+  if @is_stopping { return }
+  @is_stopping = true
+  for side in Side.all { @loggers.stop(side) }
+}
+
+// Ends both loggers, and discards what's left.
+pub fn Session.abandon(edit self) { @loggers.stop_all() }
+
 // Waits for either logger, and returns what came of that. It handles at most one read from each.
 pub fn Session.advance(edit self) -> List<Event> {
   var events = List<Event>()
-  @loggers.wait()
+  tasks.limit_waits(patience, () => @loggers.wait())
+  var is_quiet = not tasks.is_canceled()
   while @loggers.next() is some(news) {
+    is_quiet = false
     match news {
       :output(side, chunk) => @feeds[Int(side)].add(chunk)
       :exited(side, result) => @handle_exit(side, result.status, edit events)
@@ -56,12 +84,30 @@ pub fn Session.advance(edit self) -> List<Event> {
   // A paused logger blocks once its pipe is full, so it's held back and loses nothing.
   for side in Side.all { @loggers.pause(side, :output, @aligner.window.is_full(side)) }
 
+  // After a logger has failed, the rest of the other's frames would only be reported as missing.
+  if Side.all.any(side => @feeds[Int(side)].ending == :interrupted and @is_exhausted(side)) {
+    @stop()
+  }
+
+  @tell_of_silence(is_quiet, edit events)
   events
+}
+
+// Without this, a logger that has come unplugged would look like one that agrees.
+fn Session.tell_of_silence(edit self, is_quiet: Bool, edit events: List<Event>) {
+  if is_quiet and not @has_told_of_silence {
+    for side in Side.all {
+      if @aligner.window.is_full(side) { events.push(:silent(side.other())) }
+    }
+  }
+
+  @has_told_of_silence = is_quiet
 }
 
 fn Session.handle_exit(edit self, side: Side, status: exec.ExitStatus, edit events: List<Event>) {
   @feeds[Int(side)].end(if status is :exited(0) { :finished } else { :interrupted })
-  if status is not :exited(0) { events.push(:failed(side, status)) }
+  was_stopped = @is_stopping and status is :canceled
+  if status is not :exited(0) and not was_stopped { events.push(:failed(side, status)) }
 }
 
 fn Session.fill_window(edit self, side: Side, edit events: List<Event>) {
