@@ -1,0 +1,76 @@
+#!/usr/bin/env python3
+"""Runs the built program, $PROGRAM, on real processes: back pressure, memory and signals."""
+import os
+import signal
+import subprocess
+import time
+
+PROGRAM = os.environ["PROGRAM"]
+
+
+def logger(count, drop_every=0):
+    """A command that prints 4,000 frames for each second of its clock, as fast as it can."""
+    return (
+        f"awk 'BEGIN {{ for (i = 1; i <= {count}; i++) if (!{drop_every} || i % {drop_every or 1})"
+        ' printf "%.6f %X %04X\\n", i / 4000, i % 40, i % 4 ? 0 : i % 65536 }\''
+    )
+
+
+def start(a, b):
+    return subprocess.Popen([PROGRAM, a, b], stdout=open("out", "w"), stderr=open("err", "w"))
+
+
+def finish(process):
+    """Returns the exit code, the summary line and the peak memory in MiB."""
+    _, status, usage = os.wait4(process.pid, 0)
+    summary = [line.strip() for line in open("out") if line.startswith("summary")]
+    return os.waitstatus_to_exitcode(status), summary, usage.ru_maxrss / 1024
+
+
+def wait_until(condition):
+    deadline = time.monotonic() + 30
+    while not condition():
+        assert time.monotonic() < deadline, "waited too long"
+        time.sleep(0.02)
+
+
+def faster_logger_is_held_back():
+    fast = f"{logger(200_000)}; touch finished"
+    slow = f"while [ ! -e go ]; do sleep 0.05; done; {logger(200_000)}"
+    process = start(fast, slow)
+    wait_until(lambda: "logger A is being held back" in open("err").read())
+    assert not os.path.exists("finished"), "the faster logger ran ahead"
+    open("go", "w").close()
+    code, summary, _ = finish(process)
+    assert (code, summary) == (0, ["summary matched=200000 differs=0 only-A=0 only-B=0 drift=0"])
+
+
+def memory_stays_bounded():
+    # Each logger prints about 90 MB, which is 20 minutes of a busy bus.
+    code, summary, memory = finish(start(logger(4_800_000), logger(4_800_000, drop_every=1000)))
+    assert code == 1, code
+    assert summary == ["summary matched=4795200 differs=0 only-A=4800 only-B=0 drift=0"], summary
+    assert memory < 50, f"{memory} MiB"
+
+
+def endless_line_is_skipped():
+    code, summary, memory = finish(start("head -c 200000000 /dev/zero; echo; echo 1 A", "echo 1 A"))
+    assert (code, summary) == (2, ["summary matched=1 differs=0 only-A=0 only-B=0 drift=0"])
+    assert memory < 50, f"{memory} MiB"
+
+
+def interrupt_ends_the_loggers():
+    process = start(*(f"echo 1 {id}; sleep 60 & echo $! > {id}.pid; wait" for id in "AB"))
+    wait_until(lambda: all(os.path.exists(f"{id}.pid") and os.path.getsize(f"{id}.pid") for id in "AB"))
+    process.send_signal(signal.SIGTERM)
+    code, summary, _ = finish(process)
+    assert code == -signal.SIGTERM, code
+    assert summary == ["summary matched=0 differs=0 only-A=1 only-B=1 drift=0"], summary
+    for id in "AB":
+        assert not os.path.exists(f"/proc/{int(open(f'{id}.pid').read())}"), "a logger was left running"
+
+
+faster_logger_is_held_back()
+memory_stays_bounded()
+endless_line_is_skipped()
+interrupt_ends_the_loggers()
