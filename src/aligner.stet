@@ -13,7 +13,7 @@ pub type Outcome = matched(Pair) | only(Side, Frame)
 const max_start_gap = 10s
 
 pub type Aligner {
-  pub window: Window,
+  pub readonly window: Window,
   tolerance: Duration,
   last_times: LastTimes = [none, none],
   // The clocks' offsets at the latest five pairs. Their median follows drift, but not a stray one.
@@ -24,13 +24,35 @@ pub type Aligner {
   // How many moves to make before the next search.
   moves_until_search: Size = 0,
 }
+  claim @search_depth <= @window.limits.limit
 
 pub fn Aligner.new(limits: Limits, tolerance: Duration) -> Aligner {
   Aligner { window: Window.new(limits), tolerance }
 }
 
+pub fn Aligner.add(edit self, side: Side, take frame: Frame) {
+  proved require @window.awaits(side)
+
+  @window.add(side, frame)
+}
+
+// Notes that no more frames will come from a logger.
+pub fn Aligner.end(edit self, side: Side) { @window.end(side) }
+
 // Settles a frame or a pair. Returns none if that takes more frames, or if there are none left.
 pub fn Aligner.next(edit self) -> Outcome? {
+  // It never waits for a logger that's held back or has ended, so the run can't get stuck.
+  claim if result is none {
+    @window.awaits(:a) or @window.awaits(:b) or (@window.size(:a) == 0 and @window.size(:b) == 0)
+  }
+
+  // Frames leave the window only as the result says.
+  claim every side: Side {
+    @window.received(side) == old @window.received(side)
+      and @window.matched(side) == old @window.matched(side) + matched_by(result, side)
+      and @window.missing(side) == old @window.missing(side) + missed_by(result, side)
+  }
+
   depth = lookahead(@window.limits)
   if not @window.shows(depth) { return none }
   if @offsets is none { @offsets = [first_guess(@window); 5] }
@@ -39,7 +61,7 @@ pub fn Aligner.next(edit self) -> Outcome? {
   if @moves_until_search > 0 {
     @moves_until_search -= 1
   } else if not view.is_certain(move) {
-    offset = try @search(depth)
+    offset = try @search()
     if offset != @offset() {
       move = @view(depth, offset).choose() else panic("the same frames are still there")
       @offsets = [offset; 5]
@@ -47,6 +69,18 @@ pub fn Aligner.next(edit self) -> Outcome? {
   }
 
   @make(move)
+}
+
+spec fn matched_by(outcome: Outcome?, side: Side) -> [Frame] {
+  if outcome is some(:matched(pair)) {
+    [if side is :a { pair.a } else { pair.b }]
+  } else {
+    []
+  }
+}
+
+spec fn missed_by(outcome: Outcome?, side: Side) -> [Frame] {
+  if outcome is some(:only(seen_by, frame)) and seen_by == side { [frame] } else { [] }
 }
 
 // A frame's partner may be the reorder distance away, and a rival for that partner as far again.
@@ -69,8 +103,8 @@ fn first_guess(window: Window) -> Duration {
 }
 
 // Looks ever deeper for the offset to go on with. Returns none if that takes more frames.
-fn Aligner.search(edit self, first_depth: Size) -> Duration? {
-  var depth = max(@search_depth, first_depth)
+fn Aligner.search(edit self) -> Duration? {
+  var depth = max(@search_depth, lookahead(@window.limits))
   while @window.shows(depth) {
     if resync.search(@view(depth, @offset()), @has_matched) is some(offset) {
       // Resting after a deep search keeps the cost for each frame the same in any size of window.
@@ -87,6 +121,8 @@ fn Aligner.search(edit self, first_depth: Size) -> Duration? {
 }
 
 fn Aligner.make(edit self, move: Move) -> Outcome {
+  proved require move.is_allowed(@window)
+
   match move {
     :pair(index_a, index_b) => {
       pair = @window.take_pair(index_a, index_b)

@@ -8,11 +8,11 @@ fn align(a: [Frame], b: [Frame], limits: Limits) -> List<Outcome> {
       frames = if side is :a { a } else { b }
       edit count = given[Int(side)]
       while count < frames.size and not aligner.window.is_full(side) {
-        aligner.window.add(side, frames[count])
+        aligner.add(side, frames[count])
         count += 1
       }
 
-      if count == frames.size { aligner.window.end(side) }
+      if count == frames.size { aligner.end(side) }
     }
 
     outcomes.push(aligner.next() else return outcomes)

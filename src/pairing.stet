@@ -6,6 +6,13 @@ import ./window { Window }
 // `pair` has an index from each side. `give_up` is for that side's oldest frame.
 pub type Move = pair(Size, Size) | give_up(Side)
 
+pub spec fn Move.is_allowed(self, window: Window) -> Bool {
+  match self {
+    :pair(index_a, index_b) => window.can_match(index_a, index_b)
+    :give_up(side) => window.get(side, 0) is not none
+  }
+}
+
 // The first `depth` slots on each side. A decision reads no further even if more has arrived, so it
 // doesn't depend on which logger is faster.
 pub data View { window: read Window, depth: Size, gauge: Gauge }
@@ -30,6 +37,9 @@ fn View.agrees_at(self, index: Size) -> Bool {
 
 // Chooses a move, if there's any frame to make one with.
 pub fn View.choose(self) -> Move? {
+  claim (result is none) == (@window.get(:a, 0) is none and @window.get(:b, 0) is none)
+  claim if result is some(move) { move.is_allowed(@window) }
+
   partner_of_a = @partner_of_first(:a)
   if partner_of_a is some(index) and @window.can_match(0, index) { return :pair(0, index) }
   partner_of_b = @partner_of_first(:b)

@@ -112,15 +112,14 @@ fn Session.handle_exit(edit self, side: Side, status: exec.ExitStatus, edit even
 
 fn Session.fill_window(edit self, side: Side, edit events: List<Event>) {
   edit feed = @feeds[Int(side)]
-  edit window = @aligner.window
-  while not window.is_full(side) and not window.has_ended(side) {
+  while @aligner.window.awaits(side) {
     match feed.next() {
       some(:frame(frame)) => {
         events.push(:entered(side, frame.line))
-        window.add(side, frame)
+        @aligner.add(side, frame)
       }
       some(:unreadable(line, problem)) => events.push(:unreadable(side, line, problem))
-      none => if feed.ending is none { return } else { window.end(side) }
+      none => if feed.ending is none { return } else { @aligner.end(side) }
     }
   }
 }

@@ -34,6 +34,16 @@ spec fn Lane.first_number(self) -> Int { @received.size - @slots.size }
 // The position of the logger's frame number `number`, leaving out the frames reported missing.
 spec fn Lane.position(self, number: Int) -> Int { number - @missing.size }
 
+// How many frames have yet to be settled.
+spec fn Lane.waiting(self) -> Int { @slots.size - @slots.count(slot => slot is none) }
+
+spec fn Lane.has_same_frames_as(self, other: Lane) -> Bool {
+  @received == other.received
+    and @matched == other.matched
+    and @missing == other.missing
+    and @waiting() == other.waiting()
+}
+
 fn Lane.push(edit self, take frame: Frame) {
   @received = proof_only(@received + [frame])
   @slots.push_back(frame)
@@ -41,6 +51,7 @@ fn Lane.push(edit self, take frame: Frame) {
 
 fn Lane.take_matched(edit self, index: Size) -> Frame {
   require index < @slots.size and @slots[index] is not none
+  claim @slots.size == old @slots.size and @waiting() == old @waiting() - 1
 
   frame = @slots[index].take() else panic("the slot has a frame")
   @matched = proof_only(@matched + [frame])
@@ -49,6 +60,7 @@ fn Lane.take_matched(edit self, index: Size) -> Frame {
 
 fn Lane.take_missing(edit self) -> Frame {
   require @slots.size > 0 and @slots[0] is not none
+  claim @slots.size == old @slots.size - 1 and @waiting() == old @waiting() - 1
 
   some(some(frame)) = @slots.pop_front() else panic("the first slot has a frame")
   @missing = proof_only(@missing + [frame])
@@ -72,12 +84,22 @@ pub type Window { pub readonly limits: Limits, a: Lane = Lane {}, b: Lane = Lane
 
   // The lanes are level.
   claim @a.position(@a.first_number()) == @b.position(@b.first_number())
+  claim @a.slots.count(slot => slot is none) == @b.slots.count(slot => slot is none)
+  claim not (@a.starts_with_empty_slot() and @b.starts_with_empty_slot())
 
 pub fn Window.new(limits: Limits) -> Window { Window { limits } }
 
 fn Window.lane(self, side: Side) -> read Lane {
   if side is :a { @a } else { @b }
 }
+
+// A logger's history, for the claims of other modules.
+pub spec fn Window.received(self, side: Side) -> [Frame] { @lane(side).received }
+pub spec fn Window.matched(self, side: Side) -> [Frame] { @lane(side).matched }
+pub spec fn Window.missing(self, side: Side) -> [Frame] { @lane(side).missing }
+
+// Whether there's room for a frame from a logger that may still print one.
+pub fn Window.awaits(self, side: Side) -> Bool { not @is_full(side) and not @has_ended(side) }
 
 // The number of slots that a logger's frames take up.
 pub fn Window.size(self, side: Side) -> Size { @lane(side).slots.size }
@@ -95,8 +117,8 @@ pub fn Window.get(self, side: Side, index: Size) -> read Frame? {
 }
 
 pub fn Window.add(edit self, side: Side, take frame: Frame) {
-  require not @is_full(side) and not @has_ended(side)
-  claim @lane(side).received == old @lane(side).received + [frame]
+  proved require @awaits(side)
+  claim @received(side) == old @received(side) + [frame]
 
   if side is :a { @a.push(frame) } else { @b.push(frame) }
 }
@@ -114,7 +136,7 @@ pub fn Window.can_match(self, index_a: Size, index_b: Size) -> Bool {
 
 // Takes out two frames as a pair.
 pub fn Window.take_pair(edit self, index_a: Size, index_b: Size) -> Pair {
-  require @can_match(index_a, index_b)
+  proved require @can_match(index_a, index_b)
   spec number_a = (old @a).first_number() + index_a
   spec number_b = (old @b).first_number() + index_b
   claim result.a == @a.received[number_a] and result.b == @b.received[number_b]
@@ -123,24 +145,29 @@ pub fn Window.take_pair(edit self, index_a: Size, index_b: Size) -> Pair {
   claim @a.matched == old @a.matched + [result.a] and @b.matched == old @b.matched + [result.b]
 
   pair = Pair { a: @a.take_matched(index_a), b: @b.take_matched(index_b) }
-  @drop_empty_slots()
+  drop_empty_slots(edit @a, edit @b)
   pair
 }
 
 // Takes out a logger's oldest frame, as missing from the other logger.
 pub fn Window.take_missing(edit self, side: Side) -> Frame {
-  require @get(side, 0) is not none
+  proved require @get(side, 0) is not none
   claim result == old @get(side, 0)
-  claim @lane(side).missing == old @lane(side).missing + [result]
+  claim @missing(side) == old @missing(side) + [result]
 
   frame = if side is :a { @a.take_missing() } else { @b.take_missing() }
-  @drop_empty_slots()
+  drop_empty_slots(edit @a, edit @b)
   frame
 }
 
-fn Window.drop_empty_slots(edit self) {
-  while @a.starts_with_empty_slot() and @b.starts_with_empty_slot() {
-    @a.drop_empty_slot()
-    @b.drop_empty_slot()
+fn drop_empty_slots(edit a: Lane, edit b: Lane) {
+  claim a.has_same_frames_as(old a) and b.has_same_frames_as(old b)
+  claim a.slots.size <= old a.slots.size
+  claim old a.slots.size - a.slots.size == old b.slots.size - b.slots.size
+  claim not (a.starts_with_empty_slot() and b.starts_with_empty_slot())
+
+  while a.starts_with_empty_slot() and b.starts_with_empty_slot() {
+    a.drop_empty_slot()
+    b.drop_empty_slot()
   }
 }
