@@ -62,6 +62,7 @@ fn Printer.complain(edit self, message: Str) {
 
 fn describe(status: exec.ExitStatus) -> Text {
   match status {
+    :exited(0) => "exited and left a process running, so some of its frames may be lost"
     :exited(code) => "exited with code {code}"
     :killed(signal) => "was killed by signal {signal}"
     :not_runnable => "couldn't be started"

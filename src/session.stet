@@ -11,6 +11,7 @@ pub type Event =
   | entered(Side, line: Size)
   | settled(Outcome)
   | unreadable(Side, line: Size, Problem)
+  // If it exited with 0, it left a process running, which had to be killed.
   | failed(Side, exec.ExitStatus)
   // This logger has printed nothing for `patience`, while the other is held back.
   | silent(Side)
@@ -71,7 +72,7 @@ pub fn Session.advance(edit self) -> List<Event> {
     is_quiet = false
     match news {
       :output(side, chunk) => @feeds[Int(side)].add(chunk)
-      :exited(side, result) => @handle_exit(side, result.status, edit events)
+      :exited(side, result) => @handle_exit(side, result, edit events)
       :error(_, _) | :writable(_) => panic("only a logger's output is a pipe")
     }
   }
@@ -104,10 +105,11 @@ fn Session.tell_of_silence(edit self, is_quiet: Bool, edit events: List<Event>) 
   @has_told_of_silence = is_quiet
 }
 
-fn Session.handle_exit(edit self, side: Side, status: exec.ExitStatus, edit events: List<Event>) {
-  @feeds[Int(side)].end(if status is :exited(0) { :finished } else { :interrupted })
-  was_stopped = @is_stopping and status is :canceled
-  if status is not :exited(0) and not was_stopped { events.push(:failed(side, status)) }
+fn Session.handle_exit(edit self, side: Side, result: exec.RunResult, edit events: List<Event>) {
+  has_finished = result.status is :exited(0) and result.complete
+  @feeds[Int(side)].end(if has_finished { :finished } else { :interrupted })
+  was_stopped = @is_stopping and result.status is :canceled
+  if not has_finished and not was_stopped { events.push(:failed(side, result.status)) }
 }
 
 fn Session.fill_window(edit self, side: Side, edit events: List<Event>) {

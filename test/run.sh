@@ -29,5 +29,13 @@ expect_text out 'only-A id=200 A:2@1.010000 data=AA'
 expect_exit 2 "$PROGRAM" 'cat a' 'no-such-logger'
 expect_text err 'logger B exited with code 127'
 
+expect_exit 2 "$PROGRAM" 'cat a; sleep 30 &' 'cat a'
+expect_text err 'logger A exited and left a process running'
+
+# A logger that ends while it's held back has still finished.
+seq 5000 | sed 's/$/ 1A0 00/' > long
+expect_exit 0 "$PROGRAM" --window 10 'cat long' 'sleep 1; cat long'
+expect_text out 'summary matched=5000 differs=0 only-A=0 only-B=0 drift=0'
+
 expect_exit 0 "$PROGRAM" --help
 expect_text out usage
