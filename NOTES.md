@@ -6,7 +6,10 @@
   position leaves out the frames of that stream that have already been reported as missing from the
   other. Until the first such report, it is the plain count.
 - **What if a logger stays alive but prints nothing?** The spec says that the faster logger is held
-  back and loses no frames, so the tool waits, however long that takes.
+  back and loses no frames, so the tool waits, however long that takes. It says so on standard
+  error after 5 s.
+- **Which repeat of a frame is the same frame?** The spec doesn't say what makes two frames match,
+  and some streams can be read two ways. The choices are under "Pairing" below.
 
 ## Rules that must always hold
 1. No frame is matched twice.
@@ -21,3 +24,43 @@
 6. No disagreement is hidden: a matched pair whose payloads differ is reported, and so is drift
    beyond the tolerance.
 7. The report depends on what the loggers print, and not on which of them is faster.
+
+## Other rules
+
+### Pairing
+- A frame's partner is the nearest in time of those with the same identifier and payload, after
+  allowing for the clocks' offset, unless another frame fits that partner better.
+- Identical frames may be apart by the tolerance plus the time that the frames within the reorder
+  distance cover. Further apart, they're paired only in the same position, with no gap after them.
+- Frames with different payloads are paired only within the tolerance, or within half of the time
+  between frames if that's more. Otherwise each is reported as missing.
+- A frame that's reordered too far is reported twice, once for each logger.
+- The clocks may start anywhere, drift and jump. If a gap in one stream looks the same as a jump of
+  its clock, as when no payload ever changes, it's taken for a gap. A jump may also be missed in a
+  window of only a few dozen frames, or if more than about 1 payload in 16 is damaged.
+- A frame is settled once 18 frames from it on have come from both loggers (twice `--reorder` plus
+  2, and at least 16, if the window allows). While the offset is in doubt, that can take a full
+  window. So on a bus that goes quiet, the last few frames wait for more traffic or for the end.
+
+### The report
+- Lines come in the order that frames are settled, which can differ a little from the order of time.
+- If the clocks are apart by more than the tolerance at the first pair, an `offset` line says so.
+  A steady offset isn't a disagreement.
+- One stray timestamp gives two `drift` lines, one away and one back.
+- `matched` counts the pairs whose payloads differ too.
+- If standard output closes, the loggers are stopped, and the exit code is 2.
+
+### Input
+- Blank lines are skipped. Any other line that isn't a frame is named on standard error, and the
+  run goes on.
+- A line has at most 16 KiB, an identifier at most 32 bits, and a timestamp is below 10^11 seconds.
+  Digits finer than a microsecond are ignored.
+- A last line with no newline is a frame only if the logger finished successfully.
+
+### The loggers
+- Each runs under `sh -c`, with no input, and shares the tool's standard error.
+- If one exits with 0, the other runs on, and its later frames are reported as only its own. If one
+  fails, the other is stopped once the failed one's frames have been settled.
+- A process that a logger leaves running is killed, and that counts as a failure.
+- A logger is stopped by SIGTERM, and by SIGKILL 2 s later.
+- After SIGINT, SIGTERM or SIGHUP, the tool prints its summary and then ends by that signal.
