@@ -1,5 +1,7 @@
 // A window with these identifiers from each logger.
 fn window_of(limits: Limits, a: [u32], b: [u32]) -> Window {
+  require a.size <= limits.limit and b.size <= limits.limit
+
   var window = Window.new(limits)
   for index, id in a {
     window.add(:a, Frame { line: index + 1, time: 0s, id, payload: [] })
