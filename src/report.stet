@@ -41,6 +41,12 @@ pub fn Report.add(edit self, outcome: Outcome) -> List<Finding> {
     }
   }
 
+  claim if outcome is :matched(pair) and old @baseline is none {
+    @baseline == pair.b.time - pair.a.time and not result.any(finding => finding is :drift(_, _))
+  }
+
+  claim if outcome is :only(_, _) { @baseline == old @baseline }
+
   // A run that had a disagreement never passes for one that had none.
   claim @has_disagreement()
     == (old @has_disagreement() or result.any(finding => finding is not :offset(_)))
