@@ -1,6 +1,8 @@
 // These tests run the real main on a simulated machine, with scripted loggers named a and b.
 import exec { Script }
 import server/scenarios { CommandResult, run_command, start_command, wait }
+import ./frame { Frame, Side, seconds_text }
+import ./report { Finding }
 
 with scenarios
 
@@ -131,4 +133,46 @@ test "a reader that goes away ends the run" {
     expect process.stderr().starts_with("busdiff: the report is incomplete: ")
     expect Exec.signals.has(:term)
   })
+}
+
+// Frame `number` of a bus with ten identifiers, of which every other one counts.
+fn bus_frame(number: Int, time: Duration) -> Frame {
+  count = if number % 2 == 0 { 0 } else { number / 10 }
+  Frame {
+    line: number + 1,
+    time,
+    id: u32(0x100 + number % 10),
+    payload: [u8(count / 256), u8(count % 256)],
+  }
+}
+
+// That bus's frames with these numbers, `step` apart.
+fn bus(from: Int, to: Int, step: Duration = 1ms) -> List<Frame> {
+  List.filled_by(to - from, index => bus_frame(from + index, step * (from + index)))
+}
+
+fn text_of(seen: [Frame]) -> Text {
+  seen.map(one => "{seconds_text(one.time)} {one.id_text()} {one.payload_text()}\n").join("")
+}
+
+// Expects that a logger that lacks these frames, and prints the rest, gives just them as findings.
+fn expect_only(all: [Frame], from: Int, to: Int, options: Str = "") {
+  side = each(Side.all)
+  expected = all[from..to].map(lacked => Finding.only(side, lacked).line()).join("")
+    + "summary matched={all.size - (to - from)} differs=0"
+    + (if side is :a { " only-A={to - from} only-B=0" } else { " only-A=0 only-B={to - from}" })
+    + " drift=0\n{steady_clocks}"
+  with_loggers(prints(text_of(all)), prints(text_of(all[..from] + all[to..])), () => {
+    expect run_command((if side is :a { "a b" } else { "b a" }) + options)
+      == CommandResult { exit_code: 1, stdout: expected }
+  })
+}
+
+test "the frame after a gap isn't paired with an earlier repeat" {
+  expect_only(bus(0, 120), 50, 70)
+}
+
+test "nor is the first frame of a logger that starts late" {
+  late = each(20, 100, 1000)
+  expect_only(bus(0, late + 100), 0, late)
 }
