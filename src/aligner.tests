@@ -199,3 +199,77 @@ test "a clock's jump is followed in traffic that never repeats" {
   all = traffic(600).map(frame => Frame { ..frame, id: u32(frame.line) })
   expect_the_truth(all, shifted(all, each(0, 100, 590), 5s), Limits { limit: 300, reorder: 4 })
 }
+
+// A bus that sends these messages in turn, over and over.
+type Schedule = List<Message> where 1 <= it.size <= 12
+data Message { id: Few, content: Content, pause: Pause }
+type Few = Int where 0 <= it <= 9
+type Content = constant | rolling | counter
+
+table Pause | length: Duration {
+  burst     | 10us
+  short     | 250us
+  usual     | 1ms
+  long      | 700ms
+}
+
+fn scheduled(schedule: Schedule, count: Size) -> List<Frame> {
+  var time = 0s
+  List.filled_by(count, index => {
+    message = schedule[index % schedule.size]
+    round = index / schedule.size
+    time += message.pause.length
+    payload: List<u8> = match message.content {
+      :constant => [0]
+      :rolling => [u8(round % 4)]
+      :counter => [u8(round / 256), u8(round % 256)]
+    }
+
+    Frame { line: index + 1, time, id: u32(message.id), payload }
+  })
+}
+
+type Length = Int where 1 <= it <= 64
+type Reorder = Int where 0 <= it <= 12
+
+// A window that's at least twice as long as a gap.
+fn limits_for(gap: Length, spare: Few, reorder: Reorder) -> Limits {
+  Limits { limit: max(2 * gap + spare * spare, reorder + 1), reorder }
+}
+
+test "on any bus, a gap of up to half a window is all that's found" (
+  schedule: Schedule,
+  before: Length,
+  gap: Length,
+  after: Length,
+  spare: Few,
+  reorder: Reorder,
+) {
+  all = scheduled(schedule, before + gap + after)
+  with_gap = all[..before] + all[before + gap..]
+  expect_the_truth(all, with_gap, limits_for(gap, spare, reorder))
+  expect_the_truth(with_gap, all, limits_for(gap, spare, reorder))
+}
+
+test "a gap of any length is found though the clocks are apart and jitter" {
+  gap = each(1..=130)
+  schedule = List.filled_by(10, id => Message {
+    id,
+    content: if id == 0 { :counter } else { :constant },
+    pause: :usual,
+  })
+
+  all = scheduled(schedule, 400)
+  with_gap = (all[..50] + all[50 + gap..]).map(frame => Frame {
+    ..frame,
+    time: frame.time + 24h + 70us * (frame.line % 5),
+  })
+
+  expect_the_truth(all, with_gap, Limits { limit: 256, reorder: 8 })
+  expect_the_truth(with_gap, all, Limits { limit: 256, reorder: 8 })
+}
+
+test "a gap just before the end isn't taken for a clock that jumped" {
+  all = traffic(60).map(frame => Frame { ..frame, id: 1, payload: [] })
+  expect_the_truth(all, all[..5] + all[58..], Limits { limit: 128, reorder: 8 })
+}
