@@ -24,6 +24,8 @@
 6. No disagreement is hidden: a matched pair whose payloads differ is reported, and so is drift
    beyond the tolerance.
 7. The report depends on what the loggers print, and not on which of them is faster.
+8. If the loggers print identical lines with rising timestamps, except that one lacks a single run
+   of frames, at most half a window long, the findings are exactly that run.
 
 ## Other rules
 
@@ -39,8 +41,9 @@
   its clock, as when no payload ever changes, it's taken for a gap. A jump may also be missed in a
   window of only a few dozen frames, or if more than about 1 payload in 16 is damaged.
 - A frame is settled once 18 frames from it on have come from both loggers (twice `--reorder` plus
-  2, and at least 16, if the window allows). While the offset is in doubt, that can take a full
-  window. So on a bus that goes quiet, the last few frames wait for more traffic or for the end.
+  2, and at least 16, if the window allows). After a gap, or while the offset is in doubt, that can
+  take a full window. So on a bus that goes quiet, the last few frames wait for more traffic or for
+  the end.
 
 ### The report
 - Lines come in the order that frames are settled, which can differ a little from the order of time.

@@ -21,7 +21,7 @@ pub type Aligner {
   has_matched: Bool = false,
   // How deep a search for a new offset has got, while it waits for more frames.
   search_depth: Size = 0,
-  // How many moves to make before the next search.
+  // How many moves to make before the next search, counting the one that the last search was for.
   moves_until_search: Size = 0,
 }
   claim @search_depth <= @window.limits.limit
@@ -56,18 +56,16 @@ pub fn Aligner.next(edit self) -> Outcome? {
   depth = lookahead(@window.limits)
   if not @window.shows(depth) { return none }
   if @offsets is none { @offsets = [first_guess(@window); 5] }
-  view = @view(depth, @offset())
-  var move = try view.choose()
-  if @moves_until_search > 0 {
-    @moves_until_search -= 1
-  } else if not view.is_certain(move) {
+  var (move, is_certain) = try @choose()
+  if @moves_until_search == 0 and not is_certain {
     offset = try @search()
     if offset != @offset() {
-      move = @view(depth, offset).choose() else panic("the same frames are still there")
       @offsets = [offset; 5]
+      move = (try @choose()).0
     }
   }
 
+  if @moves_until_search > 0 { @moves_until_search -= 1 }
   @make(move)
 }
 
@@ -102,13 +100,29 @@ fn first_guess(window: Window) -> Duration {
   if (b.time - a.time).abs() > max_start_gap { b.time - a.time } else { 0s }
 }
 
+// Looks as deep as it takes to choose a move, and says whether it's certain. Returns none if that
+// takes more frames, or if there are none left.
+fn Aligner.choose(self) -> (Move, Bool)? {
+  var depth = lookahead(@window.limits)
+  while @window.shows(depth) {
+    view = @view(depth, @offset())
+    if view.confirm(try view.choose(), @last_times) is some(move) {
+      return (move, view.is_certain(move))
+    }
+
+    depth = min(2 * depth, @window.limits.limit)
+  }
+
+  none
+}
+
 // Looks ever deeper for the offset to go on with. Returns none if that takes more frames.
 fn Aligner.search(edit self) -> Duration? {
   var depth = max(@search_depth, lookahead(@window.limits))
   while @window.shows(depth) {
     if resync.search(@view(depth, @offset()), @has_matched) is some(offset) {
       // Resting after a deep search keeps the cost for each frame the same in any size of window.
-      @moves_until_search = max(depth - 32, 0) / 8
+      @moves_until_search = 1 + max(depth - 32, 0) / 8
       @search_depth = 0
       return offset
     }

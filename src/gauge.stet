@@ -48,9 +48,9 @@ fn pace(window: Window, side: Side, last: Duration?) -> Pace {
   Pace { span, spacing: span / (times.size - 1) }
 }
 
-// The time of one of `side`'s frames, by A's clock.
-pub fn Gauge.time_of(self, side: Side, frame: Frame) -> Duration {
-  if side is :a { frame.time } else { frame.time - @offset }
+// One of `side`'s timestamps, by A's clock.
+pub fn Gauge.time_of(self, side: Side, time: Duration) -> Duration {
+  if side is :a { time } else { time - @offset }
 }
 
 // Compares `own`, which is from `side`, with a frame from the other logger. Returns none if they
@@ -59,7 +59,7 @@ pub fn Gauge.cost(self, side: Side, own: Frame, other: Frame) -> Cost? {
   claim if result is not none { own.id == other.id }
 
   if own.id != other.id { return none }
-  gap = (@time_of(side, own) - @time_of(side.other(), other)).abs()
+  gap = (@time_of(side, own.time) - @time_of(side.other(), other.time)).abs()
   payloads_differ = own.payload != other.payload
   if gap > (if payloads_differ { @on_time } else { @reach }) { return none }
   Cost { payloads_differ, gap }

@@ -1,6 +1,6 @@
 // Decides what becomes of the frames at the front of the window.
 import ./frame { Frame, Side }
-import ./gauge { Cost, Gauge }
+import ./gauge { Cost, Gauge, LastTimes }
 import ./window { Window }
 
 // `pair` has an index from each side. `give_up` is for that side's oldest frame.
@@ -23,6 +23,9 @@ pub fn View.size(self, side: Side) -> Size { min(@depth, @window.size(side)) }
 pub fn View.is_whole(self, side: Side) -> Bool { @window.size(side) < @depth }
 
 pub fn View.has_both_ends(self) -> Bool { @is_whole(:a) and @is_whole(:b) }
+
+// Whether looking deeper would show nothing more.
+pub fn View.is_deepest(self) -> Bool { @depth >= @window.limits.limit or @has_both_ends() }
 
 // Whether a move pairs identical frames, in order and on time, and so casts no doubt on the clocks.
 pub fn View.is_certain(self, move: Move) -> Bool { move is :pair(0, 0) and @agrees_at(0) }
@@ -67,7 +70,78 @@ pub fn View.choose(self) -> Move? {
     return :give_up(if distance_a > distance_b { :a } else { :b })
   }
 
-  :give_up(if @gauge.time_of(:a, first_a) <= @gauge.time_of(:b, first_b) { :a } else { :b })
+  :give_up(
+    if @gauge.time_of(:a, first_a.time) <= @gauge.time_of(:b, first_b.time) { :a } else { :b }
+  )
+}
+
+// After a gap, a frame's partner may be beyond the view, while an earlier repeat is in it. So this
+// checks a move that was chosen, and returns the one to make, or none if that takes a deeper view.
+pub fn View.confirm(self, move: Move, last: LastTimes) -> Move? {
+  proved require move.is_allowed(@window)
+  claim if result is some(confirmed) { confirmed.is_allowed(@window) }
+  claim if @depth >= @window.limits.limit { result is not none }
+
+  is_informed = match move {
+    :pair(index_a, index_b) => @has_reached(:a, index_a, last) and @has_reached(:b, index_b, last)
+    :give_up(side) => @has_reached(side, 0, last)
+  }
+
+  if is_informed and move is :pair(_, _) { return move }
+  for side in Side.all {
+    if @window.get(side, 0) is not none and @skipped(side) is not none { return :give_up(side) }
+  }
+
+  if is_informed or @is_deepest() { move } else { none }
+}
+
+// Whether the other side has got as far as the time of the frame at an index, or never will.
+fn View.has_reached(self, side: Side, index: Size, last: LastTimes) -> Bool {
+  own = @window.get(side, index) else panic("a move's frames are in the window")
+  var time = @gauge.time_of(side, own.time)
+
+  // A stray timestamp isn't worth waiting for.
+  if index + 1 < @depth and @window.get(side, index + 1) is some(next) {
+    time = min(time, @gauge.time_of(side, next.time))
+  }
+
+  other = side.other()
+  for at in 0..@size(other) {
+    frame = @window.get(other, at) else continue
+    if @gauge.time_of(other, frame.time) >= time { return true }
+  }
+
+  @is_whole(other) or (last[Int(other)] is some(left) and @gauge.time_of(other, left) >= time)
+}
+
+// How many of `side`'s first slots the other logger skipped, if that's the only difference in view,
+// even in the timestamps.
+pub fn View.skipped(self, side: Side) -> Size? {
+  first = try @window.get(side, 0)
+  other = side.other()
+  if @size(other) == 0 { return none }
+  for index in 0..@size(other) {
+    frame = @window.get(other, index) else continue
+    if @gauge.time_of(other, frame.time) <= @gauge.time_of(side, first.time) { return none }
+  }
+
+  for count in 1..@size(side) {
+    if not @is_copy(side, count, 0) { continue }
+    for index in 1..min(@size(side) - count, @size(other)) {
+      if not @is_copy(side, count + index, index) { return none }
+    }
+
+    return count
+  }
+
+  none
+}
+
+// Whether one of `side`'s slots has just what one of the other's has, at just the same time.
+fn View.is_copy(self, side: Side, index: Size, other_index: Size) -> Bool {
+  own = @window.get(side, index) else return @window.get(side.other(), other_index) is none
+  other = @window.get(side.other(), other_index) else return false
+  @gauge.cost(side, own, other) == Cost { payloads_differ: false, gap: 0s }
 }
 
 // Finds the other side's best fit for a side's oldest frame, among those that no rival fits better.

@@ -21,7 +21,10 @@ pub fn search(view: View, is_established: Bool) -> Duration? {
   current = fit(view, view.gauge.offset)
   if Side.all.any(side => view.size(side) == 0) { return current.offset }
   if current.is_convincing() and 2 * current.on_time > current.samples { return current.offset }
-  is_deepest = view.depth >= view.window.limits.limit or view.has_both_ends()
+
+  // A side that ends soon after a gap has too few samples to outweigh the frames that it dropped.
+  if Side.all.any(side => fit_of_side(view, side).is_perfect()) { return current.offset }
+  is_deepest = view.is_deepest()
   if view.depth < 2 * max_samples and not is_deepest { return none }
 
   // Until the two sides overlap in time, dropped frames would explain everything. They can't
@@ -65,6 +68,7 @@ data Fit {
 
 fn Fit.agreed(self) -> Int { @on_time + @off_time }
 fn Fit.points(self) -> Int { 2 * @on_time + @off_time - @conflicts }
+fn Fit.is_perfect(self) -> Bool { @samples > 0 and @on_time == @samples }
 
 // Under a wrong offset the constant frames may still agree, but counters and readings conflict.
 fn Fit.is_convincing(self) -> Bool { 2 * @agreed() > @samples and 16 * @conflicts <= @agreed() }
@@ -117,9 +121,9 @@ fn frames_of(view: View, side: Side, count: Size) -> List<read Frame> {
 fn overlaps(view: View) -> Bool {
   Side.all.all(side => {
     sample = samples(view, side).last() else return false
-    time = view.gauge.time_of(side, sample)
+    time = view.gauge.time_of(side, sample.time)
     frames_of(view, side.other(), view.depth)
-      .any(frame => view.gauge.time_of(side.other(), frame) >= time)
+      .any(frame => view.gauge.time_of(side.other(), frame.time) >= time)
   })
 }
 
