@@ -176,3 +176,12 @@ test "nor is the first frame of a logger that starts late" {
   late = each(20, 100, 1000)
   expect_only(bus(0, late + 100), 0, late)
 }
+
+test "a start more than ten seconds late isn't blamed on payloads and clocks" {
+  expect_only(bus(0, 13_000), 0, 11_000)
+}
+
+test "nor is it on a slow bus, whether or not the window spans the wait" {
+  (count, step, late, options) = each((120, 500ms, 24, ""), (320, 5s, 120, " --window 64"))
+  expect_only(bus(0, count, step), 0, late, options)
+}
