@@ -213,7 +213,7 @@ table Pause | length: Duration {
   long      | 700ms
 }
 
-fn scheduled(schedule: Schedule, count: Size) -> List<Frame> {
+fn scheduled(schedule: [Message], count: Size) -> List<Frame> {
   var time = 0s
   List.filled_by(count, index => {
     message = schedule[index % schedule.size]
@@ -272,4 +272,100 @@ test "a gap of any length is found though the clocks are apart and jitter" {
 test "a gap just before the end isn't taken for a clock that jumped" {
   all = traffic(60).map(frame => Frame { ..frame, id: 1, payload: [] })
   expect_the_truth(all, all[..5] + all[58..], Limits { limit: 128, reorder: 8 })
+}
+
+type Wait = Int where 1 <= it <= 1200
+
+test "on any bus with a counter, a late start is all that's found" (
+  schedule: Schedule,
+  late: Wait,
+) {
+  counter = Message { id: 9, content: :counter, pause: :long }
+  others = schedule.map(message => Message { ..message, id: message.id % 9 })
+  all = scheduled(others + [counter], late + 300)
+  limits = Limits { limit: 256, reorder: 8 }
+  expect_the_truth(all, all[late..], limits)
+  expect_the_truth(all[late..], all, limits)
+}
+
+// `traffic`, with a frame every second.
+fn slow_traffic(count: Size) -> List<Frame> {
+  traffic(count).map(frame => Frame { ..frame, time: frame.time * 500 })
+}
+
+// Damages the payload of every frame whose line is a multiple of `period`.
+fn damaged(frames: [Frame], period: Int) -> List<Frame> {
+  frames.map(frame => if frame.line % period == 0 {
+    Frame { ..frame, payload: [0xEE] }
+  } else {
+    frame
+  })
+}
+
+test "a late start is found despite drops, damage and clocks that are a little apart" {
+  all = slow_traffic(900)
+  late = damaged(shifted(all[each(30, 100, 600)..], 0, each(0s, 50ms)), 23)
+    .filter(frame => frame.line % 29 != 0)
+  expect_the_truth(all, late, Limits { limit: 128, reorder: 4 })
+  expect_the_truth(late, all, Limits { limit: 128, reorder: 4 })
+}
+
+test "a counter that wraps during the wait doesn't end it early" {
+  all = slow_traffic(1400)
+    .map(frame => Frame { ..frame, payload: copy frame.payload.last_items(1) })
+  expect_the_truth(all, all[1000..], Limits { limit: 64, reorder: 4 })
+}
+
+test "a late start is found if an identifier's constant pages outnumber its changing one" {
+  all = slow_traffic(900).map(frame => Frame { ..frame, id: 1 })
+  expect_the_truth(all, all[600..], Limits { limit: 128, reorder: 4 })
+}
+
+// The clocks' offset at the first pair.
+fn first_offset(a: [Frame], b: [Frame]) -> Duration? {
+  align(a, b, Limits { limit: 64, reorder: 4 })
+    .filter_map(outcome => if outcome is :matched(pair) { pair.offset() } else { none })
+    .first()
+}
+
+test "a start is late up to an hour, and beyond that the clocks are apart" {
+  all = slow_traffic(3700)
+  expect first_offset(all, all[3600..]) == 0s and first_offset(all[3600..], all) == 0s
+  expect first_offset(all, shifted(all[3600..], 0, 1us)) == 1h + 1us
+  expect first_offset(shifted(all[3600..], 0, 1us), all) == -1h - 1us
+}
+
+test "if no payload changes, first frames over ten seconds apart are from clocks that are" {
+  all = slow_traffic(400).map(frame => Frame { ..frame, payload: [] })
+  late = each(12, 30, 300)
+  expect first_offset(all, all[late..]) == 1s * late
+}
+
+test "openings of the same traffic aren't taken for a late start, whatever their flaws" {
+  plain = traffic(600)
+  all = if each(true, false) { plain } else { plain.map(frame => Frame { ..frame, payload: [] }) }
+  flawed = match each(0..5) {
+    0 => all
+    1 => damaged(all, 5)
+    2 => damaged(all, 4).filter(frame => frame.line % 17 != 0)
+    3 => all[..40] + all[400..]
+    else => all[..100]
+  }
+
+  apart = shifted(flawed, 0, each(11s, 30m))
+  expect_the_truth(all, apart, Limits { limit: 256, reorder: 4 })
+  expect_the_truth(apart, all, Limits { limit: 256, reorder: 4 })
+}
+
+test "nor are they if the clocks are apart and one starts a little late, drifts or is set right" {
+  all = traffic(600)
+  apart = shifted(all, 0, 30s)
+  other = match each(0..3) {
+    0 => apart[each(1, 7, 60)..]
+    1 => apart.map(frame => Frame { ..frame, time: frame.time * 101 / 100 })
+    else => shifted(apart, 100, -30s)
+  }
+
+  expect_the_truth(all, other, Limits { limit: 256, reorder: 4 })
+  expect_the_truth(other, all, Limits { limit: 256, reorder: 4 })
 }
