@@ -1,22 +1,18 @@
 # Notes
 
 ## Open questions about the spec
-- **What is a frame's position?** If it were the plain count of a logger's frames, a few drops would
-  put the two streams further apart than the reorder distance for the rest of the run. So a
-  position leaves out the frames of that stream that have already been reported as missing from the
-  other. Until the first such report, it is the plain count.
-- **What if a logger stays alive but prints nothing?** The spec says that the faster logger is held
-  back and loses no frames, so the tool waits, however long that takes. It says so on standard
-  error after 5 s.
-- **Which repeat of a frame is the same frame?** The spec doesn't say what makes two frames match,
-  and some streams can be read two ways. The choices are under "Pairing" below.
+- **Is it a late start if the late logger's opening also turns up earlier in the other's frames?**
+  With a counter that wraps, that looks just like clocks that are apart. It's taken for the clocks if
+  it turns up in the first window, or at any time if the first frames are within ten seconds, unless
+  the first window has the exact timestamps too. In a longer wait, later repeats are ignored. So
+  separate clocks that are seconds apart can't be found after a wait that's longer than the window.
 
 ## Rules that must always hold
 1. No frame is matched twice.
 2. No frame vanishes: by the time it leaves the window, it has been either matched or reported as
    missing from the other logger, and never both.
 3. Two frames are matched only if they have the same identifier, and their positions are no further
-   apart than the reorder distance.
+   apart than the reorder distance. A position leaves out frames already reported as missing.
 4. The window never holds more than its limit of frames from either logger, and memory doesn't grow
    with the length of the run.
 5. The faster logger is held back, and none of its frames are discarded. The two are never both
@@ -25,7 +21,8 @@
    beyond the tolerance.
 7. The report depends on what the loggers print, and not on which of them is faster.
 8. If the loggers print identical lines with rising timestamps, except that one lacks a single run
-   of frames, at most half a window long, the findings are exactly that run.
+   of frames, at most half a window long, the findings are exactly that run. At the start, the
+   limits on a late start in README.md apply.
 
 ## Other rules
 
@@ -40,10 +37,13 @@
 - The clocks may start anywhere, drift and jump. If a gap in one stream looks the same as a jump of
   its clock, as when no payload ever changes, it's taken for a gap. A jump may also be missed in a
   window of only a few dozen frames, or if more than about 1 payload in 16 is damaged.
+- A logger's opening is its first window of frames. Openings are different traffic if, paired as
+  well as they can be, the identifiers whose payloads change mostly disagree. A payload that differs
+  between the loggers, but changes in neither opening, doesn't count. Nor may a few frames be enough.
 - A frame is settled once 18 frames from it on have come from both loggers (twice `--reorder` plus
-  2, and at least 16, if the window allows). After a gap, or while the offset is in doubt, that can
-  take a full window. So on a bus that goes quiet, the last few frames wait for more traffic or for
-  the end.
+  2, and at least 16, if the window allows). After a gap, or while the offset is in doubt, as when
+  the first frames are between ten seconds and an hour apart, that can take a full window. So on a
+  bus that goes quiet, the last few frames wait for more traffic or for the end.
 
 ### The report
 - Lines come in the order that frames are settled, which can differ a little from the order of time.
@@ -62,6 +62,8 @@
 
 ### The loggers
 - Each runs under `sh -c`, with no input, and shares the tool's standard error.
+- One that stays alive but prints nothing is waited for, however long that takes. After 5 s of
+  holding the other back, standard error says so.
 - If one exits with 0, the other runs on, and its later frames are reported as only its own. If one
   fails, the other is stopped once the failed one's frames have been settled.
 - A process that a logger leaves running is killed, and that counts as a failure.

@@ -28,6 +28,13 @@ The run lasts until both loggers end, or until Ctrl-C, which stops them, settles
 frames and prints the summary. The exit code is 0 if they agree, 1 if they don't, and 2 if there was
 trouble, such as a logger that failed or a line that isn't a frame.
 
+## Loggers that start at different moments
+If the loggers share a clock, either may start up to an hour late, and the frames that it missed are
+reported as only the other's. That takes payloads that change within the first window of frames, to
+show that the two openings aren't the same traffic. Where the openings can be read either way, as
+when no payload changes, first frames that are over ten seconds apart are taken for clocks that are
+apart. First frames that are over an hour apart always are.
+
 ## What's proved
 - The window never holds more than its limit of frames from either logger.
 - Each frame that enters the window is still in it, or was matched, or was given up as missing, and
@@ -40,7 +47,8 @@ trouble, such as a logger that failed or a line that isn't a frame.
 
 ## What's only tested
 - That the *right* frames are paired. Traffic repeats, so this is a judgment from payloads and
-  timestamps (see NOTES.md). It's tested on streams with known drops, swaps, damage and clock jumps.
+  timestamps (see NOTES.md). It's tested on streams with known drops, swaps, damage and clock jumps,
+  and on generated buses with a gap or a late start.
 - Reading lines, passing them to the window, holding a logger back, printing the findings, and
   stopping. Simulated runs with faults check the window's limit and the match-once rule at each step.
 - That the findings don't depend on which logger is faster.

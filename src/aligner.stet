@@ -1,6 +1,7 @@
 // Aligns two streams of frames, one decision at a time. It uses no ports.
 import ./frame { Frame, Pair, Side }
 import ./gauge { Gauge, LastTimes }
+import ./opening { Reading }
 import ./pairing { Move, View }
 import ./resync
 import ./window { Limits, Window }
@@ -8,18 +9,15 @@ import ./window { Limits, Window }
 // What became of a frame. `only` has the logger that saw it.
 pub type Outcome = matched(Pair) | only(Side, Frame)
 
-// The loggers start together, so first frames that are further apart than this are from clocks
-// that count from different moments.
-const max_start_gap = 10s
-
 pub type Aligner {
   pub readonly window: Window,
   tolerance: Duration,
   last_times: LastTimes = [none, none],
   // The clocks' offsets at the latest five pairs. Their median follows drift, but not a stray one.
   offsets: [Duration; 5]? = none,
-  has_matched: Bool = false,
-  // How deep a search for a new offset has got, while it waits for more frames.
+  // How the first frames were read, until a pair has been matched.
+  start: Reading? = none,
+  // How deep a search for the first offset or a new one has got, while it waits for more frames.
   search_depth: Size = 0,
   // How many moves to make before the next search, counting the one that the last search was for.
   moves_until_search: Size = 0,
@@ -53,9 +51,17 @@ pub fn Aligner.next(edit self) -> Outcome? {
       and @window.missing(side) == old @window.missing(side) + missed_by(result, side)
   }
 
-  depth = lookahead(@window.limits)
-  if not @window.shows(depth) { return none }
-  if @offsets is none { @offsets = [first_guess(@window); 5] }
+  if @offsets is none { @begin(try @read_opening()) }
+  @step()
+}
+
+fn Aligner.begin(edit self, start: Reading) {
+  @start = start
+  @offsets = [start.offset(); 5]
+}
+
+// Settles a frame or a pair, once there is an offset to go by.
+fn Aligner.step(edit self) -> Outcome? {
   var (move, is_certain) = try @choose()
   if @moves_until_search == 0 and not is_certain {
     offset = try @search()
@@ -94,10 +100,38 @@ fn Aligner.offset(self) -> Duration {
   (@offsets else panic("the offset was guessed before the first move")).sorted()[2]
 }
 
-fn first_guess(window: Window) -> Duration {
-  a = window.get(:a, 0) else return 0s
-  b = window.get(:b, 0) else return 0s
-  if (b.time - a.time).abs() > max_start_gap { b.time - a.time } else { 0s }
+// Looks ever deeper at the first frames. Returns none if that takes more of them.
+fn Aligner.read_opening(edit self) -> Reading? {
+  var depth = max(@search_depth, lookahead(@window.limits))
+  while @window.shows(depth) {
+    view = @view(depth, 0s)
+    if opening.read(view, guess => rehearse(view, @tolerance, guess)) is some(reading) {
+      @search_depth = 0
+      return reading
+    }
+
+    depth = min(2 * depth, @window.limits.limit)
+  }
+
+  @search_depth = depth
+  none
+}
+
+// What would become of the frames in view, if no more came.
+fn rehearse(view: View, tolerance: Duration, start: Reading) -> List<Outcome> {
+  var aligner = Aligner.new(view.window.limits, tolerance), outcomes = List<Outcome>()
+  for side in Side.all {
+    for frame in view.frames(side) {
+      if not aligner.window.awaits(side) { panic("the frames came from a window of this size") }
+      aligner.add(side, frame)
+    }
+
+    aligner.end(side)
+  }
+
+  aligner.begin(start)
+  while aligner.step() is some(outcome) { outcomes.push(outcome) }
+  outcomes
 }
 
 // Looks as deep as it takes to choose a move, and says whether it's certain. Returns none if that
@@ -120,7 +154,7 @@ fn Aligner.choose(self) -> (Move, Bool)? {
 fn Aligner.search(edit self) -> Duration? {
   var depth = max(@search_depth, lookahead(@window.limits))
   while @window.shows(depth) {
-    if resync.search(@view(depth, @offset()), @has_matched) is some(offset) {
+    if resync.search(@view(depth, @offset()), @start) is some(offset) {
       // Resting after a deep search keeps the cost for each frame the same in any size of window.
       @moves_until_search = 1 + max(depth - 32, 0) / 8
       @search_depth = 0
@@ -142,7 +176,7 @@ fn Aligner.make(edit self, move: Move) -> Outcome {
       pair = @window.take_pair(index_a, index_b)
       @last_times = [pair.a.time, pair.b.time]
       @offsets = @offsets.map(last => [last[1], last[2], last[3], last[4], pair.offset()])
-      @has_matched = true
+      @start = none
       :matched(pair)
     }
     :give_up(side) => {

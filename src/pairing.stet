@@ -19,6 +19,18 @@ pub data View { window: read Window, depth: Size, gauge: Gauge }
 
 pub fn View.size(self, side: Side) -> Size { min(@depth, @window.size(side)) }
 
+// The unmatched frames among a side's first `count` slots.
+pub fn View.first_frames(self, side: Side, count: Size) -> List<read Frame> {
+  var frames = List<read Frame>()
+  for index in 0..min(count, @size(side)) {
+    if @window.get(side, index) is some(frame) { frames.push(frame) }
+  }
+
+  frames
+}
+
+pub fn View.frames(self, side: Side) -> List<read Frame> { @first_frames(side, @depth) }
+
 // Whether the view has the rest of a logger's stream, given that the window `shows` its depth.
 pub fn View.is_whole(self, side: Side) -> Bool { @window.size(side) < @depth }
 
@@ -92,7 +104,18 @@ pub fn View.confirm(self, move: Move, last: LastTimes) -> Move? {
     if @window.get(side, 0) is not none and @skipped(side) is not none { return :give_up(side) }
   }
 
-  if is_informed or @is_deepest() { move } else { none }
+  if is_informed { return move }
+  if not @is_deepest() { return none }
+
+  // The window is full, but giving up on a frame that has no partner makes room to see further.
+  if move is :pair(index_a, index_b) and index_a != index_b {
+    side = if index_a > index_b { Side.a } else { Side.b }
+    if @window.get(side, 0) is not none and @partner_of_first(side) is none {
+      return :give_up(side)
+    }
+  }
+
+  move
 }
 
 // Whether the other side has got as far as the time of the frame at an index, or never will.

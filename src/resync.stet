@@ -4,34 +4,50 @@
 // itself enough for a wrong offset to fit many of them. So a new offset needs good evidence.
 import ./frame { Frame, Side }
 import ./gauge { Gauge }
+import ./opening { Reading }
 import ./pairing { View }
 
 // How many of a side's oldest frames an offset is tried on.
 const max_samples = 32
 
+// How deep a view has to be for other offsets to be tried, if it can get that deep.
+pub const min_depth = 2 * max_samples
+
 // How many offsets to try, of each kind.
 const max_candidates = 8
 
-// Returns the offset to go on with, or none if that takes a deeper view. `is_established` says
-// whether the one in use has ever matched a frame.
-pub fn search(view: View, is_established: Bool) -> Duration? {
+// Returns the offset to go on with, or none if that takes a deeper view. `start` is how the first
+// frames were read, if no pair has been matched since.
+pub fn search(view: View, start: Reading?) -> Duration? {
   // The deepest view always gets an answer, so the search never waits for what can't come.
   claim if view.depth >= view.window.limits.limit { result is not none }
 
-  current = fit(view, view.gauge.offset)
-  if Side.all.any(side => view.size(side) == 0) { return current.offset }
+  if Side.all.any(side => view.size(side) == 0) { return view.gauge.offset }
+
+  // After a long wait, another offset can only be judged once the earlier logger has caught up.
+  if start is some(reading) and reading.is_long_wait() and not overlaps(view) {
+    return if view.is_deepest() { view.gauge.offset } else { none }
+  }
+
+  (a, b) = (fit_of_side(view, :a), fit_of_side(view, :b))
+  current = better(a, b)
   if current.is_convincing() and 2 * current.on_time > current.samples { return current.offset }
 
   // A side that ends soon after a gap has too few samples to outweigh the frames that it dropped.
-  if Side.all.any(side => fit_of_side(view, side).is_perfect()) { return current.offset }
+  if a.is_perfect() or b.is_perfect() { return current.offset }
   is_deepest = view.is_deepest()
-  if view.depth < 2 * max_samples and not is_deepest { return none }
+  if view.depth < min_depth and not is_deepest { return none }
 
   // Until the two sides overlap in time, dropped frames would explain everything. They can't
-  // overlap any better once both have ended.
-  is_refuted = overlaps(view)
-    or view.has_both_ends()
-    or (not is_established and Side.all.any(side => view.is_whole(side)))
+  // overlap any better once both have ended, but a late start accounts for that.
+  is_established = start is none
+  is_cut_short = match start {
+    none => view.has_both_ends()
+    some(:guess(_)) => Side.all.any(side => view.is_whole(side))
+    some(:late(_)) => false
+  }
+
+  is_refuted = overlaps(view) or is_cut_short
   if not is_refuted and not is_deepest { return none }
   offsets = if is_refuted {
     offsets_of(landmarks(view)) + offsets_of_first_frames(view)
@@ -81,7 +97,10 @@ fn Fit.is_far_better_than(self, other: Fit) -> Bool {
 // Either side's samples may be frames that the other dropped, so this takes the better side.
 fn fit(view: View, offset: Duration) -> Fit {
   shifted = View { ..view, gauge: Gauge { ..view.gauge, offset } }
-  (a, b) = (fit_of_side(shifted, :a), fit_of_side(shifted, :b))
+  better(fit_of_side(shifted, :a), fit_of_side(shifted, :b))
+}
+
+fn better(a: Fit, b: Fit) -> Fit {
   if a.points() >= b.points() { a } else { b }
 }
 
@@ -104,17 +123,7 @@ fn fit_of_side(view: View, side: Side) -> Fit {
 
 // These come from the front half of the view, which leaves room for their partners.
 fn samples(view: View, side: Side) -> List<read Frame> {
-  frames_of(view, side, min(max_samples, view.depth.ceil_div(2)))
-}
-
-// The unmatched frames among a side's first `count` slots.
-fn frames_of(view: View, side: Side, count: Size) -> List<read Frame> {
-  var frames = List<read Frame>()
-  for index in 0..min(count, view.size(side)) {
-    if view.window.get(side, index) is some(frame) { frames.push(frame) }
-  }
-
-  frames
+  view.first_frames(side, min(max_samples, view.depth.ceil_div(2)))
 }
 
 // Whether each side has reached the time of the other's samples.
@@ -122,18 +131,17 @@ fn overlaps(view: View) -> Bool {
   Side.all.all(side => {
     sample = samples(view, side).last() else return false
     time = view.gauge.time_of(side, sample.time)
-    frames_of(view, side.other(), view.depth)
-      .any(frame => view.gauge.time_of(side.other(), frame.time) >= time)
+    view.frames(side.other()).any(frame => view.gauge.time_of(side.other(), frame.time) >= time)
   })
 }
 
 // A frame that each side has just once, which is probably the same frame. If its identifier also
 // comes with other payloads, it isn't merely a constant frame with a long period.
-data Landmark { offset: Duration, is_changing: Bool }
+pub data Landmark { offset: Duration, is_changing: Bool }
 
-fn landmarks(view: View) -> List<Landmark> {
+pub fn landmarks(view: View) -> List<Landmark> {
   var counts = Map<u32, Int>()
-  for frame in frames_of(view, :a, view.depth) { counts.increment(frame.id) }
+  for frame in view.frames(:a) { counts.increment(frame.id) }
 
   times_b = unique_times(view, :b)
   unique_times(view, :a).filter_map((content, time) => {
@@ -145,7 +153,7 @@ fn landmarks(view: View) -> List<Landmark> {
 // The time of each identifier and payload, or none if it's there more than once.
 fn unique_times(view: View, side: Side) -> Map<(u32, List<u8>), Duration?> {
   var times = Map<(u32, List<u8>), Duration?>()
-  for frame in frames_of(view, side, view.depth) {
+  for frame in view.frames(side) {
     content = (frame.id, frame.payload)
     times[content] = if times.has(content) { none } else { frame.time }
   }
@@ -169,8 +177,8 @@ fn offsets_despite_gap(view: View, is_established: Bool) -> List<Duration> {
 fn offsets_of_first_frames(view: View) -> List<Duration> {
   var offsets = List<Duration>()
   for side in Side.all {
-    others = frames_of(view, side.other(), view.depth)
-    for own in frames_of(view, side, max_candidates / 2) {
+    others = view.frames(side.other())
+    for own in view.first_frames(side, max_candidates / 2) {
       other =
         others.first_where(each => each.id == own.id and each.payload == own.payload) else continue
       offsets.push(if side is :a { other.time - own.time } else { own.time - other.time })
