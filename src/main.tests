@@ -185,3 +185,27 @@ test "nor is it on a slow bus, whether or not the window spans the wait" {
   (count, step, late, options) = each((120, 500ms, 24, ""), (320, 5s, 120, " --window 64"))
   expect_only(bus(0, count, step), 0, late, options)
 }
+
+const out_of_step = "busdiff: many payloads differ, so the loggers may not be lined up."
+  + " A larger --window may help\n"
+
+// The bus from frame 2,000 on, by a clock that counts from there.
+fn restarted_bus(to: Int) -> List<Frame> {
+  List.filled_by(to - 2000, index => bus_frame(2000 + index, 1ms * index))
+}
+
+test "a run that's out of step gets one warning, while the loggers are still running" {
+  with_loggers(live(text_of(bus(0, 4500))), live(text_of(restarted_bus(6500))), () => {
+    process = start_command("a b")
+    wait(1s)
+    expect process.stderr() == out_of_step and process.exit_code() is none
+  })
+}
+
+test "a window that spans the head start and 32 frames more lines the loggers up" {
+  with_loggers(prints(text_of(bus(0, 4500))), prints(text_of(restarted_bus(4500))), () => {
+    result = run_command("a b --window 2032")
+    expect result.stdout.contains("matched=2500 differs=0 only-A=2000 only-B=0")
+    expect result.stderr == ""
+  })
+}
