@@ -209,3 +209,47 @@ test "a window that spans the head start and 32 frames more lines the loggers up
     expect result.stderr == ""
   })
 }
+
+// Runs the bus against a copy that lacks the first `lacked` frames, and has damage in the pairs
+// that `damage` picks, counting from 0. Expects `count` warnings, and just the findings that are
+// due.
+fn expect_warnings(count: Int, lacked: Int, pairs: Int, damage: fn(Int) -> Bool) {
+  all = bus(0, lacked + pairs)
+  var flawed = copy all[lacked..], differing = 0
+  for index in 0..pairs {
+    if damage(index) {
+      flawed[index].payload = [0xFF, 0xFF]
+      differing += 1
+    }
+  }
+
+  with_loggers(prints(text_of(all)), prints(text_of(flawed)), () => {
+    result = run_command("a b")
+    expect result.stderr == out_of_step.repeat(count) and result.exit_code == 1
+    expect result.stdout.lines().size == lacked + differing + 2
+    expect result.stdout.contains("matched={pairs} differs={differing} only-A={lacked} only-B=0")
+  })
+}
+
+test "the 101st differing pair of a block gives the warning, and nothing else changes" {
+  pairs = each(300, 303)
+  expect_warnings(if pairs == 303 { 1 } else { 0 }, 0, pairs, index => index % 3 == 2)
+}
+
+test "100 in every block give none, though they come together where two blocks meet" {
+  expect_warnings(0, each(0, 50), 3000, index => if index < 2000 {
+    800 <= index < 1200 and index % 2 == 1
+  } else {
+    index % 10 == 0
+  })
+}
+
+test "any block can give it, from its first pair to its last, and only one does" {
+  blocks = each([0, 0], [1, 1], [1, 2])
+  expect_warnings(
+    1,
+    50,
+    3000,
+    index => blocks.has(index / 1000) and (index % 10 == 0 or index % 1000 == 999),
+  )
+}
