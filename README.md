@@ -35,6 +35,15 @@ show that the two openings aren't the same traffic. Where the openings can be re
 when no payload changes, first frames that are over ten seconds apart are taken for clocks that are
 apart. First frames that are over an hour apart always are.
 
+If the loggers have separate clocks, `--window` has to be at least the number of frames that one
+prints before the other starts, plus 32. For a head start of 2 s on a bus with 1,000 frames a second,
+that's 2032. With less, the whole run may be paired out of step, and so it may in any window if
+fewer than about a quarter of the frames have payloads that change.
+
+Matched pairs are counted in blocks of 1,000. As soon as 101 of one block have differing payloads,
+standard error says that the loggers may not be lined up, and that a larger `--window` may help.
+That's said once in a run, and changes neither the report nor the exit code.
+
 ## What's proved
 - The window never holds more than its limit of frames from either logger.
 - Each frame that enters the window is still in it, or was matched, or was given up as missing, and
@@ -51,6 +60,7 @@ apart. First frames that are over an hour apart always are.
   and on generated buses with a gap or a late start.
 - Reading lines, passing them to the window, holding a logger back, printing the findings, and
   stopping. Simulated runs with faults check the window's limit and the match-once rule at each step.
+- When the warning about loggers that aren't lined up is given.
 - That the findings don't depend on which logger is faster.
 - That memory stays bounded. Three hours of a bus at 4,000 frames a second took 51 s and under
   14 MB when it was measured, and test/live.py runs 20 minutes' worth.

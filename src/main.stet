@@ -36,6 +36,7 @@ type Printer { report: Report, had_trouble: Bool = false }
 
 fn Printer.print(edit self, events: [Event]) {
   var lines = ""
+  has_warned = @report.seems_out_of_step
   for event in events {
     match event {
       :entered(_, _) => {}
@@ -49,6 +50,13 @@ fn Printer.print(edit self, events: [Event]) {
           + " so logger {side.other().label} is being held back"
       )
     }
+  }
+
+  if @report.seems_out_of_step and not has_warned {
+    io.print_error(
+      "busdiff: many payloads differ, so the loggers may not be lined up."
+        + " A larger --window may help"
+    )
   }
 
   // These frames have left the window, so a signal mustn't cut their lines short.

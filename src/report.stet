@@ -10,6 +10,11 @@ pub type Finding =
   // The offset between the clocks has moved. This has what it was before.
   | drift(Pair, Duration)
 
+// Pairs are counted in blocks of this many. If more than `max_differing` of a block have payloads
+// that differ, then the frames are probably being paired with the wrong repeats.
+const block_size = 1000
+const max_differing = 100
+
 pub type Report {
   tolerance: Duration,
   // The clocks' offset at the first pair, or at the latest one that was reported as drift.
@@ -19,6 +24,9 @@ pub type Report {
   differing: Size = 0,
   drifts: Size = 0,
   only: [Size; 2] = [0, 0],
+  differing_in_block: Size = 0,
+  // Whether any block so far has had too many differing pairs.
+  pub readonly seems_out_of_step: Bool = false,
 }
 
 data Offsets { first: Duration, last: Duration, lowest: Duration, highest: Duration }
@@ -62,9 +70,12 @@ pub fn Report.add(edit self, outcome: Outcome) -> List<Finding> {
 
 fn Report.add_pair(edit self, pair: Pair) -> List<Finding> {
   var findings = List<Finding>()
+  if @matched % block_size == 0 { @differing_in_block = 0 }
   @matched += 1
   if pair.a.payload != pair.b.payload {
     @differing += 1
+    @differing_in_block += 1
+    if @differing_in_block > max_differing { @seems_out_of_step = true }
     findings.push(:differs(pair))
   }
 
