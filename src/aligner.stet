@@ -40,9 +40,7 @@ pub fn Aligner.end(edit self, side: Side) { @window.end(side) }
 // Settles a frame or a pair. Returns none if that takes more frames, or if there are none left.
 pub fn Aligner.next(edit self) -> Outcome? {
   // It never waits for a logger that's held back or has ended, so the run can't get stuck.
-  claim if result is none {
-    @window.awaits(:a) or @window.awaits(:b) or (@window.size(:a) == 0 and @window.size(:b) == 0)
-  }
+  claim if result is none { can_wait(@window) }
 
   // Frames leave the window only as the result says.
   claim every side: Side {
@@ -62,6 +60,8 @@ fn Aligner.begin(edit self, start: Reading) {
 
 // Settles a frame or a pair, once there is an offset to go by.
 fn Aligner.step(edit self) -> Outcome? {
+  claim if result is none { can_wait(@window) }
+
   var (move, is_certain) = try @choose()
   if @moves_until_search == 0 and not is_certain {
     offset = try @search()
@@ -73,6 +73,11 @@ fn Aligner.step(edit self) -> Outcome? {
 
   if @moves_until_search > 0 { @moves_until_search -= 1 }
   @make(move)
+}
+
+// A running logger has room in the window, or there's nothing to settle.
+spec fn can_wait(window: Window) -> Bool {
+  window.awaits(:a) or window.awaits(:b) or (window.size(:a) == 0 and window.size(:b) == 0)
 }
 
 spec fn matched_by(outcome: Outcome?, side: Side) -> [Frame] {
@@ -137,6 +142,8 @@ fn rehearse(view: View, tolerance: Duration, start: Reading) -> List<Outcome> {
 // Looks as deep as it takes to choose a move, and says whether it's certain. Returns none if that
 // takes more frames, or if there are none left.
 fn Aligner.choose(self) -> (Move, Bool)? {
+  claim if result is none { can_wait(@window) }
+
   var depth = lookahead(@window.limits)
   while @window.shows(depth) {
     view = @view(depth, @offset())
