@@ -1,7 +1,7 @@
 // These tests run the real main on a simulated machine, with scripted loggers named a and b.
 import exec { Script }
 import server/scenarios { CommandResult, run_command, start_command, wait }
-import ./frame { Frame, Side, seconds_text }
+import ./frame { Frame, Pair, Side, seconds_text }
 import ./report { Finding }
 
 with scenarios
@@ -135,20 +135,20 @@ test "a reader that goes away ends the run" {
   })
 }
 
-// Frame `number` of a bus with ten identifiers, of which every other one counts.
-fn bus_frame(number: Int, time: Duration) -> Frame {
-  count = if number % 2 == 0 { 0 } else { number / 10 }
+// Frame `number` of a bus with `ids` identifiers, of which every other one counts.
+fn bus_frame(number: Int, time: Duration, ids: Int = 10) -> Frame {
+  count = if number % 2 == 0 { 0 } else { number / ids }
   Frame {
     line: number + 1,
     time,
-    id: u32(0x100 + number % 10),
+    id: u32(0x100 + number % ids),
     payload: [u8(count / 256), u8(count % 256)],
   }
 }
 
 // That bus's frames with these numbers, `step` apart.
-fn bus(from: Int, to: Int, step: Duration = 1ms) -> List<Frame> {
-  List.filled_by(to - from, index => bus_frame(from + index, step * (from + index)))
+fn bus(from: Int, to: Int, step: Duration = 1ms, ids: Int = 10) -> List<Frame> {
+  List.filled_by(to - from, index => bus_frame(from + index, step * (from + index), ids))
 }
 
 fn text_of(seen: [Frame]) -> Text {
@@ -183,7 +183,31 @@ test "a start more than ten seconds late isn't blamed on payloads and clocks" {
 
 test "nor is it on a slow bus, whether or not the window spans the wait" {
   (count, step, late, options) = each((120, 500ms, 24, ""), (320, 5s, 120, " --window 64"))
-  expect_only(bus(0, count, step), 0, late, options)
+  expect_only(bus(0, count, step, ids: each(4, 10)), 0, late, options)
+}
+
+test "clocks that are apart are still only that, with constant payloads or damaged ones" {
+  (is_constant, count, seconds, differing) = each((true, 200, 30, 0), (false, 100, 86400, 20))
+  a = bus(0, count, 10ms, ids: 4)
+    .map(one => if is_constant { Frame { ..one, payload: [0, 0] } } else { one })
+  var b = copy a
+  for edit one in b {
+    one.time += 1s * seconds
+    if not is_constant and one.line % 5 == 0 { one.payload = [0xFF, 0xFF] }
+  }
+
+  var expected = "offset id=100 A:1@0.000000 B:1@{seconds}.000000 offset=+{seconds}.000000\n"
+  for index in 0..differing {
+    expected.add(Finding.differs(Pair { a: a[5 * index + 4], b: b[5 * index + 4] }).line())
+  }
+
+  apart = "+{seconds}.000000"
+  expected.add("summary matched={count} differs={differing} only-A=0 only-B=0 drift=0\n")
+  expected.add("clocks first={apart} last={apart} min={apart} max={apart}\n")
+  with_loggers(prints(text_of(a)), prints(text_of(b)), () => {
+    expect run_command("a b --window 64")
+      == CommandResult { exit_code: if is_constant { 0 } else { 1 }, stdout: expected }
+  })
 }
 
 const out_of_step = "busdiff: many payloads differ, so the loggers may not be lined up."

@@ -154,3 +154,17 @@ test "the outcomes don't depend on the pace" (
   expect outcomes(limits, paces[0].script(text_a), paces[1].script(text_b))
     == outcomes(limits, script(text_a, 1 << 16, 0s), script(text_b, 1 << 16, 0s))
 }
+
+test "nor do they if one logger starts late" (
+  early: Samples,
+  rest: Samples,
+  paces: [Pacing; 2],
+  reorder: Small,
+  room: Room,
+) {
+  limits = Limits { limit: reorder + room, reorder }
+  text_a = text_of(early + rest)
+  text_b = text_a[text_of(early).size..]
+  expect outcomes(limits, paces[0].script(text_a), paces[1].script(text_b))
+    == outcomes(limits, script(text_a, 1 << 16, 0s), script(text_b, 1 << 16, 0s))
+}

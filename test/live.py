@@ -1,5 +1,5 @@
 #!/usr/bin/env python3
-"""Runs the built program, $PROGRAM, on real processes: back pressure, memory and signals."""
+"""Runs the built program, $PROGRAM, on real processes: back pressure, memory, long waits and signals."""
 import os
 import signal
 import subprocess
@@ -13,6 +13,14 @@ def logger(count, drop_every=0):
     return (
         f"awk 'BEGIN {{ for (i = 1; i <= {count}; i++) if (!{drop_every} || i % {drop_every or 1})"
         ' printf "%.6f %X %04X\\n", i / 4000, i % 40, i % 4 ? 0 : i % 65536 }\''
+    )
+
+
+def bus(first, end, epoch=0):
+    """A command that prints a frame each millisecond. Its counters wrap every 11 minutes."""
+    return (
+        f"awk 'BEGIN {{ for (n = {first}; n < {end}; n++) printf \"%.6f %X %04X\\n\","
+        f" (n - {epoch}) / 1000, 256 + n % 10, n % 2 ? int(n / 10) % 65536 : 0 }}'"
     )
 
 
@@ -53,6 +61,20 @@ def memory_stays_bounded():
     assert memory < 50, f"{memory} MiB"
 
 
+def late_start_is_found():
+    for late in (11_000, 3_600_000):
+        code, summary, memory = finish(start(bus(0, late + 19_000), bus(late, late + 19_000)))
+        assert code == 1 and open("err").read() == "", code
+        assert summary == [f"summary matched=19000 differs=0 only-A={late} only-B=0 drift=0"], summary
+        assert memory < 50, f"{memory} MiB"
+
+
+def run_out_of_step_is_warned_of_once():
+    code, summary, _ = finish(start(bus(0, 30_000), bus(2000, 30_000, epoch=2000)))
+    assert (code, summary) == (1, ["summary matched=28000 differs=14000 only-A=2000 only-B=0 drift=0"])
+    assert open("err").read().count("--window") == 1
+
+
 def endless_line_is_skipped():
     code, summary, memory = finish(start("head -c 200000000 /dev/zero; echo; echo 1 A", "echo 1 A"))
     assert (code, summary) == (2, ["summary matched=1 differs=0 only-A=0 only-B=0 drift=0"])
@@ -72,5 +94,7 @@ def interrupt_ends_the_loggers():
 
 faster_logger_is_held_back()
 memory_stays_bounded()
+late_start_is_found()
+run_out_of_step_is_warned_of_once()
 endless_line_is_skipped()
 interrupt_ends_the_loggers()
