@@ -2,10 +2,12 @@
 
 ## Open questions about the spec
 - **Is it a late start if the late logger's opening also turns up earlier in the other's frames?**
-  With a counter that wraps, that looks just like clocks that are apart. It's taken for the clocks if
-  it turns up in the first window, or at any time if the first frames are within ten seconds, unless
-  the first window has the exact timestamps too. In a longer wait, later repeats are ignored. So
-  separate clocks that are seconds apart can't be found after a wait that's longer than the window.
+  With a counter that wraps, that looks just like clocks that are apart, so these are choices:
+  - If it turns up in the first window, it's taken for the clocks, unless that window also has it
+    with the very same timestamps.
+  - If it turns up later, and the first frames are within ten seconds, it's taken for the clocks.
+  - If it turns up later in a longer wait, it's ignored, and the start is late. So separate clocks
+    aren't found after such a wait, if they're further apart than a window of frames covers.
 
 ## Rules that must always hold
 1. No frame is matched twice.
@@ -39,7 +41,8 @@
   window of only a few dozen frames, or if more than about 1 payload in 16 is damaged.
 - A logger's opening is its first window of frames. Openings are different traffic if, paired as
   well as they can be, the identifiers whose payloads change mostly disagree. A payload that differs
-  between the loggers, but changes in neither opening, doesn't count. Nor may a few frames be enough.
+  between the loggers, but changes in neither opening, doesn't count. If an identifier comes only
+  a few times in an opening, that may be too little to tell.
 - A frame is settled once 18 frames from it on have come from both loggers (twice `--reorder` plus
   2, and at least 16, if the window allows). After a gap, or while the offset is in doubt, as when
   the first frames are between ten seconds and an hour apart, that can take a full window. So on a

@@ -36,9 +36,9 @@ when no payload changes, first frames that are over ten seconds apart are taken 
 apart. First frames that are over an hour apart always are.
 
 If the loggers have separate clocks, `--window` has to be at least the number of frames that one
-prints before the other starts, plus 32. For a head start of 2 s on a bus with 1,000 frames a second,
-that's 2032. With less, the whole run may be paired out of step, and so it may in any window if
-fewer than about a quarter of the frames have payloads that change.
+prints before the other starts, plus 32. For a head start of 2 s on a bus with 1,000 frames a
+second, that's 2032. With less, the whole run may be paired out of step. That can also happen in any
+window if fewer than about a quarter of the frames have payloads that change.
 
 Matched pairs are counted in blocks of 1,000. As soon as 101 of one block have differing payloads,
 standard error says that the loggers may not be lined up, and that a larger `--window` may help.
