@@ -31,29 +31,28 @@ pub type Report {
 
 data Offsets { first: Duration, last: Duration, lowest: Duration, highest: Duration }
 
-pub fn Report.new(tolerance: Duration) -> Report { Report { tolerance } }
+pub fn Report.new(tolerance: Duration) -> Report {
+  claim result.tolerance == tolerance and result.baseline is none
+
+  Report { tolerance }
+}
 
 // Counts an outcome, and returns what there is to say about it.
 pub fn Report.add(edit self, outcome: Outcome) -> List<Finding> {
   claim if outcome is :only(side, frame) { result == [Finding.only(side, frame)] }
   claim if outcome is :matched(pair) {
-    result.has(:differs(pair)) == (pair.a.payload != pair.b.payload)
+    result == payload_findings(pair) + clock_findings(pair, old @baseline, @tolerance)
   }
 
   // Drift is measured from the last report of it, so it can't creep by in small steps.
-  claim if outcome is :matched(pair) and old @baseline is some(before) {
-    if (pair.b.time - pair.a.time - before).abs() > @tolerance {
-      result.has(:drift(pair, before)) and @baseline == pair.b.time - pair.a.time
+  claim @baseline
+    == if outcome is :matched(pair) and (old @baseline is none or has_drift(result)) {
+      pair.b.time - pair.a.time
     } else {
-      not result.any(finding => finding is :drift(_, _)) and @baseline == before
+      old @baseline
     }
-  }
 
-  claim if outcome is :matched(pair) and old @baseline is none {
-    @baseline == pair.b.time - pair.a.time and not result.any(finding => finding is :drift(_, _))
-  }
-
-  claim if outcome is :only(_, _) { @baseline == old @baseline }
+  claim @tolerance == old @tolerance
 
   // A run that had a disagreement never passes for one that had none.
   claim @has_disagreement()
@@ -67,6 +66,18 @@ pub fn Report.add(edit self, outcome: Outcome) -> List<Finding> {
     :matched(pair) => @add_pair(pair)
   }
 }
+
+spec fn payload_findings(pair: Pair) -> [Finding] {
+  if pair.a.payload == pair.b.payload { [] } else { [Finding.differs(pair)] }
+}
+
+// There's no baseline at the first pair, so that is compared with clocks that agree.
+spec fn clock_findings(pair: Pair, baseline: Duration?, tolerance: Duration) -> [Finding] {
+  if (pair.b.time - pair.a.time - (baseline else 0s)).abs() <= tolerance { return [] }
+  if baseline is some(before) { [Finding.drift(pair, before)] } else { [Finding.offset(pair)] }
+}
+
+spec fn has_drift(findings: [Finding]) -> Bool { findings.any(finding => finding is :drift(_, _)) }
 
 fn Report.add_pair(edit self, pair: Pair) -> List<Finding> {
   var findings = List<Finding>()

@@ -31,6 +31,12 @@ test "a steady offset is mentioned once, and isn't a disagreement" {
   expect report.lines(matched("10 A", "5 A")) == "" and not report.has_disagreement()
 }
 
+test "a first offset is mentioned only if it's beyond the tolerance" {
+  (time, count) = each(("1.001", 0), ("0.999", 0), ("1.001001", 1), ("0.998999", 1))
+  var report = Report.new(1ms)
+  expect report.add(matched("1 A", "{time} A")).size == count
+}
+
 test "small steps add up to drift, in either direction" {
   var report = Report.new(1ms)
   for time in ["1", "1.0005", "1.001"] { expect report.lines(matched("1 A", "{time} A")) == "" }
