@@ -27,12 +27,39 @@ pub type Report {
   differing_in_block: Size = 0,
   // Whether any block so far has had too many differing pairs.
   pub readonly seems_out_of_step: Bool = false,
+  // Every pair that was added, and every finding that was returned, for the claims.
+  pub readonly pairs: ProofOnly<List<Pair>> = proof_only([]),
+  pub readonly findings: ProofOnly<List<Finding>> = proof_only([]),
+}
+  claim @matched == @pairs.size
+  claim @differing == @differs_count() and @drifts == @drift_count()
+  claim @only[0] == @only_count(:a) and @only[1] == @only_count(:b)
+  claim (@baseline is none) == @pairs.is_empty() and (@offsets is none) == @pairs.is_empty()
+  claim if @offsets is some(offsets) { offsets.describes(@pairs) }
+
+spec fn Report.differs_count(self) -> Int { @findings.count(finding => finding is :differs(_)) }
+spec fn Report.drift_count(self) -> Int { @findings.count(finding => finding is :drift(_, _)) }
+
+// How many frames have been reported as only this logger's.
+pub spec fn Report.only_count(self, side: Side) -> Int {
+  @findings.count(finding => finding is :only(seen_by, _) and seen_by == side)
 }
 
 data Offsets { first: Duration, last: Duration, lowest: Duration, highest: Duration }
 
+spec fn Offsets.describes(self, pairs: [Pair]) -> Bool {
+  pairs.size > 0
+    and @first == offset_of(pairs[0])
+    and @last == offset_of(pairs[pairs.size - 1])
+    and pairs.all(pair => @lowest <= offset_of(pair) <= @highest)
+    and pairs.any(pair => offset_of(pair) == @lowest)
+    and pairs.any(pair => offset_of(pair) == @highest)
+}
+
+spec fn offset_of(pair: Pair) -> Duration { pair.b.time - pair.a.time }
+
 pub fn Report.new(tolerance: Duration) -> Report {
-  claim result.tolerance == tolerance and result.baseline is none
+  claim result.tolerance == tolerance and result.pairs.is_empty() and result.findings.is_empty()
 
   Report { tolerance }
 }
@@ -47,12 +74,14 @@ pub fn Report.add(edit self, outcome: Outcome) -> List<Finding> {
   // Drift is measured from the last report of it, so it can't creep by in small steps.
   claim @baseline
     == if outcome is :matched(pair) and (old @baseline is none or has_drift(result)) {
-      pair.b.time - pair.a.time
+      offset_of(pair)
     } else {
       old @baseline
     }
 
   claim @tolerance == old @tolerance
+  claim @findings == old @findings + result
+  claim @pairs == if outcome is :matched(pair) { old @pairs + [pair] } else { old @pairs }
 
   // A run that had a disagreement never passes for one that had none.
   claim @has_disagreement()
@@ -61,6 +90,7 @@ pub fn Report.add(edit self, outcome: Outcome) -> List<Finding> {
   match outcome {
     :only(side, frame) => {
       @only[Int(side)] += 1
+      @findings = proof_only(@findings + [Finding.only(side, frame)])
       [:only(side, frame)]
     }
     :matched(pair) => @add_pair(pair)
@@ -73,7 +103,7 @@ spec fn payload_findings(pair: Pair) -> [Finding] {
 
 // There's no baseline at the first pair, so that is compared with clocks that agree.
 spec fn clock_findings(pair: Pair, baseline: Duration?, tolerance: Duration) -> [Finding] {
-  if (pair.b.time - pair.a.time - (baseline else 0s)).abs() <= tolerance { return [] }
+  if (offset_of(pair) - (baseline else 0s)).abs() <= tolerance { return [] }
   if baseline is some(before) { [Finding.drift(pair, before)] } else { [Finding.offset(pair)] }
 }
 
@@ -110,20 +140,40 @@ fn Report.add_pair(edit self, pair: Pair) -> List<Finding> {
     if offset.abs() > @tolerance { findings.push(:offset(pair)) }
   }
 
+  @pairs = proof_only(@pairs + [pair])
+  @findings = proof_only(@findings + findings)
   findings
 }
 
 pub fn Report.has_disagreement(self) -> Bool {
+  claim result == @findings.any(finding => finding is not :offset(_))
+
   @differing > 0 or @drifts > 0 or @only[0] > 0 or @only[1] > 0
 }
 
 pub fn Report.summary(self) -> Text {
+  claim if @offsets is some(offsets) {
+    result == @counts_line() + offsets.clocks_line()
+  } else {
+    result == @counts_line()
+  }
+
   counts = "summary matched={@matched} differs={@differing} only-A={@only[Int(Side.a)]}"
     + " only-B={@only[Int(Side.b)]} drift={@drifts}\n"
   Offsets { first, last, lowest, highest } = @offsets else return counts
   counts
     + "clocks first={signed(first)} last={signed(last)} min={signed(lowest)}"
     + " max={signed(highest)}\n"
+}
+
+spec fn Report.counts_line(self) -> [u8] {
+  "summary matched={@pairs.size} differs={@differs_count()} only-A={@only_count(:a)}".bytes
+    + " only-B={@only_count(:b)} drift={@drift_count()}\n".bytes
+}
+
+spec fn Offsets.clocks_line(self) -> [u8] {
+  "clocks first={signed(@first)} last={signed(@last)}".bytes
+    + " min={signed(@lowest)} max={signed(@highest)}\n".bytes
 }
 
 pub fn Finding.line(self) -> Text {
