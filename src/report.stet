@@ -37,6 +37,20 @@ pub type Report {
   claim (@baseline is none) == @pairs.is_empty() and (@offsets is none) == @pairs.is_empty()
   claim if @offsets is some(offsets) { offsets.describes(@pairs) }
 
+  // The warning is due once any block of 1,000 pairs, even an unfinished one, has 101 that differ.
+  claim @seems_out_of_step == has_bad_block(@pairs)
+  claim if @pairs.size > 0 { @differing_in_block == differing_in_last_block(@pairs) }
+
+// Whether a block had over 100 differing pairs, at any time up to the end of these.
+spec fn has_bad_block(pairs: [Pair]) -> Bool {
+  if pairs.is_empty() { return false }
+  differing_in_last_block(pairs) > 100 or has_bad_block(pairs[..pairs.size - 1])
+}
+
+spec fn differing_in_last_block(pairs: [Pair]) -> Int {
+  pairs[max(pairs.size - 1, 0) / 1000 * 1000..].count(pair => pair.a.payload != pair.b.payload)
+}
+
 spec fn Report.differs_count(self) -> Int { @findings.count(finding => finding is :differs(_)) }
 spec fn Report.drift_count(self) -> Int { @findings.count(finding => finding is :drift(_, _)) }
 
