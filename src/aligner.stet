@@ -25,6 +25,8 @@ pub type Aligner {
   claim @search_depth <= @window.limits.limit
 
 pub fn Aligner.new(limits: Limits, tolerance: Duration) -> Aligner {
+  claim result.window.limits == limits
+
   Aligner { window: Window.new(limits), tolerance }
 }
 
@@ -49,6 +51,11 @@ pub fn Aligner.next(edit self) -> Outcome? {
       and @window.missing(side) == old @window.missing(side) + missed_by(result, side)
   }
 
+  claim @window.limits == old @window.limits
+
+  // A pair has one identifier, and is within the reorder distance.
+  claim if result is some(:matched(pair)) { @window.allows(pair) }
+
   if @offsets is none { @begin(try @read_opening()) }
   @step()
 }
@@ -61,6 +68,7 @@ fn Aligner.begin(edit self, start: Reading) {
 // Settles a frame or a pair, once there is an offset to go by.
 fn Aligner.step(edit self) -> Outcome? {
   claim if result is none { can_wait(@window) }
+  claim if result is some(:matched(pair)) { @window.allows(pair) }
 
   var (move, is_certain) = try @choose()
   if @moves_until_search == 0 and not is_certain {
@@ -177,6 +185,7 @@ fn Aligner.search(edit self) -> Duration? {
 
 fn Aligner.make(edit self, move: Move) -> Outcome {
   proved require move.is_allowed(@window)
+  claim if result is :matched(pair) { @window.allows(pair) }
 
   match move {
     :pair(index_a, index_b) => {

@@ -98,6 +98,17 @@ pub spec fn Window.received(self, side: Side) -> [Frame] { @lane(side).received 
 pub spec fn Window.matched(self, side: Side) -> [Frame] { @lane(side).matched }
 pub spec fn Window.missing(self, side: Side) -> [Frame] { @lane(side).missing }
 
+// Whether the loggers printed a pair's frames, with the same identifier, at positions that are
+// within the reorder distance.
+pub spec fn Window.allows(self, pair: Pair) -> Bool {
+  opaque
+  pair.a.id == pair.b.id and any number_a, a in @a.received {
+    a == pair.a and any number_b, b in @b.received {
+      b == pair.b and (@a.position(number_a) - @b.position(number_b)).abs() <= @limits.reorder
+    }
+  }
+}
+
 // Whether there's room for a frame from a logger that may still print one.
 pub fn Window.awaits(self, side: Side) -> Bool { not @is_full(side) and not @has_ended(side) }
 
@@ -142,6 +153,7 @@ pub fn Window.take_pair(edit self, index_a: Size, index_b: Size) -> Pair {
   claim result.a == @a.received[number_a] and result.b == @b.received[number_b]
   claim result.a.id == result.b.id
   claim (@a.position(number_a) - @b.position(number_b)).abs() <= @limits.reorder
+  claim @allows(result)
   claim @a.matched == old @a.matched + [result.a] and @b.matched == old @b.matched + [result.b]
 
   pair = Pair { a: @a.take_matched(index_a), b: @b.take_matched(index_b) }
