@@ -1,6 +1,6 @@
 // Aligns two streams of frames, one decision at a time. It uses no ports.
 import ./frame { Frame, Pair, Side }
-import ./gauge { Gauge, LastTimes }
+import ./gauge { Gauge, LastTimes, Tolerance }
 import ./opening { Reading }
 import ./pairing { Move, View }
 import ./resync
@@ -11,7 +11,7 @@ pub type Outcome = matched(Pair) | only(Side, Frame)
 
 pub type Aligner {
   pub readonly window: Window,
-  tolerance: Duration,
+  tolerance: Tolerance,
   last_times: LastTimes = [none, none],
   // The clocks' offsets at the latest five pairs. Their median follows drift, but not a stray one.
   offsets: [Duration; 5]? = none,
@@ -21,11 +21,21 @@ pub type Aligner {
   search_depth: Size = 0,
   // How many moves to make before the next search, counting the one that the last search was for.
   moves_until_search: Size = 0,
+  // A rehearsal starts from an offset that it's given, which may not suit its frames.
+  is_rehearsal: ProofOnly<Bool> = proof_only(false),
 }
   claim @search_depth <= @window.limits.limit
+  claim if @has_twin_streams() {
+    @window.is_in_step() and (@offsets is none or @offsets == [0s; 5])
+  }
 
-pub fn Aligner.new(limits: Limits, tolerance: Duration) -> Aligner {
-  claim result.window.limits == limits
+// Whether the loggers have printed identical frames so far.
+pub spec fn Aligner.has_twin_streams(self) -> Bool {
+  not @is_rehearsal and @window.has_twin_streams()
+}
+
+pub fn Aligner.new(limits: Limits, tolerance: Tolerance) -> Aligner {
+  claim result.window.limits == limits and result.has_twin_streams()
 
   Aligner { window: Window.new(limits), tolerance }
 }
@@ -56,11 +66,16 @@ pub fn Aligner.next(edit self) -> Outcome? {
   // A pair has one identifier, and is within the reorder distance.
   claim if result is some(:matched(pair)) { @window.allows(pair) }
 
+  // Identical streams are paired frame by frame, and none of their frames is given up.
+  claim if old @has_twin_streams() and result is some(outcome) { is_pair_of_twins(outcome) }
+
   if @offsets is none { @begin(try @read_opening()) }
   @step()
 }
 
 fn Aligner.begin(edit self, start: Reading) {
+  proved require if @has_twin_streams() { start.offset() == 0s }
+
   @start = start
   @offsets = [start.offset(); 5]
 }
@@ -69,6 +84,7 @@ fn Aligner.begin(edit self, start: Reading) {
 fn Aligner.step(edit self) -> Outcome? {
   claim if result is none { can_wait(@window) }
   claim if result is some(:matched(pair)) { @window.allows(pair) }
+  claim if old @has_twin_streams() and result is some(outcome) { is_pair_of_twins(outcome) }
 
   var (move, is_certain) = try @choose()
   if @moves_until_search == 0 and not is_certain {
@@ -86,6 +102,10 @@ fn Aligner.step(edit self) -> Outcome? {
 // A running logger has room in the window, or there's nothing to settle.
 spec fn can_wait(window: Window) -> Bool {
   window.awaits(:a) or window.awaits(:b) or (window.size(:a) == 0 and window.size(:b) == 0)
+}
+
+spec fn is_pair_of_twins(outcome: Outcome) -> Bool {
+  outcome is :matched(pair) and pair.a.is_twin_of(pair.b)
 }
 
 spec fn matched_by(outcome: Outcome?, side: Side) -> [Frame] {
@@ -115,6 +135,8 @@ fn Aligner.offset(self) -> Duration {
 
 // Looks ever deeper at the first frames. Returns none if that takes more of them.
 fn Aligner.read_opening(edit self) -> Reading? {
+  claim if @has_twin_streams() and result is some(reading) { reading.offset() == 0s }
+
   var depth = max(@search_depth, lookahead(@window.limits))
   while @window.shows(depth) {
     view = @view(depth, 0s)
@@ -131,8 +153,9 @@ fn Aligner.read_opening(edit self) -> Reading? {
 }
 
 // What would become of the frames in view, if no more came.
-fn rehearse(view: View, tolerance: Duration, start: Reading) -> List<Outcome> {
+fn rehearse(view: View, tolerance: Tolerance, start: Reading) -> List<Outcome> {
   var aligner = Aligner.new(view.window.limits, tolerance), outcomes = List<Outcome>()
+  aligner.is_rehearsal = proof_only(true)
   for side in Side.all {
     for frame in view.frames(side) {
       if not aligner.window.awaits(side) { panic("the frames came from a window of this size") }
@@ -151,6 +174,9 @@ fn rehearse(view: View, tolerance: Duration, start: Reading) -> List<Outcome> {
 // takes more frames, or if there are none left.
 fn Aligner.choose(self) -> (Move, Bool)? {
   claim if result is none { can_wait(@window) }
+  claim if @has_twin_streams() and result is some(choice) {
+    choice == (Move.pair(0, 0), true) and @window.starts_with_twins()
+  }
 
   var depth = lookahead(@window.limits)
   while @window.shows(depth) {
@@ -185,6 +211,8 @@ fn Aligner.search(edit self) -> Duration? {
 
 fn Aligner.make(edit self, move: Move) -> Outcome {
   proved require move.is_allowed(@window)
+  proved require if @has_twin_streams() { move == :pair(0, 0) and @window.starts_with_twins() }
+  claim if old @has_twin_streams() { is_pair_of_twins(result) }
   claim if result is :matched(pair) { @window.allows(pair) }
 
   match move {

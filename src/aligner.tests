@@ -44,6 +44,15 @@ test "streams that agree are paired in order" {
   expect outline("", "") == ""
 }
 
+test "identical streams are paired in order, whatever their timestamps" (
+  frames: List<Frame>,
+  spare: Few,
+  reorder: Reorder,
+) {
+  expect align(frames, frames, limits_for(1, spare, reorder))
+    == frames.map(frame => Outcome.matched(Pair { a: frame, b: frame }))
+}
+
 test "a frame that one logger dropped is reported for the other" {
   expect outline("1 A, 2 B, 3 C", "1 A, 3 C", reorder: 0) == "1=1 A2 3=2"
   expect outline("1 A, 3 C", "1 A, 2 B, 3 C", reorder: 0) == "1=1 B2 2=3"

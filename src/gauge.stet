@@ -3,6 +3,9 @@
 import ./frame { Frame, Side }
 import ./window { Window }
 
+// How far the clocks may move apart before that counts as drift.
+pub type Tolerance = Duration where it >= 0s, "can't be negative"
+
 pub data Gauge {
   // How far B's clock is thought to be ahead of A's.
   offset: Duration,
@@ -22,7 +25,9 @@ pub type LastTimes = [Duration?; 2]
 
 // Scales the limits to the traffic at the front of the window, so that they suit both a bus with
 // ten frames a second and one with ten thousand.
-pub fn Gauge.new(window: Window, last: LastTimes, offset: Duration, tolerance: Duration) -> Gauge {
+pub fn Gauge.new(window: Window, last: LastTimes, offset: Duration, tolerance: Tolerance) -> Gauge {
+  claim result.offset == offset and result.on_time >= 0s and result.reach >= 0s
+
   // A side that dropped frames seems slower than the bus is, so go by the faster one.
   a = pace(window, :a, last[Int(Side.a)])
   b = pace(window, :b, last[Int(Side.b)])
@@ -37,6 +42,8 @@ pub fn Gauge.new(window: Window, last: LastTimes, offset: Duration, tolerance: D
 data Pace { span: Duration = 0s, spacing: Duration = 0s }
 
 fn pace(window: Window, side: Side, last: Duration?) -> Pace {
+  claim result.span >= 0s
+
   var times = List<Duration>()
   if last is some(time) { times.push(time) }
   for index in 0..min(window.limits.reorder + 2, window.size(side)) {

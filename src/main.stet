@@ -8,6 +8,7 @@ import io
 import sockets
 import tasks
 import ./aligner { Aligner }
+import ./gauge { Tolerance }
 import ./report { Report }
 import ./session { Event, Session }
 import ./window { Limits }
@@ -28,8 +29,6 @@ Options is cli.Cli {
   window as "--window FRAMES"
   tolerance as "--tolerance DURATION"
 }
-
-type Tolerance = Duration where it >= 0s, "can't be negative"
 
 // Findings go to standard output, and trouble goes to standard error.
 type Printer { report: Report, had_trouble: Bool = false }

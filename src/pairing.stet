@@ -21,8 +21,19 @@ pub fn View.size(self, side: Side) -> Size { min(@depth, @window.size(side)) }
 
 // The unmatched frames among a side's first `count` slots.
 pub fn View.first_frames(self, side: Side, count: Size) -> List<read Frame> {
+  claim if count > 0 and @depth > 0 and @window.get(side, 0) is some(first) {
+    result.size > 0 and result[0] == first
+  }
+
+  claim if @window.size(side) == 0 { result.is_empty() }
+
   var frames = List<read Frame>()
   for index in 0..min(count, @size(side)) {
+    invariant index > 0 or frames.is_empty()
+    invariant if index > 0 and @window.get(side, 0) is some(first) {
+      frames.size > 0 and frames[0] == first
+    }
+
     if @window.get(side, index) is some(frame) { frames.push(frame) }
   }
 
@@ -50,10 +61,21 @@ fn View.agrees_at(self, index: Size) -> Bool {
   @gauge.cost(:a, a, b) is some(cost) and not cost.payloads_differ and cost.gap <= @gauge.on_time
 }
 
+// Whether the oldest frames are identical, even in their timestamps, and the clocks are thought to
+// agree.
+pub spec fn View.starts_with_twins(self) -> Bool {
+  @depth > 0
+    and @gauge.offset == 0s
+    and @gauge.on_time >= 0s
+    and @gauge.reach >= 0s
+    and @window.starts_with_twins()
+}
+
 // Chooses a move, if there's any frame to make one with.
 pub fn View.choose(self) -> Move? {
   claim (result is none) == (@window.get(:a, 0) is none and @window.get(:b, 0) is none)
   claim if result is some(move) { move.is_allowed(@window) }
+  claim if @starts_with_twins() { result == :pair(0, 0) }
 
   partner_of_a = @partner_of_first(:a)
   if partner_of_a is some(index) and @window.can_match(0, index) { return :pair(0, index) }
@@ -93,6 +115,7 @@ pub fn View.confirm(self, move: Move, last: LastTimes) -> Move? {
   proved require move.is_allowed(@window)
   claim if result is some(confirmed) { confirmed.is_allowed(@window) }
   claim if @depth >= @window.limits.limit { result is not none }
+  claim if @starts_with_twins() and move == :pair(0, 0) { result == move }
 
   is_informed = match move {
     :pair(index_a, index_b) => @has_reached(:a, index_a, last) and @has_reached(:b, index_b, last)
@@ -120,6 +143,8 @@ pub fn View.confirm(self, move: Move, last: LastTimes) -> Move? {
 
 // Whether the other side has got as far as the time of the frame at an index, or never will.
 fn View.has_reached(self, side: Side, index: Size, last: LastTimes) -> Bool {
+  claim if @starts_with_twins() and index == 0 { result }
+
   own = @window.get(side, index) else panic("a move's frames are in the window")
   var time = @gauge.time_of(side, own.time)
 
@@ -169,15 +194,25 @@ fn View.is_copy(self, side: Side, index: Size, other_index: Size) -> Bool {
 
 // Finds the other side's best fit for a side's oldest frame, among those that no rival fits better.
 fn View.partner_of_first(self, side: Side) -> Size? {
+  claim if @starts_with_twins() { result == 0 }
+
   first = try @window.get(side, 0)
+  spec best = (Cost { payloads_differ: false, gap: 0s }, Size(0))
   var candidates = List<(Cost, Size)>()
   for index in 0..@size(side.other()) {
+    invariant every candidate in candidates { candidate.0.gap >= 0s }
+    invariant if @starts_with_twins() and index > 0 { candidates.has(best) }
+
     other = @window.get(side.other(), index) else continue
     if @gauge.cost(side, first, other) is some(cost) { candidates.push((cost, index)) }
   }
 
   candidates.sort()
-  for (cost, index) in candidates {
+  prove if @starts_with_twins() { candidates.has(best) }
+  prove if @starts_with_twins() { candidates[0] == best }
+  for at, (cost, index) in candidates {
+    invariant if @starts_with_twins() { at == 0 }
+
     other = @window.get(side.other(), index) else panic("a candidate is in the window")
     if not @has_rival(side, other, cost) { return index }
   }
@@ -188,6 +223,8 @@ fn View.partner_of_first(self, side: Side) -> Size? {
 // Whether one of `side`'s later frames has a better claim to `wanted` than one at this cost. That's
 // how a dropped frame is kept from taking the partner of its own next repeat.
 fn View.has_rival(self, side: Side, wanted: Frame, cost: Cost) -> Bool {
+  claim if cost == Cost { payloads_differ: false, gap: 0s } { not result }
+
   for index in 1..@size(side) {
     rival = @window.get(side, index) else continue
     rival_cost = @gauge.cost(side, rival, wanted) else continue

@@ -37,6 +37,10 @@ spec fn Lane.position(self, number: Int) -> Int { number - @missing.size }
 // How many frames have yet to be settled.
 spec fn Lane.waiting(self) -> Int { @slots.size - @slots.count(slot => slot is none) }
 
+spec fn Lane.is_in_step(self) -> Bool {
+  @missing.is_empty() and @slots.count(slot => slot is none) == 0
+}
+
 spec fn Lane.has_same_frames_as(self, other: Lane) -> Bool {
   @received == other.received
     and @matched == other.matched
@@ -109,6 +113,23 @@ pub spec fn Window.allows(self, pair: Pair) -> Bool {
   }
 }
 
+// Whether the loggers have printed identical frames in the same order, as far as both have got, and
+// neither has ended short of the other.
+pub spec fn Window.has_twin_streams(self) -> Bool {
+  (every number in 0..min(@a.received.size, @b.received.size) {
+    @a.received[number].is_twin_of(@b.received[number])
+  })
+    and (not @a.has_ended or @a.received.size >= @b.received.size)
+    and (not @b.has_ended or @b.received.size >= @a.received.size)
+}
+
+// Whether the frames that have left were all matched, and in order.
+pub spec fn Window.is_in_step(self) -> Bool { @a.is_in_step() and @b.is_in_step() }
+
+pub spec fn Window.starts_with_twins(self) -> Bool {
+  @get(:a, 0) is some(a) and @get(:b, 0) is some(b) and a.is_twin_of(b)
+}
+
 // Whether there's room for a frame from a logger that may still print one.
 pub fn Window.awaits(self, side: Side) -> Bool { not @is_full(side) and not @has_ended(side) }
 
@@ -154,6 +175,7 @@ pub fn Window.take_pair(edit self, index_a: Size, index_b: Size) -> Pair {
   claim result.a.id == result.b.id
   claim (@a.position(number_a) - @b.position(number_b)).abs() <= @limits.reorder
   claim @allows(result)
+  claim if old @is_in_step() and index_a == 0 and index_b == 0 { @is_in_step() }
   claim @a.matched == old @a.matched + [result.a] and @b.matched == old @b.matched + [result.b]
 
   pair = Pair { a: @a.take_matched(index_a), b: @b.take_matched(index_b) }
@@ -175,6 +197,10 @@ pub fn Window.take_missing(edit self, side: Side) -> Frame {
 fn drop_empty_slots(edit a: Lane, edit b: Lane) {
   claim a.has_same_frames_as(old a) and b.has_same_frames_as(old b)
   claim a.slots.size <= old a.slots.size
+  claim if old a.starts_with_empty_slot() and old b.starts_with_empty_slot() {
+    a.slots.size < old a.slots.size
+  }
+
   claim old a.slots.size - a.slots.size == old b.slots.size - b.slots.size
   claim not (a.starts_with_empty_slot() and b.starts_with_empty_slot())
 
