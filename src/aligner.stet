@@ -53,6 +53,7 @@ pub fn Aligner.end(edit self, side: Side) { @window.end(side) }
 pub fn Aligner.next(edit self) -> Outcome? {
   // It never waits for a logger that's held back or has ended, so the run can't get stuck.
   claim if result is none { can_wait(@window) }
+  claim terminates
 
   // Frames leave the window only as the result says.
   claim every side: Side {
@@ -85,6 +86,7 @@ fn Aligner.step(edit self) -> Outcome? {
   claim if result is none { can_wait(@window) }
   claim if result is some(:matched(pair)) { @window.allows(pair) }
   claim if old @has_twin_streams() and result is some(outcome) { is_pair_of_twins(outcome) }
+  claim if result is not none { @window.waiting() < old @window.waiting() }
 
   var (move, is_certain) = try @choose()
   if @moves_until_search == 0 and not is_certain {
@@ -166,7 +168,12 @@ fn rehearse(view: View, tolerance: Tolerance, start: Reading) -> List<Outcome> {
   }
 
   aligner.begin(start)
-  while aligner.step() is some(outcome) { outcomes.push(outcome) }
+  while aligner.step() is some(outcome) {
+    decreases aligner.window.waiting()
+
+    outcomes.push(outcome)
+  }
+
   outcomes
 }
 
@@ -213,6 +220,7 @@ fn Aligner.make(edit self, move: Move) -> Outcome {
   proved require move.is_allowed(@window)
   proved require if @has_twin_streams() { move == :pair(0, 0) and @window.starts_with_twins() }
   claim if old @has_twin_streams() { is_pair_of_twins(result) }
+  claim @window.waiting() < old @window.waiting()
   claim if result is :matched(pair) { @window.allows(pair) }
 
   match move {

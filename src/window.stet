@@ -102,6 +102,9 @@ pub spec fn Window.received(self, side: Side) -> [Frame] { @lane(side).received 
 pub spec fn Window.matched(self, side: Side) -> [Frame] { @lane(side).matched }
 pub spec fn Window.missing(self, side: Side) -> [Frame] { @lane(side).missing }
 
+// How many frames have yet to be settled, from both loggers.
+pub spec fn Window.waiting(self) -> Int { @a.waiting() + @b.waiting() }
+
 // Whether the loggers printed a pair's frames, with the same identifier, at positions that are
 // within the reorder distance.
 pub spec fn Window.allows(self, pair: Pair) -> Bool {
