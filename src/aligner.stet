@@ -35,7 +35,7 @@ pub spec fn Aligner.has_twin_streams(self) -> Bool {
 }
 
 pub fn Aligner.new(limits: Limits, tolerance: Tolerance) -> Aligner {
-  claim result.window.limits == limits and result.has_twin_streams()
+  claim result.window.limits == limits and result.window.is_new() and result.has_twin_streams()
 
   Aligner { window: Window.new(limits), tolerance }
 }
@@ -108,6 +108,15 @@ spec fn can_wait(window: Window) -> Bool {
 
 spec fn is_pair_of_twins(outcome: Outcome) -> Bool {
   outcome is :matched(pair) and pair.a.is_twin_of(pair.b)
+}
+
+// A logger's frames that some outcomes have in pairs, and those that they have alone.
+pub spec fn matched_in(outcomes: [Outcome], side: Side) -> [Frame] {
+  outcomes.flat_map(outcome => matched_by(outcome, side))
+}
+
+pub spec fn missed_in(outcomes: [Outcome], side: Side) -> [Frame] {
+  outcomes.flat_map(outcome => missed_by(outcome, side))
 }
 
 spec fn matched_by(outcome: Outcome?, side: Side) -> [Frame] {

@@ -16,6 +16,8 @@ pub type Feed {
   unread: List<u8> = [],
   lines: streams.LineReader = streams.LineReader.new(max_line_bytes),
   pub readonly ending: Ending? = none,
+  // Every frame that `next` has returned, for the claims.
+  pub readonly frames: ProofOnly<List<Frame>> = proof_only([]),
 }
 
 pub fn Feed.new() -> Feed { Feed {} }
@@ -24,6 +26,8 @@ pub fn Feed.end(edit self, ending: Ending) { @ending = ending }
 
 // Returns none if there isn't another whole line. Blank lines are skipped.
 pub fn Feed.next(edit self) -> Item? {
+  claim @frames == if result is some(:frame(given)) { old @frames + [given] } else { old @frames }
+
   loop {
     has_line = @lines.next_from_buffer(edit @unread, @ending is not none) catch _ {
       return :unreadable(@lines.number, :too_long)
@@ -35,8 +39,11 @@ pub fn Feed.next(edit self) -> Item? {
       return :unreadable(@lines.number, :cut_off)
     }
 
-    return :frame(frame.parse(@lines.line(), @lines.number) catch problem {
+    parsed = frame.parse(@lines.line(), @lines.number) catch problem {
       return :unreadable(@lines.number, problem)
-    })
+    }
+
+    @frames = proof_only(@frames + [parsed])
+    return :frame(parsed)
   }
 }

@@ -2,9 +2,10 @@
 import children { Children }
 import exec
 import tasks
-import ./aligner { Aligner, Outcome }
+import ./aligner { Aligner, Outcome, matched_in, missed_in }
 import ./feed { Feed }
-import ./frame { Problem, Side }
+import ./frame { Frame, Problem, Side }
+import ./window
 
 pub type Event =
   // The frame on this line entered the window.
@@ -27,10 +28,30 @@ pub type Session {
   aligner: Aligner,
   is_stopping: Bool = false,
   has_told_of_silence: Bool = false,
+  // Every outcome that `advance` has returned, for the claims.
+  pub readonly outcomes: ProofOnly<List<Outcome>> = proof_only([]),
+}
+  // No frame is discarded on its way from a logger's output to the window.
+  claim @aligner.window.received(:a) == @frames_read(:a)
+  claim @aligner.window.received(:b) == @frames_read(:b)
+
+  // Nor does one leave the window untold.
+  claim every side: Side {
+    @aligner.window.matched(side) == matched_in(@outcomes, side)
+      and @aligner.window.missing(side) == missed_in(@outcomes, side)
+  }
+
+pub spec fn Session.frames_read(self, side: Side) -> [Frame] { @feeds[Int(side)].frames }
+
+pub spec fn outcomes_in(events: [Event]) -> [Outcome] {
+  events.flat_map(event => if event is :settled(outcome) { [outcome] } else { [] })
 }
 
 // `commands` has a shell command line for each side.
 pub fn Session.start(commands: [Text; 2], take aligner: Aligner) -> Session {
+  proved require aligner.window.is_new()
+  claim result.outcomes.is_empty()
+
   var loggers = Children<Side>.new(0)
 
   // In a tree, whatever a logger started ends with it. A process that outlived it could keep
@@ -47,7 +68,17 @@ pub fn Session.start(commands: [Text; 2], take aligner: Aligner) -> Session {
 }
 
 // True once both loggers have ended, and all of their frames have been settled.
-pub fn Session.is_over(self) -> Bool { Side.all.all(side => @is_exhausted(side)) }
+pub fn Session.is_over(self) -> Bool {
+  claim if result {
+    every side: Side {
+      is_permutation(@frames_read(side), matched_in(@outcomes, side) + missed_in(@outcomes, side))
+    }
+  }
+
+  proof window.all_are_settled(@aligner.window, :a)
+  proof window.all_are_settled(@aligner.window, :b)
+  Side.all.all(side => @is_exhausted(side))
+}
 
 fn Session.is_exhausted(self, side: Side) -> Bool {
   @aligner.window.has_ended(side) and @aligner.window.size(side) == 0
@@ -65,6 +96,8 @@ pub fn Session.abandon(edit self) { @loggers.stop_all() }
 
 // Waits for either logger, and returns what came of that. It handles at most one read from each.
 pub fn Session.advance(edit self) -> List<Event> {
+  claim @outcomes == old @outcomes + outcomes_in(result)
+
   var events = List<Event>()
   tasks.limit_waits(patience, () => @loggers.wait())
   var is_quiet = not tasks.is_canceled()
@@ -78,8 +111,12 @@ pub fn Session.advance(edit self) -> List<Event> {
   }
 
   loop {
+    invariant @outcomes == old @outcomes + outcomes_in(events)
+
     for side in Side.all { @fill_window(side, edit events) }
-    events.push(:settled(@aligner.next() else break))
+    outcome = @aligner.next() else break
+    @outcomes = proof_only(@outcomes + [outcome])
+    events.push(:settled(outcome))
   }
 
   // A paused logger blocks once its pipe is full, so it's held back and loses nothing.
@@ -96,6 +133,8 @@ pub fn Session.advance(edit self) -> List<Event> {
 
 // Without this, a logger that has come unplugged would look like one that agrees.
 fn Session.tell_of_silence(edit self, is_quiet: Bool, edit events: List<Event>) {
+  claim outcomes_in(events) == outcomes_in(old events)
+
   if is_quiet and not @has_told_of_silence {
     for side in Side.all {
       if @aligner.window.is_full(side) { events.push(:silent(side.other())) }
@@ -106,6 +145,8 @@ fn Session.tell_of_silence(edit self, is_quiet: Bool, edit events: List<Event>) 
 }
 
 fn Session.handle_exit(edit self, side: Side, result: exec.RunResult, edit events: List<Event>) {
+  claim outcomes_in(events) == outcomes_in(old events)
+
   has_finished = result.status is :exited(0) and result.complete
   @feeds[Int(side)].end(if has_finished { :finished } else { :interrupted })
   was_stopped = @is_stopping and result.status is :canceled
@@ -113,6 +154,8 @@ fn Session.handle_exit(edit self, side: Side, result: exec.RunResult, edit event
 }
 
 fn Session.fill_window(edit self, side: Side, edit events: List<Event>) {
+  claim outcomes_in(events) == outcomes_in(old events)
+
   edit feed = @feeds[Int(side)]
   while @aligner.window.awaits(side) {
     match feed.next() {

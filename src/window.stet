@@ -102,6 +102,12 @@ pub spec fn Window.received(self, side: Side) -> [Frame] { @lane(side).received 
 pub spec fn Window.matched(self, side: Side) -> [Frame] { @lane(side).matched }
 pub spec fn Window.missing(self, side: Side) -> [Frame] { @lane(side).missing }
 
+pub spec fn Window.is_new(self) -> Bool {
+  every side: Side {
+    @received(side).is_empty() and @matched(side).is_empty() and @missing(side).is_empty()
+  }
+}
+
 // How many frames have yet to be settled, from both loggers.
 pub spec fn Window.waiting(self) -> Int { @a.waiting() + @b.waiting() }
 
@@ -131,6 +137,13 @@ pub spec fn Window.is_in_step(self) -> Bool { @a.is_in_step() and @b.is_in_step(
 
 pub spec fn Window.starts_with_twins(self) -> Bool {
   @get(:a, 0) is some(a) and @get(:b, 0) is some(b) and a.is_twin_of(b)
+}
+
+// Once a logger's frames have all left, each has been matched or given up, and just once.
+pub proof fn all_are_settled(window: Window, side: Side) {
+  claim if window.size(side) == 0 {
+    is_permutation(window.received(side), window.matched(side) + window.missing(side))
+  }
 }
 
 // Whether there's room for a frame from a logger that may still print one.
