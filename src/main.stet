@@ -8,9 +8,10 @@ import io
 import sockets
 import tasks
 import ./aligner { Aligner }
+import ./frame { Side }
 import ./gauge { Tolerance }
 import ./report { Report }
-import ./session { Event, Session }
+import ./session { Event, Session, outcomes_in }
 import ./window { Limits }
 
 // Runs two bus loggers, and reports where they disagree. Each logger is a shell command that prints
@@ -34,9 +35,13 @@ Options is cli.Cli {
 type Printer { report: Report, had_trouble: Bool = false }
 
 fn Printer.print(edit self, events: [Event]) {
+  claim @report.outcomes == old @report.outcomes + outcomes_in(events)
+
   var lines = ""
   has_warned = @report.seems_out_of_step
-  for event in events {
+  for at, event in events {
+    invariant @report.outcomes == old @report.outcomes + outcomes_in(events[..at])
+
     match event {
       :entered(_, _) => {}
       :settled(outcome) => for finding in @report.add(outcome) { lines.add(finding.line()) }
@@ -82,12 +87,25 @@ fn describe(status: exec.ExitStatus) -> Text {
 // Reports until both loggers have ended. If the task is canceled, this ends them, and still
 // accounts for every frame that they printed.
 fn report_all(edit run: Session, edit printer: Printer) {
+  proved require printer.report.outcomes == run.outcomes
+
   while not run.is_over() and not tasks.is_canceled() { printer.print(run.advance()) }
   tasks.uncanceled(forever, () => {
     run.stop()
     while not run.is_over() { printer.print(run.advance()) }
-    io.write_stdout(printer.report.summary())
+    print_summary(run, printer.report)
   })
+}
+
+fn print_summary(run: Session, report: Report) {
+  proved require run.is_over() and report.outcomes == run.outcomes
+
+  // The summary accounts for every frame that was read from each logger.
+  claim every side: Side {
+    report.pairs.size + report.only_count(side) == run.frames_read(side).size
+  }
+
+  io.write_stdout(report.summary())
 }
 
 fn compare(options: Options) -> u8 {

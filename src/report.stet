@@ -1,5 +1,5 @@
 // Turns what became of each frame into lines for the engineer, and keeps the totals.
-import ./aligner { Outcome }
+import ./aligner { Outcome, matched_in, missed_in }
 import ./frame { Frame, Pair, Side, seconds_text }
 
 pub type Finding =
@@ -27,13 +27,19 @@ pub type Report {
   differing_in_block: Size = 0,
   // Whether any block so far has had too many differing pairs.
   pub readonly seems_out_of_step: Bool = false,
-  // Every pair that was added, and every finding that was returned, for the claims.
+  // What was added, the pairs in it, and every finding that was returned, for the claims.
+  pub readonly outcomes: ProofOnly<List<Outcome>> = proof_only([]),
   pub readonly pairs: ProofOnly<List<Pair>> = proof_only([]),
   pub readonly findings: ProofOnly<List<Finding>> = proof_only([]),
 }
   claim @matched == @pairs.size
   claim @differing == @differs_count() and @drifts == @drift_count()
   claim @only[0] == @only_count(:a) and @only[1] == @only_count(:b)
+  claim every side: Side {
+    @pairs.size == matched_in(@outcomes, side).size
+      and @only_count(side) == missed_in(@outcomes, side).size
+  }
+
   claim (@baseline is none) == @pairs.is_empty() and (@offsets is none) == @pairs.is_empty()
   claim if @offsets is some(offsets) { offsets.describes(@pairs) }
 
@@ -73,7 +79,7 @@ spec fn Offsets.describes(self, pairs: [Pair]) -> Bool {
 spec fn offset_of(pair: Pair) -> Duration { pair.b.time - pair.a.time }
 
 pub fn Report.new(tolerance: Duration) -> Report {
-  claim result.tolerance == tolerance and result.pairs.is_empty() and result.findings.is_empty()
+  claim result.tolerance == tolerance and result.outcomes.is_empty() and result.findings.is_empty()
 
   Report { tolerance }
 }
@@ -94,7 +100,7 @@ pub fn Report.add(edit self, outcome: Outcome) -> List<Finding> {
     }
 
   claim @tolerance == old @tolerance
-  claim @findings == old @findings + result
+  claim @outcomes == old @outcomes + [outcome] and @findings == old @findings + result
   claim @pairs == if outcome is :matched(pair) { old @pairs + [pair] } else { old @pairs }
 
   // A run that had a disagreement never passes for one that had none.
@@ -104,6 +110,7 @@ pub fn Report.add(edit self, outcome: Outcome) -> List<Finding> {
   match outcome {
     :only(side, frame) => {
       @only[Int(side)] += 1
+      @outcomes = proof_only(@outcomes + [outcome])
       @findings = proof_only(@findings + [Finding.only(side, frame)])
       [:only(side, frame)]
     }
@@ -154,6 +161,7 @@ fn Report.add_pair(edit self, pair: Pair) -> List<Finding> {
     if offset.abs() > @tolerance { findings.push(:offset(pair)) }
   }
 
+  @outcomes = proof_only(@outcomes + [Outcome.matched(pair)])
   @pairs = proof_only(@pairs + [pair])
   @findings = proof_only(@findings + findings)
   findings
