@@ -35,10 +35,18 @@ show that the two openings aren't the same traffic. Where the openings can be re
 when no payload changes, first frames that are over ten seconds apart are taken for clocks that are
 apart. First frames that are over an hour apart always are.
 
-If the loggers have separate clocks, `--window` has to be at least the number of frames that one
-prints before the other starts, plus 32. For a head start of 2 s on a bus with 1,000 frames a
-second, that's 2032. With less, the whole run may be paired out of step. That can also happen in any
-window if fewer than about a quarter of the frames have payloads that change.
+If the loggers have separate clocks, give `--window` at least the number of frames that one prints
+before the other starts, plus 32. For a head start of 2 s on a bus with 1,000 frames a second,
+that's 2032. With less, the whole run may be paired out of step.
+
+That window isn't always enough. It's been shown to be on generated buses that send up to 12
+identifiers in turn, at up to 4,000 frames a second, where every payload has a counter that doesn't
+wrap, nothing is dropped, and the head start is up to 300 frames. Single cases with longer head
+starts are tested too. On other buses, check the `offset` line against what you know of the clocks:
+- If the counters wrap quickly, as four-bit ones do, the frames can be paired some whole turns of
+  the counters apart, in any window. Then no payload differs, so there's no warning either.
+- If some payloads are constant, the first few pairs may be false, and now and then the whole run
+  is out of step, or nothing is paired. The fewer that change, the likelier that is.
 
 Matched pairs are counted in blocks of 1,000. As soon as 101 of one block have differing payloads,
 standard error says that the loggers may not be lined up, and that a larger `--window` may help.

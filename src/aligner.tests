@@ -378,3 +378,56 @@ test "nor are they if the clocks are apart and one starts a little late, drifts 
   expect_the_truth(all, other, Limits { limit: 256, reorder: 4 })
   expect_the_truth(other, all, Limits { limit: 256, reorder: 4 })
 }
+
+type Pauses = List<Pause> where 1 <= it.size <= 12
+type HeadStart = Int where 1 <= it <= 300
+
+// How the late logger's clock was set: to the other's first timestamp, or some way off.
+type Setting = restarted | micros_off(i32) | millis_off(i32)
+
+// A bus with an identifier for each pause, and the same kind of content in them all.
+fn uniform_bus(pauses: [Pause], content: Content, count: Size) -> List<Frame> {
+  schedule = List.filled_by(pauses.size, id => Message { id: 0, content, pause: pauses[id] })
+  scheduled(schedule, count)
+    .map(frame => Frame { ..frame, id: u32((frame.line - 1) % pauses.size) })
+}
+
+test "if every payload is new, a window of the head start plus 32 lines up separate clocks" (
+  pauses: Pauses,
+  head_start: HeadStart,
+  setting: Setting,
+  spare: Few,
+) {
+  limits = Limits { limit: head_start + 32 + spare * spare, reorder: 8 }
+  spaced = pauses.map(pause => if pause is :burst { Pause.short } else { pause })
+  all = uniform_bus(spaced, :counter, head_start + limits.limit)
+  late = shifted(all[head_start..], 0, match setting {
+    :restarted => all[0].time - all[head_start].time
+    :micros_off(count) => 1us * Int(count)
+    :millis_off(count) => 1ms * Int(count)
+  })
+
+  expect_the_truth(all, late, limits)
+  expect_the_truth(late, all, limits)
+}
+
+const default_limits = Limits { limit: 1024, reorder: 8 }
+
+test "so the default window lines up a head start of 992 frames" {
+  head_start = each(900, 992)
+  all = uniform_bus(List.filled(10, Pause.usual), :counter, head_start + 1024)
+  late = shifted(all[head_start..], 0, each(3s, -3s, 30m))
+  expect_the_truth(all, late, default_limits)
+  expect_the_truth(late, all, default_limits)
+}
+
+// This is a limit that README.md gives. The whole bus repeats every 160 ms, so an offset that's
+// wrong by a multiple of that fits the payloads as well as the right one does.
+test "with four-bit counters, that run is out of step, and no payload differs to show it" {
+  all = uniform_bus(List.filled(10, Pause.usual), :counter, 6000)
+    .map(frame => Frame { ..frame, payload: [frame.payload[1] % 16] })
+  outcomes = align(all, shifted(all[900..], 0, 3s), default_limits)
+  pairs = outcomes.filter_map(outcome => if outcome is :matched(pair) { pair } else { none })
+  expect pairs.size == 3000
+  expect pairs.all(pair => pair.a.payload == pair.b.payload and pair.offset() == 3s - 160ms * 13)
+}
