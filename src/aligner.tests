@@ -380,7 +380,7 @@ test "nor are they if the clocks are apart and one starts a little late, drifts 
 }
 
 type Pauses = List<Pause> where 1 <= it.size <= 12
-type HeadStart = Int where 1 <= it <= 300
+type Stretch = Int where 1 <= it <= 300
 
 // How the late logger's clock was set: to the other's first timestamp, or some way off.
 type Setting = restarted | micros_off(i32) | millis_off(i32)
@@ -394,7 +394,7 @@ fn uniform_bus(pauses: [Pause], content: Content, count: Size) -> List<Frame> {
 
 test "if every payload is new, a window of the head start plus 32 lines up separate clocks" (
   pauses: Pauses,
-  head_start: HeadStart,
+  head_start: Stretch,
   setting: Setting,
   spare: Few,
 ) {
@@ -430,4 +430,61 @@ test "with four-bit counters, that run is out of step, and no payload differs to
   pairs = outcomes.filter_map(outcome => if outcome is :matched(pair) { pair } else { none })
   expect pairs.size == 3000
   expect pairs.all(pair => pair.a.payload == pair.b.payload and pair.offset() == 3s - 160ms * 13)
+}
+
+// Aligns two streams with as few frames in the window as the aligner will settle for. Whenever it
+// waits, the eager logger gives one more if it can. A logger's end takes a turn of its own.
+fn align_slowly(a: [Frame], b: [Frame], limits: Limits, eager: Side?) -> List<Outcome> {
+  var aligner = Aligner.new(limits, 1ms), outcomes = List<Outcome>(), given = [0, 0]
+  loop {
+    while aligner.next() is some(outcome) { outcomes.push(outcome) }
+    first = eager
+      else if aligner.window.size(:a) <= aligner.window.size(:b) { Side.a } else { Side.b }
+    side = if aligner.window.awaits(first) { first } else { first.other() }
+    if not aligner.window.awaits(side) { return outcomes }
+    frames = if side is :a { a } else { b }
+    edit count = given[Int(side)]
+    if count < frames.size { aligner.add(side, frames[count]) } else { aligner.end(side) }
+    count += 1
+  }
+}
+
+// Something that befalls one logger's stream, from some frame on.
+data Flaw { side: Side, at: u8, kind: FlawKind }
+type FlawKind = gap(u8) | jump(i16, Pause) | stray(Pause) | damage | swap(Few) | end
+type Flaws = List<Flaw> where it.size <= 6
+
+fn with_flaws(frames: [Frame], side: Side, flaws: [Flaw]) -> List<Frame> {
+  var seen = copy frames
+  for flaw in flaws {
+    at = Int(flaw.at)
+    if flaw.side != side or at >= seen.size { continue }
+    match flaw.kind {
+      :gap(size) => seen.remove_range(at, min(at + size, seen.size))
+      :jump(count, unit) => seen = shifted(seen, at, unit.length * Int(count))
+      :stray(by) => seen[at].time += by.length * 100
+      :damage => seen[at].payload = [0xEE]
+      :swap(distance) => seen.swap(at, min(at + distance, seen.size - 1))
+      :end => seen.truncate(at)
+    }
+  }
+
+  seen
+}
+
+// The windows here are large enough for the deep searches after a gap or a jump, which have to stop
+// and wait for frames.
+test "the outcomes are the same whether frames come all at once or one at a time" (
+  schedule: Schedule,
+  flaws: Flaws,
+  room: Stretch,
+  reorder: Reorder,
+) {
+  all = scheduled(schedule, 400)
+  (a, b) = (with_flaws(all, :a, flaws), with_flaws(all, :b, flaws))
+  limits = Limits { limit: reorder + room, reorder }
+  at_once = align(a, b, limits)
+  for eager in [none, some(Side.a), some(Side.b)] {
+    expect align_slowly(a, b, limits, eager) == at_once
+  }
 }
