@@ -98,6 +98,17 @@ pub fn Session.abandon(edit self) { @loggers.stop_all() }
 pub fn Session.advance(edit self) -> List<Event> {
   claim @outcomes == old @outcomes + outcomes_in(result)
 
+  // A logger is held back just when its side of the window is full, and until the run is over, one
+  // that's still running isn't.
+  claim Children<Side>.pause.calls.size <= 2
+  claim every side: Side {
+    any Children<Side>.pause(_, logger, stream, is_paused) returned _ {
+      logger == side and stream is :output and is_paused == @aligner.window.is_full(side)
+    }
+  }
+
+  claim @is_over() or @aligner.window.awaits(:a) or @aligner.window.awaits(:b)
+
   var events = List<Event>()
   tasks.limit_waits(patience, () => @loggers.wait())
   var is_quiet = not tasks.is_canceled()
