@@ -1,6 +1,7 @@
 // These tests run the real main on a simulated machine, with scripted loggers named a and b.
 import arrays
 import exec { Script }
+import unix
 import server/scenarios { CommandResult, run_command, start_command, wait }
 import ./frame { Frame, Pair, Side, seconds_text }
 import ./report { Finding }
@@ -67,6 +68,15 @@ test "a logger that fails is trouble, even if the frames agree" {
   })
 }
 
+test "a logger that can't be started is trouble, and the other isn't left running" {
+  with_loggers(Script { runnable: false }, live(""), () => {
+    process = start_command("a b")
+    expect process.wait_for_exit(10s) == 2 and Exec.signals.has(:term)
+    expect process.stderr() == "busdiff: logger A couldn't be started\n"
+    expect process.stdout() == "summary matched=0 differs=0 only-A=0 only-B=0 drift=0\n"
+  })
+}
+
 test "bad options are refused before a logger is started" {
   with_loggers(prints(""), prints(""), () => {
     bad = each("a", "a b --window 8", "a b --reorder -1", "a b --tolerance=-1ms")
@@ -91,12 +101,13 @@ test "a disagreement is reported while the loggers are still running" {
 }
 
 test "a signal stops the loggers, and the frames in the window are still settled" {
+  (signal, exit_code) = each((unix.SignalKind.int, 130), (:term, 143), (:hup, 129))
   stubborn = Script { ..live("1 1\n"), ignores_signals: each(false, true) }
   with_loggers(live("1 1\n2 2\n"), stubborn, () => {
     process = start_command("a b")
     wait(1s)
-    process.signal(:int)
-    expect process.wait_for_exit(10s) == 130 and process.stderr() == ""
+    process.signal(signal)
+    expect process.wait_for_exit(10s) == exit_code and process.stderr() == ""
     expect process.stdout()
       == "only-A id=002 A:2@2.000000 data=\n"
         + "summary matched=1 differs=0 only-A=1 only-B=0 drift=0\n{steady_clocks}"

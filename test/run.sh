@@ -29,6 +29,10 @@ expect_text out 'only-A id=200 A:2@1.010000 data=AA'
 expect_exit 2 "$PROGRAM" 'cat a' 'no-such-logger'
 expect_text err 'logger B exited with code 127'
 
+expect_exit 2 "$PROGRAM" 'cat a; kill -KILL $$' 'cat a'
+expect_text err 'logger A was killed by signal 9'
+expect_text out 'summary matched=3 differs=0 only-A=0 only-B=0 drift=0'
+
 expect_exit 2 "$PROGRAM" 'cat a; sleep 30 &' 'cat a'
 expect_text err 'logger A exited and left a process running'
 
