@@ -208,7 +208,6 @@ fn View.partner_of_first(self, side: Side) -> Size? {
   }
 
   candidates.sort()
-  prove if @starts_with_twins() { candidates.has(best) }
   prove if @starts_with_twins() { candidates[0] == best }
   for at, (cost, index) in candidates {
     invariant if @starts_with_twins() { at == 0 }

@@ -75,7 +75,10 @@ pub fn Session.is_over(self) -> Bool {
     }
   }
 
+  // Both sides of the window are empty by then.
   proof window.all_are_settled(@aligner.window, :a)
+
+  // The proof can do without this, but only by a long search.
   proof window.all_are_settled(@aligner.window, :b)
   Side.all.all(side => @is_exhausted(side))
 }
