@@ -472,6 +472,13 @@ fn with_flaws(frames: [Frame], side: Side, flaws: [Flaw]) -> List<Frame> {
   seen
 }
 
+fn expect_same_at_any_pace(a: [Frame], b: [Frame], limits: Limits) {
+  at_once = align(a, b, limits)
+  for eager in [none, some(Side.a), some(Side.b)] {
+    expect align_slowly(a, b, limits, eager) == at_once
+  }
+}
+
 // The windows here are large enough for the deep searches after a gap or a jump, which have to stop
 // and wait for frames.
 test "the outcomes are the same whether frames come all at once or one at a time" (
@@ -481,10 +488,19 @@ test "the outcomes are the same whether frames come all at once or one at a time
   reorder: Reorder,
 ) {
   all = scheduled(schedule, 400)
-  (a, b) = (with_flaws(all, :a, flaws), with_flaws(all, :b, flaws))
   limits = Limits { limit: reorder + room, reorder }
-  at_once = align(a, b, limits)
-  for eager in [none, some(Side.a), some(Side.b)] {
-    expect align_slowly(a, b, limits, eager) == at_once
-  }
+  expect_same_at_any_pace(with_flaws(all, :a, flaws), with_flaws(all, :b, flaws), limits)
+}
+
+// It takes a long run of the test above to draw cases like these two.
+test "they are if a logger's last frame just fills the window" {
+  all = scheduled([Message { id: 0, content: :counter, pause: :long }], 400)
+  expect_same_at_any_pace(shifted(all[..4], 0, 2100ms), all, Limits { limit: 4, reorder: 0 })
+}
+
+test "and if frames just beyond a deep search would have changed its answer" {
+  all = scheduled([Message { id: 0, content: :constant, pause: :burst }], 400)
+  var b = shifted(all, 19, 1ms)
+  b[33].time += 25ms
+  expect_same_at_any_pace(shifted(all, 95, 2ms), b, Limits { limit: 89, reorder: 10 })
 }
