@@ -29,6 +29,10 @@ pub type Aligner {
     @window.is_in_step() and (@offsets is none or @offsets == [0s; 5])
   }
 
+  claim every method {
+    @is_rehearsal == old @is_rehearsal and @window.limits == old @window.limits
+  }
+
 // Whether the loggers have printed identical frames so far.
 pub spec fn Aligner.has_twin_streams(self) -> Bool {
   not @is_rehearsal and @window.has_twin_streams()
@@ -61,8 +65,6 @@ pub fn Aligner.next(edit self) -> Outcome? {
       and @window.matched(side) == old @window.matched(side) + matched_by(result, side)
       and @window.missing(side) == old @window.missing(side) + missed_by(result, side)
   }
-
-  claim @window.limits == old @window.limits
 
   // A pair has one identifier, and is within the reorder distance.
   claim if result is some(:matched(pair)) { @window.allows(pair) }

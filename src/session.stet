@@ -35,7 +35,12 @@ pub type Session {
   claim @aligner.window.received(:a) == @frames_read(:a)
   claim @aligner.window.received(:b) == @frames_read(:b)
 
-  // Nor does one leave the window untold.
+  // The aligner isn't told of an end that hasn't come, which would have it give frames up.
+  claim every side: Side {
+    if @aligner.window.has_ended(side) { @feeds[Int(side)].ending is not none }
+  }
+
+  // No frame leaves the window untold.
   claim every side: Side {
     @aligner.window.matched(side) == matched_in(@outcomes, side)
       and @aligner.window.missing(side) == missed_in(@outcomes, side)

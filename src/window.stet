@@ -104,7 +104,10 @@ pub spec fn Window.missing(self, side: Side) -> [Frame] { @lane(side).missing }
 
 pub spec fn Window.is_new(self) -> Bool {
   every side: Side {
-    @received(side).is_empty() and @matched(side).is_empty() and @missing(side).is_empty()
+    @received(side).is_empty()
+      and @matched(side).is_empty()
+      and @missing(side).is_empty()
+      and not @has_ended(side)
   }
 }
 
