@@ -8,6 +8,9 @@
   - If it turns up later, and the first frames are within ten seconds, it's taken for the clocks.
   - If it turns up later in a longer wait, it's ignored, and the start is late. So separate clocks
     aren't found after such a wait, if they're further apart than a window of frames covers.
+- **Should a run with separate clocks say when it can't be sure that the loggers are lined up?**
+  Counters that wrap quickly fit many offsets equally well. Today one of them is taken, and since no
+  payload then differs, nothing warns of it. Nor does anything warn of a run that pairs no frames.
 
 ## Rules that must always hold
 1. No frame is matched twice.
@@ -25,6 +28,8 @@
 8. If the loggers print identical lines with rising timestamps, except that one lacks a single run
    of frames, at most half a window long, the findings are exactly that run. At the start, the
    limits on a late start in README.md apply.
+9. Loggers that print identical frames have them all paired, in order.
+10. The summary counts the findings above it, and accounts for every frame that was read.
 
 ## Other rules
 

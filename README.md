@@ -53,22 +53,47 @@ standard error says that the loggers may not be lined up, and that a larger `--w
 That's said once in a run, and changes neither the report nor the exit code.
 
 ## What's proved
+The proofs start at a frame that has been read from a line, and end at a finding that has yet to be
+written as a line, or at the text of the summary. They're about runs that don't panic.
+
+Pairing:
 - The window never holds more than its limit of frames from either logger.
-- Each frame that enters the window is still in it, or was matched, or was given up as missing, and
-  just one of those. So none is matched twice.
-- Matched frames have the same identifier, and positions within the reorder distance.
-- While it has frames, the aligner only waits if a logger is still running and has room in the window.
-- A missing frame always gives a finding. A pair gives one exactly when its payloads differ, and
-  another exactly when its offset has moved beyond the tolerance since the first pair or the last
-  report of drift.
+- Every frame that's read enters the window. It's then still there, or was matched, or was given up
+  as missing, and just one of those. So none is matched twice.
+- Each pair that the aligner returns has a frame from each logger, with the same identifier, at
+  positions within the reorder distance.
+- For as long as the loggers' frames are identical, timestamps included, and neither has ended short
+  of the other, they're paired in order, and none is given up.
+- Each of the aligner's decisions comes to an end. While it has frames, it only waits if a logger is
+  still running and has room in the window.
+- After each read, a logger's output is paused exactly if its side of the window is full. The two
+  are never paused together.
+
+The report:
+- Each frame that leaves the window is passed to the report, once.
+- A missing frame gives just its `only-A` or `only-B` finding.
+- A pair gives a `differs` finding exactly when its payloads differ. The first pair gives an `offset`
+  finding exactly when the clocks are further apart than the tolerance. A later one gives a `drift`
+  finding exactly when its offset has moved beyond the tolerance since the first pair or the last
+  report of drift. A pair gives nothing else, and nothing twice.
+- The summary's `differs`, `only-A`, `only-B` and `drift` are the numbers of those findings, and
+  `matched` is the number of pairs. `matched` plus `only-A` is the number of frames read from A, and
+  likewise for B.
+- The `clocks` line has the first, last, lowest and highest offsets of the pairs. How a time is
+  written is only tested.
+- The warning becomes due exactly when a block of 1,000 pairs has 101 whose payloads differ.
 
 ## What's only tested
-- That the *right* frames are paired. Traffic repeats, so this is a judgment from payloads and
-  timestamps (see NOTES.md). It's tested on streams with known drops, swaps, damage and clock jumps,
-  and on generated buses with a gap or a late start.
-- Reading lines, passing them to the window, holding a logger back, printing the findings, and
-  stopping. Simulated runs with faults check the window's limit and the match-once rule at each step.
-- When the warning about loggers that aren't lined up is given.
+- That the *right* frames are paired when the streams aren't identical. Traffic repeats, so this is
+  a judgment from payloads and timestamps (see NOTES.md). It's tested on streams with known drops,
+  swaps, damage and clock jumps, and on generated buses with a gap, a late start or separate clocks.
+- Reading the options, starting the loggers, turning all of their output into frames, and stopping.
+  Simulated runs with faults check the window's limit and the match-once rule at each step.
+- Printing the findings, and the exit code. The reports of generated traffic are read back, and
+  compared with the lines that they name and with the summary.
+- That the warning is printed when it's due, and only once.
 - That the findings don't depend on which logger is faster.
-- That memory stays bounded. Three hours of a bus at 4,000 frames a second took 51 s and under
-  14 MB when it was measured, and test/live.py runs 20 minutes' worth.
+- That the tool doesn't panic. Some of its own assumptions are checked as it runs.
+- That a paused logger really is held back, and that memory stays bounded. Three hours of a bus at
+  4,000 frames a second took 51 s and under 14 MB when it was measured, and test/live.py runs 20
+  minutes' worth.
