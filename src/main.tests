@@ -1,5 +1,4 @@
 // These tests run the real main on a simulated machine, with scripted loggers named a and b.
-import arrays
 import exec { Script }
 import unix
 import server/scenarios { CommandResult, run_command, start_command, wait }
@@ -407,16 +406,14 @@ test "the report reads back as the frames that it names, and hides none" (
     }
 
     // Any frame that wasn't reported is one that both loggers have.
-    rest = arrays.map(
-      unreported,
-      log => log.filter_map(entry => entry.map(one => (one.id, one.payload))),
-    )
+    rest = unreported.map(log => log.filter_map(entry => entry.map(one => (one.id, one.payload))))
     expect rest[0].sorted() == rest[1].sorted()
 
-    [differs, only_a, only_b, drift] = arrays.map(
-      ["differs", "only-A", "only-B", "drift"],
-      kind => lines.count(line => line.starts_with(kind)),
-    )
+    kinds = lines.map(line => line.cut(' ').0)
+    (differs, drift) =
+      (kinds.count(kind => kind == "differs"), kinds.count(kind => kind == "drift"))
+    (only_a, only_b) =
+      (kinds.count(kind => kind == "only-A"), kinds.count(kind => kind == "only-B"))
     expect lines.has(
       "summary matched={rest[0].size + differs} differs={differs} only-A={only_a} only-B={only_b}"
         + " drift={drift}"
