@@ -221,6 +221,21 @@ test "clocks that are apart are still only that, with constant payloads or damag
   })
 }
 
+// Expects that every frame is paired with itself, when B's clock jumps at the frame with index
+// `at`.
+fn expect_jump(all: [Frame], at: Size, by: Duration) {
+  jumped = all[..at] + all[at..].map(one => Frame { ..one, time: one.time + by })
+  drift = Finding.drift(Pair { a: all[at], b: jumped[at] }, 0s).line()
+  with_loggers(prints(text_of(all)), prints(text_of(jumped)), () => {
+    expect run_command("a b").stdout
+      .starts_with("{drift}summary matched={all.size} differs=0 only-A=0 only-B=0 drift=1\n")
+  })
+}
+
+test "a clock that's set back is followed, though no payload changes" {
+  expect_jump(bus(60_000, 63_000).map(one => Frame { ..one, payload: [0] }), 1000, -1m)
+}
+
 const out_of_step = "busdiff: many payloads differ, so the loggers may not be lined up."
   + " A larger --window may help\n"
 
