@@ -283,6 +283,23 @@ test "a gap just before the end isn't taken for a clock that jumped" {
   expect_the_truth(all, all[..5] + all[58..], Limits { limit: 128, reorder: 8 })
 }
 
+// From the smallest window in which jumps are looked for.
+type Roomy = Int where 64 <= it <= 200
+
+test "on any bus, a clock that's set back by more than a window covers is followed" (
+  schedule: Schedule,
+  before: Length,
+  further_ms: u32,
+  limit: Roomy,
+  reorder: Reorder,
+) {
+  all = scheduled(schedule, before + 2 * limit)
+  by = all[all.size - 1].time + 1s + 1ms * Int(further_ms)
+  set_back = shifted(all, before, -by)
+  expect_the_truth(all, set_back, Limits { limit, reorder })
+  expect_the_truth(set_back, all, Limits { limit, reorder })
+}
+
 type Wait = Int where 1 <= it <= 1200
 
 test "on any bus with a counter, a late start is all that's found" (
