@@ -3,7 +3,7 @@ import ./frame { Frame, Pair, Side }
 import ./gauge { Gauge, LastTimes, Tolerance }
 import ./opening { Reading }
 import ./pairing { Move, View }
-import ./resync
+import ./resync { Basis, LastPair }
 import ./window { Limits, Window }
 
 // What became of a frame. `only` has the logger that saw it.
@@ -15,8 +15,7 @@ pub type Aligner {
   last_times: LastTimes = [none, none],
   // The clocks' offsets at the latest five pairs. Their median follows drift, but not a stray one.
   offsets: [Duration; 5]? = none,
-  // How the first frames were read, until a pair has been matched.
-  start: Reading? = none,
+  basis: Basis = :opening(:guess(0s)),
   // How deep a search for the first offset or a new one has got, while it waits for more frames.
   search_depth: Size = 0,
   // How many moves to make before the next search, counting the one that the last search was for.
@@ -79,7 +78,7 @@ pub fn Aligner.next(edit self) -> Outcome? {
 fn Aligner.begin(edit self, start: Reading) {
   proved require if @has_twin_streams() { start.offset() == 0s }
 
-  @start = start
+  @basis = :opening(start)
   @offsets = [start.offset(); 5]
 }
 
@@ -213,7 +212,7 @@ fn Aligner.choose(self) -> (Move, Bool)? {
 fn Aligner.search(edit self) -> Duration? {
   var depth = max(@search_depth, lookahead(@window.limits))
   while @window.shows(depth) {
-    if resync.search(@view(depth, @offset()), @start) is some(offset) {
+    if resync.search(@view(depth, @offset()), @basis) is some(offset) {
       // Resting after a deep search keeps the cost for each frame the same in any size of window.
       @moves_until_search = 1 + max(depth - 32, 0) / 8
       @search_depth = 0
@@ -239,7 +238,7 @@ fn Aligner.make(edit self, move: Move) -> Outcome {
       pair = @window.take_pair(index_a, index_b)
       @last_times = [pair.a.time, pair.b.time]
       @offsets = @offsets.map(last => [last[1], last[2], last[3], last[4], pair.offset()])
-      @start = none
+      @basis = :pair(LastPair { times: [pair.a.time, pair.b.time] })
       :matched(pair)
     }
     :give_up(side) => {

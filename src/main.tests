@@ -233,7 +233,8 @@ fn expect_jump(all: [Frame], at: Size, by: Duration) {
 }
 
 test "a clock that's set back is followed, though no payload changes" {
-  expect_jump(bus(60_000, 63_000).map(one => Frame { ..one, payload: [0] }), 1000, -1m)
+  all = bus(0, 3000).map(one => Frame { ..one, time: one.time + 1m, payload: [0] })
+  expect_jump(all, 1000, -1m)
 }
 
 const out_of_step = "busdiff: many payloads differ, so the loggers may not be lined up."

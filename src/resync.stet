@@ -16,16 +16,21 @@ pub const min_depth = 2 * max_samples
 // How many offsets to try, of each kind.
 const max_candidates = 8
 
-// Returns the offset to go on with, or none if that takes a deeper view. `start` is how the first
-// frames were read, if no pair has been matched since.
-pub fn search(view: View, start: Reading?) -> Duration? {
+// What the offset in use rests on: how the first frames were read, until a pair has been matched.
+pub type Basis = opening(Reading) | pair(LastPair)
+
+// `times` has each side's timestamp.
+pub data LastPair { times: [Duration; 2] }
+
+// Returns the offset to go on with, or none if that takes a deeper view.
+pub fn search(view: View, basis: Basis) -> Duration? {
   // The deepest view always gets an answer, so the search never waits for what can't come.
   claim if view.depth >= view.window.limits.limit { result is not none }
 
   if Side.all.any(side => view.size(side) == 0) { return view.gauge.offset }
 
   // After a long wait, another offset can only be judged once the earlier logger has caught up.
-  if start is some(reading) and reading.is_long_wait() and not overlaps(view) {
+  if basis is :opening(reading) and reading.is_long_wait() and not overlaps(view) {
     return if view.is_deepest() { view.gauge.offset } else { none }
   }
 
@@ -40,16 +45,16 @@ pub fn search(view: View, start: Reading?) -> Duration? {
 
   // Until the two sides overlap in time, dropped frames would explain everything. They can't
   // overlap any better once both have ended, but a late start accounts for that.
-  is_established = start is none
-  is_cut_short = match start {
-    none => view.has_both_ends()
-    some(:guess(_)) => Side.all.any(side => view.is_whole(side))
-    some(:late(_)) => false
+  is_established = basis is :pair(_)
+  is_cut_short = match basis {
+    :pair(_) => view.has_both_ends()
+    :opening(:guess(_)) => Side.all.any(side => view.is_whole(side))
+    :opening(:late(_)) => false
   }
 
   is_refuted = overlaps(view) or is_cut_short
   if not is_refuted and not is_deepest { return none }
-  offsets = if is_refuted {
+  offsets = if is_refuted or (basis is :pair(last) and has_gone_back(view, last)) {
     offsets_of(landmarks(view)) + offsets_of_first_frames(view)
   } else {
     offsets_despite_gap(view, is_established)
@@ -132,6 +137,14 @@ fn overlaps(view: View) -> Bool {
     sample = samples(view, side).last() else return false
     time = view.gauge.time_of(side, sample.time)
     view.frames(side.other()).any(frame => view.gauge.time_of(side.other(), frame.time) >= time)
+  })
+}
+
+// Whether a side's clock is now well before the last pair, which no gap could explain.
+fn has_gone_back(view: View, last: LastPair) -> Bool {
+  Side.all.any(side => {
+    sample = samples(view, side).last() else return false
+    sample.time < last.times[Int(side)] - view.gauge.reach
   })
 }
 
