@@ -183,6 +183,11 @@ test "the frame after a gap isn't paired with an earlier repeat" {
   expect_only(bus(0, 120), 50, 70)
 }
 
+test "nor is it with an earlier turn of a counter, if the gap is longer than the window" {
+  all = bus(0, 4000).map(one => Frame { ..one, payload: [one.payload[1]] })
+  expect_only(all, 100, 100 + each(2000, 3000))
+}
+
 test "nor is the first frame of a logger that starts late" {
   late = each(20, 100, 1000)
   expect_only(bus(0, late + 100), 0, late)
