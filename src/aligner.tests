@@ -428,6 +428,31 @@ test "if every payload is new, a window of the head start plus 32 lines up separ
   expect_the_truth(late, all, limits)
 }
 
+type Cycle = Int where 2 <= it <= 256
+type LongGap = Int where 1 <= it <= 1500
+
+// Makes a `counter` go back to zero after this many values.
+fn wrapped(frame: Frame, cycle: Cycle) -> Frame {
+  Frame { ..frame, payload: [u8((256 * Int(frame.payload[0]) + frame.payload[1]) % cycle)] }
+}
+
+test "a gap of any length is all that's found, however soon the counters wrap" (
+  pauses: Pauses,
+  cycle: Cycle,
+  before: Length,
+  gap: LongGap,
+  limit: Roomy,
+) {
+  // A gap of about a whole number of turns leaves just what a jump of the clock would.
+  turn = cycle * pauses.size
+  if gap > limit / 2 and min(gap % turn, turn - gap % turn) <= 32 and turn > limit / 2 { return }
+
+  all = uniform_bus(pauses, :counter, before + gap + limit).map(frame => wrapped(frame, cycle))
+  with_gap = all[..before] + all[before + gap..]
+  expect_the_truth(all, with_gap, Limits { limit, reorder: 8 })
+  expect_the_truth(with_gap, all, Limits { limit, reorder: 8 })
+}
+
 const default_limits = Limits { limit: 1024, reorder: 8 }
 
 test "so the default window lines up a head start of 992 frames" {
