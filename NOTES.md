@@ -44,6 +44,11 @@
 - The clocks may start anywhere, drift and jump. If a gap in one stream looks the same as a jump of
   its clock, as when no payload ever changes, it's taken for a gap. A jump may also be missed in a
   window of only a few dozen frames, or if more than about 1 payload in 16 is damaged.
+- If a logger's timestamps skip ahead by more than a window covers, that's a jump only if its
+  changing payloads carry on with at most 32 frames lost, or if its clock gained over an hour. So a
+  gap is only taken for a jump if it's within 32 frames of whole turns of the counters, or that long.
+- A clock that's set back by more than a window covers is followed even if no payload changes.
+- A gap that's longer than the window may be misplaced if the window covers less than the tolerance.
 - A logger's opening is its first window of frames. Openings are different traffic if, paired as
   well as they can be, the identifiers whose payloads change mostly disagree. A payload that differs
   between the loggers, but changes in neither opening, doesn't count. If an identifier comes only

@@ -244,6 +244,7 @@ fn Aligner.make(edit self, move: Move) -> Outcome {
     :give_up(side) => {
       frame = @window.take_missing(side)
       @last_times[Int(side)] = frame.time
+      if edit @basis is :pair(last) { last.given_up[Int(side)] += 1 }
       :only(side, frame)
     }
   }

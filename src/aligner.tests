@@ -169,6 +169,14 @@ test "a clock that jumps is followed" {
   expect_the_truth(jumped, all, limits)
 }
 
+test "so is one that loses up to 32 frames as it jumps, or more if it's set back or by over an hour" {
+  all = traffic(600)
+  (lost, by) = each((32, 1m), (100, -1m), (100, 1h + 1ms))
+  jumped = shifted(all[..100] + all[100 + lost..], 100, by)
+  expect_the_truth(all, jumped, Limits { limit: 256, reorder: 4 })
+  expect_the_truth(jumped, all, Limits { limit: 256, reorder: 4 })
+}
+
 test "a clock that runs fast is followed through many periods of the traffic" {
   all = traffic(2000)
   fast = all
@@ -448,6 +456,10 @@ test "a gap of any length is all that's found, however soon the counters wrap" (
   if gap > limit / 2 and min(gap % turn, turn - gap % turn) <= 32 and turn > limit / 2 { return }
 
   all = uniform_bus(pauses, :counter, before + gap + limit).map(frame => wrapped(frame, cycle))
+
+  // If a whole window goes by within the tolerance, an earlier turn is on time too.
+  if all[limit - pauses.size].time - all[0].time <= 1ms { return }
+
   with_gap = all[..before] + all[before + gap..]
   expect_the_truth(all, with_gap, Limits { limit, reorder: 8 })
   expect_the_truth(with_gap, all, Limits { limit, reorder: 8 })

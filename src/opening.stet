@@ -11,7 +11,7 @@ import ./resync
 const max_prompt_start = 10s
 
 // First frames that are further apart than this are always from clocks that don't.
-const max_late_start = 1h
+pub const max_late_start = 1h
 
 // A payload with no more values than this may be a rolling counter, which usually has four bits.
 const max_cycle = 16

@@ -16,11 +16,14 @@ pub const min_depth = 2 * max_samples
 // How many offsets to try, of each kind.
 const max_candidates = 8
 
+// How many frames a logger may lose as its clock jumps ahead, and that not be taken for a gap.
+const max_lost_in_jump = 32
+
 // What the offset in use rests on: how the first frames were read, until a pair has been matched.
 pub type Basis = opening(Reading) | pair(LastPair)
 
-// `times` has each side's timestamp.
-pub data LastPair { times: [Duration; 2] }
+// Each side's timestamp in the last pair, and how many of its frames have been given up since.
+pub data LastPair { times: [Duration; 2], given_up: [Size; 2] = [0, 0] }
 
 // Returns the offset to go on with, or none if that takes a deeper view.
 pub fn search(view: View, basis: Basis) -> Duration? {
@@ -57,7 +60,7 @@ pub fn search(view: View, basis: Basis) -> Duration? {
   offsets = if is_refuted or (basis is :pair(last) and has_gone_back(view, last)) {
     offsets_of(landmarks(view)) + offsets_of_first_frames(view)
   } else {
-    offsets_despite_gap(view, is_established)
+    offsets_despite_gap(view, basis)
   }
 
   var best = current
@@ -149,29 +152,35 @@ fn has_gone_back(view: View, last: LastPair) -> Bool {
 }
 
 // A frame that each side has just once, which is probably the same frame. If its identifier also
-// comes with other payloads, it isn't merely a constant frame with a long period.
-pub data Landmark { offset: Duration, is_changing: Bool }
+// comes with other payloads, it isn't merely a constant frame with a long period. `shift` is how
+// many more frames come before it on B's side than on A's.
+pub data Landmark { offset: Duration, shift: Int, is_changing: Bool }
 
 pub fn landmarks(view: View) -> List<Landmark> {
+  (a, b) = (view.frames(:a), view.frames(:b))
   var counts = Map<u32, Int>()
-  for frame in view.frames(:a) { counts.increment(frame.id) }
+  for frame in a { counts.increment(frame.id) }
 
-  times_b = unique_times(view, :b)
-  unique_times(view, :a).filter_map((content, time) => {
-    b = try (try times_b.get(content))
-    Landmark { offset: b - (try time), is_changing: counts[content.0] > 1 }
+  indexes_b = unique_indexes(b)
+  unique_indexes(a).filter_map((content, index) => {
+    (index_a, index_b) = (try index, try (try indexes_b.get(content)))
+    Landmark {
+      offset: b[index_b].time - a[index_a].time,
+      shift: index_b - index_a,
+      is_changing: counts[content.0] > 1,
+    }
   })
 }
 
-// The time of each identifier and payload, or none if it's there more than once.
-fn unique_times(view: View, side: Side) -> Map<(u32, List<u8>), Duration?> {
-  var times = Map<(u32, List<u8>), Duration?>()
-  for frame in view.frames(side) {
+// The index of each identifier and payload, or none if it's there more than once.
+fn unique_indexes(frames: [read Frame]) -> Map<(u32, List<u8>), Size?> {
+  var indexes = Map<(u32, List<u8>), Size?>()
+  for index, frame in frames {
     content = (frame.id, frame.payload)
-    times[content] = if times.has(content) { none } else { frame.time }
+    indexes[content] = if indexes.has(content) { none } else { index }
   }
 
-  times
+  indexes
 }
 
 fn offsets_of(marks: [Landmark]) -> List<Duration> {
@@ -180,10 +189,19 @@ fn offsets_of(marks: [Landmark]) -> List<Duration> {
 
 // Constant frames look the same after a gap as after a jump, so this goes by changing ones, unless
 // the traffic hardly repeats at all. It takes a long stretch of that to overrule a working offset.
-fn offsets_despite_gap(view: View, is_established: Bool) -> List<Duration> {
+fn offsets_despite_gap(view: View, basis: Basis) -> List<Duration> {
   marks = landmarks(view)
-  is_varied = 2 * marks.size > view.size(:a) and (marks.size >= 256 or not is_established)
-  offsets_of(marks.filter(mark => mark.is_changing or is_varied))
+  is_varied = 2 * marks.size > view.size(:a) and (marks.size >= 256 or basis is :opening(_))
+  telling = marks.filter(mark => mark.is_changing or is_varied)
+  :pair(last) = basis else return offsets_of(telling)
+  offsets_of(telling.filter(mark => mark.shows_jump(last, view.gauge.offset)))
+}
+
+// A counter may wrap during a gap, and so make a landmark of two frames that are whole turns apart.
+// But a jump leaves the frames where they were, and a gap is presumed no longer than a late start.
+fn Landmark.shows_jump(self, last: LastPair, old_offset: Duration) -> Bool {
+  lost = @shift + last.given_up[Int(Side.b)] - last.given_up[Int(Side.a)]
+  lost.abs() <= max_lost_in_jump or (@offset - old_offset).abs() > opening.max_late_start
 }
 
 // If everything repeats, the likeliest partner for a frame is the first one like it.
