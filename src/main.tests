@@ -197,6 +197,15 @@ test "a start more than ten seconds late isn't blamed on payloads and clocks" {
   expect_only(bus(0, 13_000), 0, 11_000)
 }
 
+test "nor is it if other identifiers have four-bit counters, which agree at the wrong offset" {
+  all = bus(0, 3000, 10ms, ids: 40).map(one => {
+    round = (one.line - 1) / 40
+    Frame { ..one, payload: [u8(if one.id == 0x100 { round } else { round % 16 })] }
+  })
+
+  expect_only(all, 0, 1500)
+}
+
 test "nor is it on a slow bus, whether or not the window spans the wait" {
   (count, step, late, options) = each((120, 500ms, 24, ""), (320, 5s, 120, " --window 64"))
   expect_only(bus(0, count, step, ids: each(4, 10)), 0, late, options)
