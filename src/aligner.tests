@@ -465,6 +465,23 @@ test "a gap of any length is all that's found, however soon the counters wrap" (
   expect_the_truth(with_gap, all, Limits { limit, reorder: 8 })
 }
 
+type IdCount = Int where 2 <= it <= 20
+type ShortCycle = Int where 2 <= it <= 16
+
+test "one counter that doesn't wrap shows a late start, however many rolling ones there are" (
+  ids: IdCount,
+  cycle: ShortCycle,
+  spare: Few,
+  late: Wait,
+) {
+  // However far the rolling counters are moved to agree, the openings overlap by eight rounds.
+  limits = Limits { limit: ids * (cycle + 8 + spare), reorder: 8 }
+  all = uniform_bus(List.filled(ids, Pause.long), :counter, late + limits.limit)
+    .map(frame => if frame.id == 0 { frame } else { wrapped(frame, cycle) })
+  expect_the_truth(all, all[late..], limits)
+  expect_the_truth(all[late..], all, limits)
+}
+
 const default_limits = Limits { limit: 1024, reorder: 8 }
 
 test "so the default window lines up a head start of 992 frames" {
