@@ -62,8 +62,12 @@ pub fn read(view: View, rehearse: fn(Reading) -> List<Outcome>) -> Reading? {
 
   // An offset that's below this still leaves a late start to account for the first timestamps.
   small = min(apart.abs() / 2, max_prompt_start)
-  if share_a_stretch(view, small) { return guess }
-  if disagree(view, changing, compared(rehearse(guess), small)) {
+
+  // Rolling counters make a stretch in any two openings, so its offset has to be rehearsed too.
+  var guesses = List<Reading>()
+  if offset_of_stretch(view, small) is some(offset) { guesses.push(:guess(offset)) }
+  guesses.push(guess)
+  if guesses.all(each => disagree(view, changing, compared(rehearse(each), small))) {
     :late(apart.abs())
   } else {
     guess
@@ -114,15 +118,16 @@ fn is_exactly_late(view: View) -> Bool {
   })
 }
 
-// Whether the sides have the same changing payloads at a steady offset that isn't small.
-fn share_a_stretch(view: View, small: Duration) -> Bool {
+// Finds a steady offset that isn't small, at which the sides have the same changing payloads.
+fn offset_of_stretch(view: View, small: Duration) -> Duration? {
   marks = resync.landmarks(view).filter(mark => mark.is_changing and mark.offset.abs() >= small)
   var steady = 0
   for index in 1..marks.size {
     if (marks[index].offset - marks[index - 1].offset).abs() <= view.gauge.on_time { steady += 1 }
   }
 
-  steady > max_cycle and 2 * steady > marks.size
+  if steady <= max_cycle or 2 * steady <= marks.size { return none }
+  marks.map(mark => mark.offset).sorted()[marks.size / 2]
 }
 
 // The outcomes from the first pair to the last. They stop short if the aligner comes round to a
