@@ -251,6 +251,11 @@ test "a clock that's set back is followed, though no payload changes" {
   expect_jump(all, 1000, -1m)
 }
 
+test "so is one that jumps ahead, if the payloads are readings that each last a few frames" {
+  all = bus(0, 3000).map(one => Frame { ..one, payload: [one.payload[1] / 7] })
+  expect_jump(all, 1000, 1m)
+}
+
 const out_of_step = "busdiff: many payloads differ, so the loggers may not be lined up."
   + " A larger --window may help\n"
 
