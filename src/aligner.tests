@@ -482,6 +482,26 @@ test "one counter that doesn't wrap shows a late start, however many rolling one
   expect_the_truth(all[late..], all, limits)
 }
 
+type Hold = Int where 1 <= it <= 10
+
+test "a clock's jump is followed however long each reading lasts, if the window shows it change" (
+  pauses: Pauses,
+  hold: Hold,
+  before: Length,
+  further_ms: u32,
+  limit: Roomy,
+) {
+  limits = Limits { limit: max(limit, 4 * hold * pauses.size), reorder: 8 }
+  all = uniform_bus(pauses, :constant, before + 2 * limits.limit).map(frame => {
+    reading = (frame.line - 1) / pauses.size / hold
+    Frame { ..frame, payload: [u8(reading / 256), u8(reading % 256)] }
+  })
+
+  jumped = shifted(all, before, all[all.size - 1].time + 1s + 1ms * Int(further_ms))
+  expect_the_truth(all, jumped, limits)
+  expect_the_truth(jumped, all, limits)
+}
+
 const default_limits = Limits { limit: 1024, reorder: 8 }
 
 test "so the default window lines up a head start of 992 frames" {
