@@ -43,7 +43,8 @@
 - A frame that's reordered too far is reported twice, once for each logger.
 - The clocks may start anywhere, drift and jump. If a gap in one stream looks the same as a jump of
   its clock, as when no payload ever changes, it's taken for a gap. A jump may also be missed in a
-  window of only a few dozen frames, or if more than about 1 payload in 16 is damaged.
+  window of only a few dozen frames, if more than about 1 payload in 16 is damaged, or if it's
+  shorter than a window covers and most payloads are the same on both sides of it.
 - If a logger's timestamps skip ahead by more than a window covers, that's a jump only if its
   changing payloads carry on with at most 32 frames lost, or if its clock gained over an hour. So a
   gap is only taken for a jump if it's within 32 frames of whole turns of the counters, or that long.

@@ -58,7 +58,7 @@ pub fn search(view: View, basis: Basis) -> Duration? {
   is_refuted = overlaps(view) or is_cut_short
   if not is_refuted and not is_deepest { return none }
   offsets = if is_refuted or (basis is :pair(last) and has_gone_back(view, last)) {
-    offsets_of(landmarks(view)) + offsets_of_first_frames(view)
+    offsets_of(landmarks(view, is_established)) + offsets_of_first_frames(view)
   } else {
     offsets_despite_gap(view, basis)
   }
@@ -156,13 +156,15 @@ fn has_gone_back(view: View, last: LastPair) -> Bool {
 // many more frames come before it on B's side than on A's.
 pub data Landmark { offset: Duration, shift: Int, is_changing: Bool }
 
-pub fn landmarks(view: View) -> List<Landmark> {
+// Once frames have been paired, a reading that lasts for a run of frames marks the one at which it
+// changed. Openings may be an hour apart, where too many such readings would agree by chance.
+pub fn landmarks(view: View, is_established: Bool = false) -> List<Landmark> {
   (a, b) = (view.frames(:a), view.frames(:b))
   var counts = Map<u32, Int>()
   for frame in a { counts.increment(frame.id) }
 
-  indexes_b = unique_indexes(b)
-  unique_indexes(a).filter_map((content, index) => {
+  indexes_b = unique_indexes(b, skips_held: is_established)
+  unique_indexes(a, skips_held: is_established).filter_map((content, index) => {
     (index_a, index_b) = (try index, try (try indexes_b.get(content)))
     Landmark {
       offset: b[index_b].time - a[index_a].time,
@@ -172,10 +174,19 @@ pub fn landmarks(view: View) -> List<Landmark> {
   })
 }
 
-// The index of each identifier and payload, or none if it's there more than once.
-fn unique_indexes(frames: [read Frame]) -> Map<(u32, List<u8>), Size?> {
+// The index of each identifier and payload, or none if it's there more than once. A payload is
+// held if its identifier was seen to change to it, and hasn't changed since.
+fn unique_indexes(frames: [read Frame], skips_held: Bool) -> Map<(u32, List<u8>), Size?> {
   var indexes = Map<(u32, List<u8>), Size?>()
+  var latest = Map<u32, Size>(), has_changed = Set<u32>()
   for index, frame in frames {
+    if skips_held {
+      is_same = frames[latest.get_or_insert(frame.id, index)].payload == frame.payload
+      if is_same and has_changed.has(frame.id) { continue }
+      if not is_same { has_changed.add(frame.id) }
+      latest[frame.id] = index
+    }
+
     content = (frame.id, frame.payload)
     indexes[content] = if indexes.has(content) { none } else { index }
   }
@@ -190,7 +201,7 @@ fn offsets_of(marks: [Landmark]) -> List<Duration> {
 // Constant frames look the same after a gap as after a jump, so this goes by changing ones, unless
 // the traffic hardly repeats at all. It takes a long stretch of that to overrule a working offset.
 fn offsets_despite_gap(view: View, basis: Basis) -> List<Duration> {
-  marks = landmarks(view)
+  marks = landmarks(view, is_established: basis is :pair(_))
   is_varied = 2 * marks.size > view.size(:a) and (marks.size >= 256 or basis is :opening(_))
   telling = marks.filter(mark => mark.is_changing or is_varied)
   :pair(last) = basis else return offsets_of(telling)
