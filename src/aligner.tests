@@ -502,6 +502,19 @@ test "a clock's jump is followed however long each reading lasts, if the window 
   expect_the_truth(jumped, all, limits)
 }
 
+// Moves each frame from one index to another, for a logger that stamps frames as it prints them.
+fn reordered(frames: [Frame], moves: [(Size, Size)]) -> List<Frame> {
+  var moved = copy frames
+  for (from, to) in moves { moved.insert(to, moved.remove(from)) }
+  for index, edit frame in moved { frame.time = frames[index].time }
+  moved
+}
+
+test "a frame is matched at the reorder distance just after another was reordered" {
+  all = uniform_bus([:usual, :long, :long], :counter, 40)
+  expect_the_truth(all, reordered(all, [(5, 2), (14, 6)]), default_limits)
+}
+
 const default_limits = Limits { limit: 1024, reorder: 8 }
 
 test "so the default window lines up a head start of 992 frames" {
