@@ -515,6 +515,29 @@ test "a frame is matched at the reorder distance just after another was reordere
   expect_the_truth(all, reordered(all, [(5, 2), (14, 6)]), default_limits)
 }
 
+// A frame that comes early or late, after some that are in order.
+data Detour { calm: Calm, distance: Distance, is_early: Bool }
+type Calm = Int where 0 <= it <= 2
+type Distance = Int where 1 <= it <= 8
+type Detours = List<Detour> where 10 <= it.size <= 40
+
+test "frames within the reorder distance are all matched, though they're stamped as they come" (
+  pauses: Pauses,
+  detours: Detours,
+) {
+  // The run opens and closes in order. There, a few displaced frames can pass for a new offset.
+  var moves = List<(Size, Size)>(), count = 32
+  for Detour { calm, distance, is_early } in detours {
+    (first, last) = (count + calm, count + calm + distance)
+    moves.push(if is_early { (last, first) } else { (first, last) })
+    count = last + 1
+  }
+
+  all = uniform_bus(pauses, :counter, count + 32)
+  expect_the_truth(all, reordered(all, moves), default_limits)
+  expect_the_truth(reordered(all, moves), all, default_limits)
+}
+
 const default_limits = Limits { limit: 1024, reorder: 8 }
 
 test "so the default window lines up a head start of 992 frames" {
