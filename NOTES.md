@@ -37,10 +37,12 @@
 - A frame's partner is the nearest in time of those with the same identifier and payload, after
   allowing for the clocks' offset, unless another frame fits that partner better.
 - Identical frames may be apart by the tolerance plus the time that the frames within the reorder
-  distance cover. Further apart, they're paired only in the same position, with no gap after them.
+  distance cover, and up to that time again just after other frames were reordered. Further apart,
+  they're paired only in the same position, with no gap after them.
 - Frames with different payloads are paired only within the tolerance, or within half of the time
   between frames if that's more. Otherwise each is reported as missing.
-- A frame that's reordered too far is reported twice, once for each logger.
+- A frame that's reordered too far is reported twice, once for each logger. So may one that's
+  reordered and stamped late among a run's first or last few frames.
 - The clocks may start anywhere, drift and jump. If a gap in one stream looks the same as a jump of
   its clock, as when no payload ever changes, it's taken for a gap. A jump may also be missed in a
   window of only a few dozen frames, if more than about 1 payload in 16 is damaged, or if it's

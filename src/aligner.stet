@@ -15,6 +15,9 @@ pub type Aligner {
   last_times: LastTimes = [none, none],
   // The clocks' offsets at the latest five pairs. Their median follows drift, but not a stray one.
   offsets: [Duration; 5]? = none,
+  // The offset at the latest pair whose frames had the same position. Reordered frames may be
+  // stamped early or late, and several in a row pull the median away from this.
+  level_offset: Duration? = none,
   basis: Basis = :opening(:guess(0s)),
   // How deep a search for the first offset or a new one has got, while it waits for more frames.
   search_depth: Size = 0,
@@ -137,7 +140,8 @@ spec fn missed_by(outcome: Outcome?, side: Side) -> [Frame] {
 fn lookahead(limits: Limits) -> Size { min(max(2 * limits.reorder + 2, 16), limits.limit) }
 
 fn Aligner.view(self, depth: Size, offset: Duration) -> View {
-  View { window: @window, depth, gauge: Gauge.new(@window, @last_times, offset, @tolerance) }
+  doubt = (offset - (@level_offset else offset)).abs()
+  View { window: @window, depth, gauge: Gauge.new(@window, @last_times, offset, doubt, @tolerance) }
 }
 
 // How far B's clock is thought to be ahead of A's.
@@ -238,6 +242,7 @@ fn Aligner.make(edit self, move: Move) -> Outcome {
       pair = @window.take_pair(index_a, index_b)
       @last_times = [pair.a.time, pair.b.time]
       @offsets = @offsets.map(last => [last[1], last[2], last[3], last[4], pair.offset()])
+      if index_a == index_b { @level_offset = pair.offset() }
       @basis = :pair(LastPair { times: [pair.a.time, pair.b.time] })
       :matched(pair)
     }

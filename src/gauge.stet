@@ -24,17 +24,25 @@ pub Cost is Ordered
 pub type LastTimes = [Duration?; 2]
 
 // Scales the limits to the traffic at the front of the window, so that they suit both a bus with
-// ten frames a second and one with ten thousand.
-pub fn Gauge.new(window: Window, last: LastTimes, offset: Duration, tolerance: Tolerance) -> Gauge {
+// ten frames a second and one with ten thousand. `doubt` is how far off the offset may be.
+pub fn Gauge.new(
+  window: Window,
+  last: LastTimes,
+  offset: Duration,
+  doubt: Duration,
+  tolerance: Tolerance,
+) -> Gauge {
+  require doubt >= 0s
   claim result.offset == offset and result.on_time >= 0s and result.reach >= 0s
 
   // A side that dropped frames seems slower than the bus is, so go by the faster one.
   a = pace(window, :a, last[Int(Side.a)])
   b = pace(window, :b, last[Int(Side.b)])
+  span = min(a.span, b.span)
   Gauge {
     offset,
     on_time: max(tolerance, min(a.spacing, b.spacing) / 2),
-    reach: tolerance + min(a.span, b.span),
+    reach: tolerance + span + min(doubt, span),
   }
 }
 
