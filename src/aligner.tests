@@ -322,6 +322,14 @@ test "on any bus with a counter, a late start is all that's found" (
   expect_the_truth(all[late..], all, limits)
 }
 
+test "and if an identifier's constant pages agree, though its counter doesn't" {
+  page = Message { id: 0, content: :constant, pause: :burst }
+  counter = Message { id: 0, content: :counter, pause: :long }
+  pages = [counter, Message { ..page, content: :rolling }, page, page, page]
+  all = scheduled(pages + [Message { ..counter, id: 9 }], 762)
+  expect_the_truth(all, all[462..], Limits { limit: 256, reorder: 8 })
+}
+
 // `traffic`, with a frame every second.
 fn slow_traffic(count: Size) -> List<Frame> {
   traffic(count).map(frame => Frame { ..frame, time: frame.time * 500 })
