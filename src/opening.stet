@@ -63,7 +63,7 @@ pub fn read(view: View, rehearse: fn(Reading) -> List<Outcome>) -> Reading? {
   // An offset that's below this still leaves a late start to account for the first timestamps.
   small = min(apart.abs() / 2, max_prompt_start)
 
-  // Rolling counters make a stretch in any two openings, so its offset has to be rehearsed too.
+  // Rolling counters can make a stretch in any two openings, so its offset is rehearsed too.
   var guesses = List<Reading>()
   if offset_of_stretch(view, small) is some(offset) { guesses.push(:guess(offset)) }
   guesses.push(guess)
@@ -147,7 +147,9 @@ fn disagree(view: View, changing: Map<u32, Size>, outcomes: [Outcome]) -> Bool {
   witnesses = witnesses_of(outcomes, view.gauge.on_time).filter(each => changing.has(each.id))
 
   // Rolling counters agree under many offsets, and all at once, so they can't outvote a denial.
-  are_all_rolling = not witnesses.any(each => each.agrees() and each.values > max_cycle)
+  // Nor can the constant pages of an identifier, so only the values that agreed are counted.
+  are_all_rolling =
+    not witnesses.any(each => each.agrees() and each.identical.values.size > max_cycle)
   if are_all_rolling and witnesses.any(each => each.denies()) { return true }
   witnesses.sum(each => if each.agrees() { each.values } else { -each.values }) < 0
 }
