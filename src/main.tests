@@ -193,6 +193,14 @@ test "nor is the first frame of a logger that starts late" {
   expect_only(bus(0, late + 100), 0, late)
 }
 
+test "a stray timestamp in a long gap doesn't keep the rest of the run from being paired" {
+  var all = bus(0, 3000)
+  all[61].time += 1h
+  with_loggers(prints(text_of(all)), prints(text_of(all[..50] + all[1500..])), () => {
+    expect run_command("a b").stdout.contains("matched=1550 differs=0 only-A=1450 only-B=0 ")
+  })
+}
+
 test "a start more than ten seconds late isn't blamed on payloads and clocks" {
   expect_only(bus(0, 13_000), 0, 11_000)
 }
