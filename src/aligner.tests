@@ -546,6 +546,30 @@ test "frames within the reorder distance are all matched, though they're stamped
   expect_the_truth(reordered(all, moves), all, default_limits)
 }
 
+test "on any bus, the frames after a gap are paired though one in it has a stray timestamp" (
+  schedule: Schedule,
+  before: Length,
+  gap: Length,
+  place: u8,
+  by_ms: i32,
+  spare: Few,
+) {
+  limits = Limits { limit: 128 + spare * spare, reorder: 8 }
+  var all = scheduled(schedule, before + gap + 300)
+
+  // If a whole window goes by within a few tolerances, any repeat is a fair partner.
+  if all[limits.limit].time - all[0].time <= 8ms { return }
+
+  with_gap = all[..before] + all[before + gap..]
+  all[before + Int(place) % gap].time += 1ms * Int(by_ms)
+
+  // The stray may pass for one of the first few, or widen their reach to an earlier repeat.
+  clear = with_gap[before + 32..].map(frame => Outcome.matched(Pair { a: frame, b: frame }))
+  for outcomes in [align(all, with_gap, limits), align(with_gap, all, limits)] {
+    expect clear.count(pair => not outcomes.has(pair)) <= 1
+  }
+}
+
 const default_limits = Limits { limit: 1024, reorder: 8 }
 
 test "so the default window lines up a head start of 992 frames" {
