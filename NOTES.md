@@ -50,6 +50,7 @@
 - If a logger's timestamps skip ahead by more than a window covers, that's a jump only if its
   changing payloads carry on with at most 32 frames lost, or if its clock gained over an hour. So a
   gap is only taken for a jump if it's within 32 frames of whole turns of the counters, or that long.
+- After a gap that has a stray timestamp in it, the first few frames may be paired wrongly.
 - A clock that's set back by more than a window covers is followed even if no payload changes.
 - A gap that's longer than the window may be misplaced if the window covers less than the tolerance.
 - A logger's opening is its first window of frames. Openings are different traffic if, paired as

@@ -104,9 +104,19 @@ pub fn View.choose(self) -> Move? {
     return :give_up(if distance_a > distance_b { :a } else { :b })
   }
 
-  :give_up(
-    if @gauge.time_of(:a, first_a.time) <= @gauge.time_of(:b, first_b.time) { :a } else { :b }
-  )
+  :give_up(if @time_at(:a, 0) <= @time_at(:b, 0) { :a } else { :b })
+}
+
+// The time of the frame at an index by A's clock, but no later than that of the next one, since a
+// stray timestamp isn't worth waiting for.
+pub fn View.time_at(self, side: Side, index: Size) -> Duration {
+  claim if @window.get(side, index) is some(own) { result <= @gauge.time_of(side, own.time) }
+
+  own = @window.get(side, index) else panic("the slot has a frame")
+  time = @gauge.time_of(side, own.time)
+  if index + 1 >= @depth { return time }
+  next = @window.get(side, index + 1) else return time
+  min(time, @gauge.time_of(side, next.time))
 }
 
 // After a gap, a frame's partner may be beyond the view, while an earlier repeat is in it. So this
@@ -145,14 +155,7 @@ pub fn View.confirm(self, move: Move, last: LastTimes) -> Move? {
 fn View.has_reached(self, side: Side, index: Size, last: LastTimes) -> Bool {
   claim if @starts_with_twins() and index == 0 { result }
 
-  own = @window.get(side, index) else panic("a move's frames are in the window")
-  var time = @gauge.time_of(side, own.time)
-
-  // A stray timestamp isn't worth waiting for.
-  if index + 1 < @depth and @window.get(side, index + 1) is some(next) {
-    time = min(time, @gauge.time_of(side, next.time))
-  }
-
+  time = @time_at(side, index)
   other = side.other()
   for at in 0..@size(other) {
     frame = @window.get(other, at) else continue

@@ -139,7 +139,14 @@ fn overlaps(view: View) -> Bool {
   Side.all.all(side => {
     sample = samples(view, side).last() else return false
     time = view.gauge.time_of(side, sample.time)
-    view.frames(side.other()).any(frame => view.gauge.time_of(side.other(), frame.time) >= time)
+    other = side.other()
+    for index in 0..view.size(other) {
+      if view.window.get(other, index) is not none and view.time_at(other, index) >= time {
+        return true
+      }
+    }
+
+    false
   })
 }
 
