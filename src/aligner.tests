@@ -330,6 +330,34 @@ test "and if an identifier's constant pages agree, though its counter doesn't" {
   expect_the_truth(all, all[462..], Limits { limit: 256, reorder: 8 })
 }
 
+test "and if a few frames of the two openings agree by luck" {
+  rolling = Message { id: 0, content: :rolling, pause: :short }
+  counter = Message { id: 0, content: :counter, pause: :long }
+  schedule = [
+    rolling,
+    counter,
+    Message { ..counter, pause: :short },
+    Message { ..rolling, pause: :burst },
+    Message { id: 0, content: :constant, pause: :burst },
+    Message { ..counter, pause: :short },
+    Message { ..rolling, id: 1, pause: :long },
+    Message { ..rolling, id: 1, pause: :long },
+    Message { ..rolling, id: 1 },
+    Message { ..counter, id: 9 },
+  ]
+
+  shorter = [
+    Message { ..rolling, pause: :long },
+    Message { ..counter, content: :constant },
+    rolling,
+    Message { ..counter, id: 9 },
+  ]
+
+  (all, late) = each((scheduled(schedule, 501), 201), (scheduled(shorter, 477), 177))
+  expect_the_truth(all, all[late..], Limits { limit: 256, reorder: 8 })
+  expect_the_truth(all[late..], all, Limits { limit: 256, reorder: 8 })
+}
+
 // `traffic`, with a frame every second.
 fn slow_traffic(count: Size) -> List<Frame> {
   traffic(count).map(frame => Frame { ..frame, time: frame.time * 500 })
