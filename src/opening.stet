@@ -19,6 +19,9 @@ const max_cycle = 16
 // Fewer frames than this may agree by luck, or all be damaged.
 const min_evidence = 8
 
+// This many frames in a row aren't the same by luck, if their timestamps are the same too.
+const min_copy = 32
+
 pub type Reading =
   // Nothing shows a late start, and B's clock is guessed to be this far ahead of A's.
   | guess(Duration)
@@ -114,7 +117,7 @@ fn is_exactly_late(view: View) -> Bool {
   Side.all.any(side => {
     count = view.skipped(side) else return false
     overlap = view.size(side) - count
-    overlap >= view.size(side.other()) or 2 * overlap >= view.window.limits.limit
+    overlap >= min(view.size(side.other()), min_copy) or 2 * overlap >= view.window.limits.limit
   })
 }
 
