@@ -264,6 +264,15 @@ test "so is one that jumps ahead, if the payloads are readings that each last a 
   expect_jump(all, 1000, 1m)
 }
 
+test "a jump costs no pairs for coming soon after two damaged payloads" {
+  all = bus(0, 2000)
+  var flawed = all[..550] + all[550..].map(one => Frame { ..one, time: one.time + 1m })
+  for index in [500, 505] { flawed[index].payload = [0xFF] }
+  with_loggers(prints(text_of(all)), prints(text_of(flawed)), () => {
+    expect run_command("a b").stdout.contains("matched=2000 differs=2 only-A=0 only-B=0 drift=1")
+  })
+}
+
 const out_of_step = "busdiff: many payloads differ, so the loggers may not be lined up."
   + " A larger --window may help\n"
 
