@@ -598,6 +598,22 @@ test "on any bus, the frames after a gap are paired though one in it has a stray
   }
 }
 
+type Spacing = Int where 4 <= it <= 40
+type Lull = Int where 9 <= it <= 200
+
+test "a jump is followed at once, however much damage ended a few frames before it" (
+  before: Stretch,
+  spacing: Spacing,
+  lull: Lull,
+  by_ms: i32,
+) {
+  all = traffic(before + lull + 300)
+  by = 1ms * Int(by_ms) + (if by_ms < 0 { -1s } else { 1s })
+  flawed = shifted(damaged(all[..before], spacing) + all[before..], before + lull, by)
+  expect_the_truth(all, flawed, Limits { limit: 256, reorder: 8 })
+  expect_the_truth(flawed, all, Limits { limit: 256, reorder: 8 })
+}
+
 const default_limits = Limits { limit: 1024, reorder: 8 }
 
 test "so the default window lines up a head start of 992 frames" {
