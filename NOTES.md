@@ -47,6 +47,7 @@
   its clock, as when no payload ever changes, it's taken for a gap. A jump may also be missed in a
   window of only a few dozen frames, if more than about 1 payload in 16 is damaged, or if it's
   shorter than a window covers and most payloads are the same on both sides of it.
+- A jump within a few frames of a damaged payload may be followed up to an eighth of a window late.
 - If a logger's timestamps skip ahead by more than a window covers, that's a jump only if its
   changing payloads carry on with at most 32 frames lost, or if its clock gained over an hour. So a
   gap is only taken for a jump if it's within 32 frames of whole turns of the counters, or that long.

@@ -43,12 +43,17 @@ pub fn search(view: View, basis: Basis) -> Duration? {
 
   // A side that ends soon after a gap has too few samples to outweigh the frames that it dropped.
   if a.is_perfect() or b.is_perfect() { return current.offset }
+
+  // While no offset could do far better for the first frames, a deep search would only lead to a
+  // rest, in which a jump is missed.
+  is_established = basis is :pair(_)
+  flawless = Fit { offset: current.offset, samples: current.samples, on_time: current.samples }
+  if is_established and not flawless.is_far_better_than(current) { return current.offset }
   is_deepest = view.is_deepest()
   if view.depth < min_depth and not is_deepest { return none }
 
   // Until the two sides overlap in time, dropped frames would explain everything. They can't
   // overlap any better once both have ended, but a late start accounts for that.
-  is_established = basis is :pair(_)
   is_cut_short = match basis {
     :pair(_) => view.has_both_ends()
     :opening(:guess(_)) => Side.all.any(side => view.is_whole(side))
