@@ -1,16 +1,32 @@
 # Notes
 
 ## Open questions about the spec
+- **When a logger's timestamps skip far ahead and frames are lost too, is that a gap or a jump?**
+  A counter that wrapped during a long gap looks just like a clock that jumped during a short one.
+  Today it's a gap, if over 32 frames were lost. So a clock that really jumps further than a window
+  covers, and loses that many frames, isn't followed unless `--window` is raised to cover the jump.
+  The alternative misreads most long gaps on a bus with one-byte counters, and gives no warning.
 - **Is it a late start if the late logger's opening also turns up earlier in the other's frames?**
   With a counter that wraps, that looks just like clocks that are apart, so these are choices:
-  - If it turns up in the first window, it's taken for the clocks, unless that window also has it
-    with the very same timestamps.
+  - If it turns up in the first window, it's taken for the clocks, unless that window also has 32
+    frames of it with the very same timestamps.
   - If it turns up later, and the first frames are within ten seconds, it's taken for the clocks.
   - If it turns up later in a longer wait, it's ignored, and the start is late. So separate clocks
     aren't found after such a wait, if they're further apart than a window of frames covers.
+
+  With a shared clock and only counters of a byte or less, those choices misread most starts that
+  are more than a window late. An option that says that the clock is shared would settle it.
 - **Should a run with separate clocks say when it can't be sure that the loggers are lined up?**
   Counters that wrap quickly fit many offsets equally well. Today one of them is taken, and since no
   payload then differs, nothing warns of it. Nor does anything warn of a run that pairs no frames.
+- **Are two identical frames a period apart one frame that was stamped late, or two drops?** Today
+  they're paired, if they're within reach. So when the loggers drop successive repeats of a constant
+  frame, the report has two `drift` lines and no missing frame. And a constant frame that's stamped
+  nearer to its next repeat than to its own time may be reported as missing from both loggers.
+- **Should frames that were on their way at Ctrl-C count as missing?** The loggers never stop at the
+  same frame, and today the longer one's last frames are reported as only its own.
+- **Should a logger's failure end the run at once on a quiet bus?** Today it's named on standard
+  error, but the run goes on until the other has printed enough to settle the failed one's frames.
 
 ## Rules that must always hold
 1. No frame is matched twice.
@@ -47,12 +63,12 @@
   its clock, as when no payload ever changes, it's taken for a gap. A jump may also be missed in a
   window of only a few dozen frames, if more than about 1 payload in 16 is damaged, or if it's
   shorter than a window covers and most payloads are the same on both sides of it.
-- A jump within a few frames of a damaged payload may be followed up to an eighth of a window late.
 - If a logger's timestamps skip ahead by more than a window covers, that's a jump only if its
-  changing payloads carry on with at most 32 frames lost, or if its clock gained over an hour. So a
-  gap is only taken for a jump if it's within 32 frames of whole turns of the counters, or that long.
-- After a gap that has a stray timestamp in it, the first few frames may be paired wrongly.
+  changing payloads carry on, with at most 32 frames lost unless the clock gained over an hour. So a
+  gap can pass for a jump if it's that long, or within 32 frames of whole turns of the counters.
 - A clock that's set back by more than a window covers is followed even if no payload changes.
+- A jump within a few frames of a damaged payload may be followed up to an eighth of a window late.
+- After a gap that has a stray timestamp in it, the first few frames may be paired wrongly.
 - A gap that's longer than the window may be misplaced if the window covers less than the tolerance.
 - A logger's opening is its first window of frames. Openings are different traffic if, paired as
   well as they can be, the identifiers whose payloads change mostly disagree. A payload that differs

@@ -35,6 +35,11 @@ show that the two openings aren't the same traffic. Where the openings can be re
 when no payload changes, first frames that are over ten seconds apart are taken for clocks that are
 apart. First frames that are over an hour apart always are.
 
+If the only payloads that change are counters of a byte or less, the late logger's opening has often
+come before, on an earlier turn of the counters. A start that's more than a window of frames late is
+then usually taken for clocks that are apart, with no warning. So if the loggers share a clock, a large
+`offset` means that the run is out of step, and `--window` should cover the wait.
+
 If the loggers have separate clocks, give `--window` at least the number of frames that one prints
 before the other starts, plus 32. For a head start of 2 s on a bus with 1,000 frames a second,
 that's 2032. With less, the whole run may be paired out of step.
@@ -86,7 +91,8 @@ The report:
 ## What's only tested
 - That the *right* frames are paired when the streams aren't identical. Traffic repeats, so this is
   a judgment from payloads and timestamps (see NOTES.md). It's tested on streams with known drops,
-  swaps, damage and clock jumps, and on generated buses with a gap, a late start or separate clocks.
+  swaps, damage and clock jumps, and on generated buses with a gap, a late start, separate clocks, a
+  jump, a stray timestamp or runs of reordered frames.
 - Reading the options, starting the loggers, turning all of their output into frames, and stopping.
   Simulated runs with faults check the window's limit and the match-once rule at each step.
 - Printing the findings, and the exit code. The reports of generated traffic are read back, and
