@@ -169,7 +169,7 @@ test "a clock that jumps is followed" {
   expect_the_truth(jumped, all, limits)
 }
 
-test "so is one that loses up to 32 frames as it jumps, or more if it's set back or by over an hour" {
+test "so is one that also loses 32 frames, or more if it goes back or gains over an hour" {
   all = traffic(600)
   (lost, by) = each((32, 1m), (100, -1m), (100, 1h + 1ms))
   jumped = shifted(all[..100] + all[100 + lost..], 100, by)

@@ -49,6 +49,7 @@ pub fn search(view: View, basis: Basis) -> Duration? {
   is_established = basis is :pair(_)
   flawless = Fit { offset: current.offset, samples: current.samples, on_time: current.samples }
   if is_established and not flawless.is_far_better_than(current) { return current.offset }
+
   is_deepest = view.is_deepest()
   if view.depth < min_depth and not is_deepest { return none }
 
