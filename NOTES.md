@@ -1,32 +1,7 @@
 # Notes
 
 ## Open questions about the spec
-- **When a logger's timestamps skip far ahead and frames are lost too, is that a gap or a jump?**
-  A counter that wrapped during a long gap looks just like a clock that jumped during a short one.
-  Today it's a gap, if over 32 frames were lost. So a clock that really jumps further than a window
-  covers, and loses that many frames, isn't followed unless `--window` is raised to cover the jump.
-  The alternative misreads most long gaps on a bus with one-byte counters, and gives no warning.
-- **Is it a late start if the late logger's opening also turns up earlier in the other's frames?**
-  With a counter that wraps, that looks just like clocks that are apart, so these are choices:
-  - If it turns up in the first window, it's taken for the clocks, unless that window also has 32
-    frames of it with the very same timestamps.
-  - If it turns up later, and the first frames are within ten seconds, it's taken for the clocks.
-  - If it turns up later in a longer wait, it's ignored, and the start is late. So separate clocks
-    aren't found after such a wait, if they're further apart than a window of frames covers.
-
-  With a shared clock and only counters of a byte or less, those choices misread most starts that
-  are more than a window late. An option that says that the clock is shared would settle it.
-- **Should a run with separate clocks say when it can't be sure that the loggers are lined up?**
-  Counters that wrap quickly fit many offsets equally well. Today one of them is taken, and since no
-  payload then differs, nothing warns of it. Nor does anything warn of a run that pairs no frames.
-- **Are two identical frames a period apart one frame that was stamped late, or two drops?** Today
-  they're paired, if they're within reach. So when the loggers drop successive repeats of a constant
-  frame, the report has two `drift` lines and no missing frame. And a constant frame that's stamped
-  nearer to its next repeat than to its own time may be reported as missing from both loggers.
-- **Should frames that were on their way at Ctrl-C count as missing?** The loggers never stop at the
-  same frame, and today the longer one's last frames are reported as only its own.
-- **Should a logger's failure end the run at once on a quiet bus?** Today it's named on standard
-  error, but the run goes on until the other has printed enough to settle the failed one's frames.
+None.
 
 ## Rules that must always hold
 1. No frame is matched twice.
@@ -57,6 +32,10 @@
   they're paired only in the same position, with no gap after them.
 - Frames with different payloads are paired only within the tolerance, or within half of the time
   between frames if that's more. Otherwise each is reported as missing.
+- Two identical frames a period apart are one frame that was stamped late, if they're within reach.
+  So when the loggers drop successive repeats of a constant frame, the report has two `drift` lines
+  and no missing frame. And a constant frame that's stamped nearer to its next repeat than to its
+  own time may be reported as missing from both loggers.
 - A frame that's reordered too far is reported twice, once for each logger. So may one that's
   reordered and stamped late among a run's first or last few frames.
 - The clocks may start anywhere, drift and jump. If a gap in one stream looks the same as a jump of
@@ -66,6 +45,8 @@
 - If a logger's timestamps skip ahead by more than a window covers, that's a jump only if its
   changing payloads carry on, with at most 32 frames lost unless the clock gained over an hour. So a
   gap can pass for a jump if it's that long, or within 32 frames of whole turns of the counters.
+- So a gap wins over a jump: a clock that really jumps that far, and loses over 32 frames, isn't
+  followed unless `--window` is raised to cover the jump.
 - A clock that's set back by more than a window covers is followed even if no payload changes.
 - A jump within a few frames of a damaged payload may be followed up to an eighth of a window late.
 - After a gap that has a stray timestamp in it, the first few frames may be paired wrongly.
@@ -74,6 +55,13 @@
   well as they can be, the identifiers whose payloads change mostly disagree. A payload that differs
   between the loggers, but changes in neither opening, doesn't count. If an identifier comes only
   a few times in an opening, that may be too little to tell.
+- If the late logger's opening also turns up earlier in the other's frames, as when a counter wraps:
+  - In the first window, it's taken for clocks that are apart, unless that window also has 32 frames
+    of it with the very same timestamps.
+  - Later, with first frames within ten seconds, it's taken for the clocks too.
+  - Later in a longer wait, it's ignored, and the start is late. So separate clocks aren't found
+    after such a wait, if they're further apart than a window of frames covers.
+- Where counters that wrap quickly fit many offsets equally well, one is taken, with no warning.
 - A frame is settled once 18 frames from it on have come from both loggers (twice `--reorder` plus
   2, and at least 16, if the window allows). After a gap, or while the offset is in doubt, as when
   the first frames are between ten seconds and an hour apart, that can take a full window. So on a
@@ -102,4 +90,5 @@
   fails, the other is stopped once the failed one's frames have been settled.
 - A process that a logger leaves running is killed, and that counts as a failure.
 - A logger is stopped by SIGTERM, and by SIGKILL 2 s later.
-- After SIGINT, SIGTERM or SIGHUP, the tool prints its summary and then ends by that signal.
+- After SIGINT, SIGTERM or SIGHUP, the tool prints its summary and then ends by that signal. The
+  loggers never stop at the same frame, and the longer one's last frames are reported as only its own.
