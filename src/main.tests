@@ -193,6 +193,34 @@ test "nor is the first frame of a logger that starts late" {
   expect_only(bus(0, late + 100), 0, late)
 }
 
+// Expects the same of a logger that also stamps some frames late, by less than the tolerance.
+fn expect_only_despite_jitter(all: [Frame], from: Int, to: Int, late: Duration, options: Str) {
+  lacking = (all[..from] + all[to..]).map(one => if one.line % 2 == 0 {
+    Frame { ..one, time: one.time + late }
+  } else {
+    one
+  })
+
+  side = each(Side.all)
+  expected = all[from..to].map(lacked => Finding.only(side, lacked).line()).join("")
+    + "summary matched={lacking.size} differs=0"
+  with_loggers(prints(text_of(all)), prints(text_of(lacking)), () => {
+    result = run_command((if side is :a { "a b " } else { "b a " }) + options)
+    expect result.stdout.starts_with(expected) and result.stdout.contains(" drift=0\n")
+    expect result.exit_code == 1 and result.stderr == ""
+  })
+}
+
+test "a tolerance that covers several repeats doesn't end the pairing at a gap or a late start" {
+  (from, to) = each((50, 75), (0, 25))
+  tolerance = each("1ms", "50ms", "1s")
+  expect_only_despite_jitter(bus(0, 300, ids: 40), from, to, 100us, "--tolerance {tolerance}")
+}
+
+test "nor does a few milliseconds on a busy bus" {
+  expect_only_despite_jitter(bus(0, 300, 100us, ids: 40), 50, 75, 10us, "--tolerance 5ms")
+}
+
 test "a stray timestamp in a long gap doesn't keep the rest of the run from being paired" {
   var all = bus(0, 3000)
   all[61].time += 1h
