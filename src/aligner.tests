@@ -1,8 +1,8 @@
 import ./frame
 
 // Aligns two whole streams, with each side of the window kept as full as it can be.
-fn align(a: [Frame], b: [Frame], limits: Limits) -> List<Outcome> {
-  var aligner = Aligner.new(limits, 1ms), outcomes = List<Outcome>(), given = [0, 0]
+fn align(a: [Frame], b: [Frame], limits: Limits, tolerance: Tolerance = 1ms) -> List<Outcome> {
+  var aligner = Aligner.new(limits, tolerance), outcomes = List<Outcome>(), given = [0, 0]
   loop {
     for side in Side.all {
       frames = if side is :a { a } else { b }
@@ -100,9 +100,9 @@ fn traffic(count: Size) -> List<Frame> {
 
 // Expects that each frame of `traffic` was paired with itself if both loggers saw it, and was
 // reported otherwise.
-fn expect_the_truth(a: [Frame], b: [Frame], limits: Limits) {
+fn expect_the_truth(a: [Frame], b: [Frame], limits: Limits, tolerance: Tolerance = 1ms) {
   lines = [Set.of(a.map(frame => frame.line)), Set.of(b.map(frame => frame.line))]
-  outcomes = align(a, b, limits)
+  outcomes = align(a, b, limits, tolerance)
   expect outcomes.size == lines[0].union(lines[1]).size
   for outcome in outcomes {
     match outcome {
@@ -499,6 +499,95 @@ test "a gap of any length is all that's found, however soon the counters wrap" (
   with_gap = all[..before] + all[before + gap..]
   expect_the_truth(all, with_gap, Limits { limit, reorder: 8 })
   expect_the_truth(with_gap, all, Limits { limit, reorder: 8 })
+}
+
+// How late each frame is stamped, in turn, in hundredths of the shortest time between frames.
+type Lateness = Int where 0 <= it <= 49
+type Latenesses = List<Lateness> where 1 <= it.size <= 7
+
+fn jittered(frames: [Frame], spacing: Duration, pattern: Latenesses) -> List<Frame> {
+  frames.map(frame => Frame {
+    ..frame,
+    time: frame.time + spacing * pattern[frame.line % pattern.size] / 100,
+  })
+}
+
+fn shortest(pauses: [Pause]) -> Duration {
+  pauses.map(pause => pause.length).min() else panic("a bus has a message")
+}
+
+// A tolerance is the shortest time between frames, doubled this many times.
+type Doublings = Int where 0 <= it <= 20
+
+test "on any bus with a little jitter, a gap is all that's found, however wide the tolerance" (
+  schedule: Schedule,
+  pattern: Latenesses,
+  doublings: Doublings,
+  before: Length,
+  gap: Length,
+  after: Length,
+  spare: Few,
+  reorder: Reorder,
+) {
+  spacing = shortest(schedule.map(message => message.pause))
+  all = scheduled(schedule, before + gap + after)
+  with_gap = jittered(all[..before] + all[before + gap..], spacing, pattern)
+  limits = limits_for(gap, spare, reorder)
+  expect_the_truth(all, with_gap, limits, spacing * 2.pow(doublings))
+  expect_the_truth(with_gap, all, limits, spacing * 2.pow(doublings))
+}
+
+// Whether each frame that both streams have was paired with itself, and no other frame was paired.
+fn is_true(outcomes: [Outcome], shared_count: Size) -> Bool {
+  outcomes.count(each => each is :matched(_)) == shared_count
+    and not outcomes.any(each => each is :matched(pair) and pair.a.line != pair.b.line)
+}
+
+// Some of these gaps can't be told from a jump, nor some starts from separate clocks.
+test "a gap or a late start of any length that a narrow tolerance gets right, a wide one does too" (
+  pauses: Pauses,
+  cycle: Cycle,
+  pattern: Latenesses,
+  doublings: Doublings,
+  before: Length?,
+  gap: LongGap,
+  limit: Roomy,
+) {
+  start = before else 0
+  all = uniform_bus(pauses, :counter, start + gap + limit).map(frame => if frame.id % 2 == 0 {
+    wrapped(frame, cycle)
+  } else {
+    Frame { ..frame, payload: [] }
+  })
+
+  spacing = shortest(pauses)
+  with_gap = jittered(all[..start] + all[start + gap..], spacing, pattern)
+  limits = Limits { limit, reorder: 8 }
+  for (a, b) in [(all, with_gap), (with_gap, all)] {
+    if is_true(align(a, b, limits, spacing), with_gap.size) {
+      expect_the_truth(a, b, limits, spacing * 2.pow(doublings))
+    }
+  }
+}
+
+test "a wide tolerance still pairs frames whose timestamps need it" {
+  all = uniform_bus(List.filled(40, Pause.usual), :counter, 600)
+
+  // The logger jitters, stamps in batches, is late twice, or stalls for more or less than a window.
+  flaw = each(0..5)
+  late = all.map(frame => Frame {
+    ..frame,
+    time: match flaw {
+      0 => frame.time + 1ms * (frame.line * frame.line % 41)
+      1 => frame.time.round_up(40ms)
+      2 => if frame.line is 100 | 101 { frame.time + 40ms } else { frame.time }
+      3 => if frame.line >= 100 { max(frame.time, 140ms) } else { frame.time }
+      else => if frame.line >= 100 { max(frame.time, 400ms) } else { frame.time }
+    },
+  })
+
+  expect_the_truth(all, late, Limits { limit: 128, reorder: 8 }, 1s)
+  expect_the_truth(late, all, Limits { limit: 128, reorder: 8 }, 1s)
 }
 
 type IdCount = Int where 2 <= it <= 20
