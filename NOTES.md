@@ -21,6 +21,8 @@ None.
    limits on a late start in README.md apply.
 9. Loggers that print identical frames have them all paired, in order.
 10. The summary counts the findings above it, and accounts for every frame that was read.
+11. On one clock, with jitter under half the time between frames, a wider tolerance adds no false
+    finding around a gap.
 
 ## Other rules
 
@@ -50,7 +52,13 @@ None.
 - A clock that's set back by more than a window covers is followed even if no payload changes.
 - A jump within a few frames of a damaged payload may be followed up to an eighth of a window late.
 - After a gap that has a stray timestamp in it, the first few frames may be paired wrongly.
-- A gap that's longer than the window may be misplaced if the window covers less than the tolerance.
+- Around a gap, the tolerance counts for no more than the time between frames, or four times the
+  jitter of the latest pairs, unless the frames after the gap are further than that from their copies.
+  So a clock that skips ahead by more than a window covers has to pass for a jump, as above, even if
+  that's within the tolerance.
+- With jitter, a gap may be misplaced in a window of less than twice `--reorder` plus 4.
+- Where both loggers lose frames at about the same time, what's left of them may be paired, if it's
+  within the tolerance.
 - A logger's opening is its first window of frames. Openings are different traffic if, paired as
   well as they can be, the identifiers whose payloads change mostly disagree. A payload that differs
   between the loggers, but changes in neither opening, doesn't count. If an identifier comes only

@@ -92,7 +92,8 @@ The report:
 - That the *right* frames are paired when the streams aren't identical. Traffic repeats, so this is
   a judgment from payloads and timestamps (see NOTES.md). It's tested on streams with known drops,
   swaps, damage and clock jumps, and on generated buses with a gap, a late start, separate clocks, a
-  jump, a stray timestamp or runs of reordered frames.
+  jump, a stray timestamp or runs of reordered frames. Gaps and late starts are also tested with
+  jitter, at tolerances of up to a million times the time between frames.
 - Reading the options, starting the loggers, turning all of their output into frames, and stopping.
   Simulated runs with faults check the window's limit and the match-once rule at each step.
 - Printing the findings, and the exit code. The reports of generated traffic are read back, and

@@ -1,6 +1,7 @@
 // Aligns two streams of frames, one decision at a time. It uses no ports.
 import ./frame { Frame, Pair, Side }
 import ./gauge { Gauge, LastTimes, Tolerance }
+import ./jitter
 import ./opening { Reading }
 import ./pairing { Move, View }
 import ./resync { Basis, LastPair }
@@ -18,6 +19,8 @@ pub type Aligner {
   // The offset at the latest pair whose frames had the same position. Reordered frames may be
   // stamped early or late, and several in a row pull the median away from this.
   level_offset: Duration? = none,
+  // How much jitter the latest pairs give reason to allow for.
+  recent_jitter: Duration = 0s,
   basis: Basis = :opening(:guess(0s)),
   // How deep a search for the first offset or a new one has got, while it waits for more frames.
   search_depth: Size = 0,
@@ -141,7 +144,8 @@ fn lookahead(limits: Limits) -> Size { min(max(2 * limits.reorder + 2, 16), limi
 
 fn Aligner.view(self, depth: Size, offset: Duration) -> View {
   doubt = (offset - (@level_offset else offset)).abs()
-  View { window: @window, depth, gauge: Gauge.new(@window, @last_times, offset, doubt, @tolerance) }
+  gauge = Gauge.new(@window, @last_times, offset, doubt, @recent_jitter, @tolerance)
+  View { window: @window, depth, gauge }
 }
 
 // How far B's clock is thought to be ahead of A's.
@@ -201,9 +205,12 @@ fn Aligner.choose(self) -> (Move, Bool)? {
 
   var depth = lookahead(@window.limits)
   while @window.shows(depth) {
-    view = @view(depth, @offset())
-    if view.confirm(try view.choose(), @last_times) is some(move) {
-      return (move, view.is_certain(move))
+    wide = @view(depth, @offset())
+    if jitter.needs_tolerance(wide, @basis is :pair(_)) is some(is_needed) {
+      view = if is_needed { wide } else { wide.narrowed() }
+      if view.confirm(try view.choose(), @last_times) is some(move) {
+        return (move, view.is_certain(move))
+      }
     }
 
     depth = min(2 * depth, @window.limits.limit)
@@ -243,6 +250,11 @@ fn Aligner.make(edit self, move: Move) -> Outcome {
       @last_times = [pair.a.time, pair.b.time]
       @offsets = @offsets.map(last => [last[1], last[2], last[3], last[4], pair.offset()])
       if index_a == index_b { @level_offset = pair.offset() }
+      if @basis is :pair(last) {
+        @recent_jitter =
+          jitter.after_step(@recent_jitter, pair.offset() - last.offset(), @tolerance)
+      }
+
       @basis = :pair(LastPair { times: [pair.a.time, pair.b.time] })
       :matched(pair)
     }

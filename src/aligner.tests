@@ -532,7 +532,10 @@ test "on any bus with a little jitter, a gap is all that's found, however wide t
   spacing = shortest(schedule.map(message => message.pause))
   all = scheduled(schedule, before + gap + after)
   with_gap = jittered(all[..before] + all[before + gap..], spacing, pattern)
-  limits = limits_for(gap, spare, reorder)
+
+  // With jitter, a window that's too small for a frame's partner and that one's rival can mislead
+  // at any tolerance.
+  limits = Limits { limit: max(2 * gap + spare * spare, 2 * reorder + 4), reorder }
   expect_the_truth(all, with_gap, limits, spacing * 2.pow(doublings))
   expect_the_truth(with_gap, all, limits, spacing * 2.pow(doublings))
 }
@@ -726,8 +729,14 @@ test "with four-bit counters, that run is out of step, and no payload differs to
 
 // Aligns two streams with as few frames in the window as the aligner will settle for. Whenever it
 // waits, the eager logger gives one more if it can. A logger's end takes a turn of its own.
-fn align_slowly(a: [Frame], b: [Frame], limits: Limits, eager: Side?) -> List<Outcome> {
-  var aligner = Aligner.new(limits, 1ms), outcomes = List<Outcome>(), given = [0, 0]
+fn align_slowly(
+  a: [Frame],
+  b: [Frame],
+  limits: Limits,
+  tolerance: Tolerance,
+  eager: Side?,
+) -> List<Outcome> {
+  var aligner = Aligner.new(limits, tolerance), outcomes = List<Outcome>(), given = [0, 0]
   loop {
     while aligner.next() is some(outcome) { outcomes.push(outcome) }
     first = eager
@@ -764,10 +773,10 @@ fn with_flaws(frames: [Frame], side: Side, flaws: [Flaw]) -> List<Frame> {
   seen
 }
 
-fn expect_same_at_any_pace(a: [Frame], b: [Frame], limits: Limits) {
-  at_once = align(a, b, limits)
+fn expect_same_at_any_pace(a: [Frame], b: [Frame], limits: Limits, tolerance: Tolerance = 1ms) {
+  at_once = align(a, b, limits, tolerance)
   for eager in [none, some(Side.a), some(Side.b)] {
-    expect align_slowly(a, b, limits, eager) == at_once
+    expect align_slowly(a, b, limits, tolerance, eager) == at_once
   }
 }
 
@@ -778,10 +787,12 @@ test "the outcomes are the same whether frames come all at once or one at a time
   flaws: Flaws,
   room: Stretch,
   reorder: Reorder,
+  doublings: Few,
 ) {
   all = scheduled(schedule, 400)
   limits = Limits { limit: reorder + room, reorder }
-  expect_same_at_any_pace(with_flaws(all, :a, flaws), with_flaws(all, :b, flaws), limits)
+  (a, b) = (with_flaws(all, :a, flaws), with_flaws(all, :b, flaws))
+  expect_same_at_any_pace(a, b, limits, 1ms * 2.pow(doublings))
 }
 
 // It takes a long run of the test above to draw cases like these two.

@@ -14,6 +14,9 @@ pub fn Side.other(self) -> Side {
 // `line` is its line in the logger's output, and `time` is what that logger's own clock said.
 pub data Frame { line: Size, time: Duration, id: u32, payload: List<u8> }
 
+// Whether two frames have the same identifier and payload.
+pub fn Frame.is_like(self, other: Frame) -> Bool { @id == other.id and @payload == other.payload }
+
 // Whether two frames are identical, though they may be on different lines.
 pub spec fn Frame.is_twin_of(self, other: Frame) -> Bool {
   @time == other.time and @id == other.id and @payload == other.payload

@@ -13,6 +13,8 @@ pub data Gauge {
   on_time: Duration,
   // Identical frames may be this far apart, since a logger may stamp a reordered frame late.
   reach: Duration,
+  // How much of those two is tolerance beyond both the time between frames and the recent jitter.
+  slack: Duration,
 }
 
 // How poorly two frames fit. An equal payload counts for more than a closer timestamp.
@@ -30,6 +32,7 @@ pub fn Gauge.new(
   last: LastTimes,
   offset: Duration,
   doubt: Duration,
+  jitter: Duration,
   tolerance: Tolerance,
 ) -> Gauge {
   require doubt >= 0s
@@ -39,11 +42,17 @@ pub fn Gauge.new(
   a = pace(window, :a, last[Int(Side.a)])
   b = pace(window, :b, last[Int(Side.b)])
   span = min(a.span, b.span)
+  spacing = min(a.spacing, b.spacing)
   Gauge {
     offset,
-    on_time: max(tolerance, min(a.spacing, b.spacing) / 2),
+    on_time: max(tolerance, spacing / 2),
     reach: tolerance + span + min(doubt, span),
+    slack: max(tolerance - max(spacing, jitter), 0s),
   }
+}
+
+pub fn Gauge.without_slack(self) -> Gauge {
+  Gauge { ..self, on_time: @on_time - @slack, reach: @reach - @slack, slack: 0s }
 }
 
 // The time that the frames within the reorder distance cover, and the average between two of them.
@@ -79,3 +88,6 @@ pub fn Gauge.cost(self, side: Side, own: Frame, other: Frame) -> Cost? {
   if gap > (if payloads_differ { @on_time } else { @reach }) { return none }
   Cost { payloads_differ, gap }
 }
+
+// Whether two frames that fit at this cost are identical and on time.
+pub fn Gauge.agrees(self, cost: Cost) -> Bool { not cost.payloads_differ and cost.gap <= @on_time }

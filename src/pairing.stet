@@ -50,15 +50,18 @@ pub fn View.has_both_ends(self) -> Bool { @is_whole(:a) and @is_whole(:b) }
 // Whether looking deeper would show nothing more.
 pub fn View.is_deepest(self) -> Bool { @depth >= @window.limits.limit or @has_both_ends() }
 
+// The same frames, judged as if the tolerance were no wider than the timestamps seem to need.
+pub fn View.narrowed(self) -> View { View { ..self, gauge: @gauge.without_slack() } }
+
 // Whether a move pairs identical frames, in order and on time, and so casts no doubt on the clocks.
 pub fn View.is_certain(self, move: Move) -> Bool { move is :pair(0, 0) and @agrees_at(0) }
 
 // Whether the two frames at an index are identical and on time.
-fn View.agrees_at(self, index: Size) -> Bool {
+pub fn View.agrees_at(self, index: Size) -> Bool {
   if index >= @depth { return false }
   a = @window.get(:a, index) else return false
   b = @window.get(:b, index) else return false
-  @gauge.cost(:a, a, b) is some(cost) and not cost.payloads_differ and cost.gap <= @gauge.on_time
+  @gauge.cost(:a, a, b) is some(cost) and @gauge.agrees(cost)
 }
 
 // Whether the oldest frames are identical, even in their timestamps, and the clocks are thought to

@@ -4,6 +4,7 @@
 // itself enough for a wrong offset to fit many of them. So a new offset needs good evidence.
 import ./frame { Frame, Side }
 import ./gauge { Gauge }
+import ./jitter
 import ./opening { Reading }
 import ./pairing { View }
 
@@ -25,6 +26,8 @@ pub type Basis = opening(Reading) | pair(LastPair)
 // Each side's timestamp in the last pair, and how many of its frames have been given up since.
 pub data LastPair { times: [Duration; 2], given_up: [Size; 2] = [0, 0] }
 
+pub fn LastPair.offset(self) -> Duration { @times[Int(Side.b)] - @times[Int(Side.a)] }
+
 // Returns the offset to go on with, or none if that takes a deeper view.
 pub fn search(view: View, basis: Basis) -> Duration? {
   // The deepest view always gets an answer, so the search never waits for what can't come.
@@ -37,7 +40,13 @@ pub fn search(view: View, basis: Basis) -> Duration? {
     return if view.is_deepest() { view.gauge.offset } else { none }
   }
 
-  (a, b) = (fit_of_side(view, :a), fit_of_side(view, :b))
+  // What's treated as a gap has to be tried as a jump, even if it's within the tolerance.
+  is_established = basis is :pair(_)
+  is_gap = jitter.needs_tolerance(view, is_established) != true
+    and not overlaps(view)
+    and not view.has_both_ends()
+  judged = if is_gap { view.narrowed() } else { view }
+  (a, b) = (fit_of_side(judged, :a), fit_of_side(judged, :b))
   current = better(a, b)
   if current.is_convincing() and 2 * current.on_time > current.samples { return current.offset }
 
@@ -46,7 +55,6 @@ pub fn search(view: View, basis: Basis) -> Duration? {
 
   // While no offset could do far better for the first frames, a deep search would only lead to a
   // rest, in which a jump is missed.
-  is_established = basis is :pair(_)
   flawless = Fit { offset: current.offset, samples: current.samples, on_time: current.samples }
   if is_established and not flawless.is_far_better_than(current) { return current.offset }
 
@@ -123,7 +131,7 @@ fn fit_of_side(view: View, side: Side) -> Fit {
   var total = Fit { offset: view.gauge.offset, samples: frames.size }
   for frame in frames {
     costs = view.costs(side, frame)
-    if costs.any(cost => not cost.payloads_differ and cost.gap <= view.gauge.on_time) {
+    if costs.any(cost => view.gauge.agrees(cost)) {
       total.on_time += 1
     } else if costs.any(cost => cost.payloads_differ) {
       total.conflicts += 1
@@ -234,8 +242,7 @@ fn offsets_of_first_frames(view: View) -> List<Duration> {
   for side in Side.all {
     others = view.frames(side.other())
     for own in view.first_frames(side, max_candidates / 2) {
-      other =
-        others.first_where(each => each.id == own.id and each.payload == own.payload) else continue
+      other = others.first_where(each => each.is_like(own)) else continue
       offsets.push(if side is :a { other.time - own.time } else { own.time - other.time })
     }
   }
