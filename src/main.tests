@@ -125,6 +125,17 @@ test "when one logger fails, the other is stopped once the failed one's frames a
   })
 }
 
+test "or when the bus goes quiet, so that they never would be" {
+  with_loggers(Script { ..prints(frames(1, 4)), code: 3 }, live(frames(1, 5)), () => {
+    process = start_command("a b")
+    expect process.wait_for_exit(3s) == 2
+    expect process.stdout()
+      == "only-B id=004 B:4@4.000000 data=\n"
+        + "summary matched=3 differs=0 only-A=0 only-B=1 drift=0\n{steady_clocks}"
+    expect process.stderr() == "busdiff: logger A exited with code 3\n"
+  })
+}
+
 test "a silent logger is mentioned once, and the other loses nothing by waiting for it" {
   late = Script { steps: [:sleep(1h), :stdout(frames(1, 100))] }
   with_loggers(prints(frames(1, 100)), late, () => {
