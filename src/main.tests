@@ -1,5 +1,5 @@
 // These tests run the real main on a simulated machine, with scripted loggers named a and b.
-import exec { Script }
+import exec { Script, ScriptStep }
 import unix
 import server/scenarios { CommandResult, run_command, start_command, wait }
 import ./frame { Frame, Pair, Side, seconds_text }
@@ -133,6 +133,71 @@ test "or when the bus goes quiet, so that they never would be" {
       == "only-B id=004 B:4@4.000000 data=\n"
         + "summary matched=3 differs=0 only-A=0 only-B=1 drift=0\n{steady_clocks}"
     expect process.stderr() == "busdiff: logger A exited with code 3\n"
+  })
+}
+
+// What a logger prints after a pause of some multiple of 700 ms. There are too few of these to
+// settle the other's frames.
+data Print { pause: Beats, output: Output }
+type Beats = Int where 0 <= it <= 4
+type Output = frame | blank_line | junk | part_of_line
+type Prints = List<Print> where it.size <= 10
+type FailureTime = Int where 0 <= it <= 40
+
+test "whenever a logger fails, the run ends when the other has printed no frame for 2 s" (
+  output: Prints,
+  failure_time: FailureTime,
+  failed_side: Side,
+) {
+  failed_at = 50ms + 300ms * failure_time
+  var steps = List<ScriptStep>(), now = 0s, count = 0, ends_at = max(failed_at, 2s)
+  for print in output {
+    now += 700ms * print.pause
+    steps.extend([
+      :sleep(700ms * print.pause),
+      :stdout(match print.output {
+        :frame => frames(count + 1, count + 2)
+        :blank_line => "\n"
+        :junk => "listening\n"
+        :part_of_line => " "
+      }),
+    ])
+
+    if print.output is :frame and now < ends_at {
+      count += 1
+      ends_at = max(failed_at, now + 2s)
+    }
+  }
+
+  failing = Script { steps: [:stdout(frames(1, 12)), :sleep(failed_at)], code: 3 }
+  with_loggers(failing, Script { steps: steps + [:sleep(24h)] }, () => {
+    process = start_command(if failed_side is :a { "a b" } else { "b a" })
+    wait(ends_at - 20ms)
+    expect process.exit_code() is none and Exec.signals.is_empty()
+    expect process.wait_for_exit(40ms) == 2
+    expect process.stdout().contains("summary matched={count} differs=0 ")
+  })
+}
+
+test "the time that the other was held back isn't counted, nor is it said to be silent" {
+  failing = Script { steps: [:sleep(4s), :stdout(frames(1, 40))], code: 3 }
+  held = Script {
+    steps: [:stdout(frames(1, 11)), :sleep(5.9s), :stdout(frames(11, 12)), :sleep(24h)],
+  }
+
+  with_loggers(failing, held, () => {
+    process = start_command("a b --window 10")
+    expect process.wait_for_exit(8s) == 2
+    expect process.stdout().contains("summary matched=11 differs=0 only-A=28 only-B=0 ")
+    expect process.stderr() == "busdiff: logger A exited with code 3\n"
+  })
+}
+
+test "a logger that finishes doesn't end the run, however quiet the bus is" {
+  with_loggers(prints(frames(1, 4)), live(frames(1, 4)), () => {
+    process = start_command("a b")
+    wait(1h)
+    expect process.exit_code() is none and Exec.signals.is_empty()
   })
 }
 
