@@ -92,10 +92,12 @@ None.
 
 ### The loggers
 - Each runs under `sh -c`, with no input, and shares the tool's standard error.
-- One that stays alive but prints nothing is waited for, however long that takes. After 5 s of
-  holding the other back, standard error says so.
+- One that stays alive but prints nothing is waited for, however long that takes, unless the other
+  has failed. After 5 s of holding the other back, standard error says so.
 - If one exits with 0, the other runs on, and its later frames are reported as only its own. If one
-  fails, the other is stopped once the failed one's frames have been settled.
+  fails, the other is stopped once the failed one's frames have been settled, or as soon as it has
+  printed no frame for 2 s, not counting time that it's held back. Those 2 s run from its last frame,
+  so on a bus that has been quiet for that long, it's stopped at once.
 - A process that a logger leaves running is killed, and that counts as a failure.
 - A logger is stopped by SIGTERM, and by SIGKILL 2 s later.
 - After SIGINT, SIGTERM or SIGHUP, the tool prints its summary and then ends by that signal. The

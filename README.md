@@ -25,7 +25,8 @@ bytes in hex, as in `12.000345 1A0 DE AD BE EF` or `12.000345 0x1a0 deadbeef`. I
 | `--tolerance DURATION` | 1ms | How far the offset may move before that's reported as drift. Set it above the loggers' jitter. |
 
 The run lasts until both loggers end, or until Ctrl-C, which stops them, settles the remaining
-frames and prints the summary. The exit code is 0 if they agree, 1 if they don't, and 2 if there was
+frames and prints the summary. If a logger fails, the other is stopped in the same way, at the latest
+when it has printed no frame for 2 seconds. The exit code is 0 if they agree, 1 if they don't, and 2 if there was
 trouble, such as a logger that failed or a line that isn't a frame.
 
 ## Loggers that start at different moments

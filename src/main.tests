@@ -114,7 +114,7 @@ test "a signal stops the loggers, and the frames in the window are still settled
 }
 
 test "when one logger fails, the other is stopped once the failed one's frames are settled" {
-  slow = Script { steps: [:sleep(2s), :stdout(frames(1, 21)), :sleep(24h)] }
+  slow = Script { steps: [:sleep(1s), :stdout(frames(1, 21)), :sleep(24h)] }
   with_loggers(Script { ..prints("1 1\n2 2\n3 3 0"), code: 1 }, slow, () => {
     process = start_command("a b")
     expect process.wait_for_exit(10s) == 2

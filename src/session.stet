@@ -19,6 +19,9 @@ pub type Event =
 
 pub const patience = 5s
 
+// How long a logger may go without a frame, once the other has failed.
+const max_lull = 2s
+
 // How long a logger has to flush its output, between SIGTERM and SIGKILL.
 const grace = 2s
 
@@ -26,6 +29,8 @@ pub type Session {
   loggers: Children<Side>,
   feeds: [Feed; 2],
   aligner: Aligner,
+  // When each logger last printed a frame or was held back, or else when it started.
+  active_at: [MonotonicTime; 2],
   is_stopping: Bool = false,
   has_told_of_silence: Bool = false,
   // Every outcome that `advance` has returned, for the claims.
@@ -69,7 +74,7 @@ pub fn Session.start(commands: [Text; 2], take aligner: Aligner) -> Session {
     }
   }
 
-  Session { loggers, feeds: [Feed.new(), Feed.new()], aligner }
+  Session { loggers, feeds: [Feed.new(), Feed.new()], aligner, active_at: [Clock.monotonic(); 2] }
 }
 
 // True once both loggers have ended, and all of their frames have been settled.
@@ -118,8 +123,11 @@ pub fn Session.advance(edit self) -> List<Event> {
   claim @is_over() or @aligner.window.awaits(:a) or @aligner.window.awaits(:b)
 
   var events = List<Event>()
-  tasks.limit_waits(patience, () => @loggers.wait())
-  var is_quiet = not tasks.is_canceled()
+  time_left = @time_left(Clock.monotonic())
+  tasks.limit_waits(time_left else patience, () => @loggers.wait())
+  now = Clock.monotonic()
+  held_back = Side.all.filter(side => @aligner.window.is_full(side))
+  var is_quiet = time_left is none and not tasks.is_canceled()
   while @loggers.next() is some(news) {
     is_quiet = false
     match news {
@@ -141,13 +149,28 @@ pub fn Session.advance(edit self) -> List<Event> {
   // A paused logger blocks once its pipe is full, so it's held back and loses nothing.
   for side in Side.all { @loggers.pause(side, :output, @aligner.window.is_full(side)) }
 
+  for side in Side.all {
+    has_printed = events.any(event => event is :entered(logger, _) and logger == side)
+    if has_printed or held_back.has(side) { @active_at[Int(side)] = now }
+  }
+
   // After a logger has failed, the rest of the other's frames would only be reported as missing.
-  if Side.all.any(side => @feeds[Int(side)].ending == :interrupted and @is_exhausted(side)) {
+  // And on a quiet bus, the failed one's would never be settled.
+  if Side.all.any(side => @has_failed(side) and @is_exhausted(side)) or @time_left(now) == 0s {
     @stop()
   }
 
   @tell_of_silence(is_quiet, edit events)
   events
+}
+
+fn Session.has_failed(self, side: Side) -> Bool { @feeds[Int(side)].ending == :interrupted }
+
+// If a logger has failed, how long the other has to print a frame before it's stopped.
+fn Session.time_left(self, now: MonotonicTime) -> Duration? {
+  if @is_stopping { return none }
+  failed = try Side.all.first_where(side => @has_failed(side))
+  max(max_lull - (now - @active_at[Int(failed.other())]), 0s)
 }
 
 // Without this, a logger that has come unplugged would look like one that agrees.

@@ -36,6 +36,12 @@ expect_text out 'summary matched=3 differs=0 only-A=0 only-B=0 drift=0'
 expect_exit 2 "$PROGRAM" 'cat a; sleep 30 &' 'cat a'
 expect_text err 'logger A exited and left a process running'
 
+# A failed logger ends the run on a quiet bus, and on one that has only blank lines.
+for rest in 'sleep 60' 'yes ""'; do
+  expect_exit 2 timeout 30 "$PROGRAM" 'cat a; exit 3' "cat a; $rest"
+  expect_text out 'summary matched=3 differs=0 only-A=0 only-B=0 drift=0'
+done
+
 # A logger that ends while it's held back has still finished.
 seq 5000 | sed 's/$/ 1A0 00/' > long
 expect_exit 0 "$PROGRAM" --window 10 'cat long' 'sleep 1; cat long'
