@@ -23,6 +23,8 @@ None.
 10. The summary counts the findings above it, and accounts for every frame that was read.
 11. On one clock, with jitter under half the time between frames, a wider tolerance adds no false
     finding around a gap.
+12. With `--offset`, the first pair's offset is within the tolerance of it, inclusive. Rules 8 and 9
+    then apply after allowing for that offset, however late either logger starts.
 
 ## Other rules
 
@@ -59,10 +61,17 @@ None.
 - With jitter, a gap may be misplaced in a window of less than twice `--reorder` plus 4.
 - Where both loggers lose frames at about the same time, what's left of them may be paired, if it's
   within the tolerance.
-- A logger's opening is its first window of frames. Openings are different traffic if, paired as
-  well as they can be, the identifiers whose payloads change mostly disagree. A payload that differs
-  between the loggers, but changes in neither opening, doesn't count. If an identifier comes only
-  a few times in an opening, that may be too little to tell.
+- With `--offset`, the start is never guessed. Until the first pair, frames are reported as missing,
+  earliest first by the stated offset, to the end if need be. An earlier frame is only passed over
+  if it has a partner within the tolerance, and the other logger's first has none. After that pair,
+  drift and jumps are followed as usual.
+- With `--offset`, first frames that are further apart than a window covers are a late start, even
+  if that's within the tolerance.
+- Without `--offset`, the start is guessed. A logger's opening is its first window of frames.
+  Openings are different traffic if, paired as well as they can be, the identifiers whose payloads
+  change mostly disagree. A payload that differs between the loggers, but changes in neither
+  opening, doesn't count. If an identifier comes only a few times in an opening, that may be too
+  little to tell.
 - If the late logger's opening also turns up earlier in the other's frames, as when a counter wraps:
   - In the first window, it's taken for clocks that are apart, unless that window also has 32 frames
     of it with the very same timestamps.
