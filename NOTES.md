@@ -58,7 +58,8 @@ None.
   jitter of the latest pairs, unless the frames after the gap are further than that from their copies.
   So a clock that skips ahead by more than a window covers has to pass for a jump, as above, even if
   that's within the tolerance.
-- With jitter, a gap may be misplaced in a window of less than twice `--reorder` plus 4.
+- With jitter, a gap may be misplaced in a window of less than twice `--reorder` plus 4. So may a
+  gap that's longer than the window, if the window holds just one burst, all within the tolerance.
 - Where both loggers lose frames at about the same time, what's left of them may be paired, if it's
   within the tolerance.
 - With `--offset`, the start is never guessed. Until the first pair, frames are reported as missing,

@@ -43,10 +43,12 @@ pub spec fn Aligner.has_twin_streams(self) -> Bool {
   not @is_rehearsal and @window.has_twin_streams()
 }
 
-pub fn Aligner.new(limits: Limits, tolerance: Tolerance) -> Aligner {
+// `stated` is how far B's clock is ahead of A's at the start. If it's none, that's guessed.
+pub fn Aligner.new(limits: Limits, tolerance: Tolerance, stated: Duration? = none) -> Aligner {
   claim result.window.limits == limits and result.window.is_new() and result.has_twin_streams()
 
-  Aligner { window: Window.new(limits), tolerance }
+  offset = stated else return Aligner { window: Window.new(limits), tolerance }
+  Aligner { window: Window.new(limits), tolerance, offsets: [offset; 5], basis: :stated }
 }
 
 pub fn Aligner.add(edit self, side: Side, take frame: Frame) {
@@ -144,7 +146,8 @@ fn lookahead(limits: Limits) -> Size { min(max(2 * limits.reorder + 2, 16), limi
 
 fn Aligner.view(self, depth: Size, offset: Duration) -> View {
   doubt = (offset - (@level_offset else offset)).abs()
-  gauge = Gauge.new(@window, @last_times, offset, doubt, @recent_jitter, @tolerance)
+  var gauge = Gauge.new(@window, @last_times, offset, doubt, @recent_jitter, @tolerance)
+  if @basis is :stated { gauge.cap = @tolerance }
   View { window: @window, depth, gauge }
 }
 
@@ -208,7 +211,8 @@ fn Aligner.choose(self) -> (Move, Bool)? {
     wide = @view(depth, @offset())
     if jitter.needs_tolerance(wide, @basis is :pair(_)) is some(is_needed) {
       view = if is_needed { wide } else { wide.narrowed() }
-      if view.confirm(try view.choose(), @last_times) is some(move) {
+      chosen = if @basis is :stated { view.choose_first() } else { view.choose() }
+      if view.shows_first_pair() and view.confirm(try chosen, @last_times) is some(move) {
         return (move, view.is_certain(move))
       }
     }

@@ -1,8 +1,14 @@
 import ./frame
 
 // Aligns two whole streams, with each side of the window kept as full as it can be.
-fn align(a: [Frame], b: [Frame], limits: Limits, tolerance: Tolerance = 1ms) -> List<Outcome> {
-  var aligner = Aligner.new(limits, tolerance), outcomes = List<Outcome>(), given = [0, 0]
+fn align(
+  a: [Frame],
+  b: [Frame],
+  limits: Limits,
+  tolerance: Tolerance = 1ms,
+  stated: Duration? = none,
+) -> List<Outcome> {
+  var aligner = Aligner.new(limits, tolerance, stated), outcomes = List<Outcome>(), given = [0, 0]
   loop {
     for side in Side.all {
       frames = if side is :a { a } else { b }
@@ -100,9 +106,15 @@ fn traffic(count: Size) -> List<Frame> {
 
 // Expects that each frame of `traffic` was paired with itself if both loggers saw it, and was
 // reported otherwise.
-fn expect_the_truth(a: [Frame], b: [Frame], limits: Limits, tolerance: Tolerance = 1ms) {
+fn expect_the_truth(
+  a: [Frame],
+  b: [Frame],
+  limits: Limits,
+  tolerance: Tolerance = 1ms,
+  stated: Duration? = none,
+) {
   lines = [Set.of(a.map(frame => frame.line)), Set.of(b.map(frame => frame.line))]
-  outcomes = align(a, b, limits, tolerance)
+  outcomes = align(a, b, limits, tolerance, stated)
   expect outcomes.size == lines[0].union(lines[1]).size
   for outcome in outcomes {
     match outcome {
@@ -727,6 +739,75 @@ test "with four-bit counters, that run is out of step, and no payload differs to
   expect pairs.all(pair => pair.a.payload == pair.b.payload and pair.offset() == 3s - 160ms * 13)
 }
 
+test "with a stated offset, a late start is all that's found, on any bus and at any tolerance" (
+  schedule: Schedule,
+  late: Wait,
+  after: Length,
+  offset_ms: i32,
+  doublings: Doublings?,
+  spare: Few,
+  reorder: Reorder,
+) {
+  offset = 1ms * Int(offset_ms)
+  tolerance = doublings.map(count => 10us * 2.pow(count)) else 0s
+  all = scheduled(schedule, late + after)
+
+  // A window that's all within reach of an earlier repeat can hide a frame's own partner.
+  limits = Limits { limit: 2 * reorder + 16 + spare * spare, reorder }
+  expect_the_truth(all, shifted(all[late..], 0, offset), limits, tolerance, offset)
+  expect_the_truth(shifted(all[late..], 0, offset), all, limits, tolerance, -offset)
+}
+
+test "and so is a gap of up to half a window" (
+  schedule: Schedule,
+  before: Length,
+  gap: Length,
+  after: Length,
+  offset_ms: i32,
+  spare: Few,
+  reorder: Reorder,
+) {
+  offset = 1ms * Int(offset_ms)
+  all = scheduled(schedule, before + gap + after)
+  with_gap = shifted(all[..before] + all[before + gap..], 0, offset)
+  expect_the_truth(all, with_gap, limits_for(gap, spare, reorder), stated: offset)
+  expect_the_truth(with_gap, all, limits_for(gap, spare, reorder), stated: -offset)
+}
+
+test "a stated offset may be out by the tolerance, though that covers many frames" {
+  all = uniform_bus(List.filled(10, Pause.usual), :counter, 400)
+  late = shifted(all[each(0, 5, 25, 100)..], 0, 1h + each(-50ms, -20ms, 30ms, 50ms))
+  expect_the_truth(all, late, default_limits, 50ms, 1h)
+  expect_the_truth(late, all, default_limits, 50ms, -1h)
+}
+
+test "if it's out by more, every frame is missing, earliest first by that offset" (
+  pauses: Pauses,
+  offset_ms: i32,
+  further_us: u16,
+  spare: Few,
+  reorder: Reorder,
+) {
+  offset = 1ms * Int(offset_ms)
+  all = uniform_bus(pauses, :constant, 100).map(frame => Frame { ..frame, id: u32(frame.line) })
+  apart = shifted(all, 0, offset + 1001us + 1us * Int(further_us))
+  timed = all.map(frame => (frame.time, Outcome.only(:a, frame)))
+    + apart.map(frame => (frame.time - offset, Outcome.only(:b, frame)))
+  expect align(all, apart, limits_for(1, spare, reorder), stated: offset)
+    == timed.sorted_by(each => each.0).map(each => each.1)
+}
+
+test "after the first pair, a clock that drifts or jumps is followed from a stated offset" {
+  all = traffic(1200)
+  moved = if each(true, false) {
+    all.map(frame => Frame { ..frame, time: frame.time * 101 / 100 })
+  } else {
+    shifted(all, each(1, 100), each(-1m, 60ms, 1m))
+  }
+
+  expect_the_truth(all, shifted(moved, 0, -37s), Limits { limit: 256, reorder: 4 }, stated: -37s)
+}
+
 // Aligns two streams with as few frames in the window as the aligner will settle for. Whenever it
 // waits, the eager logger gives one more if it can. A logger's end takes a turn of its own.
 fn align_slowly(
@@ -734,9 +815,10 @@ fn align_slowly(
   b: [Frame],
   limits: Limits,
   tolerance: Tolerance,
+  stated: Duration?,
   eager: Side?,
 ) -> List<Outcome> {
-  var aligner = Aligner.new(limits, tolerance), outcomes = List<Outcome>(), given = [0, 0]
+  var aligner = Aligner.new(limits, tolerance, stated), outcomes = List<Outcome>(), given = [0, 0]
   loop {
     while aligner.next() is some(outcome) { outcomes.push(outcome) }
     first = eager
@@ -773,10 +855,16 @@ fn with_flaws(frames: [Frame], side: Side, flaws: [Flaw]) -> List<Frame> {
   seen
 }
 
-fn expect_same_at_any_pace(a: [Frame], b: [Frame], limits: Limits, tolerance: Tolerance = 1ms) {
-  at_once = align(a, b, limits, tolerance)
+fn expect_same_at_any_pace(
+  a: [Frame],
+  b: [Frame],
+  limits: Limits,
+  tolerance: Tolerance = 1ms,
+  stated: Duration? = none,
+) {
+  at_once = align(a, b, limits, tolerance, stated)
   for eager in [none, some(Side.a), some(Side.b)] {
-    expect align_slowly(a, b, limits, tolerance, eager) == at_once
+    expect align_slowly(a, b, limits, tolerance, stated, eager) == at_once
   }
 }
 
@@ -788,11 +876,18 @@ test "the outcomes are the same whether frames come all at once or one at a time
   room: Stretch,
   reorder: Reorder,
   doublings: Few,
+  stated_ms: i16?,
 ) {
   all = scheduled(schedule, 400)
   limits = Limits { limit: reorder + room, reorder }
   (a, b) = (with_flaws(all, :a, flaws), with_flaws(all, :b, flaws))
-  expect_same_at_any_pace(a, b, limits, 1ms * 2.pow(doublings))
+  expect_same_at_any_pace(
+    a,
+    b,
+    limits,
+    1ms * 2.pow(doublings),
+    stated_ms.map(count => 1ms * Int(count)),
+  )
 }
 
 // It takes a long run of the test above to draw cases like these two.

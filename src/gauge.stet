@@ -15,6 +15,8 @@ pub data Gauge {
   reach: Duration,
   // How much of those two is tolerance beyond both the time between frames and the recent jitter.
   slack: Duration,
+  // While a stated offset has yet to give a pair, no frames may be further apart than this.
+  cap: Duration? = none,
 }
 
 // How poorly two frames fit. An equal payload counts for more than a closer timestamp.
@@ -83,7 +85,9 @@ pub fn Gauge.cost(self, side: Side, own: Frame, other: Frame) -> Cost? {
   claim if result is not none { own.id == other.id }
 
   if own.id != other.id { return none }
-  gap = (@time_of(side, own.time) - @time_of(side.other(), other.time)).abs()
+  apart = if side is :a { other.time - own.time } else { own.time - other.time }
+  gap = (apart - @offset).abs()
+  if @cap is some(cap) and gap > cap { return none }
   payloads_differ = own.payload != other.payload
   if gap > (if payloads_differ { @on_time } else { @reach }) { return none }
   Cost { payloads_differ, gap }

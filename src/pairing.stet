@@ -110,6 +110,31 @@ pub fn View.choose(self) -> Move? {
   :give_up(if @time_at(:a, 0) <= @time_at(:b, 0) { :a } else { :b })
 }
 
+// Chooses a move while a stated offset has yet to give a pair. Frames are settled earliest first.
+pub fn View.choose_first(self) -> Move? {
+  claim (result is none) == (@window.get(:a, 0) is none and @window.get(:b, 0) is none)
+  claim if result is some(move) { move.is_allowed(@window) }
+  claim if @starts_with_twins() { result == :pair(0, 0) }
+
+  if @window.get(:a, 0) is none or @window.get(:b, 0) is none { return @choose() }
+  side = if @time_at(:a, 0) <= @time_at(:b, 0) { Side.a } else { Side.b }
+  index = @partner_of_first(side) else return :give_up(side)
+  (index_a, index_b) = if side is :a { (Size(0), index) } else { (index, Size(0)) }
+  if @window.can_match(index_a, index_b) { return :pair(index_a, index_b) }
+
+  // Giving up on the frames before its partner brings that within the reorder distance.
+  :give_up(if @partner_of_first(side.other()) is none { side.other() } else { side })
+}
+
+// Whether the view is deep enough for `choose_first`. No search will mend a stated offset that's a
+// little out, so it has to show a later first frame, its partner, and a rival for that partner.
+pub fn View.shows_first_pair(self) -> Bool {
+  cap = @gauge.cap else return true
+  if @is_deepest() or @window.get(:a, 0) is none or @window.get(:b, 0) is none { return true }
+  time = min(@time_at(:a, 0), @time_at(:b, 0)) + min(cap, @gauge.reach) * 3
+  Side.all.all(side => @extends_to(side, time))
+}
+
 // The time of the frame at an index by A's clock, but no later than that of the next one, since a
 // stray timestamp isn't worth waiting for.
 pub fn View.time_at(self, side: Side, index: Size) -> Duration {
@@ -160,12 +185,22 @@ fn View.has_reached(self, side: Side, index: Size, last: LastTimes) -> Bool {
 
   time = @time_at(side, index)
   other = side.other()
-  for at in 0..@size(other) {
-    frame = @window.get(other, at) else continue
-    if @gauge.time_of(other, frame.time) >= time { return true }
+  @extends_to(other, time)
+    or (last[Int(other)] is some(left) and @gauge.time_of(other, left) >= time)
+}
+
+// Whether a side's frames in view go as far as a time by A's clock, or are all that there will be.
+fn View.extends_to(self, side: Side, time: Duration) -> Bool {
+  claim if @depth > 0 and @window.get(side, 0) is some(first) {
+    if @gauge.time_of(side, first.time) >= time { result }
   }
 
-  @is_whole(other) or (last[Int(other)] is some(left) and @gauge.time_of(other, left) >= time)
+  for at in 0..@size(side) {
+    frame = @window.get(side, at) else continue
+    if @gauge.time_of(side, frame.time) >= time { return true }
+  }
+
+  @is_whole(side)
 }
 
 // How many of `side`'s first slots the other logger skipped, if that's the only difference in view,

@@ -20,8 +20,9 @@ const max_candidates = 8
 // How many frames a logger may lose as its clock jumps ahead, and that not be taken for a gap.
 const max_lost_in_jump = 32
 
-// What the offset in use rests on: how the first frames were read, until a pair has been matched.
-pub type Basis = opening(Reading) | pair(LastPair)
+// What the offset in use rests on. Until a pair has been matched, that's the user's word, or else
+// how the first frames were read.
+pub type Basis = stated | opening(Reading) | pair(LastPair)
 
 // Each side's timestamp in the last pair, and how many of its frames have been given up since.
 pub data LastPair { times: [Duration; 2], given_up: [Size; 2] = [0, 0] }
@@ -33,7 +34,7 @@ pub fn search(view: View, basis: Basis) -> Duration? {
   // The deepest view always gets an answer, so the search never waits for what can't come.
   claim if view.depth >= view.window.limits.limit { result is not none }
 
-  if Side.all.any(side => view.size(side) == 0) { return view.gauge.offset }
+  if basis is :stated or Side.all.any(side => view.size(side) == 0) { return view.gauge.offset }
 
   // After a long wait, another offset can only be judged once the earlier logger has caught up.
   if basis is :opening(reading) and reading.is_long_wait() and not overlaps(view) {
@@ -66,7 +67,7 @@ pub fn search(view: View, basis: Basis) -> Duration? {
   is_cut_short = match basis {
     :pair(_) => view.has_both_ends()
     :opening(:guess(_)) => Side.all.any(side => view.is_whole(side))
-    :opening(:late(_)) => false
+    :opening(:late(_)) | :stated => false
   }
 
   is_refuted = overlaps(view) or is_cut_short
