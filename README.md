@@ -23,6 +23,7 @@ bytes in hex, as in `12.000345 1A0 DE AD BE EF` or `12.000345 0x1a0 deadbeef`. I
 | `--reorder N` | 8 | How many positions apart a frame may be in the two streams. Frames that have been reported missing don't count. |
 | `--window FRAMES` | 1024 | The most frames to hold from each logger. At that point, the logger is held back. |
 | `--tolerance DURATION` | 1ms | How far the offset may move before that's reported as drift. Set it above the loggers' jitter. |
+| `--offset DURATION` | guessed | B's clock minus A's at the start, such as `0s` or `-37s`. Its size is below 10^11 seconds. |
 
 The run lasts until both loggers end, or until Ctrl-C, which stops them, settles the remaining
 frames and prints the summary. If a logger fails, the other is stopped in the same way, at the latest
@@ -30,6 +31,17 @@ when it has printed no frame for 2 seconds. The exit code is 0 if they agree, 1 
 trouble, such as a logger that failed or a line that isn't a frame.
 
 ## Loggers that start at different moments
+Give `--offset` whenever you know how the clocks stand, as with `--offset 0s` for a shared clock. It
+matters most when a logger starts late on a bus whose payloads repeat, since the frames alone can't
+tell that from clocks that are apart. The start is then never guessed, however late either logger is.
+The first pair's offset is within `--tolerance` of the one you gave, and until there's such a pair,
+frames are reported as missing. After it, drift and jumps are followed as usual.
+
+**A wrong value gives a wrong report.** Either nothing is paired, or frames are paired with the wrong
+repeats, perhaps with no warning. A value may be out by up to the tolerance, so long as that's less
+than a window of frames covers, and less than half of the time in which a frame repeats.
+
+### Without `--offset`
 If the loggers share a clock, either may start up to an hour late, and the frames that it missed are
 reported as only the other's. That takes payloads that change within the first window of frames, to
 show that the two openings aren't the same traffic. Where the openings can be read either way, as
@@ -39,7 +51,7 @@ apart. First frames that are over an hour apart always are.
 If the only payloads that change are counters of a byte or less, the late logger's opening has often
 come before, on an earlier turn of the counters. A start that's more than a window of frames late is
 then usually taken for clocks that are apart, with no warning. So if the loggers share a clock, a large
-`offset` means that the run is out of step, and `--window` should cover the wait.
+`offset` means that the run is out of step, and needs `--offset 0s`.
 
 If the loggers have separate clocks, give `--window` at least the number of frames that one prints
 before the other starts, plus 32. For a head start of 2 s on a bus with 1,000 frames a second,

@@ -10,6 +10,7 @@ import tasks
 import ./aligner { Aligner }
 import ./frame { Side }
 import ./gauge { Tolerance }
+import ./offset { Offset }
 import ./report { Report }
 import ./session { Event, Session, outcomes_in }
 import ./window { Limits }
@@ -22,6 +23,7 @@ data Options {
   reorder: Size = 8,           // how many positions apart a frame may be in the two streams
   window: Size = 1024,         // the most frames to hold from each logger
   tolerance: Tolerance = 1ms,  // how far the clocks may move apart before that's reported as drift
+  offset: Offset?,             // B's clock minus A's at the start, such as 0s or -37s
 } where reorder < window, "--window has to be larger than --reorder"
 
 Options is cli.Cli {
@@ -29,6 +31,7 @@ Options is cli.Cli {
   logger_b as "LOGGER_B"
   window as "--window FRAMES"
   tolerance as "--tolerance DURATION"
+  offset as "--offset DURATION"
 }
 
 // Findings go to standard output, and trouble goes to standard error.
@@ -109,7 +112,8 @@ fn print_summary(run: Session, report: Report) {
 fn compare(options: Options) -> u8 {
   limits = Limits { limit: options.window, reorder: options.reorder }
   commands: [Text; 2] = [options.logger_a.text(), options.logger_b.text()]
-  var run = Session.start(commands, Aligner.new(limits, options.tolerance))
+  var run =
+    Session.start(commands, Aligner.new(limits, options.tolerance, options.offset?.duration))
   var printer = Printer { report: Report.new(options.tolerance) }
   report_all(edit run, edit printer) catch e {
     run.abandon()

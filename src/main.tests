@@ -78,7 +78,15 @@ test "a logger that can't be started is trouble, and the other isn't left runnin
 
 test "bad options are refused before a logger is started" {
   with_loggers(prints(""), prints(""), () => {
-    bad = each("a", "a b --window 8", "a b --reorder -1", "a b --tolerance=-1ms")
+    bad = each(
+      "a",
+      "a b --window 8",
+      "a b --reorder -1",
+      "a b --tolerance=-1ms",
+      "a b --offset",
+      "a b --offset 5",
+      "a b --offset -100000000000s",
+    )
     expect run_command(bad).exit_code == 2 and Exec.calls.is_empty()
   })
 }
@@ -374,6 +382,40 @@ test "a jump costs no pairs for coming soon after two damaged payloads" {
   for index in [500, 505] { flawed[index].payload = [0xFF] }
   with_loggers(prints(text_of(all)), prints(text_of(flawed)), () => {
     expect run_command("a b").stdout.contains("matched=2000 differs=2 only-A=0 only-B=0 drift=1")
+  })
+}
+
+test "a shared clock that's stated settles a late start, though the counters wrap" {
+  all = bus(0, 1700, ids: 40).map(one => Frame { ..one, payload: [0, one.payload[1] % 16] })
+  expect_only(all, 0, 1300, " --offset 0s")
+}
+
+test "so does any other offset, and the report has the loggers' own timestamps" {
+  all = bus(0, 60, 1s, ids: 4)
+    .map(one => Frame { ..one, time: one.time + 63s, payload: [0, one.payload[1] % 4] })
+  late = all[16..].map(one => Frame { ..one, time: one.time + 37s })
+  expected = all[..16].map(lacked => Finding.only(:b, lacked).line()).join("")
+    + "offset id=100 A:1@116.000000 B:17@79.000000 offset=-37.000000\n"
+    + "summary matched=44 differs=0 only-A=0 only-B=16 drift=0\n"
+    + "clocks first=-37.000000 last=-37.000000 min=-37.000000 max=-37.000000\n"
+  with_loggers(prints(text_of(late)), prints(text_of(all)), () => {
+    expect run_command("--offset -37s a b") == CommandResult { exit_code: 1, stdout: expected }
+  })
+}
+
+test "the first pair is within the tolerance of a stated offset, inclusive" {
+  a = prints("1 100 01\n1.01 200 02\n1.02 300 03\n")
+  b = prints("3.001001 100 01\n3.011 200 02\n3.0205 300 03\n")
+  expected = """
+    only-A id=100 A:1@1.000000 data=01
+    only-B id=100 B:1@3.001001 data=01
+    offset id=200 A:2@1.010000 B:2@3.011000 offset=+2.001000
+    summary matched=2 differs=0 only-A=1 only-B=1 drift=0
+    clocks first=+2.001000 last=+2.000500 min=+2.000500 max=+2.001000
+
+    """
+  with_loggers(a, b, () => {
+    expect run_command("--offset 2s a b") == CommandResult { exit_code: 1, stdout: expected }
   })
 }
 
