@@ -605,6 +605,19 @@ test "a wide tolerance still pairs frames whose timestamps need it" {
   expect_the_truth(late, all, Limits { limit: 128, reorder: 8 }, 1s)
 }
 
+test "and from the first frame on, though jitter puts it where another with its identifier is" {
+  all = uniform_bus(List.filled(10, Pause.usual), :counter, 100)
+  delays = [20, 3, 12, 5, 7, 2, 14, 4]
+  late = all.map(frame => Frame { ..frame, time: frame.time + 1ms * delays[(frame.line - 1) % 8] })
+  expect_the_truth(
+    all,
+    late,
+    Limits { limit: 128, reorder: each(4, 8) },
+    50ms,
+    each(none, some(0s)),
+  )
+}
+
 type IdCount = Int where 2 <= it <= 20
 type ShortCycle = Int where 2 <= it <= 16
 
