@@ -487,6 +487,26 @@ test "any block can give it, from its first pair to its last, and only one does"
   )
 }
 
+test "a run that pairs nothing gets the warning, once each logger lacks 101 frames" {
+  (count_a, count_b) = each((101, 101), (100, 101), (101, 100), (300, 300))
+  ahead = bus(2000, 2000 + count_b, ids: 40).map(one => Frame { ..one, time: one.time + 10m })
+  with_loggers(prints(text_of(bus(0, count_a, ids: 40))), prints(text_of(ahead)), () => {
+    result = run_command("a b")
+    expect result.stderr == (if min(count_a, count_b) > 100 { out_of_step } else { "" })
+    expect result.exit_code == 1 and result.stdout.lines().size == count_a + count_b + 1
+  })
+}
+
+test "so does one whose stated offset is wrong" {
+  all = bus(0, 101, ids: 40).map(one => Frame { ..one, time: one.time + 5000s })
+  expected = [Side.b, :a].flat_map(side => all.map(one => Finding.only(side, one).line())).join("")
+    + "summary matched=0 differs=0 only-A=101 only-B=101 drift=0\n"
+  with_loggers(prints(text_of(all)), prints(text_of(all)), () => {
+    expect run_command("--offset 1h a b")
+      == CommandResult { exit_code: 1, stdout: expected, stderr: out_of_step }
+  })
+}
+
 // A frame on the bus, and what each logger made of it.
 data Sent { gap_us: u32, id: u32, payload: Payload, fate: Fate }
 type Payload = List<u8> where it.size <= 8
