@@ -43,8 +43,9 @@ pub type Report {
   claim (@baseline is none) == @pairs.is_empty() and (@offsets is none) == @pairs.is_empty()
   claim if @offsets is some(offsets) { offsets.describes(@pairs) }
 
-  // The warning is due once any block of 1,000 pairs, even an unfinished one, has 101 that differ.
-  claim @seems_out_of_step == has_bad_block(@pairs)
+  // The warning is due once any block of 1,000 pairs, even an unfinished one, has 101 that differ,
+  // or 101 frames that are only A's and 101 that are only B's.
+  claim @seems_out_of_step == (has_bad_block(@pairs) or has_unpaired_block(@outcomes))
   claim if @pairs.size > 0 { @differing_in_block == differing_in_last_block(@pairs) }
 
 // Whether a block had over 100 differing pairs, at any time up to the end of these.
@@ -55,6 +56,25 @@ spec fn has_bad_block(pairs: [Pair]) -> Bool {
 
 spec fn differing_in_last_block(pairs: [Pair]) -> Int {
   pairs[max(pairs.size - 1, 0) / 1000 * 1000..].count(pair => pair.a.payload != pair.b.payload)
+}
+
+// Whether each logger lacked over 100 frames of a block, at any time up to the end of these.
+spec fn has_unpaired_block(outcomes: [Outcome]) -> Bool {
+  if outcomes.is_empty() { return false }
+  block = next_block(outcomes)
+  (only_in(outcomes, block, :a) > 100 and only_in(outcomes, block, :b) > 100)
+    or has_unpaired_block(outcomes[..outcomes.size - 1])
+}
+
+// The block that the next pair would belong to, counting from 0.
+spec fn next_block(outcomes: [Outcome]) -> Int { matched_in(outcomes, :a).size / 1000 }
+
+// How many frames of a block only this logger saw.
+spec fn only_in(outcomes: [Outcome], block: Int, side: Side) -> Int {
+  last = outcomes.last() else return 0
+  before = outcomes[..outcomes.size - 1]
+  is_counted = last is :only(seen_by, _) and seen_by == side and next_block(before) == block
+  only_in(before, block, side) + (if is_counted { 1 } else { 0 })
 }
 
 spec fn Report.differs_count(self) -> Int { @findings.count(finding => finding is :differs(_)) }

@@ -50,3 +50,26 @@ test "small steps add up to drift, in either direction" {
     == "summary matched=7 differs=0 only-A=0 only-B=0 drift=2\n"
       + "clocks first=+0.000000 last=-0.000500 min=-0.001000 max=+0.002000\n"
 }
+
+test "a missing frame is counted in the block that the next pair would belong to" {
+  // Some pairs come before A's 101 frames, and some more before B's.
+  (before, between, is_due) = each(
+    (0, 999, true),
+    (0, 1000, false),
+    (999, 0, true),
+    (999, 1, false),
+    (1000, 1, true),
+    (1000, 999, true),
+  )
+
+  var report = Report.new(1ms)
+  for (side, pairs) in [(Side.a, before), (Side.b, between)] {
+    for _ in 0..pairs { _ = report.add(matched("1 A", "1 A")) }
+    for _ in 0..101 {
+      expect not report.seems_out_of_step
+      _ = report.add(:only(side, frame.parse("1 A", 1)))
+    }
+  }
+
+  expect report.seems_out_of_step == is_due
+}
