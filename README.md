@@ -66,9 +66,12 @@ starts are tested too. On other buses, check the `offset` line against what you 
 - If some payloads are constant, the first few pairs may be false, and now and then the whole run
   is out of step, or nothing is paired. The fewer that change, the likelier that is.
 
-Matched pairs are counted in blocks of 1,000. As soon as 101 of one block have differing payloads,
-standard error says that the loggers may not be lined up, and that a larger `--window` may help.
-That's said once in a run, and changes neither the report nor the exit code.
+### The warning
+Matched pairs are counted in blocks of 1,000, and a missing frame is counted in the block that the
+next pair would belong to. As soon as one block has 101 pairs whose payloads differ, or both 101
+`only-A` and 101 `only-B` frames, standard error says that the loggers may not be lined up, and that
+`--offset` or a larger `--window` may help. That's said once in a run, and changes neither the report
+nor the exit code.
 
 ## What's proved
 The proofs start at a frame that has been read from a line, and end at a finding that has yet to be
@@ -99,7 +102,8 @@ The report:
   likewise for B.
 - The `clocks` line has the first, last, lowest and highest offsets of the pairs. How a time is
   written is only tested.
-- The warning becomes due exactly when a block of 1,000 pairs has 101 whose payloads differ.
+- The warning becomes due exactly when a block of 1,000 pairs has 101 whose payloads differ, or has
+  101 `only-A` and 101 `only-B` frames.
 
 ## What's only tested
 - That the *right* frames are paired when the streams aren't identical. Traffic repeats, so this is

@@ -59,8 +59,8 @@ fn Printer.print(edit self, events: [Event]) {
 
   if @report.seems_out_of_step and not has_warned {
     io.print_error(
-      "busdiff: many payloads differ, so the loggers may not be lined up."
-        + " A larger --window may help"
+      "busdiff: many payloads differ, or each logger lacks many frames, so the loggers may not be"
+        + " lined up. A larger --window may help, or --offset if you know their clocks"
     )
   }
 

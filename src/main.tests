@@ -419,8 +419,8 @@ test "the first pair is within the tolerance of a stated offset, inclusive" {
   })
 }
 
-const out_of_step = "busdiff: many payloads differ, so the loggers may not be lined up."
-  + " A larger --window may help\n"
+const out_of_step = "busdiff: many payloads differ, or each logger lacks many frames, so the"
+  + " loggers may not be lined up. A larger --window may help, or --offset if you know their clocks\n"
 
 // The bus from frame 2,000 on, by a clock that counts from there.
 fn restarted_bus(to: Int) -> List<Frame> {

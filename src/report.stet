@@ -11,9 +11,11 @@ pub type Finding =
   | drift(Pair, Duration)
 
 // Pairs are counted in blocks of this many. If more than `max_differing` of a block have payloads
-// that differ, then the frames are probably being paired with the wrong repeats.
+// that differ, then the frames are probably being paired with the wrong repeats. If each logger
+// lacks more than `max_missing` of its frames, they're probably failing to be paired at all.
 const block_size = 1000
 const max_differing = 100
+const max_missing = 100
 
 pub type Report {
   tolerance: Duration,
@@ -25,7 +27,9 @@ pub type Report {
   drifts: Size = 0,
   only: [Size; 2] = [0, 0],
   differing_in_block: Size = 0,
-  // Whether any block so far has had too many differing pairs.
+  // The missing frames of the block that the next pair would belong to.
+  only_in_block: [Size; 2] = [0, 0],
+  // Whether any block so far has had too many differing pairs or missing frames.
   pub readonly seems_out_of_step: Bool = false,
   // What was added, the pairs in it, and every finding that was returned, for the claims.
   pub readonly outcomes: ProofOnly<List<Outcome>> = proof_only([]),
@@ -47,6 +51,8 @@ pub type Report {
   // or 101 frames that are only A's and 101 that are only B's.
   claim @seems_out_of_step == (has_bad_block(@pairs) or has_unpaired_block(@outcomes))
   claim if @pairs.size > 0 { @differing_in_block == differing_in_last_block(@pairs) }
+  claim @only_in_block[0] == only_in(@outcomes, next_block(@outcomes), :a)
+  claim @only_in_block[1] == only_in(@outcomes, next_block(@outcomes), :b)
 
 // Whether a block had over 100 differing pairs, at any time up to the end of these.
 spec fn has_bad_block(pairs: [Pair]) -> Bool {
@@ -71,6 +77,8 @@ spec fn next_block(outcomes: [Outcome]) -> Int { matched_in(outcomes, :a).size /
 
 // How many frames of a block only this logger saw.
 spec fn only_in(outcomes: [Outcome], block: Int, side: Side) -> Int {
+  claim if block > next_block(outcomes) { result == 0 }
+
   last = outcomes.last() else return 0
   before = outcomes[..outcomes.size - 1]
   is_counted = last is :only(seen_by, _) and seen_by == side and next_block(before) == block
@@ -130,6 +138,8 @@ pub fn Report.add(edit self, outcome: Outcome) -> List<Finding> {
   match outcome {
     :only(side, frame) => {
       @only[Int(side)] += 1
+      @only_in_block[Int(side)] += 1
+      if min(@only_in_block[0], @only_in_block[1]) > max_missing { @seems_out_of_step = true }
       @outcomes = proof_only(@outcomes + [outcome])
       @findings = proof_only(@findings + [Finding.only(side, frame)])
       [:only(side, frame)]
@@ -154,6 +164,7 @@ fn Report.add_pair(edit self, pair: Pair) -> List<Finding> {
   var findings = List<Finding>()
   if @matched % block_size == 0 { @differing_in_block = 0 }
   @matched += 1
+  if @matched % block_size == 0 { @only_in_block = [0, 0] }
   if pair.a.payload != pair.b.payload {
     @differing += 1
     @differing_in_block += 1
