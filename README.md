@@ -83,8 +83,9 @@ Pairing:
   as missing, and just one of those. So none is matched twice.
 - Each pair that the aligner returns has a frame from each logger, with the same identifier, at
   positions within the reorder distance.
-- For as long as the loggers' frames are identical, timestamps included, and neither has ended short
-  of the other, they're paired in order, and none is given up.
+- For as long as the loggers' frames are identical, timestamps included after allowing for any stated
+  offset, and neither has ended short of the other, they're paired in order, and none is given up.
+- With a stated offset, the first pair's offset is within the tolerance of it.
 - Each of the aligner's decisions comes to an end. While it has frames, it only waits if a logger is
   still running and has room in the window.
 - After each read, a logger's output is paused exactly if its side of the window is full. The two
@@ -111,8 +112,11 @@ The report:
   swaps, damage and clock jumps, and on generated buses with a gap, a late start, separate clocks, a
   jump, a stray timestamp or runs of reordered frames. Gaps and late starts are also tested with
   jitter, at tolerances of up to a million times the time between frames.
-- Reading the options, starting the loggers, turning all of their output into frames, and stopping.
-  Simulated runs with faults check the window's limit and the match-once rule at each step.
+- That with a stated offset, a late start of any length is found, and that frames are given up
+  earliest first until there's a pair.
+- Reading the options, starting the loggers, turning all of their output into frames, and stopping,
+  including when the other logger is stopped after a failure. Simulated runs with faults check the
+  window's limit and the match-once rule at each step.
 - Printing the findings, and the exit code. The reports of generated traffic are read back, and
   compared with the lines that they name and with the summary.
 - That the warning is printed when it's due, and only once.

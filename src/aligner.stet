@@ -28,27 +28,49 @@ pub type Aligner {
   moves_until_search: Size = 0,
   // A rehearsal starts from an offset that it's given, which may not suit its frames.
   is_rehearsal: ProofOnly<Bool> = proof_only(false),
+  // The offset that the user stated, for the claims.
+  stated: ProofOnly<Duration?> = proof_only(none),
 }
   claim @search_depth <= @window.limits.limit
   claim if @has_twin_streams() {
-    @window.is_in_step() and (@offsets is none or @offsets == [0s; 5])
+    @window.is_in_step() and (@offsets is none or @offsets == [@start_offset(); 5])
   }
+
+  claim if @stated is not none { @offsets is not none }
+  claim if @awaits_stated_pair() { @basis is :stated and @offsets == [@start_offset(); 5] }
 
   claim every method {
-    @is_rehearsal == old @is_rehearsal and @window.limits == old @window.limits
+    @is_rehearsal == old @is_rehearsal
+      and @window.limits == old @window.limits
+      and @stated == old @stated
+      and @tolerance == old @tolerance
   }
 
-// Whether the loggers have printed identical frames so far.
+spec fn Aligner.start_offset(self) -> Duration { @stated else 0s }
+
+// Whether an offset was stated, and there has been no pair yet.
+spec fn Aligner.awaits_stated_pair(self) -> Bool {
+  @stated is not none and @window.matched(:a).is_empty()
+}
+
+// Whether the loggers have printed identical frames so far, after allowing for any stated offset.
 pub spec fn Aligner.has_twin_streams(self) -> Bool {
-  not @is_rehearsal and @window.has_twin_streams()
+  not @is_rehearsal and @window.has_twin_streams(@start_offset())
 }
 
 // `stated` is how far B's clock is ahead of A's at the start. If it's none, that's guessed.
 pub fn Aligner.new(limits: Limits, tolerance: Tolerance, stated: Duration? = none) -> Aligner {
   claim result.window.limits == limits and result.window.is_new() and result.has_twin_streams()
+  claim result.stated == stated and result.tolerance == tolerance
 
   offset = stated else return Aligner { window: Window.new(limits), tolerance }
-  Aligner { window: Window.new(limits), tolerance, offsets: [offset; 5], basis: :stated }
+  Aligner {
+    window: Window.new(limits),
+    tolerance,
+    offsets: [offset; 5],
+    basis: :stated,
+    stated: proof_only(stated),
+  }
 }
 
 pub fn Aligner.add(edit self, side: Side, take frame: Frame) {
@@ -77,13 +99,19 @@ pub fn Aligner.next(edit self) -> Outcome? {
   claim if result is some(:matched(pair)) { @window.allows(pair) }
 
   // Identical streams are paired frame by frame, and none of their frames is given up.
-  claim if old @has_twin_streams() and result is some(outcome) { is_pair_of_twins(outcome) }
+  claim if old @has_twin_streams() and result is some(outcome) { @is_pair_of_twins(outcome) }
+
+  // With a stated offset, the first pair is within the tolerance of it.
+  claim if old @awaits_stated_pair() and result is some(:matched(pair)) {
+    @is_as_stated(pair.a, pair.b)
+  }
 
   if @offsets is none { @begin(try @read_opening()) }
   @step()
 }
 
 fn Aligner.begin(edit self, start: Reading) {
+  proved require @stated is none
   proved require if @has_twin_streams() { start.offset() == 0s }
 
   @basis = :opening(start)
@@ -94,7 +122,11 @@ fn Aligner.begin(edit self, start: Reading) {
 fn Aligner.step(edit self) -> Outcome? {
   claim if result is none { can_wait(@window) }
   claim if result is some(:matched(pair)) { @window.allows(pair) }
-  claim if old @has_twin_streams() and result is some(outcome) { is_pair_of_twins(outcome) }
+  claim if old @has_twin_streams() and result is some(outcome) { @is_pair_of_twins(outcome) }
+  claim if old @awaits_stated_pair() and result is some(:matched(pair)) {
+    @is_as_stated(pair.a, pair.b)
+  }
+
   claim if result is not none { @window.waiting() < old @window.waiting() }
 
   var (move, is_certain) = try @choose()
@@ -115,8 +147,20 @@ spec fn can_wait(window: Window) -> Bool {
   window.awaits(:a) or window.awaits(:b) or (window.size(:a) == 0 and window.size(:b) == 0)
 }
 
-spec fn is_pair_of_twins(outcome: Outcome) -> Bool {
-  outcome is :matched(pair) and pair.a.is_twin_of(pair.b)
+spec fn Aligner.is_pair_of_twins(self, outcome: Outcome) -> Bool {
+  outcome is :matched(pair) and pair.a.is_twin_of(pair.b, @start_offset())
+}
+
+// Whether a pair's offset is within the tolerance of the stated one, inclusive.
+spec fn Aligner.is_as_stated(self, a: Frame, b: Frame) -> Bool {
+  (b.time - a.time - @start_offset()).abs() <= @tolerance
+}
+
+spec fn Aligner.keeps_to_stated(self, move: Move) -> Bool {
+  :pair(index_a, index_b) = move else return true
+  @window.get(:a, index_a) is some(a)
+    and @window.get(:b, index_b) is some(b)
+    and @is_as_stated(a, b)
 }
 
 // A logger's frames that some outcomes have in pairs, and those that they have alone.
@@ -158,6 +202,7 @@ fn Aligner.offset(self) -> Duration {
 
 // Looks ever deeper at the first frames. Returns none if that takes more of them.
 fn Aligner.read_opening(edit self) -> Reading? {
+  proved require @stated is none
   claim if @has_twin_streams() and result is some(reading) { reading.offset() == 0s }
 
   var depth = max(@search_depth, lookahead(@window.limits))
@@ -203,8 +248,10 @@ fn rehearse(view: View, tolerance: Tolerance, start: Reading) -> List<Outcome> {
 fn Aligner.choose(self) -> (Move, Bool)? {
   claim if result is none { can_wait(@window) }
   claim if @has_twin_streams() and result is some(choice) {
-    choice == (Move.pair(0, 0), true) and @window.starts_with_twins()
+    choice == (Move.pair(0, 0), true) and @window.starts_with_twins(@start_offset())
   }
+
+  claim if @awaits_stated_pair() and result is some(choice) { @keeps_to_stated(choice.0) }
 
   var depth = lookahead(@window.limits)
   while @window.shows(depth) {
@@ -225,6 +272,8 @@ fn Aligner.choose(self) -> (Move, Bool)? {
 
 // Looks ever deeper for the offset to go on with. Returns none if that takes more frames.
 fn Aligner.search(edit self) -> Duration? {
+  claim if @awaits_stated_pair() and result is some(offset) { offset == @start_offset() }
+
   var depth = max(@search_depth, lookahead(@window.limits))
   while @window.shows(depth) {
     if resync.search(@view(depth, @offset()), @basis) is some(offset) {
@@ -243,8 +292,12 @@ fn Aligner.search(edit self) -> Duration? {
 
 fn Aligner.make(edit self, move: Move) -> Outcome {
   proved require move.is_allowed(@window)
-  proved require if @has_twin_streams() { move == :pair(0, 0) and @window.starts_with_twins() }
-  claim if old @has_twin_streams() { is_pair_of_twins(result) }
+  proved require if @has_twin_streams() {
+    move == :pair(0, 0) and @window.starts_with_twins(@start_offset())
+  }
+
+  claim if old @has_twin_streams() { @is_pair_of_twins(result) }
+  claim if old @keeps_to_stated(move) and result is :matched(pair) { @is_as_stated(pair.a, pair.b) }
   claim @window.waiting() < old @window.waiting()
   claim if result is :matched(pair) { @window.allows(pair) }
 

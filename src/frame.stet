@@ -17,9 +17,12 @@ pub data Frame { line: Size, time: Duration, id: u32, payload: List<u8> }
 // Whether two frames have the same identifier and payload.
 pub fn Frame.is_like(self, other: Frame) -> Bool { @id == other.id and @payload == other.payload }
 
-// Whether two frames are identical, though they may be on different lines.
-pub spec fn Frame.is_twin_of(self, other: Frame) -> Bool {
-  @time == other.time and @id == other.id and @payload == other.payload
+// Whether two frames are identical, though they may be on different lines, and the other's clock is
+// `offset` ahead.
+pub spec fn Frame.is_twin_of(self, other: Frame, offset: Duration) -> Bool {
+  other.time.micros() - @time.micros() == offset.micros()
+    and @id == other.id
+    and @payload == other.payload
 }
 
 // The same frame, as each logger saw it.

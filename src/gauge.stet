@@ -38,7 +38,8 @@ pub fn Gauge.new(
   tolerance: Tolerance,
 ) -> Gauge {
   require doubt >= 0s
-  claim result.offset == offset and result.on_time >= 0s and result.reach >= 0s
+  claim result.offset == offset and result.cap is none
+  claim 0s <= result.slack <= result.on_time and result.slack <= result.reach
 
   // A side that dropped frames seems slower than the bus is, so go by the faster one.
   a = pace(window, :a, last[Int(Side.a)])

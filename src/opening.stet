@@ -40,7 +40,8 @@ pub fn Reading.is_long_wait(self) -> Bool { self is :late(wait) and wait > max_p
 // `rehearse` says what would become of those frames, starting from a guess.
 pub fn read(view: View, rehearse: fn(Reading) -> List<Outcome>) -> Reading? {
   claim if view.depth >= view.window.limits.limit { result is not none }
-  claim if result is some(reading) and (view.starts_with_twins() or view.window.size(:a) == 0) {
+  spec starts_with_twins = view.gauge.offset == 0s and view.starts_with_twins()
+  claim if result is some(reading) and (starts_with_twins or view.window.size(:a) == 0) {
     reading.offset() == 0s
   }
 

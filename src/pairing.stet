@@ -64,14 +64,22 @@ pub fn View.agrees_at(self, index: Size) -> Bool {
   @gauge.cost(:a, a, b) is some(cost) and @gauge.agrees(cost)
 }
 
-// Whether the oldest frames are identical, even in their timestamps, and the clocks are thought to
-// agree.
+// Whether the oldest frames are identical, even in their timestamps, after allowing for the
+// offset that's in use.
 pub spec fn View.starts_with_twins(self) -> Bool {
   @depth > 0
-    and @gauge.offset == 0s
     and @gauge.on_time >= 0s
     and @gauge.reach >= 0s
-    and @window.starts_with_twins()
+    and (@gauge.cap else 0s) >= 0s
+    and @window.starts_with_twins(@gauge.offset)
+}
+
+// Whether the frames at two indexes are within the gauge's cap of its offset, if it has one.
+pub spec fn View.is_within_cap(self, index_a: Size, index_b: Size) -> Bool {
+  cap = @gauge.cap else return true
+  @window.get(:a, index_a) is some(a)
+    and @window.get(:b, index_b) is some(b)
+    and (b.time - a.time - @gauge.offset).abs() <= cap
 }
 
 // Chooses a move, if there's any frame to make one with.
@@ -115,6 +123,7 @@ pub fn View.choose_first(self) -> Move? {
   claim (result is none) == (@window.get(:a, 0) is none and @window.get(:b, 0) is none)
   claim if result is some(move) { move.is_allowed(@window) }
   claim if @starts_with_twins() { result == :pair(0, 0) }
+  claim if result is some(:pair(index_a, index_b)) { @is_within_cap(index_a, index_b) }
 
   if @window.get(:a, 0) is none or @window.get(:b, 0) is none { return @choose() }
   side = if @time_at(:a, 0) <= @time_at(:b, 0) { Side.a } else { Side.b }
@@ -152,6 +161,7 @@ pub fn View.time_at(self, side: Side, index: Size) -> Duration {
 pub fn View.confirm(self, move: Move, last: LastTimes) -> Move? {
   proved require move.is_allowed(@window)
   claim if result is some(confirmed) { confirmed.is_allowed(@window) }
+  claim if result is some(:pair(_, _)) { result == move }
   claim if @depth >= @window.limits.limit { result is not none }
   claim if @starts_with_twins() and move == :pair(0, 0) { result == move }
 
@@ -236,12 +246,19 @@ fn View.is_copy(self, side: Side, index: Size, other_index: Size) -> Bool {
 // Finds the other side's best fit for a side's oldest frame, among those that no rival fits better.
 fn View.partner_of_first(self, side: Side) -> Size? {
   claim if @starts_with_twins() { result == 0 }
+  claim if result is some(index) {
+    if side is :a { @is_within_cap(0, index) } else { @is_within_cap(index, 0) }
+  }
 
   first = try @window.get(side, 0)
   spec best = (Cost { payloads_differ: false, gap: 0s }, Size(0))
   var candidates = List<(Cost, Size)>()
   for index in 0..@size(side.other()) {
     invariant every candidate in candidates { candidate.0.gap >= 0s }
+    invariant every candidate in candidates {
+      if side is :a { @is_within_cap(0, candidate.1) } else { @is_within_cap(candidate.1, 0) }
+    }
+
     invariant if @starts_with_twins() and index > 0 { candidates.has(best) }
 
     other = @window.get(side.other(), index) else continue

@@ -33,6 +33,7 @@ pub fn LastPair.offset(self) -> Duration { @times[Int(Side.b)] - @times[Int(Side
 pub fn search(view: View, basis: Basis) -> Duration? {
   // The deepest view always gets an answer, so the search never waits for what can't come.
   claim if view.depth >= view.window.limits.limit { result is not none }
+  claim if basis is :stated { result == view.gauge.offset }
 
   if basis is :stated or Side.all.any(side => view.size(side) == 0) { return view.gauge.offset }
 

@@ -126,10 +126,10 @@ pub spec fn Window.allows(self, pair: Pair) -> Bool {
 }
 
 // Whether the loggers have printed identical frames in the same order, as far as both have got, and
-// neither has ended short of the other.
-pub spec fn Window.has_twin_streams(self) -> Bool {
+// neither has ended short of the other. B's clock is `offset` ahead.
+pub spec fn Window.has_twin_streams(self, offset: Duration) -> Bool {
   (every number in 0..min(@a.received.size, @b.received.size) {
-    @a.received[number].is_twin_of(@b.received[number])
+    @a.received[number].is_twin_of(@b.received[number], offset)
   })
     and (not @a.has_ended or @a.received.size >= @b.received.size)
     and (not @b.has_ended or @b.received.size >= @a.received.size)
@@ -138,8 +138,8 @@ pub spec fn Window.has_twin_streams(self) -> Bool {
 // Whether the frames that have left were all matched, and in order.
 pub spec fn Window.is_in_step(self) -> Bool { @a.is_in_step() and @b.is_in_step() }
 
-pub spec fn Window.starts_with_twins(self) -> Bool {
-  @get(:a, 0) is some(a) and @get(:b, 0) is some(b) and a.is_twin_of(b)
+pub spec fn Window.starts_with_twins(self, offset: Duration) -> Bool {
+  @get(:a, 0) is some(a) and @get(:b, 0) is some(b) and a.is_twin_of(b, offset)
 }
 
 // Once a logger's frames have all left, each has been matched or given up, and just once.
