@@ -42,7 +42,9 @@ fn Printer.print(edit self, events: [Event]) {
 
   var lines = ""
   has_warned = @report.seems_out_of_step
-  for event in events {
+  for at, event in events {
+    invariant @report.outcomes == old @report.outcomes + outcomes_in(events[..at])
+
     match event {
       :entered(_, _) => {}
       :settled(outcome) => for finding in @report.add(outcome) { lines.add(finding.line()) }
