@@ -771,9 +771,9 @@ test "with a stated offset, a late start is all that's found, on any bus and at 
   expect_the_truth(shifted(all[late..], 0, offset), all, limits, tolerance, -offset)
 }
 
-test "and so is a gap of up to half a window" (
+test "and so is a gap of up to half a window, at the start or later" (
   schedule: Schedule,
-  before: Length,
+  before: Length?,
   gap: Length,
   after: Length,
   offset_ms: i32,
@@ -781,8 +781,9 @@ test "and so is a gap of up to half a window" (
   reorder: Reorder,
 ) {
   offset = 1ms * Int(offset_ms)
-  all = scheduled(schedule, before + gap + after)
-  with_gap = shifted(all[..before] + all[before + gap..], 0, offset)
+  start = before else 0
+  all = scheduled(schedule, start + gap + after)
+  with_gap = shifted(all[..start] + all[start + gap..], 0, offset)
   expect_the_truth(all, with_gap, limits_for(gap, spare, reorder), stated: offset)
   expect_the_truth(with_gap, all, limits_for(gap, spare, reorder), stated: -offset)
 }

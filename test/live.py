@@ -24,8 +24,8 @@ def bus(first, end, epoch=0):
     )
 
 
-def start(a, b):
-    return subprocess.Popen([PROGRAM, a, b], stdout=open("out", "w"), stderr=open("err", "w"))
+def start(*args):
+    return subprocess.Popen([PROGRAM, *args], stdout=open("out", "w"), stderr=open("err", "w"))
 
 
 def finish(process):
@@ -69,6 +69,16 @@ def late_start_is_found():
         assert memory < 50, f"{memory} MiB"
 
 
+def stated_offset_allows_any_wait():
+    # That's over an hour, which would otherwise be taken for clocks that are apart.
+    late = 3_700_000
+    loggers = bus(0, late + 19_000), bus(late, late + 19_000, epoch=37_000)
+    code, summary, memory = finish(start("--offset", "-37s", "--tolerance", "1s", *loggers))
+    assert code == 1 and open("err").read() == "", code
+    assert summary == [f"summary matched=19000 differs=0 only-A={late} only-B=0 drift=0"], summary
+    assert memory < 50, f"{memory} MiB"
+
+
 def run_out_of_step_is_warned_of_once():
     code, summary, _ = finish(start(bus(0, 30_000), bus(2000, 30_000, epoch=2000)))
     assert (code, summary) == (1, ["summary matched=28000 differs=14000 only-A=2000 only-B=0 drift=0"])
@@ -95,6 +105,7 @@ def interrupt_ends_the_loggers():
 faster_logger_is_held_back()
 memory_stays_bounded()
 late_start_is_found()
+stated_offset_allows_any_wait()
 run_out_of_step_is_warned_of_once()
 endless_line_is_skipped()
 interrupt_ends_the_loggers()
