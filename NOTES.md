@@ -1,7 +1,15 @@
 # Notes
 
 ## Open questions about the spec
-None.
+- **Are these exceptions to rule 11 acceptable?** In each, the frames in the window fit either way,
+  and a wider tolerance can tip the choice:
+  - The window is less than twice `--reorder` plus 4, or holds just one burst of a longer gap.
+  - The first frame after the gap is damaged, or the other logger loses frames at about the same time.
+  - The gap is a late start, and there's no `--offset`. The start is guessed as before, and the guess
+    depends on the tolerance if the window is small, the late logger prints only a few dozen frames,
+    or readings change more slowly than the tolerance.
+- **After a failure, do the 2 s run from the other logger's last frame, or from the failure?** Today
+  it's from its last frame, so on a bus that has been quiet for that long, it's stopped at once.
 
 ## Rules that must always hold
 1. No frame is matched twice.
@@ -24,7 +32,7 @@ None.
 11. On one clock, with jitter under half the time between frames, a wider tolerance adds no false
     finding around a gap.
 12. With `--offset`, the first pair's offset is within the tolerance of it, inclusive. Rules 8 and 9
-    then apply after allowing for that offset, however late either logger starts.
+    then apply after allowing for that offset, and without the limits on a late start.
 
 ## Other rules
 
@@ -58,8 +66,8 @@ None.
   jitter of the latest pairs, unless the frames after the gap are further than that from their copies.
   So a clock that skips ahead by more than a window covers has to pass for a jump, as above, even if
   that's within the tolerance.
-- With jitter, a gap may be misplaced in a window of less than twice `--reorder` plus 4. So may a
-  gap that's longer than the window, if the window holds just one burst, all within the tolerance.
+- A gap with jitter, or one that's longer than the window, may be misplaced if the window is less
+  than twice `--reorder` plus 4, or holds just one burst that's all within the tolerance.
 - Where both loggers lose frames at about the same time, what's left of them may be paired, if it's
   within the tolerance.
 - With `--offset`, the start is never guessed. Until the first pair, frames are reported as missing,
@@ -106,8 +114,7 @@ None.
   has failed. After 5 s of holding the other back, standard error says so.
 - If one exits with 0, the other runs on, and its later frames are reported as only its own. If one
   fails, the other is stopped once the failed one's frames have been settled, or as soon as it has
-  printed no frame for 2 s, not counting time that it's held back. Those 2 s run from its last frame,
-  so on a bus that has been quiet for that long, it's stopped at once.
+  printed no frame for 2 s, not counting time that it's held back.
 - A process that a logger leaves running is killed, and that counts as a failure.
 - A logger is stopped by SIGTERM, and by SIGKILL 2 s later.
 - After SIGINT, SIGTERM or SIGHUP, the tool prints its summary and then ends by that signal. The
