@@ -1,15 +1,7 @@
 # Notes
 
 ## Open questions about the spec
-- **Are these exceptions to rule 11 acceptable?** In each, the frames in the window fit either way,
-  and a wider tolerance can tip the choice:
-  - The window is less than twice `--reorder` plus 4, or holds just one burst of a longer gap.
-  - The first frame after the gap is damaged, or the other logger loses frames at about the same time.
-  - The gap is a late start, and there's no `--offset`. The start is guessed as before, and the guess
-    depends on the tolerance if the window is small, the late logger prints only a few dozen frames,
-    or readings change more slowly than the tolerance.
-- **After a failure, do the 2 s run from the other logger's last frame, or from the failure?** Today
-  it's from its last frame, so on a bus that has been quiet for that long, it's stopped at once.
+None.
 
 ## Rules that must always hold
 1. No frame is matched twice.
@@ -30,7 +22,13 @@
 9. Loggers that print identical frames have them all paired, in order.
 10. The summary counts the findings above it, and accounts for every frame that was read.
 11. On one clock, with jitter under half the time between frames, a wider tolerance adds no false
-    finding around a gap.
+    finding around a gap. The owner has accepted these limits, where the frames fit either way:
+    - The window is less than twice `--reorder` plus 4, or holds just one burst of a longer gap.
+    - The first frame after the gap is damaged, or the other logger loses frames at about the same
+      time.
+    - The gap is a late start, and there's no `--offset`. The guess then depends on the tolerance if
+      the window is small, the late logger prints only a few dozen frames, or readings change more
+      slowly than the tolerance.
 12. With `--offset`, the first pair's offset is within the tolerance of it, inclusive. Rules 8 and 9
     then apply after allowing for that offset, and without the limits on a late start.
 
@@ -114,7 +112,8 @@
   has failed. After 5 s of holding the other back, standard error says so.
 - If one exits with 0, the other runs on, and its later frames are reported as only its own. If one
   fails, the other is stopped once the failed one's frames have been settled, or as soon as it has
-  printed no frame for 2 s, not counting time that it's held back.
+  printed no frame for 2 s, not counting time that it's held back. The 2 s run from its last frame,
+  and not from the failure, so on a bus that has been quiet for that long, it's stopped at once.
 - A process that a logger leaves running is killed, and that counts as a failure.
 - A logger is stopped by SIGTERM, and by SIGKILL 2 s later.
 - After SIGINT, SIGTERM or SIGHUP, the tool prints its summary and then ends by that signal. The
