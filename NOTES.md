@@ -1,26 +1,28 @@
 # Notes
 
 ## Open questions about the spec
-None.
+- **Should a run pass if both loggers fall silent, or finish, long before `--for` is up?** Today it
+  does, if they matched a pair and agreed until then, since that looks just like a quiet bus.
 
 ## Rules that must always hold
 1. No frame is matched twice.
-2. No frame vanishes: by the time it leaves the window, it has been either matched or reported as
-   missing from the other logger, and never both.
+2. No frame vanishes: by the time it leaves the window, it has been matched, reported as missing
+   from the other logger or excused by `--margin`, and just one of those.
 3. Two frames are matched only if they have the same identifier, and their positions are no further
    apart than the reorder distance. A position leaves out frames already reported as missing.
 4. The window never holds more than its limit of frames from either logger, and memory doesn't grow
-   with the length of the run.
+   with the length of the run, or of a lead or a tail.
 5. The faster logger is held back, and none of its frames are discarded. The two are never both
    held back, waiting for each other.
 6. No disagreement is hidden: a matched pair whose payloads differ is reported, and so is drift
    beyond the tolerance.
 7. The report depends on what the loggers print, and not on which of them is faster.
 8. If the loggers print identical lines with rising timestamps, except that one lacks a single run
-   of frames, at most half a window long, the findings are exactly that run. At the start, the
-   limits on a late start in README.md apply.
+   of frames, at most half a window long, the findings are exactly that run, less what `--margin`
+   excuses. At the start, the limits on a late start in README.md apply.
 9. Loggers that print identical frames have them all paired, in order.
-10. The summary counts the findings above it, and accounts for every frame that was read.
+10. The summary counts the findings above it. For each logger, the matched, missing and excused
+    frames add up to those that were read.
 11. On one clock, with jitter under half the time between frames, a wider tolerance adds no false
     finding around a gap. The owner has accepted these limits, where the frames fit either way:
     - The window is less than twice `--reorder` plus 4, or holds just one burst of a longer gap.
@@ -31,6 +33,11 @@ None.
       slowly than the tolerance.
 12. With `--offset`, the first pair's offset is within the tolerance of it, inclusive. Rules 8 and 9
     then apply after allowing for that offset, and without the limits on a late start.
+13. `--margin` never changes what's paired, and never excuses a frame that lies between two matched
+    frames of its logger.
+14. No pass without evidence. With `--for` or `--margin`, a run that matches no pair is trouble. With
+    both, so is one whose time runs out while a logger is held back, and the other is running but has
+    printed no frame for longer than the margin, not counting time that it was held back itself.
 
 ## Other rules
 
@@ -99,22 +106,36 @@ None.
 - `matched` counts the pairs whose payloads differ too.
 - If standard output closes, the loggers are stopped, and the exit code is 2.
 
+### The margin
+- A logger's first and last matched frames are the first and last in the order that it printed them,
+  whatever their timestamps, and whichever was paired first.
+- At most one logger has a lead, and at most one has a tail. A frame at either end that doesn't count
+  as part of one is reported as missing, and its timestamp doesn't end the excusing.
+- The margin delays no finding. A head start beyond it is told of when the run ends.
+- A margin of zero is allowed, and excuses frames with the very same timestamp.
+
 ### Input
 - Blank lines are skipped. Any other line that isn't a frame is named on standard error, and the
   run goes on.
 - A line has at most 16 KiB, an identifier at most 32 bits, and a timestamp is below 10^11 seconds.
   Digits finer than a microsecond are ignored.
-- A last line with no newline is a frame only if the logger finished successfully.
+- A last line with no newline is a frame only if the logger finished successfully. It's ignored if
+  `--for` stopped that logger, and otherwise it's trouble. A line that's too long always is.
 
 ### The loggers
 - Each runs under `sh -c`, with no input, and shares the tool's standard error.
 - One that stays alive but prints nothing is waited for, however long that takes, unless the other
-  has failed. After 5 s of holding the other back, standard error says so.
-- If one exits with 0, the other runs on, and its later frames are reported as only its own. If one
-  fails, the other is stopped once the failed one's frames have been settled, or as soon as it has
-  printed no frame for 2 s, not counting time that it's held back. The 2 s run from its last frame,
-  and not from the failure, so on a bus that has been quiet for that long, it's stopped at once.
+  has failed or `--for` is up. After 5 s of holding the other back, standard error says so.
+- A logger counts as held back whenever its side of the window is full, even if it has exited.
+- If one exits with 0, the other runs on, and its later frames are reported as only its own, unless
+  `--margin` excuses them.
+- If one fails, the other is stopped once the failed one's frames have been settled, or as soon as it
+  has printed no frame for 2 s, not counting time that it's held back. The 2 s run from its last
+  frame, and not from the failure, so on a bus that has been quiet for that long, it's stopped at once.
 - A process that a logger leaves running is killed, and that counts as a failure.
-- A logger is stopped by SIGTERM, and by SIGKILL 2 s later.
+- A logger is stopped by SIGTERM, and by SIGKILL 2 s later. What it prints meanwhile is compared.
+- Once a signal or a failure has begun to stop the loggers, `--for` no longer applies.
+- While nobody reads standard output, the loggers wait, and so does stopping them for `--for`.
 - After SIGINT, SIGTERM or SIGHUP, the tool prints its summary and then ends by that signal. The
-  loggers never stop at the same frame, and the longer one's last frames are reported as only its own.
+  loggers never stop at the same frame, and the longer one's last frames are reported as only its own,
+  unless `--margin` excuses them.
