@@ -9,8 +9,8 @@ const max_line_bytes = 16 << 10
 pub type Item = frame(Frame) | unreadable(line: Size, Problem)
 
 // A logger that didn't finish by itself may have printed only part of its last line, and part of a
-// payload would pass for a different one.
-pub type Ending = finished | interrupted
+// payload would pass for a different one. That's only to be expected if the run's time ran out.
+pub type Ending = finished | interrupted | out_of_time
 
 pub type Feed {
   unread: List<u8> = [],
@@ -35,8 +35,9 @@ pub fn Feed.next(edit self) -> Item? {
 
     if not has_line { return none }
     if @lines.line().trim().is_empty() { continue }
-    if @ending == :interrupted and not @lines.line_with_ending().ends_with("\n") {
-      return :unreadable(@lines.number, :cut_off)
+    if @ending is some(:interrupted | :out_of_time)
+        and not @lines.line_with_ending().ends_with("\n") {
+      return if @ending == :out_of_time { none } else { :unreadable(@lines.number, :cut_off) }
     }
 
     parsed = frame.parse(@lines.line(), @lines.number) catch problem {

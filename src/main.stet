@@ -15,6 +15,8 @@ import ./report { Report }
 import ./session { Event, Session, outcomes_in }
 import ./window { Limits }
 
+type TimeLimit = Duration where it > 0s, "has to be more than zero"
+
 // Runs two bus loggers, and reports where they disagree. Each logger is a shell command that prints
 // a frame on each line, such as "12.000345 1A0 DE AD BE EF".
 data Options {
@@ -24,6 +26,7 @@ data Options {
   window: Size = 1024,         // the most frames to hold from each logger
   tolerance: Tolerance = 1ms,  // how far the clocks may move apart before that's reported as drift
   offset: Offset?,             // B's clock minus A's at the start, such as 0s or -37s
+  time_limit: TimeLimit?,      // stop both loggers after this long
 } where reorder < window, "--window has to be larger than --reorder"
 
 Options is cli.Cli {
@@ -32,6 +35,7 @@ Options is cli.Cli {
   window as "--window FRAMES"
   tolerance as "--tolerance DURATION"
   offset as "--offset DURATION"
+  time_limit as "--for DURATION"
 }
 
 // Findings go to standard output, and trouble goes to standard error.
@@ -114,8 +118,8 @@ fn print_summary(run: Session, report: Report) {
 fn compare(options: Options) -> u8 {
   limits = Limits { limit: options.window, reorder: options.reorder }
   commands: [Text; 2] = [options.logger_a.text(), options.logger_b.text()]
-  var run =
-    Session.start(commands, Aligner.new(limits, options.tolerance, options.offset?.duration))
+  aligner = Aligner.new(limits, options.tolerance, options.offset?.duration)
+  var run = Session.start(commands, aligner, options.time_limit)
   var printer = Printer { report: Report.new(options.tolerance) }
   report_all(edit run, edit printer) catch e {
     run.abandon()

@@ -31,7 +31,11 @@ pub type Session {
   aligner: Aligner,
   // When each logger last printed a frame or was held back, or else when it started.
   active_at: [MonotonicTime; 2],
+  // When the loggers are to be stopped, if the run has a time limit.
+  deadline: MonotonicTime?,
   is_stopping: Bool = false,
+  // Whether it was the deadline that stopped them.
+  is_out_of_time: Bool = false,
   has_told_of_silence: Bool = false,
   // Every outcome that `advance` has returned, for the claims.
   pub readonly outcomes: ProofOnly<List<Outcome>> = proof_only([]),
@@ -58,7 +62,11 @@ pub spec fn outcomes_in(events: [Event]) -> [Outcome] {
 }
 
 // `commands` has a shell command line for each side.
-pub fn Session.start(commands: [Text; 2], take aligner: Aligner) -> Session {
+pub fn Session.start(
+  commands: [Text; 2],
+  take aligner: Aligner,
+  time_limit: Duration? = none,
+) -> Session {
   proved require aligner.window.is_new()
   claim result.outcomes.is_empty()
 
@@ -74,7 +82,9 @@ pub fn Session.start(commands: [Text; 2], take aligner: Aligner) -> Session {
     }
   }
 
-  Session { loggers, feeds: [Feed.new(), Feed.new()], aligner, active_at: [Clock.monotonic(); 2] }
+  now = Clock.monotonic()
+  deadline = time_limit.map(limit => now + limit)
+  Session { loggers, feeds: [Feed.new(), Feed.new()], aligner, active_at: [now; 2], deadline }
 }
 
 // True once both loggers have ended, and all of their frames have been settled.
@@ -124,10 +134,10 @@ pub fn Session.advance(edit self) -> List<Event> {
 
   var events = List<Event>()
   time_left = @time_left(Clock.monotonic())
-  tasks.limit_waits(time_left else patience, () => @loggers.wait())
+  tasks.limit_waits(min(time_left, patience), () => @loggers.wait())
   now = Clock.monotonic()
   held_back = Side.all.filter(side => @aligner.window.is_full(side))
-  var is_quiet = time_left is none and not tasks.is_canceled()
+  var is_quiet = time_left >= patience and not tasks.is_canceled()
   while @loggers.next() is some(news) {
     is_quiet = false
     match news {
@@ -156,7 +166,12 @@ pub fn Session.advance(edit self) -> List<Event> {
 
   // After a logger has failed, the rest of the other's frames would only be reported as missing.
   // And on a quiet bus, the failed one's would never be settled.
-  if Side.all.any(side => @has_failed(side) and @is_exhausted(side)) or @time_left(now) == 0s {
+  if Side.all.any(side => @has_failed(side) and @is_exhausted(side)) or @lull_left(now) == 0s {
+    @stop()
+  }
+
+  if not @is_stopping and @deadline is some(deadline) and now >= deadline {
+    @is_out_of_time = true
     @stop()
   }
 
@@ -166,9 +181,15 @@ pub fn Session.advance(edit self) -> List<Event> {
 
 fn Session.has_failed(self, side: Side) -> Bool { @feeds[Int(side)].ending == :interrupted }
 
+// How long it is until the loggers are stopped, if neither prints anything.
+fn Session.time_left(self, now: MonotonicTime) -> Duration {
+  if @is_stopping { return forever }
+  until_deadline = @deadline.map(deadline => max(deadline - now, 0s))
+  min(until_deadline else forever, @lull_left(now) else forever)
+}
+
 // If a logger has failed, how long the other has to print a frame before it's stopped.
-fn Session.time_left(self, now: MonotonicTime) -> Duration? {
-  if @is_stopping { return none }
+fn Session.lull_left(self, now: MonotonicTime) -> Duration? {
   failed = try Side.all.first_where(side => @has_failed(side))
   max(max_lull - (now - @active_at[Int(failed.other())]), 0s)
 }
@@ -190,8 +211,17 @@ fn Session.handle_exit(edit self, side: Side, result: exec.RunResult, edit event
   claim outcomes_in(events) == outcomes_in(old events)
 
   has_finished = result.status is :exited(0) and result.complete
-  @feeds[Int(side)].end(if has_finished { :finished } else { :interrupted })
   was_stopped = @is_stopping and result.status is :canceled
+  @feeds[Int(side)].end(
+    if has_finished {
+      :finished
+    } else if was_stopped and @is_out_of_time {
+      :out_of_time
+    } else {
+      :interrupted
+    }
+  )
+
   if not has_finished and not was_stopped { events.push(:failed(side, result.status)) }
 }
 
