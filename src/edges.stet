@@ -1,0 +1,93 @@
+// Excuses the frames that a logger has only because it started first or stopped last.
+//
+// Each frame is judged as it's settled, so none has to be kept. A frame is only given up once all
+// that its logger printed before it have been settled, so no later pair can take it out of a lead.
+// And it's only in a tail if the other logger has nothing left, so no later pair can come at all.
+import ./aligner { Outcome }
+import ./frame { Frame, Side, seconds_text }
+
+// How far apart the loggers may start, and how far apart they may stop.
+pub type Margin = Duration where it >= 0s, "can't be negative"
+
+// Where a frame is in its logger's output, and its timestamp.
+data Mark { line: Size, time: Duration }
+
+// A logger's first and last matched frames. Reordering may have had them paired in any order.
+data Span { first: Mark, last: Mark }
+
+// The logger that has a lead, and the timestamp of its first frame.
+data Lead { side: Side, start: Duration }
+
+pub type Edges {
+  pub readonly margin: Margin,
+  spans: [Span; 2]? = none,
+  lead: Lead? = none,
+  // Whether the rest of the lead or the tail is to be reported as missing.
+  is_lead_over: Bool = false,
+  is_tail_over: Bool = false,
+  // How many frames of each logger have been excused.
+  in_lead: [Size; 2] = [0, 0],
+  in_tail: [Size; 2] = [0, 0],
+}
+
+pub fn Edges.new(margin: Margin) -> Edges { Edges { margin } }
+
+// Takes each outcome in the order that it's settled, and returns whether it's excused. `is_alone`
+// says that one logger had already ended, and all of its frames had been settled.
+pub fn Edges.excuse(edit self, outcome: Outcome, is_alone: Bool) -> Bool {
+  match outcome {
+    :matched(pair) => {
+      @spans = [@span_with(:a, pair.a), @span_with(:b, pair.b)]
+      false
+    }
+    :only(side, frame) => {
+      spans = @spans else return @excuse_in_lead(side, frame)
+      Span { first, last } = spans[Int(side)]
+      if frame.line < first.line { return @excuse_in_lead(side, frame) }
+      frame.line > last.line and is_alone and @excuse_in_tail(side, frame, last.time)
+    }
+  }
+}
+
+fn Edges.span_with(self, side: Side, frame: Frame) -> Span {
+  mark = Mark { line: frame.line, time: frame.time }
+  spans = @spans else return Span { first: mark, last: mark }
+  Span { first, last } = spans[Int(side)]
+  Span {
+    first: if mark.line < first.line { mark } else { first },
+    last: if mark.line > last.line { mark } else { last },
+  }
+}
+
+// If both loggers have frames before their first matched ones, the other's first ends the lead.
+fn Edges.excuse_in_lead(edit self, side: Side, frame: Frame) -> Bool {
+  lead = @lead else Lead { side, start: frame.time }
+  @lead = lead
+  if side != lead.side or (frame.time - lead.start).abs() > @margin { @is_lead_over = true }
+  if @is_lead_over { return false }
+  @in_lead[Int(side)] += 1
+  true
+}
+
+fn Edges.excuse_in_tail(edit self, side: Side, frame: Frame, last_matched: Duration) -> Bool {
+  if (frame.time - last_matched).abs() > @margin { @is_tail_over = true }
+  if @is_tail_over { return false }
+  @in_tail[Int(side)] += 1
+  true
+}
+
+// The time between the lead's first frame and that logger's first matched one.
+pub fn Edges.head_start(self) -> Duration {
+  lead = @lead else return 0s
+  spans = @spans else return 0s
+  (spans[Int(lead.side)].first.time - lead.start).abs()
+}
+
+// Even if all of the lead was excused, the late logger may have slept through a burst.
+pub fn Edges.has_late_start(self) -> Bool { @head_start() > @margin }
+
+pub fn Edges.line(self) -> Text {
+  "edges lead-A={@in_lead[Int(Side.a)]} lead-B={@in_lead[Int(Side.b)]}"
+    + " tail-A={@in_tail[Int(Side.a)]} tail-B={@in_tail[Int(Side.b)]}"
+    + " head-start={seconds_text(@head_start())}\n"
+}
