@@ -3,7 +3,7 @@
 // Each frame is judged as it's settled, so none has to be kept. A frame is only given up once all
 // that its logger printed before it have been settled, so no later pair can take it out of a lead.
 // And it's only in a tail if the other logger has nothing left, so no later pair can come at all.
-import ./aligner { Outcome }
+import ./aligner { Outcome, matched_in, missed_in }
 import ./frame { Frame, Side, seconds_text }
 
 // How far apart the loggers may start, and how far apart they may stop.
@@ -28,25 +28,50 @@ pub type Edges {
   // How many frames of each logger have been excused.
   in_lead: [Size; 2] = [0, 0],
   in_tail: [Size; 2] = [0, 0],
+  // Every outcome that was judged, and those that weren't excused, for the claims.
+  pub readonly outcomes: ProofOnly<List<Outcome>> = proof_only([]),
+  pub readonly unexcused: ProofOnly<List<Outcome>> = proof_only([]),
+}
+  // No pair is excused, and each frame that's excused is counted.
+  claim every side: Side {
+    matched_in(@outcomes, side) == matched_in(@unexcused, side)
+      and missed_in(@outcomes, side).size == missed_in(@unexcused, side).size + @excused_count(side)
+  }
+
+pub spec fn Edges.excused_count(self, side: Side) -> Int {
+  @in_lead[Int(side)] + @in_tail[Int(side)]
 }
 
-pub fn Edges.new(margin: Margin) -> Edges { Edges { margin } }
+pub fn Edges.new(margin: Margin) -> Edges {
+  claim result.margin == margin and result.outcomes.is_empty() and result.unexcused.is_empty()
+
+  Edges { margin }
+}
 
 // Takes each outcome in the order that it's settled, and returns whether it's excused. `is_alone`
 // says that one logger had already ended, and all of its frames had been settled.
 pub fn Edges.excuse(edit self, outcome: Outcome, is_alone: Bool) -> Bool {
+  claim @outcomes == old @outcomes + [outcome]
+  claim @unexcused == if result { old @unexcused } else { old @unexcused + [outcome] }
+
+  var is_excused = false
   match outcome {
-    :matched(pair) => {
-      @spans = [@span_with(:a, pair.a), @span_with(:b, pair.b)]
-      false
-    }
+    :matched(pair) => @spans = [@span_with(:a, pair.a), @span_with(:b, pair.b)]
     :only(side, frame) => {
-      spans = @spans else return @excuse_in_lead(side, frame)
-      Span { first, last } = spans[Int(side)]
-      if frame.line < first.line { return @excuse_in_lead(side, frame) }
-      frame.line > last.line and is_alone and @excuse_in_tail(side, frame, last.time)
+      span = @spans.map(spans => spans[Int(side)])
+      if span is some(Span { first, last }) and frame.line >= first.line {
+        is_excused = frame.line > last.line and is_alone and @tail_excuses(frame, last)
+        if is_excused { @in_tail[Int(side)] += 1 }
+      } else {
+        is_excused = @lead_excuses(side, frame)
+        if is_excused { @in_lead[Int(side)] += 1 }
+      }
     }
   }
+
+  @outcomes = proof_only(@outcomes + [outcome])
+  if not is_excused { @unexcused = proof_only(@unexcused + [outcome]) }
+  is_excused
 }
 
 fn Edges.span_with(self, side: Side, frame: Frame) -> Span {
@@ -60,20 +85,16 @@ fn Edges.span_with(self, side: Side, frame: Frame) -> Span {
 }
 
 // If both loggers have frames before their first matched ones, the other's first ends the lead.
-fn Edges.excuse_in_lead(edit self, side: Side, frame: Frame) -> Bool {
+fn Edges.lead_excuses(edit self, side: Side, frame: Frame) -> Bool {
   lead = @lead else Lead { side, start: frame.time }
   @lead = lead
   if side != lead.side or (frame.time - lead.start).abs() > @margin { @is_lead_over = true }
-  if @is_lead_over { return false }
-  @in_lead[Int(side)] += 1
-  true
+  not @is_lead_over
 }
 
-fn Edges.excuse_in_tail(edit self, side: Side, frame: Frame, last_matched: Duration) -> Bool {
-  if (frame.time - last_matched).abs() > @margin { @is_tail_over = true }
-  if @is_tail_over { return false }
-  @in_tail[Int(side)] += 1
-  true
+fn Edges.tail_excuses(edit self, frame: Frame, last_matched: Mark) -> Bool {
+  if (frame.time - last_matched.time).abs() > @margin { @is_tail_over = true }
+  not @is_tail_over
 }
 
 // The time between the lead's first frame and that logger's first matched one.

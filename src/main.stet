@@ -7,8 +7,9 @@ import exec
 import io
 import sockets
 import tasks
-import ./aligner { Aligner }
-import ./frame { Side }
+import ./aligner { Aligner, Outcome }
+import ./edges { Edges, Margin }
+import ./frame { Side, seconds_text }
 import ./gauge { Tolerance }
 import ./offset { Offset }
 import ./report { Report }
@@ -22,11 +23,12 @@ type TimeLimit = Duration where it > 0s, "has to be more than zero"
 data Options {
   logger_a: cli.Setting,
   logger_b: cli.Setting,
-  reorder: Size = 8,           // how many positions apart a frame may be in the two streams
-  window: Size = 1024,         // the most frames to hold from each logger
+  reorder: Size = 8,  // how many positions apart a frame may be in the two streams
+  window: Size = 1024,  // the most frames to hold from each logger
   tolerance: Tolerance = 1ms,  // how far the clocks may move apart before that's reported as drift
-  offset: Offset?,             // B's clock minus A's at the start, such as 0s or -37s
-  time_limit: TimeLimit?,      // stop both loggers after this long
+  offset: Offset?,  // B's clock minus A's at the start, such as 0s or -37s
+  time_limit: TimeLimit?,  // stop both loggers after this long
+  margin: Margin?,  // how far apart the loggers may start, and how far apart they may stop
 } where reorder < window, "--window has to be larger than --reorder"
 
 Options is cli.Cli {
@@ -36,22 +38,37 @@ Options is cli.Cli {
   tolerance as "--tolerance DURATION"
   offset as "--offset DURATION"
   time_limit as "--for DURATION"
+  margin as "--margin DURATION"
 }
 
 // Findings go to standard output, and trouble goes to standard error.
-type Printer { report: Report, had_trouble: Bool = false }
+type Printer { report: Report, edges: Edges?, had_trouble: Bool = false }
+  // The report gets whatever the margin doesn't excuse.
+  claim if @edges is some(edges) { @report.outcomes == edges.unexcused }
+
+// Every outcome that the printer has been given.
+spec fn Printer.outcomes(self) -> [Outcome] {
+  if @edges is some(edges) { edges.outcomes } else { @report.outcomes }
+}
+
+spec fn Printer.excused_count(self, side: Side) -> Int {
+  if @edges is some(edges) { edges.excused_count(side) } else { 0 }
+}
 
 fn Printer.print(edit self, events: [Event]) {
-  claim @report.outcomes == old @report.outcomes + outcomes_in(events)
+  claim @outcomes() == old @outcomes() + outcomes_in(events)
 
   var lines = ""
   has_warned = @report.seems_out_of_step
   for at, event in events {
-    invariant @report.outcomes == old @report.outcomes + outcomes_in(events[..at])
+    invariant @outcomes() == old @outcomes() + outcomes_in(events[..at])
 
     match event {
       :entered(_, _) => {}
-      :settled(outcome) => for finding in @report.add(outcome) { lines.add(finding.line()) }
+      :settled(outcome, is_alone) => {
+        if edit @edges is some(edges) and edges.excuse(outcome, is_alone) { continue }
+        for finding in @report.add(outcome) { lines.add(finding.line()) }
+      }
       :unreadable(side, line, problem) => {
         @complain("logger {side.label}, line {line}: {problem.message}")
       }
@@ -79,6 +96,20 @@ fn Printer.complain(edit self, message: Str) {
   io.print_error("busdiff: {message}")
 }
 
+// Says what can only be known at the end of the run, and returns the exit code.
+fn Printer.verdict(self) -> u8 {
+  var disagrees = @report.has_disagreement()
+  if @edges is some(edges) and edges.has_late_start() {
+    disagrees = true
+    io.print_error(
+      "busdiff: one logger had a head start of {seconds_text(edges.head_start())} s, which is"
+        + " beyond the --margin of {edges.margin}"
+    )
+  }
+
+  if @had_trouble { 2 } else if disagrees { 1 } else { 0 }
+}
+
 fn describe(status: exec.ExitStatus) -> Text {
   match status {
     :exited(0) => "exited and left a process running, so some of its frames may be lost"
@@ -94,25 +125,26 @@ fn describe(status: exec.ExitStatus) -> Text {
 // Reports until both loggers have ended. If the task is canceled, this ends them, and still
 // accounts for every frame that they printed.
 fn report_all(edit run: Session, edit printer: Printer) {
-  proved require printer.report.outcomes == run.outcomes
+  proved require printer.outcomes() == run.outcomes
 
   while not run.is_over() and not tasks.is_canceled() { printer.print(run.advance()) }
   tasks.uncanceled(forever, () => {
     run.stop()
     while not run.is_over() { printer.print(run.advance()) }
-    print_summary(run, printer.report)
+    print_summary(run, printer)
   })
 }
 
-fn print_summary(run: Session, report: Report) {
-  proved require run.is_over() and report.outcomes == run.outcomes
+fn print_summary(run: Session, printer: Printer) {
+  proved require run.is_over() and printer.outcomes() == run.outcomes
 
   // The summary accounts for every frame that was read from each logger.
   claim every side: Side {
-    report.pairs.size + report.only_count(side) == run.frames_read(side).size
+    printer.report.pairs.size + printer.report.only_count(side) + printer.excused_count(side)
+      == run.frames_read(side).size
   }
 
-  io.write_stdout(report.summary())
+  io.write_stdout(printer.report.summary() + (printer.edges?.line() else ""))
 }
 
 fn compare(options: Options) -> u8 {
@@ -120,13 +152,14 @@ fn compare(options: Options) -> u8 {
   commands: [Text; 2] = [options.logger_a.text(), options.logger_b.text()]
   aligner = Aligner.new(limits, options.tolerance, options.offset?.duration)
   var run = Session.start(commands, aligner, options.time_limit)
-  var printer = Printer { report: Report.new(options.tolerance) }
+  edges = options.margin.map(margin => Edges.new(margin))
+  var printer = Printer { report: Report.new(options.tolerance), edges }
   report_all(edit run, edit printer) catch e {
     run.abandon()
     return io.report(2, "busdiff: the report is incomplete: {e}")
   }
 
-  if printer.had_trouble { 2 } else if printer.report.has_disagreement() { 1 } else { 0 }
+  printer.verdict()
 }
 
 fn main() -> u8 {

@@ -89,6 +89,8 @@ test "bad options are refused before a logger is started" {
       "a b --for 0s",
       "a b --for=-1s",
       "a b --for 5",
+      "a b --margin=-1ms",
+      "a b --margin 5",
     )
     expect run_command(bad).exit_code == 2 and Exec.calls.is_empty()
   })
@@ -582,6 +584,136 @@ test "so does one whose stated offset is wrong" {
   with_loggers(prints(text_of(all)), prints(text_of(all)), () => {
     expect run_command("--offset 1h a b")
       == CommandResult { exit_code: 1, stdout: expected, stderr: out_of_step }
+  })
+}
+
+// The frames with these numbers, 10 ms apart, by a clock that starts at `start`.
+fn rig(numbers: [Int], start: Duration = 1s) -> Text {
+  text_of(numbers.map(number => Frame {
+    line: 0,
+    time: start + 10ms * number,
+    id: u32(0x100 + number % 4),
+    payload: [u8(number)],
+  }))
+}
+
+fn numbers(from: Int, to: Int) -> List<Int> { List.filled_by(to - from, index => from + index) }
+
+fn late_start(head_start: Str, margin: Str) -> Text {
+  "busdiff: one logger had a head start of {head_start} s, which is beyond the --margin of"
+    + " {margin}\n"
+}
+
+test "loggers that start and stop within the margin agree" {
+  with_loggers(prints(rig(numbers(0, 8))), prints(rig(numbers(3, 11))), () => {
+    expect run_command("--margin 30ms a b") == CommandResult {
+      stdout: "summary matched=5 differs=0 only-A=0 only-B=0 drift=0\n{steady_clocks}"
+        + "edges lead-A=3 lead-B=0 tail-A=0 tail-B=3 head-start=0.030000\n",
+    }
+  })
+}
+
+test "frames beyond the margin are missing" {
+  expected = """
+    only-A id=102 A:3@1.020000 data=02
+    only-B id=101 B:7@1.090000 data=09
+    only-B id=102 B:8@1.100000 data=0A
+    summary matched=5 differs=0 only-A=1 only-B=2 drift=0
+    clocks first=+0.000000 last=+0.000000 min=+0.000000 max=+0.000000
+    edges lead-A=2 lead-B=0 tail-A=0 tail-B=1 head-start=0.030000
+
+    """
+  with_loggers(prints(rig(numbers(0, 8))), prints(rig(numbers(3, 11))), () => {
+    expect run_command("--margin 10ms a b")
+      == CommandResult { exit_code: 1, stdout: expected, stderr: late_start("0.030000", "10ms") }
+  })
+}
+
+test "so are those between pairs, and those at an end while the other logger was printing" {
+  expected = """
+    only-B id=102 B:1@1.020000 data=02
+    only-A id=103 A:3@1.030000 data=03
+    only-A id=102 A:6@1.060000 data=06
+    only-A id=101 A:9@1.090000 data=09
+    only-B id=102 B:6@1.100000 data=0A
+    summary matched=4 differs=0 only-A=3 only-B=2 drift=0
+    clocks first=+0.000000 last=+0.000000 min=+0.000000 max=+0.000000
+    edges lead-A=2 lead-B=0 tail-A=2 tail-B=0 head-start=0.040000
+
+    """
+  a = prints(rig([0, 1, 3, 4, 5, 6, 7, 8, 9, 11, 12]))
+  with_loggers(a, prints(rig([2, 4, 5, 7, 8, 10])), () => {
+    expect run_command("--offset 0s --margin 1s a b")
+      == CommandResult { exit_code: 1, stdout: expected }
+  })
+}
+
+test "a head start beyond the margin is a disagreement, even if the bus was quiet" {
+  later = rig(numbers(3, 7), 600.97s)
+  with_loggers(prints(rig([0, 1, 2]) + later), prints(later), () => {
+    expect run_command("--offset 0s --margin 2s a b") == CommandResult {
+      exit_code: 1,
+      stdout: "summary matched=4 differs=0 only-A=0 only-B=0 drift=0\n{steady_clocks}"
+        + "edges lead-A=3 lead-B=0 tail-A=0 tail-B=0 head-start=600.000000\n",
+      stderr: late_start("600.000000", "2s"),
+    }
+  })
+}
+
+test "the margin is on each logger's own clock" {
+  expected = """
+    offset id=102 A:1@40.020000 B:3@3.020000 offset=-37.000000
+    summary matched=6 differs=0 only-A=0 only-B=0 drift=0
+    clocks first=-37.000000 last=-37.000000 min=-37.000000 max=-37.000000
+    edges lead-A=0 lead-B=2 tail-A=1 tail-B=0 head-start=0.020000
+
+    """
+  with_loggers(prints(rig([2, 3, 4, 5, 7, 6, 8], 40s)), prints(rig(numbers(0, 8), 3s)), () => {
+    expect run_command("--offset -37s --margin 20ms a b") == CommandResult { stdout: expected }
+  })
+}
+
+test "it applies when time runs out" {
+  with_loggers(live(rig(numbers(0, 8))), live(rig(numbers(2, 6)) + "1.060000 10"), () => {
+    expect run_command("--for 1s --margin 500ms a b") == CommandResult {
+      stdout: "summary matched=4 differs=0 only-A=0 only-B=0 drift=0\n{steady_clocks}"
+        + "edges lead-A=2 lead-B=0 tail-A=2 tail-B=0 head-start=0.020000\n",
+    }
+  })
+}
+
+test "and after a signal or a failure" {
+  (b, exit_code) = each((live(rig([2, 3])), 130), (Script { ..prints(rig([2, 3])), code: 3 }, 2))
+  with_loggers(live(rig(numbers(0, 5))), b, () => {
+    process = start_command("--margin 10ms a b")
+    wait(3s)
+    if process.exit_code() is none { process.signal(:int) }
+    expect process.wait_for_exit(1s) == exit_code
+    expect process.stderr().ends_with(late_start("0.020000", "10ms"))
+    expect process.stdout()
+      == "summary matched=2 differs=0 only-A=0 only-B=0 drift=0\n{steady_clocks}"
+        + "edges lead-A=2 lead-B=0 tail-A=1 tail-B=0 head-start=0.020000\n"
+  })
+}
+
+test "a drop within the margin of the last pair is reported while the loggers are still running" {
+  with_loggers(live(frames(1, 30)), live(frames(1, 3) + frames(4, 30)), () => {
+    process = start_command("--margin 1h a b")
+    wait(1s)
+    expect process.stdout() == "only-A id=003 A:3@3.000000 data=\n" and process.exit_code() is none
+  })
+}
+
+test "excused frames don't count toward the warning" {
+  // A has a lead of 150 frames that are 10 ms apart, and B a tail of 150 that are 20 ms apart.
+  a = bus(0, 200, 10ms)
+  b = a[150..] + List.filled_by(150, at => bus_frame(200 + at, 2010ms + 20ms * at))
+  (margin, only_a, only_b, warning) =
+    each(("480ms", 101, 126, out_of_step), ("490ms", 100, 126, ""))
+  with_loggers(prints(text_of(a)), prints(text_of(b)), () => {
+    result = run_command("--margin {margin} a b")
+    expect result.stdout.contains(" only-A={only_a} only-B={only_b} ")
+    expect result.stderr == warning + late_start("1.500000", margin)
   })
 }
 

@@ -10,7 +10,8 @@ import ./window
 pub type Event =
   // The frame on this line entered the window.
   | entered(Side, line: Size)
-  | settled(Outcome)
+  // `is_alone` says that one logger had already ended, and all of its frames had been settled.
+  | settled(Outcome, is_alone: Bool)
   | unreadable(Side, line: Size, Problem)
   // If it exited with 0, it left a process running, which had to be killed.
   | failed(Side, exec.ExitStatus)
@@ -58,7 +59,7 @@ pub type Session {
 pub spec fn Session.frames_read(self, side: Side) -> [Frame] { @feeds[Int(side)].frames }
 
 pub spec fn outcomes_in(events: [Event]) -> [Outcome] {
-  events.flat_map(event => if event is :settled(outcome) { [outcome] } else { [] })
+  events.flat_map(event => if event is :settled(outcome, _) { [outcome] } else { [] })
 }
 
 // `commands` has a shell command line for each side.
@@ -151,9 +152,10 @@ pub fn Session.advance(edit self) -> List<Event> {
     invariant @outcomes == old @outcomes + outcomes_in(events)
 
     for side in Side.all { @fill_window(side, edit events) }
+    is_alone = Side.all.any(side => @is_exhausted(side))
     outcome = @aligner.next() else break
     @outcomes = proof_only(@outcomes + [outcome])
-    events.push(:settled(outcome))
+    events.push(:settled(outcome, is_alone))
   }
 
   // A paused logger blocks once its pipe is full, so it's held back and loses nothing.

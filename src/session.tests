@@ -20,13 +20,13 @@ fn Ledger.record(edit self, event: Event) {
       @entered[Int(side)] += 1
       if line != @entered[Int(side)] { @is_in_order = false }
     }
-    :settled(:matched(pair)) => {
+    :settled(:matched(pair), _) => {
       @settled[0].push(pair.a.line)
       @settled[1].push(pair.b.line)
       distance = ((pair.a.line - @missing[0]) - (pair.b.line - @missing[1])).abs()
       @greatest_distance = max(@greatest_distance, distance)
     }
-    :settled(:only(side, frame)) => {
+    :settled(:only(side, frame), _) => {
       @settled[Int(side)].push(frame.line)
       @missing[Int(side)] += 1
     }
@@ -90,7 +90,7 @@ fn outcomes(limits: Limits, a: Script, b: Script) -> List<Outcome> {
   var session = start(limits), settled = List<Outcome>()
   while not session.is_over() {
     for event in session.advance() {
-      if event is :settled(outcome) { settled.push(outcome) }
+      if event is :settled(outcome, _) { settled.push(outcome) }
     }
   }
 
