@@ -77,6 +77,12 @@ fn Printer.print(edit self, events: [Event]) {
         "busdiff: logger {side.label} has printed nothing for {session.patience},"
           + " so logger {side.other().label} is being held back"
       )
+      :stalled(side, silence) => if @edges is some(edges) and silence > edges.margin {
+        @complain(
+          "logger {side.label} had printed no frame for over {edges.margin} when time ran out, and"
+            + " the other was being held back"
+        )
+      }
     }
   }
 
@@ -97,7 +103,11 @@ fn Printer.complain(edit self, message: Str) {
 }
 
 // Says what can only be known at the end of the run, and returns the exit code.
-fn Printer.verdict(self) -> u8 {
+fn Printer.verdict(edit self, needs_pair: Bool) -> u8 {
+  if needs_pair and not @report.has_pair() {
+    @complain("no frames were paired, so nothing was compared")
+  }
+
   var disagrees = @report.has_disagreement()
   if @edges is some(edges) and edges.has_late_start() {
     disagrees = true
@@ -159,7 +169,7 @@ fn compare(options: Options) -> u8 {
     return io.report(2, "busdiff: the report is incomplete: {e}")
   }
 
-  printer.verdict()
+  printer.verdict(needs_pair: options.time_limit is not none or options.margin is not none)
 }
 
 fn main() -> u8 {

@@ -198,6 +198,12 @@ fn Report.add_pair(edit self, pair: Pair) -> List<Finding> {
   findings
 }
 
+pub fn Report.has_pair(self) -> Bool {
+  claim result == not @pairs.is_empty()
+
+  @matched > 0
+}
+
 pub fn Report.has_disagreement(self) -> Bool {
   claim result == @findings.any(finding => finding is not :offset(_))
 

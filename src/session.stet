@@ -17,6 +17,8 @@ pub type Event =
   | failed(Side, exec.ExitStatus)
   // This logger has printed nothing for `patience`, while the other is held back.
   | silent(Side)
+  // Time ran out while the other was held back, and this logger had printed no frame for this long.
+  | stalled(Side, Duration)
 
 pub const patience = 5s
 
@@ -172,13 +174,25 @@ pub fn Session.advance(edit self) -> List<Event> {
     @stop()
   }
 
-  if not @is_stopping and @deadline is some(deadline) and now >= deadline {
-    @is_out_of_time = true
-    @stop()
-  }
-
+  @keep_deadline(now, edit events)
   @tell_of_silence(is_quiet, edit events)
   events
+}
+
+fn Session.keep_deadline(edit self, now: MonotonicTime, edit events: List<Event>) {
+  claim outcomes_in(events) == outcomes_in(old events)
+
+  deadline = @deadline else return
+  if @is_stopping or now < deadline { return }
+  @is_out_of_time = true
+  @stop()
+
+  // The window only stays full while the other logger is running.
+  for side in Side.all {
+    if @aligner.window.is_full(side.other()) {
+      events.push(:stalled(side, deadline - @active_at[Int(side)]))
+    }
+  }
 }
 
 fn Session.has_failed(self, side: Side) -> Bool { @feeds[Int(side)].ending == :interrupted }

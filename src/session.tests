@@ -30,7 +30,7 @@ fn Ledger.record(edit self, event: Event) {
       @settled[Int(side)].push(frame.line)
       @missing[Int(side)] += 1
     }
-    :unreadable(_, _, _) | :failed(_, _) | :silent(_) => {}
+    :unreadable(_, _, _) | :failed(_, _) | :silent(_) | :stalled(_, _) => {}
   }
 }
 
