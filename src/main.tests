@@ -3,6 +3,7 @@ import exec { Script, ScriptStep }
 import sim
 import unix
 import server/scenarios { CommandResult, run_command, start_command, wait }
+import ./aligner { Outcome }
 import ./frame { Frame, Pair, Side, seconds_text }
 import ./report { Finding }
 
@@ -949,5 +950,158 @@ test "the report reads back as the frames that it names, and hides none" (
     )
     expect result.exit_code == (if differs + only_a + only_b + drift > 0 { 1 } else { 0 })
     expect result.stderr == ""
+  })
+}
+
+// What follows is a slow model of --margin, in the ticket's words. It sees the whole run at once.
+data Ends { lead: List<Frame>, tail: List<Frame>, head_start: Duration }
+
+fn frame_of(outcome: Outcome, side: Side) -> Frame? {
+  match outcome {
+    :matched(pair) => if side is :a { pair.a } else { pair.b }
+    :only(seen_by, lone) => if seen_by == side { lone } else { none }
+  }
+}
+
+fn paired(settled: [Outcome], side: Side) -> List<Frame> {
+  settled.filter(one => one is :matched(_)).filter_map(one => frame_of(one, side))
+}
+
+// A logger's frames before its first matched one, and those after its last.
+fn outer_frames(settled: [Outcome], side: Side) -> (List<Frame>, List<Frame>) {
+  all = settled.filter_map(one => frame_of(one, side)).sorted_by(one => one.line)
+  matched = paired(settled, side)
+  (
+    all.filter(one => matched.all(other => one.line < other.line)),
+    all.filter(one => not matched.is_empty() and matched.all(other => one.line > other.line)),
+  )
+}
+
+fn while_within(run: [Frame], margin: Duration, of: Duration) -> List<Frame> {
+  copy run[..run.find_where(one => (one.time - of).abs() > margin) else run.size]
+}
+
+// A logger's excused frames, and its head start.
+fn model_ends(settled: [Outcome], side: Side, margin: Duration) -> Ends {
+  var (lead, tail) = outer_frames(settled, side)
+  (other_lead, other_tail) = outer_frames(settled, side.other())
+  if not other_lead.is_empty() {
+    first =
+      settled.find_where(one => frame_of(one, side.other()) is not none) else panic("it has one")
+    lead.retain(one => settled[..first].has(:only(side, one)))
+  }
+
+  if not other_tail.is_empty() {
+    last = settled.find_last_where(one => frame_of(one, side.other()) is not none)
+      else panic("it has one")
+    tail.retain(one => settled[last..].has(:only(side, one)))
+  }
+
+  matched = paired(settled, side).sorted_by(one => one.line)
+  Ends {
+    lead: if lead.is_empty() { [] } else { while_within(lead, margin, lead[0].time) },
+    tail: if matched.last() is some(last) { while_within(tail, margin, last.time) } else { [] },
+    head_start: if lead.is_empty() or matched.is_empty() {
+      0s
+    } else {
+      (matched[0].time - lead[0].time).abs()
+    },
+  }
+}
+
+// What becomes of each frame, in the order that they're settled.
+fn settle(logs: [List<Frame>; 2], take aligner: Aligner) -> List<Outcome> {
+  var settled = List<Outcome>(), counts = [0, 0]
+  loop {
+    for side in Side.all {
+      edit count = counts[Int(side)]
+      while aligner.window.awaits(side) {
+        if logs[Int(side)].get(count) is some(next) {
+          aligner.add(side, next)
+          count += 1
+        } else {
+          aligner.end(side)
+        }
+      }
+    }
+
+    settled.push(aligner.next() else return settled)
+  }
+}
+
+// What a logger does with a frame on a bus that has one each millisecond.
+type Slip = kept | dropped | swapped | stamped(Millis)
+type Millis = Int where 0 <= it <= 40
+type Count = Int where 0 <= it <= 6
+type Slips = List<Slip> where it.size <= 6
+
+// A logger that starts late, slips on its first and last few frames, and runs on for a while.
+data Rig { skipped: Count, opening: Slips, closing: Slips, extra: Count }
+
+fn Rig.log(self, middle: Count) -> List<Frame> {
+  slips = @opening + List.filled(4 * middle, Slip.kept) + @closing + List.filled(@extra, Slip.kept)
+  var log = List<Frame>()
+  for at, slip in slips {
+    seen = bus_frame(@skipped + at, 1ms * (@skipped + at), ids: 3)
+    match slip {
+      :kept => log.push(seen)
+      :dropped => {}
+      :swapped => log.insert(max(log.size - 1, 0), seen)
+      :stamped(ms) => log.push(Frame { ..seen, time: 1ms * ms })
+    }
+  }
+
+  for at in 0..log.size { log[at].line = at + 1 }
+  log
+}
+
+test "the margin takes just the model's frames out of the report, and changes nothing else" (
+  rigs: [Rig; 2],
+  middle: Count,
+  margin_ms: Count,
+  reorder: Count,
+  room: Millis,
+  is_stated: Bool,
+) {
+  logs = [rigs[0].log(middle), rigs[1].log(middle)]
+  (limits, margin) = (Limits { limit: reorder + 1 + room, reorder }, 1ms * margin_ms)
+  settled = settle(logs, Aligner.new(limits, 1ms, if is_stated { 0s } else { none }))
+  (a, b) = (model_ends(settled, :a, margin), model_ends(settled, :b, margin))
+  excused = (a.lead + a.tail).map(one => Finding.only(:a, one).line())
+    + (b.lead + b.tail).map(one => Finding.only(:b, one).line())
+  matched = paired(settled, :a).size
+  only_a = logs[0].size - matched - a.lead.size - a.tail.size
+  only_b = logs[1].size - matched - b.lead.size - b.tail.size
+  head_start = max(a.head_start, b.head_start)
+  options =
+    "a b --reorder {reorder} --window {limits.limit}{if is_stated { " --offset 0s" } else { "" }}"
+  with_loggers(prints(text_of(logs[0])), prints(text_of(logs[1])), () => {
+    var expected = "", disagrees = head_start > margin
+    for line in run_command(options).stdout.lines() {
+      if excused.has("{line}\n") { continue }
+      kind = line.cut(' ').0
+      if kind is not "summary" | "clocks" | "offset" { disagrees = true }
+      expected.add(
+        if kind == "summary" {
+          "summary matched={matched} differs={field(line, "differs=")} only-A={only_a} only-B={only_b}"
+            + " drift={field(line, "drift=")}\n"
+        } else {
+          "{line}\n"
+        }
+      )
+    }
+
+    expect run_command("{options} --margin {margin}") == CommandResult {
+      exit_code: if matched == 0 { 2 } else if disagrees { 1 } else { 0 },
+      stdout: "{expected}edges lead-A={a.lead.size} lead-B={b.lead.size} tail-A={a.tail.size}"
+        + " tail-B={b.tail.size} head-start={seconds_text(head_start)}\n",
+      stderr: if matched == 0 {
+        nothing_compared
+      } else if head_start > margin {
+        late_start(seconds_text(head_start), "{margin}")
+      } else {
+        ""
+      },
+    }
   })
 }
