@@ -47,5 +47,16 @@ seq 5000 | sed 's/$/ 1A0 00/' > long
 expect_exit 0 "$PROGRAM" --window 10 'cat long' 'sleep 1; cat long'
 expect_text out 'summary matched=5000 differs=0 only-A=0 only-B=0 drift=0'
 
+# When time runs out, it doesn't matter what a logger exits with, or that its last line is cut off.
+expect_exit 0 timeout 30 "$PROGRAM" --for 2s 'cat a; sleep 60' \
+  'trap "printf 1.03; exit 7" TERM; cat a; sleep 60 & wait'
+expect_text out 'summary matched=3 differs=0 only-A=0 only-B=0 drift=0'
+
+# Time also runs out for loggers that never pause, and for one that's blocked on a full pipe.
+expect_exit 0 timeout 30 "$PROGRAM" --for 2s --margin 1m 'yes 1 1A0' 'yes 1 1A0'
+expect_exit 2 timeout 30 "$PROGRAM" --for 2s --margin 100ms 'yes 1 1A0' 'echo 1 1A0; sleep 60'
+expect_text err 'logger B had printed no frame'
+expect_text out 'summary matched=1 differs=0 only-A=0 only-B=0 drift=0'
+
 expect_exit 0 "$PROGRAM" --help
 expect_text out usage
