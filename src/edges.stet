@@ -4,7 +4,7 @@
 // that its logger printed before it have been settled, so no later pair can take it out of a lead.
 // And it's only in a tail if the other logger has nothing left, so no later pair can come at all.
 import ./aligner { Outcome, matched_in, missed_in }
-import ./frame { Frame, Side, seconds_text }
+import ./frame { Frame, Pair, Side, seconds_text }
 
 // How far apart the loggers may start, and how far apart they may stop.
 pub type Margin = Duration where it >= 0s, "can't be negative"
@@ -28,15 +28,52 @@ pub type Edges {
   // How many frames of each logger have been excused.
   in_lead: [Size; 2] = [0, 0],
   in_tail: [Size; 2] = [0, 0],
-  // Every outcome that was judged, and those that weren't excused, for the claims.
+  // The last line of each logger's lead that has been excused.
+  lead_ends: [Size; 2] = [0, 0],
+  // Every outcome that was judged, those that weren't excused and those that were, for the claims.
   pub readonly outcomes: ProofOnly<List<Outcome>> = proof_only([]),
   pub readonly unexcused: ProofOnly<List<Outcome>> = proof_only([]),
+  excused: ProofOnly<List<(Side, Frame)>> = proof_only([]),
 }
   // No pair is excused, and each frame that's excused is counted.
   claim every side: Side {
     matched_in(@outcomes, side) == matched_in(@unexcused, side)
       and missed_in(@outcomes, side).size == missed_in(@unexcused, side).size + @excused_count(side)
   }
+
+  // No excused frame lies between two matched frames of its logger.
+  claim every (side, frame) in @excused {
+    (frame.line <= @lead_ends[Int(side)] and are_paired_after(@outcomes, side, frame.line))
+      or (@excused_count(side) > @in_lead[Int(side)]
+        and are_paired_before(@outcomes, side, frame.line))
+  }
+
+  claim (@spans is none) == not @outcomes.any(outcome => outcome is :matched(_))
+  claim every side: Side {
+    if @spans is some(spans) { spans[Int(side)].describes(@outcomes, side) }
+  }
+
+spec fn own_frame(pair: Pair, side: Side) -> Frame {
+  if side is :a { pair.a } else { pair.b }
+}
+
+// Whether all of a logger's matched frames are after a line of its output, or are all before it.
+spec fn are_paired_after(outcomes: [Outcome], side: Side, line: Int) -> Bool {
+  every outcome in outcomes {
+    if outcome is :matched(pair) { own_frame(pair, side).line > line }
+  }
+}
+
+spec fn are_paired_before(outcomes: [Outcome], side: Side, line: Int) -> Bool {
+  every outcome in outcomes {
+    if outcome is :matched(pair) { own_frame(pair, side).line < line }
+  }
+}
+
+spec fn Span.describes(self, outcomes: [Outcome], side: Side) -> Bool {
+  are_paired_after(outcomes, side, @first.line - 1)
+    and are_paired_before(outcomes, side, @last.line + 1)
+}
 
 pub spec fn Edges.excused_count(self, side: Side) -> Int {
   @in_lead[Int(side)] + @in_tail[Int(side)]
@@ -51,7 +88,12 @@ pub fn Edges.new(margin: Margin) -> Edges {
 // Takes each outcome in the order that it's settled, and returns whether it's excused. `is_alone`
 // says that one logger had already ended, and all of its frames had been settled.
 pub fn Edges.excuse(edit self, outcome: Outcome, is_alone: Bool) -> Bool {
+  require if outcome is :matched(pair) { @can_follow(pair) }
   claim @outcomes == old @outcomes + [outcome]
+  claim if result {
+    outcome is :only(side, frame) and @excused == old @excused + [(side, frame)]
+  }
+
   claim @unexcused == if result { old @unexcused } else { old @unexcused + [outcome] }
 
   var is_excused = false
@@ -64,14 +106,24 @@ pub fn Edges.excuse(edit self, outcome: Outcome, is_alone: Bool) -> Bool {
         if is_excused { @in_tail[Int(side)] += 1 }
       } else {
         is_excused = @lead_excuses(side, frame)
-        if is_excused { @in_lead[Int(side)] += 1 }
+        if is_excused {
+          @in_lead[Int(side)] += 1
+          @lead_ends[Int(side)] = max(@lead_ends[Int(side)], frame.line)
+        }
       }
+
+      if is_excused { @excused = proof_only(@excused + [(side, frame)]) }
     }
   }
 
   @outcomes = proof_only(@outcomes + [outcome])
   if not is_excused { @unexcused = proof_only(@unexcused + [outcome]) }
   is_excused
+}
+
+// Whether a pair leaves each frame that has been excused at an end. The window sees to that.
+fn Edges.can_follow(self, pair: Pair) -> Bool {
+  @in_tail == [0, 0] and pair.a.line > @lead_ends[0] and pair.b.line > @lead_ends[1]
 }
 
 fn Edges.span_with(self, side: Side, frame: Frame) -> Span {

@@ -104,6 +104,10 @@ fn Printer.complain(edit self, message: Str) {
 
 // Says what can only be known at the end of the run, and returns the exit code.
 fn Printer.verdict(edit self, needs_pair: Bool) -> u8 {
+  spec is_trouble = old @had_trouble or (needs_pair and (old @report).pairs.is_empty())
+  spec is_late = (old @edges) is some(edges) and edges.head_start() > edges.margin
+  claim result == if is_trouble { 2 } else if @report.has_disagreement() or is_late { 1 } else { 0 }
+
   if needs_pair and not @report.has_pair() {
     @complain("no frames were paired, so nothing was compared")
   }
