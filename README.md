@@ -24,11 +24,54 @@ bytes in hex, as in `12.000345 1A0 DE AD BE EF` or `12.000345 0x1a0 deadbeef`. I
 | `--window FRAMES` | 1024 | The most frames to hold from each logger. At that point, the logger is held back. |
 | `--tolerance DURATION` | 1ms | How far the offset may move before that's reported as drift. Set it above the loggers' jitter. |
 | `--offset DURATION` | guessed | B's clock minus A's at the start, such as `0s` or `-37s`. Its size is below 10^11 seconds. |
+| `--for DURATION` | no limit | Stop both loggers after this much real time. It can't be zero. |
+| `--margin DURATION` | none | How far apart the loggers may start, and how far apart they may stop. |
 
-The run lasts until both loggers end, or until Ctrl-C, which stops them, settles the remaining
-frames and prints the summary. If a logger fails, the other is stopped in the same way, at the latest
-when it has printed no frame for 2 seconds. The exit code is 0 if they agree, 1 if they don't, and 2 if there was
-trouble, such as a logger that failed or a line that isn't a frame.
+The run lasts until both loggers end, or until `--for` is up or Ctrl-C, which stops them, settles the
+remaining frames and prints the summary. If a logger fails, the other is stopped in the same way, at
+the latest when it has printed no frame for 2 seconds. The exit code is 0 if they agree, 1 if they
+don't, and 2 if there was trouble, such as a logger that failed or a line that isn't a frame.
+
+## A verdict on a live run
+Two live loggers never start or stop on the same frame. For an exit code that a rig can go by, give
+the run a length and a margin. Here the bus has 1,000 frames a second, and B starts 0.3 s late:
+
+    $ tmp/main --for 10s --margin 1s --offset 0s './logger can0' './logger can1'
+    summary matched=9586 differs=0 only-A=0 only-B=0 drift=0
+    clocks first=+0.000000 last=+0.000000 min=+0.000000 max=+0.000000
+    edges lead-A=293 lead-B=0 tail-A=0 tail-B=0 head-start=0.293000
+    $ echo $?
+    0
+
+Being stopped by `--for` isn't a failure, whatever the logger then exits with, and a line that it
+cuts off is ignored. Either option also works alone, and `--margin` applies however the run ends.
+
+A logger's *lead* is its frames before its first matched one, and its *tail* is its frames after its
+last. If both loggers have such frames at one end, only those before the other's first frame, or
+after its last, count, in the order that frames are settled. With no pair, the lead is judged that
+way too, and there's no tail.
+- A lead is excused while it's stamped within the margin of its first frame, and a tail while it's
+  stamped within the margin of its logger's last matched frame. That's inclusive, in either
+  direction, on that logger's own clock. From the first frame that isn't, the rest are missing.
+- An excused frame gets no line, isn't a disagreement, and is counted only in the `edges` line.
+- `head-start` is the time between the lead's first frame and that logger's first matched one, or 0
+  with no lead or no pair. Beyond the margin, it's a disagreement even if the bus was quiet, since a
+  logger may have slept through a burst. Standard error then says so.
+
+A run doesn't pass without evidence. These are trouble, and leave standard output as it is:
+- With either option, no pair is matched. Standard error says that nothing was compared.
+- With both, time runs out while one logger is held back, and the other is running but has printed no
+  frame for longer than the margin, not counting time that it was held back itself. Standard error
+  names the silent one.
+
+The limits:
+- **A drop near either end may be excused,** since it looks like a late start or an early stop. So
+  keep the margin as small as the rig allows.
+- **Reordering near either end may leave frames missing.** A frame whose partner came just before the
+  other logger started, or just after it stopped, may lie between two matched frames, or at an end
+  where both loggers have frames.
+- If both loggers fall silent or finish early, that looks like a quiet bus, and the run can pass.
+  `matched` says how much was compared.
 
 ## Loggers that start at different moments
 Give `--offset` whenever you know how the clocks stand, as with `--offset 0s` for a shared clock. It
@@ -68,10 +111,10 @@ starts are tested too. On other buses, check the `offset` line against what you 
 
 ### The warning
 Matched pairs are counted in blocks of 1,000, and a missing frame is counted in the block that the
-next pair would belong to. As soon as one block has 101 pairs whose payloads differ, or both 101
-`only-A` and 101 `only-B` frames, standard error says that the loggers may not be lined up, and that
-`--offset` or a larger `--window` may help. That's said once in a run, and changes neither the report
-nor the exit code.
+next pair would belong to, unless it's excused. As soon as one block has 101 pairs whose payloads
+differ, or both 101 `only-A` and 101 `only-B` frames, standard error says that the loggers may not be
+lined up, and that `--offset` or a larger `--window` may help. That's said once in a run, and changes
+neither the report nor the exit code.
 
 ## What's proved
 The proofs start at a frame that has been read from a line, and end at a finding that has yet to be
@@ -92,19 +135,24 @@ Pairing:
   are never paused together.
 
 The report:
-- Each frame that leaves the window is passed to the report, once.
+- Each frame that leaves the window is either excused or passed to the report, once. No pair is
+  excused, and without `--margin` nothing is.
 - A missing frame gives just its `only-A` or `only-B` finding.
 - A pair gives a `differs` finding exactly when its payloads differ. The first pair gives an `offset`
   finding exactly when the clocks are further apart than the tolerance. A later one gives a `drift`
   finding exactly when its offset has moved beyond the tolerance since the first pair or the last
   report of drift. A pair gives nothing else, and nothing twice.
 - The summary's `differs`, `only-A`, `only-B` and `drift` are the numbers of those findings, and
-  `matched` is the number of pairs. `matched` plus `only-A` is the number of frames read from A, and
-  likewise for B.
+  `matched` is the number of pairs. `matched` plus `only-A` plus A's excused frames is the number of
+  frames read from A, and likewise for B.
 - The `clocks` line has the first, last, lowest and highest offsets of the pairs. How a time is
   written is only tested.
 - The warning becomes due exactly when a block of 1,000 pairs has 101 whose payloads differ, or has
   101 `only-A` and 101 `only-B` frames.
+
+The margin:
+- No excused frame lies between two matched frames of its logger. That no *later* pair puts one there
+  rests on the order in which frames are settled, which is checked at every pair.
 
 ## What's only tested
 - That the *right* frames are paired when the streams aren't identical. Traffic repeats, so this is
@@ -114,6 +162,10 @@ The report:
   jitter, at tolerances of up to a million times the time between frames.
 - That with a stated offset, a late start of any length is found, and that frames are given up
   earliest first until there's a pair.
+- Which frames `--margin` excuses, the head start, the `edges` line, and that the rest of the report
+  stays as it was. They're compared with a slow model of the rules above, on generated loggers that
+  drop, swap and misstamp frames at either end.
+- That `--for` stops the loggers on time, and that a run without evidence is trouble.
 - Reading the options, starting the loggers, turning all of their output into frames, and stopping,
   including when the other logger is stopped after a failure. Simulated runs with faults check the
   window's limit and the match-once rule at each step.
@@ -124,4 +176,5 @@ The report:
 - That the tool doesn't panic. Some of its own assumptions are checked as it runs.
 - That a paused logger really is held back, and that memory stays bounded. Three hours of a bus at
   4,000 frames a second took 51 s and under 14 MB when it was measured, and test/live.py runs 20
-  minutes' worth.
+  minutes' worth. A tail of 52 million excused frames took no more, and test/rig.py runs a lead and
+  a tail of 2 million each.
