@@ -1,8 +1,7 @@
 # Notes
 
 ## Open questions about the spec
-- **Should a run pass if both loggers fall silent, or finish, long before `--for` is up?** Today it
-  does, if they matched a pair and agreed until then, since that looks just like a quiet bus.
+None.
 
 ## Rules that must always hold
 1. No frame is matched twice.
@@ -38,6 +37,8 @@
 14. No pass without evidence. With `--for` or `--margin`, a run that matches no pair is trouble. With
     both, so is one whose time runs out while a logger is held back, and the other is running but has
     printed no frame for longer than the margin, not counting time that it was held back itself.
+    Otherwise a run may pass when both loggers fall silent, or finish, long before `--for` is up. The
+    owner has accepted that, since it looks just like a quiet bus.
 
 ## Other rules
 
