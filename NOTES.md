@@ -1,7 +1,10 @@
 # Notes
 
 ## Open questions about the spec
-None.
+- **Is a million identifiers enough for `--by-id`?** The ticket gives every identifier a line, but
+  rule 4 says that memory doesn't grow with the run. They clash if new identifiers keep coming, as
+  from a fuzzer on a 29-bit bus. Rule 4 is kept: identifiers after the first 1,000,000 share one last
+  line, `totals id=other`. A line for each would take memory without a limit, or temporary files.
 
 ## Rules that must always hold
 1. No frame is matched twice.
@@ -39,6 +42,8 @@ None.
     printed no frame for longer than the margin, not counting time that it was held back itself.
     Otherwise a run may pass when both loggers fall silent, or finish, long before `--for` is up. The
     owner has accepted that, since it looks just like a quiet bus.
+15. With `--by-id`, each count, added up over the `totals` lines, equals the summary's.
+16. `--by-id` changes no other line of the report, and never changes the exit code.
 
 ## Other rules
 
@@ -105,7 +110,10 @@ None.
   A steady offset isn't a disagreement.
 - One stray timestamp gives two `drift` lines, one away and one back.
 - `matched` counts the pairs whose payloads differ too.
-- If standard output closes, the loggers are stopped, and the exit code is 2.
+- If standard output closes, the loggers are stopped, and the exit code is 2. That goes for closing
+  it partway through the `totals` lines too.
+- The identifiers that get their own `totals` lines are the first 1,000,000 in the order that frames
+  are settled, leaving out excused frames. Their counts stay exact to the end of the run.
 
 ### The margin
 - A logger's first and last matched frames are the first and last in the order that it printed them,
