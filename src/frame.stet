@@ -79,5 +79,8 @@ pub fn seconds_text(time: Duration) -> Text {
   "{if time < 0s { "-" } else { "" }}{micros / 1_000_000}.{(micros % 1_000_000).zero_pad(6)}"
 }
 
-pub fn Frame.id_text(self) -> Text { Int(@id).hex(3).upper_ascii() }
+// Writes an identifier as the report does, such as "01A".
+pub fn hex_id(id: u32) -> Text { Int(id).hex(3).upper_ascii() }
+
+pub fn Frame.id_text(self) -> Text { hex_id(@id) }
 pub fn Frame.payload_text(self) -> Text { codec.hex(@payload).upper_ascii() }
