@@ -26,11 +26,28 @@ bytes in hex, as in `12.000345 1A0 DE AD BE EF` or `12.000345 0x1a0 deadbeef`. I
 | `--offset DURATION` | guessed | B's clock minus A's at the start, such as `0s` or `-37s`. Its size is below 10^11 seconds. |
 | `--for DURATION` | no limit | Stop both loggers after this much real time. It can't be zero. |
 | `--margin DURATION` | none | How far apart the loggers may start, and how far apart they may stop. |
+| `--by-id` | off | Before the summary, print its counts for each identifier. |
 
 The run lasts until both loggers end, or until `--for` is up or Ctrl-C, which stops them, settles the
 remaining frames and prints the summary. If a logger fails, the other is stopped in the same way, at
 the latest when it has printed no frame for 2 seconds. The exit code is 0 if they agree, 1 if they
 don't, and 2 if there was trouble, such as a logger that failed or a line that isn't a frame.
+
+## Totals for each identifier
+To see whether a logger loses a little of everything or all of one message, add `--by-id`:
+
+    $ tmp/main --by-id --reorder 2 'cat tmp/a.log' 'cat tmp/b.log' | tail -n 5
+    totals id=100 matched=2 differs=0 only-A=0 only-B=0 drift=1
+    totals id=200 matched=0 differs=0 only-A=1 only-B=0 drift=0
+    totals id=300 matched=1 differs=1 only-A=0 only-B=0 drift=0
+    summary matched=3 differs=1 only-A=1 only-B=0 drift=1
+    clocks first=+0.000000 last=+0.002000 min=+0.000000 max=+0.002000
+
+The lines come just before the summary, however the run ends, in rising order of the identifier's
+number. Each count means what it does in the summary, and adds up to the summary's. So `matched`
+includes pairs whose payloads differ, and an `offset` line isn't counted. A drift counts for the
+identifier on its `drift` line. Frames that `--margin` excuses aren't counted, and an identifier with
+no others gets no line. The rest of the report and the exit code stay as they are.
 
 ## A verdict on a live run
 Two live loggers never start or stop on the same frame. For an exit code that a rig can go by, give

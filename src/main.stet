@@ -14,6 +14,7 @@ import ./gauge { Tolerance }
 import ./offset { Offset }
 import ./report { Report }
 import ./session { Event, Session, outcomes_in }
+import ./totals { Totals }
 import ./window { Limits }
 
 type TimeLimit = Duration where it > 0s, "has to be more than zero"
@@ -29,6 +30,7 @@ data Options {
   offset: Offset?,  // B's clock minus A's at the start, such as 0s or -37s
   time_limit: TimeLimit?,  // stop both loggers after this long
   margin: Margin?,  // how far apart the loggers may start, and how far apart they may stop
+  by_id: Bool,  // before the summary, print its counts for each identifier
 } where reorder < window, "--window has to be larger than --reorder"
 
 Options is cli.Cli {
@@ -42,7 +44,7 @@ Options is cli.Cli {
 }
 
 // Findings go to standard output, and trouble goes to standard error.
-type Printer { report: Report, edges: Edges?, had_trouble: Bool = false }
+type Printer { report: Report, edges: Edges?, totals: Totals?, had_trouble: Bool = false }
   // The report gets whatever the margin doesn't excuse.
   claim if @edges is some(edges) { @report.outcomes == edges.unexcused }
 
@@ -67,7 +69,9 @@ fn Printer.print(edit self, events: [Event]) {
       :entered(_, _) => {}
       :settled(outcome, is_alone) => {
         if edit @edges is some(edges) and edges.excuse(outcome, is_alone) { continue }
-        for finding in @report.add(outcome) { lines.add(finding.line()) }
+        findings = @report.add(outcome)
+        if edit @totals is some(totals) { totals.add(outcome, findings) }
+        for finding in findings { lines.add(finding.line()) }
       }
       :unreadable(side, line, problem) => {
         @complain("logger {side.label}, line {line}: {problem.message}")
@@ -158,7 +162,12 @@ fn print_summary(run: Session, printer: Printer) {
       == run.frames_read(side).size
   }
 
-  io.write_stdout(printer.report.summary() + (printer.edges?.line() else ""))
+  var lines = ""
+  if printer.totals is some(totals) {
+    for row in totals.rows() { lines.add(row.line()) }
+  }
+
+  io.write_stdout(lines + printer.report.summary() + (printer.edges?.line() else ""))
 }
 
 fn compare(options: Options) -> u8 {
@@ -167,7 +176,8 @@ fn compare(options: Options) -> u8 {
   aligner = Aligner.new(limits, options.tolerance, options.offset?.duration)
   var run = Session.start(commands, aligner, options.time_limit)
   edges = options.margin.map(margin => Edges.new(margin))
-  var printer = Printer { report: Report.new(options.tolerance), edges }
+  totals = if options.by_id { Totals.new() } else { none }
+  var printer = Printer { report: Report.new(options.tolerance), edges, totals }
   report_all(edit run, edit printer) catch e {
     run.abandon()
     return io.report(2, "busdiff: the report is incomplete: {e}")

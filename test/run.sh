@@ -60,3 +60,4 @@ expect_text out 'summary matched=1 differs=0 only-A=0 only-B=0 drift=0'
 
 expect_exit 0 "$PROGRAM" --help
 expect_text out usage
+expect_text out --by-id
