@@ -1203,3 +1203,60 @@ test "the margin takes just the model's frames out of the report, and changes no
     }
   })
 }
+
+// How many lines of a report are of this kind, and about this identifier.
+fn count_lines(report: Str, kind: Str, id: Int) -> Int {
+  report.lines()
+    .count(line => line.starts_with("{kind} ") and field(line, "id=").parse_digits(16) == id)
+}
+
+// A slow model of --by-id, in the ticket's words. It works from the report without the flag, and
+// from the identifiers of each logger's frames. `margin` is that option, or is empty.
+fn expect_model_totals(ids: [List<Int>; 2], options: Str, margin: Str) {
+  unexcused = run_command(options).stdout
+  plain = run_command("{options} {margin}")
+  var lines = ""
+  for id in Set.of(ids[0] + ids[1]).keys().sorted() {
+    // Without a margin, each of A's frames is either matched or reported.
+    matched = ids[0].count(other => other == id) - count_lines(unexcused, "only-A", id)
+    [differs, only_a, only_b, drift] = ["differs", "only-A", "only-B", "drift"].map(
+      kind => count_lines(plain.stdout, kind, id)
+    ) else panic("there are four kinds")
+    if matched + only_a + only_b == 0 { continue }
+    lines.add("totals id={id.hex(3).upper_ascii()} matched={matched} differs={differs}")
+    lines.add(" only-A={only_a} only-B={only_b} drift={drift}\n")
+  }
+
+  result = run_command("{options} {margin} --by-id")
+  expect result
+    == CommandResult { ..plain, stdout: plain.stdout.replace("summary ", "{lines}summary ") }
+
+  printed = result.stdout.lines()
+  summary = printed.first_where(line => line.starts_with("summary ")) else panic("it has one")
+  rows = printed.filter(line => line.starts_with("totals "))
+  for name in ["matched=", "differs=", "only-A=", "only-B=", "drift="] {
+    sum = rows.sum(row => field(row, name).to_int() else panic("{row} has a bad count"))
+    expect field(summary, name) == "{sum}"
+  }
+}
+
+test "--by-id adds just the model's lines, which add up to the summary" (
+  traffic: Traffic,
+  head_start_us: u32,
+  has_few_ids: Bool,
+) {
+  sent = traffic.map(one => if has_few_ids { Sent { ..one, id: one.id % 3 } } else { one })
+  logs = logs_of(sent, head_start_us)
+  ids = [logs[0].filter_map(entry => entry?.id), logs[1].filter_map(entry => entry?.id)]
+  with_loggers(prints(log_text(logs[0])), prints(log_text(logs[1])), () => {
+    expect_model_totals(ids, "a b", "")
+  })
+}
+
+test "so it does with a margin" (rigs: [Rig; 2], middle: Count, margin_ms: Count) {
+  (a, b) = (rigs[0].log(middle), rigs[1].log(middle))
+  ids = [a.map(one => Int(one.id)), b.map(one => Int(one.id))]
+  with_loggers(prints(text_of(a)), prints(text_of(b)), () => {
+    expect_model_totals(ids, "a b --offset 0s", "--margin {margin_ms}ms")
+  })
+}
