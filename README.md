@@ -49,6 +49,9 @@ includes pairs whose payloads differ, and an `offset` line isn't counted. A drif
 identifier on its `drift` line. Frames that `--margin` excuses aren't counted, and an identifier with
 no others gets no line. The rest of the report and the exit code stay as they are.
 
+So that memory stays bounded, **only the first 1,000,000 identifiers get their own lines.** If there
+are more, as when a fuzzer is on the bus, the rest are added up in one last line, `totals id=other`.
+
 ## A verdict on a live run
 Two live loggers never start or stop on the same frame. For an exit code that a rig can go by, give
 the run a length and a margin. Here the bus has 1,000 frames a second, and B starts 0.3 s late:

@@ -17,6 +17,9 @@ import ./session { Event, Session, outcomes_in }
 import ./totals { Totals }
 import ./window { Limits }
 
+// There may be a million `totals` lines, so they're written about this many bytes at a time.
+const write_size = 65_536
+
 type TimeLimit = Duration where it > 0s, "has to be more than zero"
 
 // Runs two bus loggers, and reports where they disagree. Each logger is a shell command that prints
@@ -164,7 +167,10 @@ fn print_summary(run: Session, printer: Printer) {
 
   var lines = ""
   if printer.totals is some(totals) {
-    for row in totals.rows() { lines.add(row.line()) }
+    for row in totals.rows() {
+      lines.add(row.line())
+      if lines.size >= write_size { io.write_stdout(replace(edit lines, "")) }
+    }
   }
 
   io.write_stdout(lines + printer.report.summary() + (printer.edges?.line() else ""))
