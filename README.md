@@ -170,6 +170,12 @@ The report:
 - The warning becomes due exactly when a block of 1,000 pairs has 101 whose payloads differ, or has
   101 `only-A` and 101 `only-B` frames.
 
+The totals for each identifier, up to the numbers that have yet to be written as lines:
+- Each count, added up over the `totals` lines, equals the summary's.
+- An identifier's counts are the numbers of its pairs and of its findings of each kind.
+- The identifiers are in rising order, each once, and no line is all zeros. Only the last line can be
+  `other`. Until the limit on identifiers is passed, each that has anything to count has its own line.
+
 The margin:
 - No excused frame lies between two matched frames of its logger. That no *later* pair puts one there
   rests on the order in which frames are settled, which is checked at every pair.
@@ -185,6 +191,11 @@ The margin:
 - Which frames `--margin` excuses, the head start, the `edges` line, and that the rest of the report
   stays as it was. They're compared with a slow model of the rules above, on generated loggers that
   drop, swap and misstamp frames at either end.
+- How the `totals` lines are written, that they come just before the summary however the run ends,
+  and that `--by-id` changes no other line, nor the exit code. They're compared with a slow model, on
+  generated traffic with and without a margin.
+- That the first 1,000,000 identifiers are the ones with their own lines. test/totals.py runs that
+  many, and three times as many. Either took 116 MB when it was measured.
 - That `--for` stops the loggers on time, and that a run without evidence is trouble.
 - Reading the options, starting the loggers, turning all of their output into frames, and stopping,
   including when the other logger is stopped after a failure. Simulated runs with faults check the

@@ -12,9 +12,9 @@ import ./edges { Edges, Margin }
 import ./frame { Side, seconds_text }
 import ./gauge { Tolerance }
 import ./offset { Offset }
-import ./report { Report }
+import ./report { Finding, Report }
 import ./session { Event, Session, outcomes_in }
-import ./totals { Totals }
+import ./totals { Row, Totals, add_up_to, keeps_up, pairs_in, rows_add_up }
 import ./window { Limits }
 
 // There may be a million `totals` lines, so they're written about this many bytes at a time.
@@ -51,6 +51,9 @@ type Printer { report: Report, edges: Edges?, totals: Totals?, had_trouble: Bool
   // The report gets whatever the margin doesn't excuse.
   claim if @edges is some(edges) { @report.outcomes == edges.unexcused }
 
+  // The totals count just what the report does, overall and for each identifier.
+  claim if @totals is some(totals) { totals.describes(@report.pairs, @report.findings) }
+
 // Every outcome that the printer has been given.
 spec fn Printer.outcomes(self) -> [Outcome] {
   if @edges is some(edges) { edges.outcomes } else { @report.outcomes }
@@ -71,10 +74,7 @@ fn Printer.print(edit self, events: [Event]) {
     match event {
       :entered(_, _) => {}
       :settled(outcome, is_alone) => {
-        if edit @edges is some(edges) and edges.excuse(outcome, is_alone) { continue }
-        findings = @report.add(outcome)
-        if edit @totals is some(totals) { totals.add(outcome, findings) }
-        for finding in findings { lines.add(finding.line()) }
+        for finding in @settle(outcome, is_alone) { lines.add(finding.line()) }
       }
       :unreadable(side, line, problem) => {
         @complain("logger {side.label}, line {line}: {problem.message}")
@@ -102,6 +102,30 @@ fn Printer.print(edit self, events: [Event]) {
 
   // These frames have left the window, so a signal mustn't cut their lines short.
   if not lines.is_empty() { tasks.uncanceled(forever, () => io.write_stdout(lines)) }
+}
+
+// Counts an outcome unless it's excused, and returns what there is to say about it.
+fn Printer.settle(edit self, outcome: Outcome, is_alone: Bool) -> List<Finding> {
+  claim @outcomes() == old @outcomes() + [outcome]
+
+  if edit @edges is some(edges) and edges.excuse(outcome, is_alone) { return [] }
+  findings = @report.add(outcome)
+  if edit @totals is some(totals) {
+    spec before = totals
+    totals.add(outcome, findings)
+    proof keeps_up(before, totals, old @report, pairs_in(outcome), findings)
+  }
+
+  findings
+}
+
+fn Printer.totals_rows(self) -> List<Row> {
+  // Each count, added up over the `totals` lines, equals the summary's.
+  claim if @totals is none { result.is_empty() } else { add_up_to(result, @report) }
+
+  totals = @totals else return []
+  proof rows_add_up(totals, @report)
+  totals.rows()
 }
 
 fn Printer.complain(edit self, message: Str) {
@@ -166,11 +190,9 @@ fn print_summary(run: Session, printer: Printer) {
   }
 
   var lines = ""
-  if printer.totals is some(totals) {
-    for row in totals.rows() {
-      lines.add(row.line())
-      if lines.size >= write_size { io.write_stdout(replace(edit lines, "")) }
-    }
+  for row in printer.totals_rows() {
+    lines.add(row.line())
+    if lines.size >= write_size { io.write_stdout(replace(edit lines, "")) }
   }
 
   io.write_stdout(lines + printer.report.summary() + (printer.edges?.line() else ""))

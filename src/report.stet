@@ -85,8 +85,8 @@ spec fn only_in(outcomes: [Outcome], block: Int, side: Side) -> Int {
   only_in(before, block, side) + (if is_counted { 1 } else { 0 })
 }
 
-spec fn Report.differs_count(self) -> Int { @findings.count(finding => finding is :differs(_)) }
-spec fn Report.drift_count(self) -> Int { @findings.count(finding => finding is :drift(_, _)) }
+pub spec fn Report.differs_count(self) -> Int { @findings.count(finding => finding is :differs(_)) }
+pub spec fn Report.drift_count(self) -> Int { @findings.count(finding => finding is :drift(_, _)) }
 
 // How many frames have been reported as only this logger's.
 pub spec fn Report.only_count(self, side: Side) -> Int {
