@@ -137,48 +137,58 @@ lined up, and that `--offset` or a larger `--window` may help. That's said once 
 neither the report nor the exit code.
 
 ## What's proved
-The proofs start at a frame that has been read from a line, and end at a finding that has yet to be
-written as a line, or at the text of the summary. They're about runs that don't panic.
+The proofs show that every frame is accounted for, and that the report is true to the pairs that were
+made. **They don't show that the right frames are paired,** unless the loggers' frames are identical,
+timestamps included. So a frame that's reported as missing or as differing may have had an identical
+partner. REVIEWS.md has cases where that happens.
+
+The proofs start once a line has been read as a frame. They end before the report's lines are
+written, except that they cover the text of the `summary` and `clocks` lines. They're about runs in
+which the tool doesn't crash.
 
 Pairing:
 - The window never holds more than its limit of frames from either logger.
-- Every frame that's read enters the window. It's then still there, or was matched, or was given up
-  as missing, and just one of those. So none is matched twice.
-- Each pair that the aligner returns has a frame from each logger, with the same identifier, at
-  positions within the reorder distance.
-- For as long as the loggers' frames are identical, timestamps included after allowing for any stated
-  offset, and neither has ended short of the other, they're paired in order, and none is given up.
-- With a stated offset, the first pair's offset is within the tolerance of it.
-- Each of the aligner's decisions comes to an end. While it has frames, it only waits if a logger is
-  still running and has room in the window.
-- After each read, a logger's output is paused exactly if its side of the window is full. The two
-  are never paused together.
+- Every frame that's read enters the window, and leaves it only once, as matched or as unmatched. So
+  none is matched twice.
+- Each pair has a frame from each logger, with the same identifier, at positions no further apart
+  than `--reorder`. Positions leave out the frames that have left unmatched.
+- From the start of a run, for as long as the loggers' frames are identical and neither has ended
+  short of the other, they're all paired, in order. The timestamps have to be identical too, after
+  allowing for any `--offset`.
+- With `--offset`, the first pair's offset is within the tolerance of it.
+- Deciding about a frame never loops forever. The decision only waits for more frames if one of the
+  loggers is still running and has room in the window.
+- The tool stops reading from a logger exactly when that logger's side of the window is full, and
+  never stops reading from both at once.
 
-The report:
-- Each frame that leaves the window is either excused or passed to the report, once. No pair is
+The report, where a *finding* is an `only-A`, `only-B`, `differs`, `offset` or `drift` line:
+- An unmatched frame gives one `only-A` or `only-B` finding, unless `--margin` excuses it. No pair is
   excused, and without `--margin` nothing is.
-- A missing frame gives just its `only-A` or `only-B` finding.
-- A pair gives a `differs` finding exactly when its payloads differ. The first pair gives an `offset`
-  finding exactly when the clocks are further apart than the tolerance. A later one gives a `drift`
-  finding exactly when its offset has moved beyond the tolerance since the first pair or the last
-  report of drift. A pair gives nothing else, and nothing twice.
+- A pair gives a `differs` finding exactly when its payloads differ.
+- The first pair gives an `offset` finding exactly when its timestamps are further apart than the
+  tolerance. A later pair gives a `drift` finding exactly when its offset is further than the
+  tolerance from that of the last `drift` finding, or of the first pair if there has been none.
+- A pair gives no other finding, and none twice.
 - The summary's `differs`, `only-A`, `only-B` and `drift` are the numbers of those findings, and
   `matched` is the number of pairs. `matched` plus `only-A` plus A's excused frames is the number of
   frames read from A, and likewise for B.
 - The `clocks` line has the first, last, lowest and highest offsets of the pairs. How a time is
   written is only tested.
 - The warning becomes due exactly when a block of 1,000 pairs has 101 whose payloads differ, or has
-  101 `only-A` and 101 `only-B` frames.
+  101 `only-A` and 101 `only-B` frames. Frames can be paired wrongly without that happening.
 
-The totals for each identifier, up to the numbers that have yet to be written as lines:
+With `--by-id`:
 - Each count, added up over the `totals` lines, equals the summary's.
 - An identifier's counts are the numbers of its pairs and of its findings of each kind.
 - The identifiers are in rising order, each once, and no line is all zeros. Only the last line can be
-  `other`. Until the limit on identifiers is passed, each that has anything to count has its own line.
+  `other`.
+- Until the limit on identifiers is passed, each one with a pair or a finding has its own line. That
+  the limit is 1,000,000 is only tested.
 
-The margin:
-- No excused frame lies between two matched frames of its logger. That no *later* pair puts one there
-  rests on the order in which frames are settled, which is checked at every pair.
+With `--margin`:
+- No excused frame lies between two matched frames of its logger. That's proved for the pairs made
+  before the frame was excused. Each later pair is checked as the tool runs, and one that broke the
+  rule would crash it.
 
 ## What's only tested
 - That the *right* frames are paired when the streams aren't identical. Traffic repeats, so this is
@@ -186,8 +196,8 @@ The margin:
   swaps, damage and clock jumps, and on generated buses with a gap, a late start, separate clocks, a
   jump, a stray timestamp or runs of reordered frames. Gaps and late starts are also tested with
   jitter, at tolerances of up to a million times the time between frames.
-- That with a stated offset, a late start of any length is found, and that frames are given up
-  earliest first until there's a pair.
+- That with a stated offset, a late start of any length is found, and that frames are reported as
+  missing earliest first until there's a pair.
 - Which frames `--margin` excuses, the head start, the `edges` line, and that the rest of the report
   stays as it was. They're compared with a slow model of the rules above, on generated loggers that
   drop, swap and misstamp frames at either end.
@@ -204,7 +214,7 @@ The margin:
   compared with the lines that they name and with the summary.
 - That the warning is printed when it's due, and only once.
 - That the findings don't depend on which logger is faster.
-- That the tool doesn't panic. Some of its own assumptions are checked as it runs.
+- That the tool doesn't crash. Some of its own assumptions are checked as it runs.
 - That a paused logger really is held back, and that memory stays bounded. Three hours of a bus at
   4,000 frames a second took 51 s and under 14 MB when it was measured, and test/live.py runs 20
   minutes' worth. A tail of 52 million excused frames took no more, and test/rig.py runs a lead and
