@@ -89,3 +89,93 @@ README.md or NOTES.md names each of these, except the last. The first four give 
   is still the open question in NOTES.md.
 - **`100` and `00000100` are one identifier.** On CAN, that's how loggers often tell a standard frame
   from an extended one. If they disagree on which it was, the pair agrees, and the run passes.
+
+## 2027-01-07, of commit e04e951 (a second review)
+I found four more bugs, where the first review didn't look: in damaged payloads, and in gaps in both
+loggers. **The first gives exit code 0 on loggers that disagree.**
+
+What I tried, on the built program:
+- About 1,100 runs on generated buses with known answers, 5 to 60 identifiers and mixed periods. They
+  had damage in bursts, in one identifier or at random, gaps in both loggers, and separate clocks.
+- In those runs, I found nothing wrong with rule 8, with the loss of up to 99% of one logger's frames,
+  with a different filter on each logger, with drift during a gap, or with reordering of up to 100
+  positions that keeps the timestamps.
+- `--reorder` of up to 500, payloads of 1,400 bytes and timestamps in whole seconds: 20,000 frames
+  took 1.5 s at most.
+- `nohup`, suspending the tool, loggers that are pipelines, a slow reader, CRLF, and closed or full
+  output streams. I found no bug in any of those.
+
+The inputs use `bus` and `run` from the review above.
+
+### Bugs, worst first
+**5. A run passes although B's first payloads are wrong.** The bus has four-bit counters. The loggers
+share a clock, and start and stop on the same frame. B's first two payloads are damaged.
+
+    bus 'd %= 16;' > tmp/a; bus 'd %= 16; if (n < 2) d = 255;' > tmp/b; run --margin 1s
+
+- Right: `matched=20000 differs=2`, nothing excused, and exit code 1. Every line has the same
+  timestamp and identifier in both files, so neither logger has a lead. README.md's limits on quick
+  counters are for a late start or separate clocks, and this has neither.
+- Got: `matched=19840 differs=0 only-A=0 only-B=0 drift=0`, **exit code 0**, and nothing on standard
+  error. Every pair is 0.16 s out of step, and the damaged frames are excused in `lead-B=160`. Only
+  the `offset` and `clocks` lines hint at it. It also passes with 500 damaged frames, and with 5 on a
+  bus of constant payloads. `--offset 0s` gives the right report for two.
+
+**6. Ten damaged payloads in a row are reported as a clock jump, and the rest of the run is out of
+step.** The same bus, with the damage in the middle.
+
+    bus 'd %= 16;' > tmp/a
+    bus 'd %= 16; if (n >= 5000 && n < 5010) d = 255;' > tmp/b; run --offset 0s
+
+- Right: `matched=20000 differs=10 only-A=0 only-B=0 drift=0`. The files differ only in those ten
+  payloads. NOTES.md says that damage may hide a jump, but not that it may invent one. Five damaged
+  payloads give the right report.
+- Got: `matched=19840 differs=0 only-A=160 only-B=160 drift=1`, with no warning. No payload is said
+  to differ. The clock is said to jump by 0.16 s, and the last 15 s are compared with the wrong
+  frames. A's last 160 frames, which B also printed, are reported as missing. On mixed buses, 2 of 24
+  went wrong after 99 damaged frames, and 3 of 24 after one identifier was damaged for 3 s. Those had
+  up to 1,476 frames falsely missing from each logger.
+
+**7. A short gap in one logger, straight after one in the other, puts the rest of the run out of
+step.** One identifier has a counter that doesn't wrap, and the others are constant. A lacks 10
+frames, and B lacks the next 10.
+
+    bus 'if (n % 10) d = 0;' > tmp/f
+    sed 5001,5010d tmp/f > tmp/a; sed 5011,5020d tmp/f > tmp/b; run --offset 0s
+
+- Right: `matched=19980 differs=0 only-A=10 only-B=10 drift=0`, since the last 14,980 lines are
+  identical, timestamps and all. Where both loggers lose frames at about the same time, NOTES.md only
+  allows for "what's left of them" to be paired, within the tolerance.
+- Got: `matched=18483 only-A=1507 only-B=1507 drift=3`, and the warning. The offset stays at -10 ms,
+  and the counter's frames are reported as missing from both loggers until the run ends. `--window
+  65536` gives the same. With four-bit counters and gaps of 200 frames, the run stays 0.16 s out of
+  step with no warning. On mixed buses, two gaps of 2 s gave wrong counts on 19 of 24, and on 9 of 24
+  when gaps of 3 s overlapped. The worst lost 1,481 of 3,780 pairs.
+
+**8. Separate clocks aren't found if the loggers disagree on one identifier in ten.** They start on
+the same frame and drop nothing. B's clock is 3 s ahead, and B gets one message's payload wrong.
+
+    bus '' > tmp/a; bus 't += 3; if (n % 10 == 3) d += 32768;' > tmp/b; run
+
+- Right: an `offset` of 3 s, and `matched=20000 differs=2000`, all for identifier 103. NOTES.md says
+  that the clocks may start anywhere, and with no head start, README.md asks for a window of only 32.
+  Its limit on damage is for a jump. Clocks that are 0.5 s or 11 s apart give the right report.
+- Got: `matched=17000 differs=17000 only-A=3000 only-B=3000`, and the warning, whose advice works
+  here. With four-bit counters and clocks 37 s apart, nothing is paired, even with `--window 65536`.
+  On mixed buses with a quarter of the identifiers wrong, 20 of 24 gave wrong counts at 3 s, and 4 of
+  24 at 37 s.
+
+### Gaps that could hurt a user, for the owner to decide
+The first two give exit code 0.
+- **A logger that falls ever further behind can pass.** B prints 2 frames a second of a bus that has
+  4,000. With `--for 10s --margin 1s --offset 0s`, that gives `matched=20 tail-A=3083`. B is never
+  silent for a margin, so rule 14 doesn't apply. A is held back, so its tail is only what the window
+  and the pipe hold, which on this bus is under a second.
+- **A logger whose payloads are all one message out of step can pass.** With `bus 'd += 1;'` for B and
+  `--margin 1s`, that's taken for clocks that are 10 ms apart. `--offset 0s` catches it, but not with
+  `--tolerance 10ms`.
+- **Reordered frames that are stamped as they arrive may be reported as missing,** though they're
+  within `--reorder`. NOTES.md allows that for constant frames. With a tenth of the frames delayed by
+  up to 8 positions, 16 of 24 mixed buses had some, and one lost 5% of its pairs.
+- **A late start with separate clocks can pair nothing,** as README.md says. With clocks 37 s apart
+  and a head start of only 100 frames, 2 of 24 mixed buses went wrong, and one had no pair.
