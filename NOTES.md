@@ -1,10 +1,7 @@
 # Notes
 
 ## Open questions about the spec
-- **Is a million identifiers enough for `--by-id`?** The ticket gives every identifier a line, but
-  rule 4 says that memory doesn't grow with the run. They clash if new identifiers keep coming, as
-  from a fuzzer on a 29-bit bus. Rule 4 is kept: identifiers after the first 1,000,000 share one last
-  line, `totals id=other`. A line for each would take memory without a limit, or temporary files.
+None.
 
 ## Rules that must always hold
 1. No frame is matched twice.
@@ -44,6 +41,8 @@
     owner has accepted that, since it looks just like a quiet bus.
 15. With `--by-id`, each count, added up over the `totals` lines, equals the summary's.
 16. `--by-id` changes no other line of the report, and never changes the exit code.
+17. With `--by-id`, identifiers after the first 1,000,000 share one last line, `totals id=other`, so
+    that rule 4 holds. The owner has accepted that.
 
 ## Other rules
 
