@@ -467,6 +467,67 @@ test "a jump costs no pairs for coming soon after two damaged payloads" {
   })
 }
 
+// A frame each millisecond from 1,000 s on, with ten identifiers in turn. `reading` gives each
+// frame's payload from its number.
+fn ten_ids(count: Int, reading: fn(Int) -> Int) -> List<Frame> {
+  List.filled_by(count, number => {
+    value = reading(number)
+    Frame { ..bus_frame(number, 1000s + 1ms * number), payload: [u8(value / 256), u8(value % 256)] }
+  })
+}
+
+fn with_damage(seen: [Frame], from: Int, to: Int) -> List<Frame> {
+  seen.map(one => if from < one.line <= to { Frame { ..one, payload: [0, 0xFF] } } else { one })
+}
+
+// The same frames by a clock that's 37 s behind, and stamps every other one 100 us late.
+fn behind_with_jitter(seen: [Frame]) -> List<Frame> {
+  seen.map(one => Frame { ..one, time: one.time - 37s + 100us * (1 - one.line % 2) })
+}
+
+const behind = "offset id=100 A:1@1000.000000 B:1@963.000000 offset=-37.000000\n"
+const behind_clocks = "clocks first=-37.000000 last=-36.999900 min=-37.000000 max=-36.999900\n"
+
+fn differs_lines(a: [Frame], b: [Frame], from: Int, to: Int) -> Text {
+  numbers(from, to).map(at => Finding.differs(Pair { a: a[at], b: b[at] }).line()).join("")
+}
+
+fn expect_report(a: [Frame], b: [Frame], options: Str, exit_code: Int, stdout: Text) {
+  with_loggers(prints(text_of(a)), prints(text_of(b)), () => {
+    expect run_command("a b {options}") == CommandResult { exit_code, stdout }
+  })
+}
+
+test "damage at the start isn't excused as a lead, though the counters wrap" {
+  a = ten_ids(2000, number => number / 10 % 16)
+  b = with_damage(a, 0, 2)
+  expected = differs_lines(a, b, 0, 2)
+    + "summary matched=2000 differs=2 only-A=0 only-B=0 drift=0\n{steady_clocks}"
+    + "edges lead-A=0 lead-B=0 tail-A=0 tail-B=0 head-start=0.000000\n"
+  expect_report(a, b, "--margin 1s", 1, expected)
+}
+
+test "nor is later damage blamed on the clock" {
+  a = ten_ids(2000, number => number / 10 % 16)
+  b = with_damage(a, 500, 510)
+  expected = differs_lines(a, b, 500, 510)
+    + "summary matched=2000 differs=10 only-A=0 only-B=0 drift=0\n{steady_clocks}"
+  expect_report(a, b, "--offset 0s", 1, expected)
+}
+
+test "nor is it if the clocks are apart and jitter" {
+  all = ten_ids(2000, number => number / 10 % 16)
+  (a, b) = (with_damage(all, 500, 530), behind_with_jitter(all))
+  expected = behind
+    + differs_lines(a, b, 500, 530)
+    + "summary matched=2000 differs=30 only-A=0 only-B=0 drift=0\n{behind_clocks}"
+  expect_report(a, b, "--offset -37s", 1, expected)
+}
+
+test "but a clock that does jump by whole periods of that bus is followed" {
+  expect_jump(ten_ids(2000, number => number / 10 % 16), 500, 50ms)
+}
+
 test "a shared clock that's stated settles a late start, though the counters wrap" {
   all = bus(0, 1700, ids: 40).map(one => Frame { ..one, payload: [0, one.payload[1] % 16] })
   expect_only(all, 0, 1300, " --offset 0s")
