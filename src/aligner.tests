@@ -822,6 +822,54 @@ test "after the first pair, a clock that drifts or jumps is followed from a stat
   expect_the_truth(all, shifted(moved, 0, -37s), Limits { limit: 256, reorder: 4 }, stated: -37s)
 }
 
+// A bus on which every counter goes back to zero after `cycle` values, and only the first
+// `counting` identifiers have one.
+fn wrapping_bus(pauses: [Pause], cycle: Cycle, counting: Int, count: Size) -> List<Frame> {
+  uniform_bus(pauses, :counter, count).map(frame => if frame.id < counting {
+    wrapped(frame, cycle)
+  } else {
+    Frame { ..frame, payload: [] }
+  })
+}
+
+// Expects the truth, whichever logger is A, if the second stream's clock is `offset` ahead and has
+// a little jitter. If the offset is none, the loggers share a clock, but the user doesn't say so.
+fn expect_the_truth_by_any_clock(
+  first: [Frame],
+  second: [Frame],
+  limits: Limits,
+  spacing: Duration,
+  pattern: Latenesses,
+  offset: Duration?,
+) {
+  other = jittered(shifted(second, 0, offset else 0s), spacing, pattern)
+  expect_the_truth(first, other, limits, spacing, offset)
+  expect_the_truth(other, first, limits, spacing, offset.map(ahead => -ahead))
+}
+
+test "on any bus, a run of damaged payloads never parts a frame from its copy" (
+  pauses: Pauses,
+  cycle: ShortCycle,
+  constants: Few,
+  before: Length?,
+  length: Stretch,
+  pattern: Latenesses,
+  offset_ms: i32?,
+  limit: Roomy,
+) {
+  start = before else 0
+  all = wrapping_bus(pauses, cycle, pauses.size - constants, start + length + limit)
+  flawed = all.map(frame => if start < frame.line <= start + length {
+    Frame { ..frame, payload: [0xEE] }
+  } else {
+    frame
+  })
+
+  offset = offset_ms.map(count => 1ms * Int(count))
+  limits = Limits { limit, reorder: 8 }
+  expect_the_truth_by_any_clock(all, flawed, limits, shortest(pauses), pattern, offset)
+}
+
 // Aligns two streams with as few frames in the window as the aligner will settle for. Whenever it
 // waits, the eager logger gives one more if it can. A logger's end takes a turn of its own.
 fn align_slowly(
