@@ -64,6 +64,9 @@ None.
   its clock, as when no payload ever changes, it's taken for a gap. A jump may also be missed in a
   window of only a few dozen frames, if more than about 1 payload in 16 is damaged, or if it's
   shorter than a window covers and most payloads are the same on both sides of it.
+- Frames that disagree are damage, and not a jump, if the offset in use fits the later half of the
+  window as well as a new one would. So a jump by whole periods of the bus may be taken for a gap,
+  and then for damage, if the readings change less often than every half window.
 - If a logger's timestamps skip ahead by more than a window covers, that's a jump only if its
   changing payloads carry on, with at most 32 frames lost unless the clock gained over an hour. So a
   gap can pass for a jump if it's that long, or within 32 frames of whole turns of the counters.

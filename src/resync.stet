@@ -7,6 +7,7 @@ import ./gauge { Gauge }
 import ./jitter
 import ./opening { Reading }
 import ./pairing { View }
+import ./survey { Survey }
 
 // How many of a side's oldest frames an offset is tried on.
 const max_samples = 32
@@ -73,7 +74,8 @@ pub fn search(view: View, basis: Basis) -> Duration? {
 
   is_refuted = overlaps(view) or is_cut_short
   if not is_refuted and not is_deepest { return none }
-  offsets = if is_refuted or (basis is :pair(last) and has_gone_back(view, last)) {
+  is_back = basis is :pair(last) and has_gone_back(view, last)
+  offsets = if is_refuted or is_back {
     offsets_of(landmarks(view, is_established)) + offsets_of_first_frames(view)
   } else {
     offsets_despite_gap(view, basis)
@@ -92,8 +94,23 @@ pub fn search(view: View, basis: Basis) -> Duration? {
     best.is_far_better_than(current)
   }
 
-  if is_accepted { return best.offset }
+  if is_accepted {
+    return if is_back { best.offset } else { second_opinion(view, best.offset) }
+  }
+
   if is_deepest or current.is_convincing() { current.offset } else { none }
+}
+
+// Returns a new offset that suits the first frames, or else the one in use, if they only had a
+// moment's trouble. Returns none if it takes a deeper view to tell.
+fn second_opinion(view: View, offset: Duration) -> Duration? {
+  claim if view.depth >= view.window.limits.limit { result is not none }
+
+  if offset == view.gauge.offset { return offset }
+  seen = Survey.of(view)
+  if seen.pairs_spare_frames(offset, sample_count(view)) { return offset }
+  if not view.is_deepest() { return none }
+  if seen.recovers_without(offset) { view.gauge.offset } else { offset }
 }
 
 // How a side's samples fare under an offset. Each has an identical frame that's on time, or else a
@@ -147,8 +164,10 @@ fn fit_of_side(view: View, side: Side) -> Fit {
 
 // These come from the front half of the view, which leaves room for their partners.
 fn samples(view: View, side: Side) -> List<read Frame> {
-  view.first_frames(side, min(max_samples, view.depth.ceil_div(2)))
+  view.first_frames(side, sample_count(view))
 }
+
+fn sample_count(view: View) -> Size { min(max_samples, view.depth.ceil_div(2)) }
 
 // Whether each side has reached the time of the other's samples.
 fn overlaps(view: View) -> Bool {

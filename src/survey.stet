@@ -1,0 +1,93 @@
+// Judges an offset by all of the frames in view.
+//
+// A moment's trouble makes the first frames fit the right offset badly, and since a bus repeats
+// itself, they may fit a wrong one well. The frames that follow tell the two apart.
+import ./frame { Frame, Side }
+import ./gauge { Gauge }
+import ./pairing { View }
+
+// The times at which a logger printed each identifier and payload, in rising order.
+type Copies { times: Map<(u32, List<u8>), List<Duration>> }
+
+fn Copies.of(frames: [read Frame]) -> Copies {
+  var times = Map<(u32, List<u8>), List<Duration>>()
+  for frame in frames {
+    times.get_or_insert((frame.id, frame.payload), []).push(frame.time)
+  }
+
+  for _, edit list in times { list.sort() }
+  Copies { times }
+}
+
+fn Copies.has(self, frame: Frame, time: Duration, margin: Duration) -> Bool {
+  times = @times.get((frame.id, frame.payload)) else return false
+  next = times.get(times.partition_point(each => each < time - margin)) else return false
+  next <= time + margin
+}
+
+pub type Survey { gauge: Gauge, frames: [List<read Frame>; 2], copies: [Copies; 2] }
+
+pub fn Survey.of(view: View) -> Survey {
+  (a, b) = (view.frames(:a), view.frames(:b))
+
+  // A wide tolerance would find a repeat of each frame on time, under any offset.
+  Survey { gauge: view.gauge.without_slack(), copies: [Copies.of(a), Copies.of(b)], frames: [a, b] }
+}
+
+// When the other logger would have stamped one of `side`'s frames.
+fn time_across(side: Side, frame: Frame, offset: Duration) -> Duration {
+  if side is :a { frame.time + offset } else { frame.time - offset }
+}
+
+// Whether the other side has an identical frame that's on time.
+fn Survey.agrees(self, side: Side, frame: Frame, offset: Duration) -> Bool {
+  @copies[Int(side.other())].has(frame, time_across(side, frame, offset), @gauge.on_time)
+}
+
+// Whether the other side goes as far as a frame's time.
+fn Survey.reaches(self, side: Side, frame: Frame, offset: Duration) -> Bool {
+  last = @frames[Int(side.other())].last() else return false
+  time_across(side, frame, offset) <= last.time + @gauge.on_time
+}
+
+// Whether it also starts no later.
+fn Survey.covers(self, side: Side, frame: Frame, offset: Duration) -> Bool {
+  first = @frames[Int(side.other())].first() else return false
+  @reaches(side, frame, offset) and first.time - @gauge.on_time <= time_across(side, frame, offset)
+}
+
+// Whether a frame is seen to have no copy, under the offset in use.
+fn Survey.is_spare(self, side: Side, frame: Frame) -> Bool {
+  @reaches(side, frame, @gauge.offset) and not @agrees(side, frame, @gauge.offset)
+}
+
+// Whether a new offset pairs a quarter of a side's first `count` frames, and takes only spare ones
+// for that. After a jump, it does. After damage, it takes frames that have copies already.
+pub fn Survey.pairs_spare_frames(self, offset: Duration, count: Size) -> Bool {
+  Side.all.any(side => {
+    spare = Copies.of(@frames[Int(side.other())].filter(frame => @is_spare(side.other(), frame)))
+    samples = @frames[Int(side)].first_items(count)
+    paired = samples
+      .filter(frame => @is_spare(side, frame))
+      .count(frame => spare.has(frame, time_across(side, frame, offset), @gauge.on_time))
+    4 * paired >= samples.size
+  })
+}
+
+// Whether the offset in use finds copies in the later half of a side, and a new one does no better.
+pub fn Survey.recovers_without(self, offset: Duration) -> Bool {
+  Side.all.any(side => {
+    frames = @frames[Int(side)]
+    var agreed = 0, gained = 0, lost = 0
+    for frame in frames[frames.size / 2..] {
+      if not @covers(side, frame, @gauge.offset) or not @covers(side, frame, offset) { continue }
+      (before, after) = (@agrees(side, frame, @gauge.offset), @agrees(side, frame, offset))
+      if before { agreed += 1 }
+      if after and not before { gained += 1 }
+      if before and not after { lost += 1 }
+    }
+
+    // Scattered flaws make any two offsets gain and lose about as many.
+    agreed > 0 and gained <= 2 * lost
+  })
+}
