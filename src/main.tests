@@ -528,6 +528,40 @@ test "but a clock that does jump by whole periods of that bus is followed" {
   expect_jump(ten_ids(2000, number => number / 10 % 16), 500, 50ms)
 }
 
+fn without(seen: [Frame], from: Int, to: Int) -> List<Frame> {
+  seen[..from] + seen[to..].map(one => Frame { ..one, line: one.line - (to - from) })
+}
+
+fn only_lines(side: Side, seen: [Frame]) -> Text {
+  seen.map(one => Finding.only(side, one).line()).join("")
+}
+
+test "a gap in each logger is all that's found, though most payloads are constant" {
+  gap = each(10, 20, 1500)
+  all = ten_ids(1980 + 2 * gap, number => if number % 10 == 0 { number / 10 } else { 0 })
+  (a, b) = (without(all, 500, 500 + gap), without(all, 500 + gap, 500 + 2 * gap))
+  expected = only_lines(:b, b[500..500 + gap])
+    + only_lines(:a, a[500..500 + gap])
+    + "summary matched=1980 differs=0 only-A={gap} only-B={gap} drift=0\n{steady_clocks}"
+  with_loggers(prints(text_of(a)), prints(text_of(b)), () => {
+    result = run_command("a b --offset 0s")
+    expect result.stdout == expected and result.exit_code == 1
+  })
+}
+
+test "so it is if the counters wrap, and the clocks are apart and jitter" {
+  all = ten_ids(2000, number => number / 10 % 16)
+  (a, b) = (without(all, 700, 900), without(behind_with_jitter(all), 500, 700))
+  expected = behind
+    + only_lines(:a, a[500..700])
+    + only_lines(:b, b[500..700])
+    + "summary matched=1600 differs=0 only-A=200 only-B=200 drift=0\n{behind_clocks}"
+  with_loggers(prints(text_of(a)), prints(text_of(b)), () => {
+    result = run_command("a b --offset -37s")
+    expect result.stdout == expected and result.exit_code == 1
+  })
+}
+
 test "a shared clock that's stated settles a late start, though the counters wrap" {
   all = bus(0, 1700, ids: 40).map(one => Frame { ..one, payload: [0, one.payload[1] % 16] })
   expect_only(all, 0, 1300, " --offset 0s")
