@@ -870,6 +870,34 @@ test "on any bus, a run of damaged payloads never parts a frame from its copy" (
   expect_the_truth_by_any_clock(all, flawed, limits, shortest(pauses), pattern, offset)
 }
 
+// How many frames there are from the end of one gap to the start of another. They may overlap.
+type Interval = Int where -40 <= it <= 40
+
+test "on any bus, a gap of any length in each logger is all that's found" (
+  pauses: Pauses,
+  counters: Few,
+  before: Length,
+  gaps: [Stretch; 2],
+  interval: Interval,
+  pattern: Latenesses,
+  offset_ms: i32?,
+  limit: Roomy,
+) {
+  // With one identifier, the frames on either side of a gap are within the tolerance.
+  spaced = pauses + [Pause.usual]
+  second = before + max(gaps[0] + interval, 0)
+  all = uniform_bus(spaced, :counter, before + gaps[0] + gaps[1] + 40 + limit)
+    .map(frame => if frame.id < counters { frame } else { Frame { ..frame, payload: [] } })
+  expect_the_truth_by_any_clock(
+    all[..before] + all[before + gaps[0]..],
+    all[..second] + all[second + gaps[1]..],
+    Limits { limit, reorder: 8 },
+    shortest(spaced),
+    pattern,
+    offset_ms.map(count => 1ms * Int(count)),
+  )
+}
+
 // Aligns two streams with as few frames in the window as the aligner will settle for. Whenever it
 // waits, the eager logger gives one more if it can. A logger's end takes a turn of its own.
 fn align_slowly(
