@@ -54,10 +54,9 @@ None.
   they're paired only in the same position, with no gap after them.
 - Frames with different payloads are paired only within the tolerance, or within half of the time
   between frames if that's more. Otherwise each is reported as missing.
-- Two identical frames a period apart are one frame that was stamped late, if they're within reach.
-  So when the loggers drop successive repeats of a constant frame, the report has two `drift` lines
-  and no missing frame. And a constant frame that's stamped nearer to its next repeat than to its
-  own time may be reported as missing from both loggers.
+- Identical frames that aren't on time are different repeats, if either logger has that frame again
+  about as soon. Each is then reported as missing. So a constant frame that's stamped nearer to its
+  next repeat than to its own time may be reported as missing from both loggers.
 - A frame that's reordered too far is reported twice, once for each logger. So may one that's
   reordered and stamped late among a run's first or last few frames.
 - The clocks may start anywhere, drift and jump. If a gap in one stream looks the same as a jump of
@@ -82,7 +81,7 @@ None.
 - A gap with jitter, or one that's longer than the window, may be misplaced if the window is less
   than twice `--reorder` plus 4, or holds just one burst that's all within the tolerance.
 - Where both loggers lose frames at about the same time, what's left of them may be paired, if it's
-  within the tolerance.
+  within the tolerance. So may the two halves of a reading that was only sent a few times.
 - With `--offset`, the start is never guessed. Until the first pair, frames are reported as missing,
   earliest first by the stated offset, to the end if need be. An earlier frame is only passed over
   if it has a partner within the tolerance, and the other logger's first has none. After that pair,

@@ -259,7 +259,8 @@ fn Aligner.choose(self) -> (Move, Bool)? {
     if jitter.needs_tolerance(wide, @basis is :pair(_)) is some(is_needed) {
       view = if is_needed { wide } else { wide.narrowed() }
       chosen = if @basis is :stated { view.choose_first() } else { view.choose() }
-      if view.shows_first_pair() and view.confirm(try chosen, @last_times) is some(move) {
+      is_enough = view.shows_first_pair() and view.shows_repeats()
+      if is_enough and view.confirm(try chosen, @last_times) is some(move) {
         return (move, view.is_certain(move))
       }
     }

@@ -65,10 +65,22 @@ fn pace(window: Window, side: Side, last: Duration?) -> Pace {
   claim result.span >= 0s
 
   var times = List<Duration>()
-  if last is some(time) { times.push(time) }
   for index in 0..min(window.limits.reorder + 2, window.size(side)) {
     if window.get(side, index) is some(frame) { times.push(frame.time) }
   }
+
+  ahead = pace_of(times)
+  times.push(last else return ahead)
+  whole = pace_of(times)
+
+  // A gap just before these frames isn't the time between frames, and the other side may be no
+  // guide to that, if it has a gap too.
+  follows_gap = times.size > 2 and ahead.span < whole.span / 3
+  if follows_gap { Pace { ..whole, spacing: ahead.spacing } } else { whole }
+}
+
+fn pace_of(times: [Duration]) -> Pace {
+  claim result.span >= 0s
 
   if times.size < 2 { return Pace {} }
   span = (times.max() else panic("there are times")) - (times.min() else panic("there are times"))

@@ -271,7 +271,8 @@ fn View.partner_of_first(self, side: Side) -> Size? {
     invariant if @starts_with_twins() { at == 0 }
 
     other = @window.get(side.other(), index) else panic("a candidate is in the window")
-    if not @has_rival(side, other, cost) { return index }
+    is_repeat = @repeats_within(side, first, cost) or @repeats_within(side.other(), other, cost)
+    if not is_repeat and not @has_rival(side, other, cost) { return index }
   }
 
   none
@@ -293,6 +294,36 @@ fn View.has_rival(self, side: Side, wanted: Frame, cost: Cost) -> Bool {
   }
 
   false
+}
+
+// Whether a frame comes again about as soon as a partner at this cost would, or sooner. That
+// partner is then another repeat, whose rival was lost, as when each logger has a gap.
+fn View.repeats_within(self, side: Side, own: Frame, cost: Cost) -> Bool {
+  claim if cost.gap <= @gauge.on_time { not result }
+
+  if cost.gap <= @gauge.on_time { return false }
+  for index in 0..@size(side) {
+    other = @window.get(side, index) else continue
+    if 0s < (other.time - own.time).abs() < with_leeway(cost.gap) and other.is_like(own) {
+      return true
+    }
+  }
+
+  false
+}
+
+// A bus's periods aren't exact.
+fn with_leeway(period: Duration) -> Duration { period + period / 4 }
+
+// Whether the view is deep enough for `repeats_within` to judge the oldest frames' partners.
+pub fn View.shows_repeats(self) -> Bool {
+  if @is_deepest() or @agrees_at(0) { return true }
+  Side.all.all(side => {
+    index = @partner_of_first(side) else return true
+    time = @time_at(side.other(), index)
+    gap = time - @time_at(side, 0)
+    gap <= @gauge.on_time or @extends_to(side.other(), time + with_leeway(gap))
+  })
 }
 
 // The cost of each of the other side's frames that could be the same as one of `side`'s.

@@ -6,6 +6,9 @@ import ./frame { Frame, Side }
 import ./gauge { Gauge }
 import ./pairing { View }
 
+// A working offset may have another gap for each time that this many frames have their copies.
+const frames_per_gap = 128
+
 // The times at which a logger printed each identifier and payload, in rising order.
 type Copies { times: Map<(u32, List<u8>), List<Duration>> }
 
@@ -44,21 +47,44 @@ fn Survey.agrees(self, side: Side, frame: Frame, offset: Duration) -> Bool {
   @copies[Int(side.other())].has(frame, time_across(side, frame, offset), @gauge.on_time)
 }
 
-// Whether the other side goes as far as a frame's time.
-fn Survey.reaches(self, side: Side, frame: Frame, offset: Duration) -> Bool {
+// Whether the other side goes as far as a frame's time, under the offset in use.
+fn Survey.reaches(self, side: Side, frame: Frame) -> Bool {
   last = @frames[Int(side.other())].last() else return false
-  time_across(side, frame, offset) <= last.time + @gauge.on_time
+  time_across(side, frame, @gauge.offset) <= last.time
 }
 
-// Whether it also starts no later.
+// Whether a frame is on time for some part of the other side.
 fn Survey.covers(self, side: Side, frame: Frame, offset: Duration) -> Bool {
-  first = @frames[Int(side.other())].first() else return false
-  @reaches(side, frame, offset) and first.time - @gauge.on_time <= time_across(side, frame, offset)
+  others = @frames[Int(side.other())]
+  (some(first), some(last)) = (others.first(), others.last()) else return false
+  first.time - @gauge.on_time <= time_across(side, frame, offset) <= last.time + @gauge.on_time
 }
 
 // Whether a frame is seen to have no copy, under the offset in use.
 fn Survey.is_spare(self, side: Side, frame: Frame) -> Bool {
-  @reaches(side, frame, @gauge.offset) and not @agrees(side, frame, @gauge.offset)
+  @reaches(side, frame) and not @agrees(side, frame, @gauge.offset)
+}
+
+// Whether the offset in use calls for no more than a gap in each logger, and the odd lost frame.
+// Under a wrong one, the sides keep taking turns to have frames that the other lacks.
+pub fn Survey.shows_only_gaps(self) -> Bool {
+  // Each frame's time by A's clock, and its side if it has no copy.
+  var merged = List<(Duration, Side?)>()
+  for side in Side.all {
+    for frame in @frames[Int(side)] {
+      if not @reaches(side, frame) { continue }
+      lone = if @agrees(side, frame, @gauge.offset) { none } else { some(side) }
+      merged.push((@gauge.time_of(side, frame.time), lone))
+    }
+  }
+
+  merged.sort_by(each => each.0)
+  runs = merged.map(each => each.1).chunks_by(lone => lone)
+  gaps = runs.count(run => run[0] is not none)
+  agreed = merged.count(each => each.1 is none)
+
+  // If one side is simply before the other, that says nothing for the offset.
+  runs.size > 1 and gaps <= 2 + agreed / frames_per_gap
 }
 
 // Whether a new offset pairs a quarter of a side's first `count` frames, and takes only spare ones
