@@ -898,6 +898,17 @@ test "on any bus, a gap of any length in each logger is all that's found" (
   )
 }
 
+test "frames that the loggers lose in turn aren't taken for a jump of the clock" {
+  all = uniform_bus([:usual], :constant, 200)
+  (a, b) = (
+    all.filter(frame => not (50 < frame.line <= 80 and frame.line % 2 == 0)),
+    all.filter(frame => not (50 < frame.line <= 80 and frame.line % 2 == 1)),
+  )
+
+  outcomes = align(a, b, Limits { limit: 64, reorder: 8 })
+  for frame in all[80..] { expect outcomes.has(:matched(Pair { a: frame, b: frame })) }
+}
+
 // Aligns two streams with as few frames in the window as the aligner will settle for. Whenever it
 // waits, the eager logger gives one more if it can. A logger's end takes a turn of its own.
 fn align_slowly(
