@@ -909,6 +909,55 @@ test "frames that the loggers lose in turn aren't taken for a jump of the clock"
   for frame in all[80..] { expect outcomes.has(:matched(Pair { a: frame, b: frame })) }
 }
 
+// What the loggers make of some frames in a row.
+data Spell { length: Length, fate: Fate }
+type Fate = seen | lost(Side) | lost_by_both | lost_in_turn | garbled(Side) | as_previous(Side)
+type Spells = List<Spell> where 1 <= it.size <= 12
+
+// One logger's stream, if the frames from `start` on meet these fates.
+fn fated(all: [Frame], side: Side, start: Size, fates: [Fate]) -> List<Frame> {
+  all.filter_map(frame => match fates.get(frame.line - 1 - start) else :seen {
+    :lost(logger) if logger == side => none
+    :lost_by_both => none
+    :lost_in_turn if frame.line % 2 == Int(side) => none
+    :garbled(logger) if logger == side => Frame { ..frame, payload: [0xEE] }
+    :as_previous(logger) if logger == side => Frame {
+      ..frame,
+      payload: all[max(frame.line - 2, 0)].payload,
+    }
+    else => frame
+  })
+}
+
+test "whatever is lost or damaged in half a window, the frames outside it are paired rightly" (
+  schedule: Schedule,
+  before: Length?,
+  spells: Spells,
+  after: Length?,
+  spare: Few,
+  reorder: u8,
+  doublings: Doublings,
+  offset_ms: i32?,
+) {
+  fates = spells.flat_map(spell => List.filled(spell.length.ceil_div(4), spell.fate))
+  limit = 2 * fates.size + spare * spare
+  limits = Limits { limit, reorder: Int(reorder) % limit }
+  start = before else 0
+  all = scheduled(schedule, start + fates.size + limit.ceil_div(2) + (after else 0))
+  (a, b) = (fated(all, :a, start, fates), fated(all, :b, start, fates))
+
+  // Frames that are lost at the very start are a late start, which has limits of its own.
+  stated = offset_ms.map(count => 1ms * Int(count))
+  if stated is none and a[0].line != b[0].line { return }
+
+  outcomes = align(a, shifted(b, 0, stated else 0s), limits, 1us * 2.pow(doublings), stated)
+  paired = Set.of(outcomes.filter_map(outcome => {
+    if outcome is :matched(pair) and pair.a.line == pair.b.line { pair.a.line } else { none }
+  }))
+
+  for frame in all[..start] + all[start + fates.size..] { expect paired.has(frame.line) }
+}
+
 // Aligns two streams with as few frames in the window as the aligner will settle for. Whenever it
 // waits, the eager logger gives one more if it can. A logger's end takes a turn of its own.
 fn align_slowly(
