@@ -43,6 +43,10 @@ None.
 16. `--by-id` changes no other line of the report, and never changes the exit code.
 17. With `--by-id`, identifiers after the first 1,000,000 share one last line, `totals id=other`, so
     that rule 4 holds. The owner has accepted that.
+18. Say the loggers print identical lines with rising timestamps, except in one stretch of the bus,
+    at most half a window long, where either may lose frames or damage payloads. If half a window of
+    lines follows it, every line outside it is paired with its copy. Frames lost at the very start
+    keep the limits on a late start. With `--offset`, this applies after allowing for that offset.
 
 ## Other rules
 

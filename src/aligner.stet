@@ -1,4 +1,5 @@
 // Aligns two streams of frames, one decision at a time. It uses no ports.
+import ./anchor { Anchor }
 import ./frame { Frame, Pair, Side }
 import ./gauge { Gauge, LastTimes, Tolerance }
 import ./jitter
@@ -26,6 +27,7 @@ pub type Aligner {
   search_depth: Size = 0,
   // How many moves to make before the next search, counting the one that the last search was for.
   moves_until_search: Size = 0,
+  anchor: Anchor = Anchor.new(none),
   // A rehearsal starts from an offset that it's given, which may not suit its frames.
   is_rehearsal: ProofOnly<Bool> = proof_only(false),
   // The offset that the user stated, for the claims.
@@ -69,6 +71,7 @@ pub fn Aligner.new(limits: Limits, tolerance: Tolerance, stated: Duration? = non
     tolerance,
     offsets: [offset; 5],
     basis: :stated,
+    anchor: Anchor.new(offset),
     stated: proof_only(stated),
   }
 }
@@ -116,6 +119,7 @@ fn Aligner.begin(edit self, start: Reading) {
 
   @basis = :opening(start)
   @offsets = [start.offset(); 5]
+  @anchor = Anchor.new(start.offset())
 }
 
 // Settles a frame or a pair, once there is an offset to go by.
@@ -138,8 +142,21 @@ fn Aligner.step(edit self) -> Outcome? {
     }
   }
 
+  ruling = try @anchor.review(@window, lookahead(@window.limits), move)
+  if ruling.offset is some(offset) { @offsets = [offset; 5] }
   if @moves_until_search > 0 { @moves_until_search -= 1 }
-  @make(move)
+
+  (size_a, size_b) = (@window.size(:a), @window.size(:b))
+  outcome = @make(ruling.move)
+  freed: [Size; 2] = [size_a - @window.size(:a), size_b - @window.size(:b)]
+  paired_at = if outcome is :matched(pair) and pair.a.is_like(pair.b) {
+    some(pair.offset())
+  } else {
+    none
+  }
+
+  @anchor.note(freed, paired_at, @offset(), @window.limits.limit)
+  outcome
 }
 
 // A running logger has room in the window, or there's nothing to settle.

@@ -1,0 +1,172 @@
+// Keeps a stretch of trouble from costing the frames that come after it.
+//
+// What's left of a stretch may fit a wrong offset well enough to move the one in use. So this
+// remembers the offset from before, and steps in when a move would part twins: frames that are
+// identical by that offset, timestamps and all.
+import ./frame { Frame, Side }
+import ./pairing { Move }
+import ./window { Window }
+
+pub type Anchor {
+  // It's none for a while after it has been shown not to hold.
+  offset: Duration?,
+  moves_since_twins: Size = 0,
+  // How many of each side's first slots are left of a stretch that twins are known to follow.
+  stretch: [Size; 2]? = none,
+}
+
+// Whether there's no stretch, and no offset but this one to go back to.
+pub spec fn Anchor.rests_at(self, offset: Duration) -> Bool {
+  @stretch is none and @keeps_to(offset)
+}
+
+pub spec fn Anchor.keeps_to(self, offset: Duration) -> Bool { @offset is none or @offset == offset }
+
+pub fn Anchor.new(offset: Duration?) -> Anchor { Anchor { offset } }
+
+// The move to make, and the offset to go back to, if a stretch has just ended.
+pub data Ruling { move: Move, offset: Duration? = none }
+
+// Reviews a move that was chosen from the first `depth` slots or more. Returns none if that takes a
+// full window.
+pub fn Anchor.review(edit self, window: Window, depth: Size, move: Move) -> Ruling? {
+  proved require move.is_allowed(window)
+  claim if result is some(ruling) { ruling.move.is_allowed(window) }
+  claim if result is none { not window.shows(window.limits.limit) }
+
+  offset = @offset else return Ruling { move }
+  if @stretch is none {
+    if not may_part_twins(window, depth, move, offset) { return Ruling { move } }
+    if not window.shows(window.limits.limit) { return none }
+    @stretch = find_stretch(window, offset)
+  }
+
+  stretch = @stretch else {
+    @offset = none
+    return Ruling { move }
+  }
+
+  if stretch != [0, 0] { return Ruling { move: confined(window, move, stretch) } }
+  @stretch = none
+  if are_twins(window, :a, 0, 0, offset) {
+    Ruling { move: :pair(0, 0), offset }
+  } else {
+    Ruling { move }
+  }
+}
+
+// Notes a move that has been made. It freed these slots, and it may have paired identical frames
+// at some offset. A stretch takes no more than a window of moves, so after that many with no twins,
+// the clocks have moved, and `in_use` takes over.
+pub fn Anchor.note(
+  edit self,
+  freed: [Size; 2],
+  paired_at: Duration?,
+  in_use: Duration,
+  limit: Size,
+) {
+  if edit @stretch is some(left) {
+    for index in 0..2 { left[index] = max(left[index] - freed[index], 0) }
+  } else if paired_at is not none and paired_at == @offset {
+    @moves_since_twins = 0
+  } else if @moves_since_twins < limit {
+    @moves_since_twins += 1
+  } else {
+    self = Anchor.new(in_use)
+  }
+}
+
+// How long after `own`, which is from `side`, a frame from the other logger came.
+fn lag(side: Side, own: Frame, other: Frame, offset: Duration) -> Duration {
+  other.time - own.time - (if side is :a { offset } else { -offset })
+}
+
+fn are_twins(window: Window, side: Side, index: Size, other_index: Size, offset: Duration) -> Bool {
+  own = window.get(side, index) else return false
+  other = window.get(side.other(), other_index) else return false
+  lag(side, own, other, offset) == 0s and own.is_like(other)
+}
+
+// Timestamps only tell frames apart if they rise, so this leaves other streams alone.
+fn may_part_twins(window: Window, depth: Size, move: Move, offset: Duration) -> Bool {
+  takes_twin = match move {
+    :pair(index_a, index_b) => not are_twins(window, :a, index_a, index_b, offset)
+      and (may_have_twin(window, depth, :a, index_a, offset)
+        or may_have_twin(window, depth, :b, index_b, offset))
+    :give_up(side) => may_have_twin(window, depth, side, 0, offset)
+  }
+
+  takes_twin and Side.all.all(side => is_rising(window, depth, side))
+}
+
+// Whether a frame's twin is in the other side's first `depth` slots, or could be beyond them.
+fn may_have_twin(window: Window, depth: Size, side: Side, index: Size, offset: Duration) -> Bool {
+  own = window.get(side, index) else panic("a move takes a frame")
+  for at in 0..min(depth, window.size(side.other())) {
+    other = window.get(side.other(), at) else continue
+    if lag(side, own, other, offset) >= 0s { return are_twins(window, side, index, at, offset) }
+  }
+
+  window.size(side.other()) >= depth
+}
+
+fn is_rising(window: Window, depth: Size, side: Side) -> Bool {
+  var latest: Duration? = none
+  for index in 0..min(depth, window.size(side)) {
+    frame = window.get(side, index) else continue
+    if latest is some(time) and frame.time <= time { return false }
+    latest = frame.time
+  }
+
+  true
+}
+
+// How many of each side's slots come before a run of twins that lasts as far as a full window
+// shows. That has to be half a window long, unless both loggers end with it.
+fn find_stretch(window: Window, offset: Duration) -> [Size; 2]? {
+  ends = try last_twins(window, offset)
+  var [a, b] = ends
+  while a > 0 and b > 0 {
+    were_paired = window.get(:a, a - 1) is none and window.get(:b, b - 1) is none
+    if not were_paired and not are_twins(window, :a, a - 1, b - 1, offset) { break }
+    a -= 1
+    b -= 1
+  }
+
+  ends_both =
+    Side.all.all(side => ends[Int(side)] == window.size(side) and not window.is_full(side))
+  if ends_both or ends[0] - a >= window.limits.limit / 2 { [a, b] } else { none }
+}
+
+// How many of each side's slots go up to the last frame of one side, and its twin.
+fn last_twins(window: Window, offset: Duration) -> [Size; 2]? {
+  for side in Side.all {
+    size = window.size(side)
+    last = try Size.of(size - 1)
+    for index in 0..window.size(side.other()) {
+      if are_twins(window, side, last, index, offset) {
+        return if side is :a { [size, index + 1] } else { [index + 1, size] }
+      }
+    }
+  }
+
+  none
+}
+
+// Keeps a move from reaching past a stretch, by giving up on one of the stretch's frames instead.
+fn confined(window: Window, move: Move, stretch: [Size; 2]) -> Move {
+  proved require move.is_allowed(window)
+  claim result.is_allowed(window) and (result == move or result is :give_up(_))
+
+  is_inside = match move {
+    :pair(index_a, index_b) => index_a < stretch[0] and index_b < stretch[1]
+    :give_up(side) => stretch[Int(side)] > 0
+  }
+
+  if is_inside { return move }
+  for side in Side.all {
+    if stretch[Int(side)] > 0 and window.get(side, 0) is not none { return :give_up(side) }
+  }
+
+  move
+}
