@@ -562,6 +562,14 @@ test "so it is if the counters wrap, and the clocks are apart and jitter" {
   })
 }
 
+test "timestamps in batches that the tolerance covers give no finding" {
+  a = ten_ids(1200, number => number / 20)
+  b = a.map(one => Frame { ..one, time: one.time.round_down(16ms) + 16ms })
+  expected = "summary matched=1200 differs=0 only-A=0 only-B=0 drift=0\n"
+    + "clocks first=+0.016000 last=+0.001000 min=+0.001000 max=+0.016000\n"
+  expect_report(a, b, "--tolerance 32ms {each("", "--reorder 0", "--offset 0s")}", 0, expected)
+}
+
 test "a shared clock that's stated settles a late start, though the counters wrap" {
   all = bus(0, 1700, ids: 40).map(one => Frame { ..one, payload: [0, one.payload[1] % 16] })
   expect_only(all, 0, 1300, " --offset 0s")
