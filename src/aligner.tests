@@ -958,6 +958,43 @@ test "whatever is lost or damaged in half a window, the frames outside it are pa
   for frame in all[..start] + all[start + fates.size..] { expect paired.has(frame.line) }
 }
 
+type Polls = Int where 2 <= it <= 300
+
+test "on any bus, batches that the tolerance covers are paired in order, whatever the limits" (
+  schedule: Schedule,
+  hold: Hold,
+  polls: Polls,
+  phase: u8,
+  doublings: Few,
+  offset_ms: i32?,
+  spare: Few,
+  reorder: Reorder,
+) {
+  all = scheduled(schedule, 400).map(frame => {
+    if frame.payload.size < 2 {
+      frame
+    } else {
+      Frame { ..frame, payload: [frame.payload[1] / u8(hold)] }
+    }
+  })
+
+  // The logger is polled at no more than half of the rate at which the frames come.
+  period = all[schedule.size - 1].time * polls / schedule.size
+  stated = offset_ms.map(count => 1ms * Int(count))
+  polled = all.map(frame => Frame {
+    ..frame,
+    time: (frame.time + period * Int(phase) / 256).round_down(period)
+      + period
+      - period * Int(phase) / 256
+      + (stated else 0s),
+  })
+
+  limits = Limits { limit: reorder + 16 + spare * spare, reorder }
+  tolerance = period * 2.pow(doublings)
+  expect_the_truth(all, polled, limits, tolerance, stated)
+  expect_the_truth(polled, all, limits, tolerance, stated.map(ahead => -ahead))
+}
+
 // Aligns two streams with as few frames in the window as the aligner will settle for. Whenever it
 // waits, the eager logger gives one more if it can. A logger's end takes a turn of its own.
 fn align_slowly(
