@@ -1,5 +1,6 @@
 // Aligns two streams of frames, one decision at a time. It uses no ports.
 import ./anchor { Anchor }
+import ./batches
 import ./frame { Frame, Pair, Side }
 import ./gauge { Gauge, LastTimes, Tolerance }
 import ./jitter
@@ -27,6 +28,8 @@ pub type Aligner {
   search_depth: Size = 0,
   // How many moves to make before the next search, counting the one that the last search was for.
   moves_until_search: Size = 0,
+  // How many more frames to pair in the order that they came, whatever their timestamps.
+  run_left: Size = 0,
   anchor: Anchor = Anchor.new(none),
   // A rehearsal starts from an offset that it's given, which may not suit its frames.
   is_rehearsal: ProofOnly<Bool> = proof_only(false),
@@ -133,18 +136,19 @@ fn Aligner.step(edit self) -> Outcome? {
 
   claim if result is not none { @window.waiting() < old @window.waiting() }
 
-  var (move, is_certain) = try @choose()
-  if @moves_until_search == 0 and not is_certain {
+  var choice = try @propose()
+  if @moves_until_search == 0 and not choice.is_certain {
     offset = try @search()
     if offset != @offset() {
       @offsets = [offset; 5]
-      move = (try @choose()).0
+      choice = try @propose()
     }
   }
 
-  ruling = try @anchor.review(@window, lookahead(@window.limits), move)
+  ruling = try @anchor.review(@window, lookahead(@window.limits), choice.move)
   if ruling.offset is some(offset) { @offsets = [offset; 5] }
   if @moves_until_search > 0 { @moves_until_search -= 1 }
+  @run_left = if ruling.move == choice.move { choice.run_left } else { 0 }
 
   (size_a, size_b) = (@window.size(:a), @window.size(:b))
   outcome = @make(ruling.move)
@@ -258,6 +262,35 @@ fn rehearse(view: View, tolerance: Tolerance, start: Reading) -> List<Outcome> {
   }
 
   outcomes
+}
+
+// A move that's certain casts no doubt on the clocks. `run_left` pairs in order are to follow it.
+data Choice { move: Move, is_certain: Bool, run_left: Size = 0 }
+
+// Chooses the next move. Returns none if that takes more frames, or if there are none left.
+fn Aligner.propose(self) -> Choice? {
+  var run_length = @run_left
+  if run_length == 0 {
+    (move, is_certain) = try @choose()
+    if not is_certain { run_length = try @find_run() }
+    if run_length == 0 { return Choice { move, is_certain } }
+  }
+
+  if not @window.can_match(0, 0) { panic("a run's frames are the same, one for one") }
+  Choice { move: :pair(0, 0), is_certain: true, run_left: run_length - 1 }
+}
+
+// Looks ever deeper for a run of frames to pair in order. Returns none if that takes more frames.
+fn Aligner.find_run(self) -> Size? {
+  var depth = lookahead(@window.limits)
+  while @window.shows(depth) {
+    view = @view(depth, @offset())
+    if @basis is :stated and not view.agrees_at(0) { return 0 }
+    if batches.run_length(view, @tolerance) is some(length) { return length }
+    depth = min(2 * depth, @window.limits.limit)
+  }
+
+  none
 }
 
 // Looks as deep as it takes to choose a move, and says whether it's certain. Returns none if that
