@@ -570,6 +570,17 @@ test "timestamps in batches that the tolerance covers give no finding" {
   expect_report(a, b, "--tolerance 32ms {each("", "--reorder 0", "--offset 0s")}", 0, expected)
 }
 
+test "a logger that reboots and loses over a window of frames is paired again" {
+  a = ten_ids(3000, number => number / 10)
+  b = without(a, 500, 1600)
+    .map(one => if one.line > 500 { Frame { ..one, time: one.time - 1000.5s } } else { one })
+  expected = only_lines(:a, a[500..1600])
+    + "drift id=100 A:1601@1001.600000 B:501@1.100000 offset=-1000.500000 change=-1000.500000\n"
+    + "summary matched=1900 differs=0 only-A=1100 only-B=0 drift=1\n"
+    + "clocks first=+0.000000 last=-1000.500000 min=-1000.500000 max=+0.000000\n"
+  expect_report(a, b, "--reorder 0", 1, expected)
+}
+
 test "a shared clock that's stated settles a late start, though the counters wrap" {
   all = bus(0, 1700, ids: 40).map(one => Frame { ..one, payload: [0, one.payload[1] % 16] })
   expect_only(all, 0, 1300, " --offset 0s")
