@@ -995,6 +995,33 @@ test "on any bus, batches that the tolerance covers are paired in order, whateve
   expect_the_truth(polled, all, limits, tolerance, stated.map(ahead => -ahead))
 }
 
+test "on any bus with a counter, a logger whose clock is set back may lose any number of frames" (
+  pauses: Pauses,
+  constants: Few,
+  hold: Hold,
+  before: Length,
+  lost: LongGap,
+  further_ms: u32,
+  pattern: Latenesses,
+  limit: Roomy,
+) {
+  // Half a window shows each reading change.
+  limits = Limits { limit: max(limit, 4 * hold * pauses.size), reorder: 8 }
+  all = uniform_bus(pauses, :constant, before + lost + limits.limit).map(frame => {
+    reading = (frame.line - 1) / pauses.size / hold
+    is_constant = 0 < frame.id <= constants
+    if is_constant {
+      frame
+    } else {
+      Frame { ..frame, payload: [u8(reading / 256), u8(reading % 256)] }
+    }
+  })
+
+  by = all[all.size - 1].time * 2 + 1ms * Int(further_ms)
+  rebooted = shifted(all[..before] + all[before + lost..], before, -by)
+  expect_the_truth_by_any_clock(all, rebooted, limits, shortest(pauses), pattern, 0s)
+}
+
 // Aligns two streams with as few frames in the window as the aligner will settle for. Whenever it
 // waits, the eager logger gives one more if it can. A logger's end takes a turn of its own.
 fn align_slowly(
