@@ -47,6 +47,9 @@ None.
     at most half a window long, where either may lose frames or damage payloads. If half a window of
     lines follows it, every line outside it is paired with its copy. Frames lost at the very start
     keep the limits on a late start. With `--offset`, this applies after allowing for that offset.
+19. If just one logger's clock is set back, and its next frames aren't in the other's window, it's
+    the one that lost frames. The other's are reported as missing until those turn up, however long
+    that takes. README.md gives the limits.
 
 ## Other rules
 
@@ -79,6 +82,11 @@ None.
 - So a gap wins over a jump: a clock that really jumps that far, and loses over 32 frames, isn't
   followed unless `--window` is raised to cover the jump.
 - A clock that's set back by more than a window covers is followed even if no payload changes.
+- A clock counts as set back if its logger's next 32 frames are all stamped before the last pair.
+  Those have turned up in the other's window only if some of their changing payloads have, if any change.
+- If they're there, but the other's first frames are also in the set-back logger's window, the other
+  is taken to have lost frames only if that's at most 16, or fits better. If only the second holds,
+  the other lost them, and that's followed for up to a window.
 - A jump within a few frames of a damaged payload may be followed up to an eighth of a window late.
 - After a gap that has a stray timestamp in it, the first few frames may be paired wrongly.
 - Around a gap, the tolerance counts for no more than the time between frames, or four times the

@@ -7,6 +7,7 @@ import ./jitter
 import ./opening { Reading }
 import ./pairing { Move, View }
 import ./resync { Basis, LastPair }
+import ./setback { Answer }
 import ./window { Limits, Window }
 
 // What became of a frame. `only` has the logger that saw it.
@@ -28,6 +29,8 @@ pub type Aligner {
   search_depth: Size = 0,
   // How many moves to make before the next search, counting the one that the last search was for.
   moves_until_search: Size = 0,
+  // The side whose frames are given up until then, if the last search said that they were lost.
+  giving_up: Side? = none,
   // How many more frames to pair in the order that they came, whatever their timestamps.
   run_left: Size = 0,
   anchor: Anchor = Anchor.new(none),
@@ -138,9 +141,13 @@ fn Aligner.step(edit self) -> Outcome? {
 
   var choice = try @propose()
   if @moves_until_search == 0 and not choice.is_certain {
-    offset = try @search()
-    if offset != @offset() {
-      @offsets = [offset; 5]
+    answer = try @search()
+    if answer != :offset(@offset()) {
+      match answer {
+        :offset(offset) => @offsets = [offset; 5]
+        :give_up(side) => @giving_up = side
+      }
+
       choice = try @propose()
     }
   }
@@ -148,6 +155,7 @@ fn Aligner.step(edit self) -> Outcome? {
   ruling = try @anchor.review(@window, lookahead(@window.limits), choice.move)
   if ruling.offset is some(offset) { @offsets = [offset; 5] }
   if @moves_until_search > 0 { @moves_until_search -= 1 }
+  if @moves_until_search == 0 { @giving_up = none }
   @run_left = if ruling.move == choice.move { choice.run_left } else { 0 }
 
   (size_a, size_b) = (@window.size(:a), @window.size(:b))
@@ -269,6 +277,10 @@ data Choice { move: Move, is_certain: Bool, run_left: Size = 0 }
 
 // Chooses the next move. Returns none if that takes more frames, or if there are none left.
 fn Aligner.propose(self) -> Choice? {
+  if @giving_up is some(side) and @window.get(side, 0) is not none {
+    return Choice { move: :give_up(side), is_certain: true }
+  }
+
   var run_length = @run_left
   if run_length == 0 {
     (move, is_certain) = try @choose()
@@ -322,16 +334,18 @@ fn Aligner.choose(self) -> (Move, Bool)? {
 }
 
 // Looks ever deeper for the offset to go on with. Returns none if that takes more frames.
-fn Aligner.search(edit self) -> Duration? {
-  claim if @awaits_stated_pair() and result is some(offset) { offset == @start_offset() }
+fn Aligner.search(edit self) -> Answer? {
+  claim if @awaits_stated_pair() and result is some(answer) { answer == :offset(@start_offset()) }
 
   var depth = max(@search_depth, lookahead(@window.limits))
   while @window.shows(depth) {
-    if resync.search(@view(depth, @offset()), @basis) is some(offset) {
+    if setback.search(@view(depth, @offset()), @basis) is some(answer) {
       // Resting after a deep search keeps the cost for each frame the same in any size of window.
-      @moves_until_search = 1 + max(depth - 32, 0) / 8
+      // The rest is shorter after a jump, which may be the first of two.
+      is_jump = answer is :offset(offset) and offset != @offset()
+      @moves_until_search = 1 + max(depth - 32, 0) / (if is_jump { 64 } else { 8 })
       @search_depth = 0
-      return offset
+      return answer
     }
 
     depth = min(2 * depth, @window.limits.limit)

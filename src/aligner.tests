@@ -1022,6 +1022,38 @@ test "on any bus with a counter, a logger whose clock is set back may lose any n
   expect_the_truth_by_any_clock(all, rebooted, limits, shortest(pauses), pattern, 0s)
 }
 
+// The logger loses `lost` frames after the first 500, and its clock is set back by a minute.
+fn rebooted(all: [Frame], lost: Size) -> List<Frame> {
+  shifted(all[..500] + all[500 + lost..], 500, -1m)
+}
+
+test "constant frames don't show that its next ones have turned up, however many there are" {
+  all = wrapping_bus(List.filled(40, Pause.usual), 256, 1, 3000)
+  expect_the_truth(all, rebooted(all, 1500), default_limits)
+}
+
+test "nor are they given up because of a flaw just before the clock is set back" {
+  all = uniform_bus(List.filled(10, Pause.usual), :counter, 3000)
+  var flawed = rebooted(all, 1500)
+  flawed[each(480, 495, 499)].payload = [0xEE]
+  expect_the_truth(all, flawed, default_limits)
+}
+
+// This is a limit that README.md gives. The bus repeats every 160 frames.
+test "four-bit counters line it up some turns early, and the other logger still lacks nothing" {
+  all = wrapping_bus(List.filled(10, Pause.usual), 16, 10, 3000)
+  outcomes = align(all, rebooted(all, 1100), default_limits)
+  pairs = outcomes.filter_map(outcome => if outcome is :matched(pair) { pair } else { none })
+  expect pairs.size == 1900 and pairs[500..].all(pair => pair.b.line - pair.a.line == 6 * 160)
+}
+
+test "the other logger may be the one to lose frames, or be set back in its turn" {
+  all = uniform_bus(List.filled(10, Pause.usual), :counter, 3000)
+  other = each(all[..500] + all[800..], shifted(all, 540, -1m), shifted(all, 1200, -1m))
+  expect_the_truth(other, rebooted(all, 0), default_limits)
+  expect_the_truth(rebooted(all, 0), other, default_limits)
+}
+
 // Aligns two streams with as few frames in the window as the aligner will settle for. Whenever it
 // waits, the eager logger gives one more if it can. A logger's end takes a turn of its own.
 fn align_slowly(

@@ -77,7 +77,7 @@ pub fn search(view: View, basis: Basis) -> Duration? {
   if not is_refuted and not is_deepest { return none }
   is_back = basis is :pair(last) and has_gone_back(view, last)
   offsets = if is_refuted or is_back {
-    offsets_of(landmarks(view, is_established)) + offsets_of_first_frames(view)
+    candidates(view, is_established)
   } else {
     offsets_despite_gap(view, basis)
   }
@@ -142,6 +142,8 @@ fn fit(view: View, offset: Duration) -> Fit {
   better(fit_of_side(shifted, :a), fit_of_side(shifted, :b))
 }
 
+pub fn is_convincing(view: View, offset: Duration) -> Bool { fit(view, offset).is_convincing() }
+
 fn better(a: Fit, b: Fit) -> Fit {
   if a.points() >= b.points() { a } else { b }
 }
@@ -164,7 +166,7 @@ fn fit_of_side(view: View, side: Side) -> Fit {
 }
 
 // These come from the front half of the view, which leaves room for their partners.
-fn samples(view: View, side: Side) -> List<read Frame> {
+pub fn samples(view: View, side: Side) -> List<read Frame> {
   view.first_frames(side, sample_count(view))
 }
 
@@ -218,14 +220,20 @@ pub fn landmarks(view: View, is_established: Bool = false) -> List<Landmark> {
 }
 
 // The index of each identifier and payload, or none if it's there more than once. A payload is
-// held if its identifier was seen to change to it, and hasn't changed since.
+// held if its identifier was seen to change to it, and hasn't changed since. Such an identifier's
+// first frame marks nothing, since it may be the last of a reading.
 fn unique_indexes(frames: [read Frame], skips_held: Bool) -> Map<(u32, List<u8>), Size?> {
   var indexes = Map<(u32, List<u8>), Size?>()
-  var latest = Map<u32, Size>(), has_changed = Set<u32>()
+  var first = Map<u32, Size>(), latest = Map<u32, Size>(), has_changed = Set<u32>()
   for index, frame in frames {
     if skips_held {
+      start = first.get_or_insert(frame.id, index)
       is_same = frames[latest.get_or_insert(frame.id, index)].payload == frame.payload
-      if is_same and has_changed.has(frame.id) { continue }
+      if is_same and has_changed.has(frame.id) {
+        indexes[(frame.id, frames[start].payload)] = none
+        continue
+      }
+
       if not is_same { has_changed.add(frame.id) }
       latest[frame.id] = index
     }
@@ -235,6 +243,11 @@ fn unique_indexes(frames: [read Frame], skips_held: Bool) -> Map<(u32, List<u8>)
   }
 
   indexes
+}
+
+// The offsets to try, if the first frames may be anywhere on the other side.
+pub fn candidates(view: View, is_established: Bool) -> List<Duration> {
+  offsets_of(landmarks(view, is_established)) + offsets_of_first_frames(view)
 }
 
 fn offsets_of(marks: [Landmark]) -> List<Duration> {

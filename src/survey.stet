@@ -117,3 +117,32 @@ pub fn Survey.recovers_without(self, offset: Duration) -> Bool {
     agreed > 0 and gained <= 2 * lost
   })
 }
+
+// How a side's changing identifiers fare: how many there are, how many of their frames the other
+// side covers, how many of those have copies, and whether that's three quarters for each
+// identifier.
+pub data Changes { ids: Int = 0, covered: Int = 0, agreed: Int = 0, are_unanimous: Bool = true }
+
+pub fn Survey.changes(self, side: Side, offset: Duration) -> Changes {
+  var total = Changes {}
+  for _, frames in @frames[Int(side)].group_by(frame => frame.id) {
+    if frames.all(frame => frame.is_like(frames[0])) { continue }
+    agreed = frames.count(frame => @agrees(side, frame, offset))
+    covered = max(agreed, frames.count(frame => @covers(side, frame, offset)))
+    total.ids += 1
+    total.covered += covered
+    total.agreed += agreed
+    if 4 * agreed < 3 * covered { total.are_unanimous = false }
+  }
+
+  total
+}
+
+pub fn Changes.have_turned_up(self) -> Bool { @agreed > 0 or @ids == 0 }
+
+// Whether a smaller share has copies, by more than the odd flaw would explain.
+pub fn Changes.are_worse_than(self, other: Changes) -> Bool { @percent() < other.percent() - 2 }
+
+fn Changes.percent(self) -> Int {
+  if @covered == 0 { 100 } else { 100 * @agreed / @covered }
+}
