@@ -47,6 +47,12 @@ pub type Aligner {
   claim if @stated is not none { @offsets is not none }
   claim if @awaits_stated_pair() { @basis is :stated and @offsets == [@start_offset(); 5] }
 
+  // What's kept for getting through trouble leaves those two cases as they are.
+  claim if @has_twin_streams() {
+    @giving_up is none and @run_left == 0 and @anchor.rests_at(@start_offset())
+  }
+  claim if @awaits_stated_pair() { @run_left == 0 and @anchor.keeps_to(@start_offset()) }
+
   claim every method {
     @is_rehearsal == old @is_rehearsal
       and @window.limits == old @window.limits
@@ -139,28 +145,58 @@ fn Aligner.step(edit self) -> Outcome? {
 
   claim if result is not none { @window.waiting() < old @window.waiting() }
 
-  var choice = try @propose()
-  if @moves_until_search == 0 and not choice.is_certain {
-    answer = try @search()
-    if answer != :offset(@offset()) {
-      match answer {
-        :offset(offset) => @offsets = [offset; 5]
-        :give_up(side) => @giving_up = side
-      }
+  choice = try @decide()
+  move = try @review(choice.move)
+  (size_a, size_b) = (@window.size(:a), @window.size(:b))
+  outcome = @make(move)
+  @note(outcome, [size_a - @window.size(:a), size_b - @window.size(:b)])
+  @run_left = if move == choice.move { choice.run_left } else { 0 }
+  outcome
+}
 
-      choice = try @propose()
-    }
+// Whether a move can be made, and keeps what's claimed for identical streams and a stated offset.
+spec fn Aligner.is_proper(self, move: Move) -> Bool {
+  move.is_allowed(@window)
+    and (not @has_twin_streams()
+      or (move == :pair(0, 0) and @window.starts_with_twins(@start_offset())))
+    and (not @awaits_stated_pair() or @keeps_to_stated(move))
+}
+
+spec fn Aligner.is_proper_choice(self, choice: Choice) -> Bool {
+  @is_proper(choice.move)
+    and (not @has_twin_streams() or (choice.is_certain and choice.run_left == 0))
+    and (choice.run_left == 0 or choice.move == :pair(0, 0))
+}
+
+// Chooses a move, and if that's doubtful, looks for another offset first. Returns none if that
+// takes more frames, or if there are none left.
+fn Aligner.decide(edit self) -> Choice? {
+  claim if result is some(choice) { @is_proper_choice(choice) } else { can_wait(@window) }
+
+  choice = try @propose()
+  if @moves_until_search > 0 or choice.is_certain { return choice }
+  match try @search() {
+    :offset(offset) => if offset == @offset() { return choice } else { @offsets = [offset; 5] }
+    :give_up(side) => @giving_up = side
   }
 
-  ruling = try @anchor.review(@window, lookahead(@window.limits), choice.move)
+  @propose()
+}
+
+// Returns the move to make in place of one that was chosen, or none if that takes more frames.
+fn Aligner.review(edit self, chosen: Move) -> Move? {
+  proved require @is_proper(chosen)
+  claim if result is some(move) { @is_proper(move) } else { can_wait(@window) }
+
+  ruling = try @anchor.review(@window, lookahead(@window.limits), chosen)
   if ruling.offset is some(offset) { @offsets = [offset; 5] }
+  ruling.move
+}
+
+// Counts a move that has been made, and that freed this many of each side's slots.
+fn Aligner.note(edit self, outcome: Outcome, freed: [Size; 2]) {
   if @moves_until_search > 0 { @moves_until_search -= 1 }
   if @moves_until_search == 0 { @giving_up = none }
-  @run_left = if ruling.move == choice.move { choice.run_left } else { 0 }
-
-  (size_a, size_b) = (@window.size(:a), @window.size(:b))
-  outcome = @make(ruling.move)
-  freed: [Size; 2] = [size_a - @window.size(:a), size_b - @window.size(:b)]
   paired_at = if outcome is :matched(pair) and pair.a.is_like(pair.b) {
     some(pair.offset())
   } else {
@@ -168,7 +204,6 @@ fn Aligner.step(edit self) -> Outcome? {
   }
 
   @anchor.note(freed, paired_at, @offset(), @window.limits.limit)
-  outcome
 }
 
 // A running logger has room in the window, or there's nothing to settle.
@@ -277,6 +312,8 @@ data Choice { move: Move, is_certain: Bool, run_left: Size = 0 }
 
 // Chooses the next move. Returns none if that takes more frames, or if there are none left.
 fn Aligner.propose(self) -> Choice? {
+  claim if result is some(choice) { @is_proper_choice(choice) } else { can_wait(@window) }
+
   if @giving_up is some(side) and @window.get(side, 0) is not none {
     return Choice { move: :give_up(side), is_certain: true }
   }
@@ -294,6 +331,11 @@ fn Aligner.propose(self) -> Choice? {
 
 // Looks ever deeper for a run of frames to pair in order. Returns none if that takes more frames.
 fn Aligner.find_run(self) -> Size? {
+  claim if result is none { can_wait(@window) }
+  claim if @awaits_stated_pair() and result is some(length) and length > 0 {
+    @keeps_to_stated(:pair(0, 0))
+  }
+
   var depth = lookahead(@window.limits)
   while @window.shows(depth) {
     view = @view(depth, @offset())

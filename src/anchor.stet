@@ -31,8 +31,24 @@ pub data Ruling { move: Move, offset: Duration? = none }
 // full window.
 pub fn Anchor.review(edit self, window: Window, depth: Size, move: Move) -> Ruling? {
   proved require move.is_allowed(window)
-  claim if result is some(ruling) { ruling.move.is_allowed(window) }
   claim if result is none { not window.shows(window.limits.limit) }
+  claim @offset is none or @offset == old @offset
+
+  // It only ever overrules a move by giving up on a frame, or by pairing twins.
+  claim if result is some(ruling) {
+    ruling.move.is_allowed(window)
+      and if ruling.offset is some(offset) {
+        old @offset == offset and ruling.move == :pair(0, 0) and window.starts_with_twins(offset)
+      } else {
+        ruling.move == move or ruling.move is :give_up(_)
+      }
+  }
+
+  // Outside a stretch, it lets twins be paired.
+  spec is_twins = (old @offset) is not some(offset) or window.starts_with_twins(offset)
+  claim if old @stretch is none and move == :pair(0, 0) and is_twins {
+    result == Ruling { move } and @stretch is none
+  }
 
   offset = @offset else return Ruling { move }
   if @stretch is none {
@@ -76,15 +92,16 @@ pub fn Anchor.note(
   }
 }
 
-// How long after `own`, which is from `side`, a frame from the other logger came.
-fn lag(side: Side, own: Frame, other: Frame, offset: Duration) -> Duration {
-  other.time - own.time - (if side is :a { offset } else { -offset })
+// How many microseconds after `own`, which is from `side`, a frame from the other logger came.
+fn lag(side: Side, own: Frame, other: Frame, offset: Duration) -> Int {
+  apart = other.time.micros() - own.time.micros()
+  if side is :a { apart - offset.micros() } else { apart + offset.micros() }
 }
 
 fn are_twins(window: Window, side: Side, index: Size, other_index: Size, offset: Duration) -> Bool {
   own = window.get(side, index) else return false
   other = window.get(side.other(), other_index) else return false
-  lag(side, own, other, offset) == 0s and own.is_like(other)
+  lag(side, own, other, offset) == 0 and own.is_like(other)
 }
 
 // Timestamps only tell frames apart if they rise, so this leaves other streams alone.
@@ -104,7 +121,7 @@ fn may_have_twin(window: Window, depth: Size, side: Side, index: Size, offset: D
   own = window.get(side, index) else panic("a move takes a frame")
   for at in 0..min(depth, window.size(side.other())) {
     other = window.get(side.other(), at) else continue
-    if lag(side, own, other, offset) >= 0s { return are_twins(window, side, index, at, offset) }
+    if lag(side, own, other, offset) >= 0 { return are_twins(window, side, index, at, offset) }
   }
 
   window.size(side.other()) >= depth
