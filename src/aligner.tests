@@ -1080,7 +1080,7 @@ fn align_slowly(
 
 // Something that befalls one logger's stream, from some frame on.
 data Flaw { side: Side, at: u8, kind: FlawKind }
-type FlawKind = gap(u8) | jump(i16, Pause) | stray(Pause) | damage | swap(Few) | end
+type FlawKind = gap(u8) | jump(i16, Pause) | stray(Pause) | damage | swap(Few) | batch(Few) | end
 type Flaws = List<Flaw> where it.size <= 6
 
 fn with_flaws(frames: [Frame], side: Side, flaws: [Flaw]) -> List<Frame> {
@@ -1094,6 +1094,10 @@ fn with_flaws(frames: [Frame], side: Side, flaws: [Flaw]) -> List<Frame> {
       :stray(by) => seen[at].time += by.length * 100
       :damage => seen[at].payload = [0xEE]
       :swap(distance) => seen.swap(at, min(at + distance, seen.size - 1))
+      :batch(extra) => {
+        last = min(at + 4 * extra, seen.size - 1)
+        for index in at..last { seen[index].time = seen[last].time }
+      }
       :end => seen.truncate(at)
     }
   }

@@ -27,11 +27,11 @@ pub fn Anchor.new(offset: Duration?) -> Anchor { Anchor { offset } }
 // The move to make, and the offset to go back to, if a stretch has just ended.
 pub data Ruling { move: Move, offset: Duration? = none }
 
-// Reviews a move that was chosen from the first `depth` slots or more. Returns none if that takes a
-// full window.
+// Reviews a move by the first `depth` slots, or if need be by a full window. Returns none if those
+// have yet to arrive.
 pub fn Anchor.review(edit self, window: Window, depth: Size, move: Move) -> Ruling? {
-  proved require move.is_allowed(window)
-  claim if result is none { not window.shows(window.limits.limit) }
+  proved require move.is_allowed(window) and depth <= window.limits.limit
+  claim if result is none { not window.shows(window.limits.limit) } else { window.shows(depth) }
   claim @offset is none or @offset == old @offset
 
   // It only ever overrules a move by giving up on a frame, or by pairing twins.
@@ -46,10 +46,13 @@ pub fn Anchor.review(edit self, window: Window, depth: Size, move: Move) -> Ruli
 
   // Outside a stretch, it lets twins be paired.
   spec is_twins = (old @offset) is not some(offset) or window.starts_with_twins(offset)
-  claim if old @stretch is none and move == :pair(0, 0) and is_twins {
-    result == Ruling { move } and @stretch is none
+  claim if old @stretch is none and move == :pair(0, 0) and is_twins and result is some(ruling) {
+    ruling == Ruling { move }
   }
 
+  claim if old @stretch is none and move == :pair(0, 0) and is_twins { @stretch is none }
+
+  if not window.shows(depth) { return none }
   offset = @offset else return Ruling { move }
   if @stretch is none {
     if not may_part_twins(window, depth, move, offset) { return Ruling { move } }
