@@ -995,6 +995,11 @@ test "on any bus, batches that the tolerance covers are paired in order, whateve
   expect_the_truth(polled, all, limits, tolerance, stated.map(ahead => -ahead))
 }
 
+test "a constant frame that each logger drops isn't taken for a batch" {
+  all = uniform_bus([:usual], :constant, 80)
+  expect_the_truth(all[..26] + all[27..], all[..24] + all[25..], default_limits, 50ms)
+}
+
 test "on any bus with a counter, a logger whose clock is set back may lose any number of frames" (
   pauses: Pauses,
   constants: Few,

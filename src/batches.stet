@@ -24,12 +24,13 @@ pub fn run_length(view: View, tolerance: Tolerance) -> Size? {
   b = Rhythm.of(view.first_frames(:b, lags.size))
 
   // Frames that share a timestamp for just one logger are a batch, whatever comes after them.
+  is_bunched = is_one_tiny(a.shortest, b.shortest)
   if (a.shortest == 0s) == (b.shortest == 0s) {
     if Side.all.all(side => lags.size < view.size(side)) { return 0 }
-    if try is_like_gap(view, lags.size) { return 0 }
+    if try is_like_gap(view, lags.size, is_bunched) { return 0 }
   }
 
-  if comes_back(lags, a, b) { return nearest + 1 }
+  if comes_back(lags, min(a.longest, b.longest), is_bunched) { return nearest + 1 }
   if lags.size == view.depth and not view.is_deepest() { return none }
 
   // A batch may be longer than the window, or be cut short by the end of its stream.
@@ -69,16 +70,15 @@ fn is_one_tiny(a: Duration, b: Duration) -> Bool { min(a, b) <= max(a, b) / 8 }
 
 // Whether the lags come as near to zero as the end of a batch would bring them: within the time
 // between frames, and within their own spread. Either will do if one side's frames are bunched up.
-fn comes_back(lags: [Duration], a: Rhythm, b: Rhythm) -> Bool {
+fn comes_back(lags: [Duration], step: Duration, is_bunched: Bool) -> Bool {
   (low, high) = bounds(lags)
-  miss = max(low, -high)
-  (step, spread) = (min(a.longest, b.longest), high - low)
-  miss <= (if is_one_tiny(a.shortest, b.shortest) { max(step, spread) } else { min(step, spread) })
+  max(low, -high) <= (if is_bunched { max(step, high - low) } else { min(step, high - low) })
 }
 
 // Whether most of the later side's first `count` frames are just where the other side has them, as
-// they would be if it had lost some. Returns none if that takes a deeper view.
-fn is_like_gap(view: View, count: Size) -> Bool? {
+// they would be if it had lost some. Of bunched frames, it takes three quarters. Returns none if
+// that takes a deeper view.
+fn is_like_gap(view: View, count: Size, is_bunched: Bool) -> Bool? {
   claim if view.depth >= view.window.limits.limit { result is not none }
 
   side = if view.time_at(:a, 0) > view.time_at(:b, 0) { Side.a } else { Side.b }
@@ -102,5 +102,9 @@ fn is_like_gap(view: View, count: Size) -> Bool? {
   }
 
   is_informed = 2 * reached >= count or view.is_deepest() or view.is_whole(side.other())
-  if is_informed { moved > 0 and moved + 1 >= 3 * strays } else { none }
+  if is_informed {
+    moved > 0 and moved + 1 >= (if is_bunched { 3 } else { 1 }) * strays
+  } else {
+    none
+  }
 }
