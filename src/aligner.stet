@@ -203,7 +203,8 @@ fn Aligner.note(edit self, outcome: Outcome, freed: [Size; 2]) {
     none
   }
 
-  @anchor.note(freed, paired_at, @offset(), @window.limits.limit)
+  @anchor.note(freed, paired_at)
+  if @anchor.is_stale(@window) { @anchor = Anchor.new(@offset()) }
 }
 
 // A running logger has room in the window, or there's nothing to settle.

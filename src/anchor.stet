@@ -74,26 +74,19 @@ pub fn Anchor.review(edit self, window: Window, depth: Size, move: Move) -> Ruli
   }
 }
 
-// Notes a move that has been made. It freed these slots, and it may have paired identical frames
-// at some offset. A stretch takes no more than a window of moves, so after that many with no twins,
-// the clocks have moved, and `in_use` takes over.
-pub fn Anchor.note(
-  edit self,
-  freed: [Size; 2],
-  paired_at: Duration?,
-  in_use: Duration,
-  limit: Size,
-) {
+// Notes a move that freed these slots, and may have paired identical frames at some offset.
+pub fn Anchor.note(edit self, freed: [Size; 2], paired_at: Duration?) {
   if edit @stretch is some(left) {
     for index in 0..2 { left[index] = max(left[index] - freed[index], 0) }
   } else if paired_at is not none and paired_at == @offset {
     @moves_since_twins = 0
-  } else if @moves_since_twins < limit {
-    @moves_since_twins += 1
   } else {
-    self = Anchor.new(in_use)
+    @moves_since_twins += 1
   }
 }
+
+// A stretch takes no more than a window of moves. After more with no twins, the clocks have moved.
+pub fn Anchor.is_stale(self, window: Window) -> Bool { @moves_since_twins > window.limits.limit }
 
 // How many microseconds after `own`, which is from `side`, a frame from the other logger came.
 fn lag(side: Side, own: Frame, other: Frame, offset: Duration) -> Int {

@@ -64,27 +64,35 @@ data Pace { span: Duration = 0s, spacing: Duration = 0s }
 fn pace(window: Window, side: Side, last: Duration?) -> Pace {
   claim result.span >= 0s
 
-  var times = List<Duration>()
+  var times = Times {}
   for index in 0..min(window.limits.reorder + 2, window.size(side)) {
-    if window.get(side, index) is some(frame) { times.push(frame.time) }
+    if window.get(side, index) is some(frame) { times.add(frame.time) }
   }
 
-  ahead = pace_of(times)
-  times.push(last else return ahead)
-  whole = pace_of(times)
+  ahead = times.pace()
+  times.add(last else return ahead)
+  whole = times.pace()
 
   // A gap just before these frames isn't the time between frames, and the other side may be no
   // guide to that, if it has a gap too.
-  follows_gap = times.size > 2 and ahead.span < whole.span / 3
+  follows_gap = times.count > 2 and ahead.span < whole.span / 3
   if follows_gap { Pace { ..whole, spacing: ahead.spacing } } else { whole }
 }
 
-fn pace_of(times: [Duration]) -> Pace {
+data Times { count: Size = 0, earliest: Duration = 0s, latest: Duration = 0s }
+
+fn Times.add(edit self, time: Duration) {
+  if @count == 0 or time < @earliest { @earliest = time }
+  if @count == 0 or time > @latest { @latest = time }
+  @count += 1
+}
+
+fn Times.pace(self) -> Pace {
   claim result.span >= 0s
 
-  if times.size < 2 { return Pace {} }
-  span = (times.max() else panic("there are times")) - (times.min() else panic("there are times"))
-  Pace { span, spacing: span / (times.size - 1) }
+  if @count < 2 { return Pace {} }
+  span = (@latest - @earliest).abs()
+  Pace { span, spacing: span / (@count - 1) }
 }
 
 // One of `side`'s timestamps, by A's clock.

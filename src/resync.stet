@@ -73,7 +73,8 @@ pub fn search(view: View, basis: Basis) -> Duration? {
   }
 
   // A side may also pass the time of the other's samples by having a gap there.
-  is_refuted = (overlaps(view) or is_cut_short) and not Survey.of(view).shows_only_gaps()
+  is_refuted = (overlaps(view) or is_cut_short)
+    and (2 * current.conflicts > current.samples or not Survey.of(view).shows_only_gaps())
   if not is_refuted and not is_deepest { return none }
   is_back = basis is :pair(last) and has_gone_back(view, last)
   offsets = if is_refuted or is_back {
