@@ -65,14 +65,16 @@ None.
 - Frames with different payloads are paired only within the tolerance, or within half of the time
   between frames if that's more. Otherwise each is reported as missing.
 - Identical frames that aren't on time are different repeats, if either logger has that frame again
-  about as soon. Each is then reported as missing. So a constant frame that's stamped nearer to its
-  next repeat than to its own time may be reported as missing from both loggers.
+  about as soon. Each is then reported as missing, unless they're in the same position, with no gap
+  after them. So a constant frame that's stamped nearer to its next repeat than to its own time may
+  be reported as missing from both loggers.
 - A frame that's reordered too far is reported twice, once for each logger. So may one that's
   reordered and stamped late among a run's first or last few frames.
-- The clocks may start anywhere, drift and jump. If a gap in one stream looks the same as a jump of
-  its clock, as when no payload ever changes, it's taken for a gap. A jump may also be missed in a
-  window of only a few dozen frames, if more than about 1 payload in 16 is damaged, or if it's
-  shorter than a window covers and most payloads are the same on both sides of it.
+- The clocks may start anywhere, drift and jump, within the limits in README.md. If a gap in one
+  stream looks the same as a jump of its clock, as when no payload ever changes, it's taken for a
+  gap. A jump may also be missed in a window of only a few dozen frames, if more than about 1
+  payload in 16 is damaged, or if it's shorter than a window covers and most payloads are the same
+  on both sides of it.
 - Frames that disagree are damage, and not a jump, if the offset in use fits the later half of the
   window as well as a new one would. So a jump by whole periods of the bus may be taken for a gap,
   and then for damage, if the readings change less often than every half window.
@@ -81,14 +83,16 @@ None.
   gap can pass for a jump if it's that long, or within 32 frames of whole turns of the counters.
 - So a gap wins over a jump: a clock that really jumps that far, and loses over 32 frames, isn't
   followed unless `--window` is raised to cover the jump.
-- A clock that's set back by more than a window covers is followed even if no payload changes.
+- One logger's clock that's set back by more than a window covers is followed even if no payload
+  changes.
 - A clock counts as set back if its logger's next 32 frames are all stamped before the last pair.
-  Those have turned up in the other's window only if some of their changing payloads have, if any change.
-- If they're there, but the other's first frames are also in the set-back logger's window, the other
-  is taken to have lost frames only if that's at most 16, or fits better. If only the second holds,
-  the other lost them, and that's followed for up to a window.
-- A jump within a few frames of a damaged payload may be followed up to an eighth of a window late.
-- After a gap that has a stray timestamp in it, the first few frames may be paired wrongly.
+  Those have turned up in the other's window only if some of their changing payloads have, if any
+  change.
+- The other logger is taken to have lost frames instead, if its first frames are in the set-back
+  one's window. Where the frames fit as well either way, that's only for a loss of at most 16.
+- A jump soon after damaged payloads or a gap may be followed up to an eighth of a window late.
+- After a gap that has one stray timestamp in it, the first few frames may be paired wrongly. After
+  two in a row, nothing may be paired again.
 - Around a gap, the tolerance counts for no more than the time between frames, or four times the
   jitter of the latest pairs, unless the frames after the gap are further than that from their copies.
   So a clock that skips ahead by more than a window covers has to pass for a jump, as above, even if
@@ -116,7 +120,8 @@ None.
     after such a wait, if they're further apart than a window of frames covers.
 - Where counters that wrap quickly fit many offsets equally well, one is taken, with no warning.
 - A frame is settled once 18 frames from it on have come from both loggers (twice `--reorder` plus
-  2, and at least 16, if the window allows). After a gap, or while the offset is in doubt, as when
+  2, and at least 16, if the window allows). A frame that isn't on time may wait for its next repeat.
+  After a gap, a run of damage or a batch, or while the offset is in doubt, as when
   the first frames are between ten seconds and an hour apart, that can take a full window. So on a
   bus that goes quiet, the last few frames wait for more traffic or for the end.
 
@@ -154,9 +159,10 @@ None.
 - A logger counts as held back whenever its side of the window is full, even if it has exited.
 - If one exits with 0, the other runs on, and its later frames are reported as only its own, unless
   `--margin` excuses them.
-- If one fails, the other is stopped once the failed one's frames have been settled, or as soon as it
-  has printed no frame for 2 s, not counting time that it's held back. The 2 s run from its last
-  frame, and not from the failure, so on a bus that has been quiet for that long, it's stopped at once.
+- If one fails, the other is stopped once the failed one's frames have been settled, or as soon as
+  it has printed no frame for 2 s, not counting time that it's held back. The 2 s run from its last
+  frame, and not from the failure, so on a bus that has been quiet for that long, it's stopped at
+  once.
 - A process that a logger leaves running is killed, and that counts as a failure.
 - A logger is stopped by SIGTERM, and by SIGKILL 2 s later. What it prints meanwhile is compared.
 - Once a signal or a failure has begun to stop the loggers, `--for` no longer applies.

@@ -22,7 +22,7 @@ bytes in hex, as in `12.000345 1A0 DE AD BE EF` or `12.000345 0x1a0 deadbeef`. I
 |-|-|-|
 | `--reorder N` | 8 | How many positions apart a frame may be in the two streams. Frames that have been reported missing don't count. |
 | `--window FRAMES` | 1024 | The most frames to hold from each logger. At that point, the logger is held back. |
-| `--tolerance DURATION` | 1ms | How far the offset may move before that's reported as drift. Set it above the loggers' jitter. |
+| `--tolerance DURATION` | 1ms | How far the offset may move before that's reported as drift. Set it above the loggers' jitter, and above the length of a batch if one stamps frames in batches. |
 | `--offset DURATION` | guessed | B's clock minus A's at the start, such as `0s` or `-37s`. Its size is below 10^11 seconds. |
 | `--for DURATION` | no limit | Stop both loggers after this much real time. It can't be zero. |
 | `--margin DURATION` | none | How far apart the loggers may start, and how far apart they may stop. |
@@ -136,11 +136,65 @@ differ, or both 101 `only-A` and 101 `only-B` frames, standard error says that t
 lined up, and that `--offset` or a larger `--window` may help. That's said once in a run, and changes
 neither the report nor the exit code.
 
+## Trouble partway through a run
+Lost frames and damaged payloads are reported where they are, and the run goes on in step. If the
+loggers' lines are otherwise identical, with rising timestamps, that holds for any mix of the two in
+a stretch of up to half a window, so long as half a window of lines follows it.
+
+A logger that stamps frames in batches, as a polled adapter does, gives no finding if no frame is
+lost and the tolerance covers a batch. It needs no larger `--reorder`.
+
+If just one logger's clock is set back, as when an adapter reboots, and its next frames aren't in the
+other's window, it's taken to have lost frames. The other's are reported as missing until those turn
+up, however long that takes, and the rebooted logger is held back meanwhile.
+
+## Known limits
+### A bad run can pass
+- **A logger that falls ever further behind can pass `--for` with `--margin`,** since it's never silent
+  for long and the other's tail is only what the window and the pipe hold, so have the rig check that
+  `matched` is about what the bus carries in that time.
+- **So can two loggers that both hang or finish early,** which the same check catches.
+- **Frames lost within the margin of either end are excused,** so keep the margin small.
+- **A logger whose payloads are all one message out of step can pass for one whose clock is apart,**
+  unless you give `--offset`, and a tolerance below the time in which a frame repeats.
+- **With counters of a byte or less, a late start can leave the wrong turns compared for the whole
+  run,** unless you give `--offset`.
+- **Drops of a repeating frame can go unseen,** if each logger has one nearby or one stamps frames in
+  batches, so keep the tolerance below the time in which a frame repeats where you can.
+- **`100` and `00000100` are one identifier,** so to tell standard CAN frames from extended ones, have
+  the loggers set the top bit for an extended one.
+
+### Good frames can be reported as missing or differing
+- **After a clock is set back, counters that wrap may line up some turns early,** with no warning, so
+  the wrong frames are compared from there on, and the rest of the loss is reported at the end.
+- A logger whose clock is set back may never be paired again if the window is under 5 frames, if one
+  of its changing payloads always differs, or if it's the other that then lost over a window of
+  frames, which a larger `--window` mends.
+- If a shared clock is set back or wraps during a gap, thousands of frames after it may be reported as
+  missing, and no option helps.
+- Two stray timestamps in a row, during the other logger's gap, can end all pairing, and no option helps.
+- A clock that skips ahead and loses over 32 frames is never paired again, unless `--window` covers
+  the skip.
+- With damaged payloads and no `--offset`, separate clocks may be found late or never, so give `--offset`.
+- A late start with separate clocks can pair nothing, unless you give `--offset`.
+- With jitter, a stretch in which both loggers lose many scattered frames can leave the run a period
+  out of step, if most payloads are constant, and no option helps.
+- A gap within 32 frames of whole turns of the counters can pass for a jump of the clock, unless
+  `--window` is at least twice the gap.
+- A jump by whole periods of the bus may be reported as a gap and then as damage, if the readings
+  change less often than every half window, which a larger `--window` mends.
+- Batches may give false findings if frames are also lost or damaged, or on a bus whose payloads
+  repeat, if both loggers use them or each holds about one frame, and no option helps.
+- A frame that's reordered and stamped as it arrives may be reported as missing though it's within
+  `--reorder`, if its payload repeats, unless the logger stamps frames before it queues them.
+- Clocks that drift while the bus sleeps may cost the first frame after that, unless the tolerance
+  covers the drift.
+
 ## What's proved
 The proofs show that every frame is accounted for, and that the report is true to the pairs that were
 made. **They don't show that the right frames are paired,** unless the loggers' frames are identical,
 timestamps included. So a frame that's reported as missing or as differing may have had an identical
-partner. REVIEWS.md has cases where that happens.
+partner. The limits above are cases where that happens.
 
 The proofs start once a line has been read as a frame. They end before the report's lines are
 written, except that they cover the text of the `summary` and `clocks` lines. They're about runs in
@@ -196,6 +250,8 @@ With `--margin`:
   swaps, damage and clock jumps, and on generated buses with a gap, a late start, separate clocks, a
   jump, a stray timestamp or runs of reordered frames. Gaps and late starts are also tested with
   jitter, at tolerances of up to a million times the time between frames.
+- All of "Trouble partway through a run". It's tested on generated buses with a run of damage, a gap
+  in each logger, any mix of loss and damage in half a window, batches, or a clock that's set back.
 - That with a stated offset, a late start of any length is found, and that frames are reported as
   missing earliest first until there's a pair.
 - Which frames `--margin` excuses, the head start, the `edges` line, and that the rest of the report
