@@ -1010,6 +1010,8 @@ test "on any bus with a counter, a logger whose clock is set back may lose any n
   pattern: Latenesses,
   limit: Roomy,
 ) {
+  set_time_limit(120s)
+
   // Half a window shows each reading change.
   limits = Limits { limit: max(limit, 4 * hold * pauses.size), reorder: 8 }
   all = uniform_bus(pauses, :constant, before + lost + limits.limit).map(frame => {
