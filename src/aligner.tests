@@ -898,6 +898,12 @@ test "on any bus, a gap of any length in each logger is all that's found" (
   )
 }
 
+test "so it is if jitter brings a frame nearer to a repeat than the bus's period" {
+  all = uniform_bus([:usual, :usual], :constant, 100)
+  (first, second) = (all[..1] + all[2..], all[..2] + all[4..])
+  expect_the_truth_by_any_clock(first, second, default_limits, 1ms, [40], none)
+}
+
 test "frames that the loggers lose in turn aren't taken for a jump of the clock" {
   all = uniform_bus([:usual], :constant, 200)
   (a, b) = (

@@ -304,7 +304,7 @@ fn View.repeats_within(self, side: Side, own: Frame, cost: Cost) -> Bool {
   if cost.gap <= @gauge.on_time { return false }
   for index in 0..@size(side) {
     other = @window.get(side, index) else continue
-    if 0s < (other.time - own.time).abs() < with_leeway(cost.gap) and other.is_like(own) {
+    if 0s < (other.time - own.time).abs() < @with_leeway(cost.gap) and other.is_like(own) {
       return true
     }
   }
@@ -312,8 +312,8 @@ fn View.repeats_within(self, side: Side, own: Frame, cost: Cost) -> Bool {
   false
 }
 
-// A bus's periods aren't exact.
-fn with_leeway(period: Duration) -> Duration { period + period / 4 }
+// A bus's periods aren't exact, and nor are the timestamps.
+fn View.with_leeway(self, period: Duration) -> Duration { period + max(period / 4, @gauge.on_time) }
 
 // Whether the view is deep enough for `repeats_within` to judge the oldest frames' partners.
 pub fn View.shows_repeats(self) -> Bool {
@@ -322,7 +322,7 @@ pub fn View.shows_repeats(self) -> Bool {
     index = @partner_of_first(side) else return true
     time = @time_at(side.other(), index)
     gap = time - @time_at(side, 0)
-    gap <= @gauge.on_time or @extends_to(side.other(), time + with_leeway(gap))
+    gap <= @gauge.on_time or @extends_to(side.other(), time + @with_leeway(gap))
   })
 }
 
