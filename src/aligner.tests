@@ -888,6 +888,13 @@ test "on any bus, a gap of any length in each logger is all that's found" (
   second = before + max(gaps[0] + interval, 0)
   all = uniform_bus(spaced, :counter, before + gaps[0] + gaps[1] + 40 + limit)
     .map(frame => if frame.id < counters { frame } else { Frame { ..frame, payload: [] } })
+
+  // Gaps that overlap may leave one frame on each side, identical and in the same position. That's
+  // just what a stray timestamp looks like, and those are paired.
+  first_end = before + gaps[0]
+  is_one_left = before < second < first_end and second + gaps[1] == first_end + 1
+  if is_one_left and all[second - 1].is_like(all[first_end]) { return }
+
   expect_the_truth_by_any_clock(
     all[..before] + all[before + gaps[0]..],
     all[..second] + all[second + gaps[1]..],
