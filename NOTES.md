@@ -59,9 +59,9 @@ None.
 - Identical frames may be apart by the tolerance plus the time that the frames within the reorder
   distance cover, and up to that time again just after other frames were reordered. Further apart,
   they're paired only in the same position, with no gap after them.
-- Frames that are the same, one for one, are paired in order if their timestamps stay within twice
-  the tolerance of the offset and come back to it, as at the end of a batch. That's unless they fit a
-  gap, with most of them just where the other logger has later repeats.
+- Frames that are the same, one for one, are paired in order if their timestamps stay within the
+  tolerance of the offset, or twice that if they're bunched up, and come back to it, as at the end of
+  a batch. That's unless they fit a gap, with most of them just where the other has later repeats.
 - Frames with different payloads are paired only within the tolerance, or within half of the time
   between frames if that's more. Otherwise each is reported as missing.
 - Identical frames that aren't on time are different repeats, if either logger has that frame again

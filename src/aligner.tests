@@ -911,6 +911,11 @@ test "so it is if jitter brings a frame nearer to a repeat than the bus's period
   expect_the_truth_by_any_clock(first, second, default_limits, 1ms, [40], none)
 }
 
+test "and if the gaps leave the same frames on both sides, twice the tolerance apart" {
+  all = uniform_bus([:usual, :usual], :constant, 100)
+  expect_the_truth(all[..1] + all[3..], all[..3] + all[5..], default_limits)
+}
+
 test "frames that the loggers lose in turn aren't taken for a jump of the clock" {
   all = uniform_bus([:usual], :constant, 200)
   (a, b) = (

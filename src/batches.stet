@@ -23,8 +23,11 @@ pub fn run_length(view: View, tolerance: Tolerance) -> Size? {
   a = Rhythm.of(view.first_frames(:a, lags.size))
   b = Rhythm.of(view.first_frames(:b, lags.size))
 
-  // Frames that share a timestamp for just one logger are a batch, whatever comes after them.
+  // Only bunched frames show that the offset may have swung from one extreme to the other.
   is_bunched = is_one_tiny(a.shortest, b.shortest)
+  if not is_bunched and lags.any(lag => lag.abs() > tolerance) { return 0 }
+
+  // Frames that share a timestamp for just one logger are a batch, whatever comes after them.
   if (a.shortest == 0s) == (b.shortest == 0s) {
     if Side.all.all(side => lags.size < view.size(side)) { return 0 }
     if try is_like_gap(view, lags.size, is_bunched) { return 0 }
