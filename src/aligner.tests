@@ -1064,6 +1064,12 @@ test "nor are they given up because of a flaw just before the clock is set back"
   expect_the_truth(all, flawed, default_limits)
 }
 
+test "frames that a later pair has overtaken aren't from a clock that was set back" {
+  all = uniform_bus([:usual, :burst], :constant, 32)
+  with_gap = shifted(all[..5] + all[30..], 0, 1us)
+  expect_the_truth(with_gap, all, Limits { limit: 50, reorder: 7 }, 2560us)
+}
+
 // This is a limit that README.md gives. The bus repeats every 160 frames.
 test "four-bit counters line it up some turns early, and the other logger still lacks nothing" {
   all = wrapping_bus(List.filled(10, Pause.usual), 16, 10, 3000)

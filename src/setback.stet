@@ -50,7 +50,13 @@ fn is_back(view: View, side: Side, frame: Frame, last: LastPair) -> Bool {
 
 fn is_set_back(view: View, side: Side, last: LastPair) -> Bool {
   frames = samples(view, side)
-  frames.size >= min_set_back and frames.all(frame => is_back(view, side, frame, last))
+  if frames.size < min_set_back or not frames.all(frame => is_back(view, side, frame, last)) {
+    return false
+  }
+
+  // Frames that come before an empty slot are early only because a pair has overtaken them.
+  empty_slots = view.size(side) - view.frames(side).size
+  view.first_frames(side, empty_slots).is_empty()
 }
 
 // Whether a side's clock is about to be set back, after a few frames that are in trouble of their
