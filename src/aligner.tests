@@ -1070,6 +1070,14 @@ test "frames that a later pair has overtaken aren't from a clock that was set ba
   expect_the_truth(with_gap, all, Limits { limit: 50, reorder: 7 }, 2560us)
 }
 
+test "nor are those after a stray timestamp, if the offset in use still fits" {
+  var all = scheduled([Message { id: 0, content: :rolling, pause: :short }], 346)
+  with_gap = all[..1] + all[46..]
+  all[1].time += 16ms
+  outcomes = align(all, with_gap, Limits { limit: 128, reorder: 8 })
+  for frame in with_gap[33..] { expect outcomes.has(:matched(Pair { a: frame, b: frame })) }
+}
+
 // This is a limit that README.md gives. The bus repeats every 160 frames.
 test "four-bit counters line it up some turns early, and the other logger still lacks nothing" {
   all = wrapping_bus(List.filled(10, Pause.usual), 16, 10, 3000)

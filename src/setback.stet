@@ -77,6 +77,7 @@ fn offset_after(view: View, side: Side, best: Duration) -> Duration? {
   of_best = seen.changes(side, best)
   is_sound =
     (best != view.gauge.offset or resync.is_convincing(view, best)) and of_best.have_turned_up()
+  if is_sound and best == view.gauge.offset { return best }
   if is_sound and lost_by(view, side.other(), best) <= max_lost_by_other { return best }
 
   for offset in resync.candidates(view, is_established: true) {
