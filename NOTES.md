@@ -4,85 +4,95 @@
 None.
 
 ## Rules that must always hold
-1. No frame is matched twice.
-2. No frame vanishes: by the time it leaves the window, it has been matched, reported as missing
-   from the other logger or excused by `--margin`, and just one of those.
-3. Two frames are matched only if they have the same identifier, and their positions are no further
+1. Every frame is accounted for, just once. By the time it leaves the window, it has been matched
+   with one other frame, reported as missing from the other logger or excused by `--margin`. The
+   summary counts the findings above it, and for each logger, the matched, missing and excused frames
+   add up to those that were read.
+2. Two frames are matched only if they have the same identifier, and their positions are no further
    apart than the reorder distance. A position leaves out frames already reported as missing.
-4. The window never holds more than its limit of frames from either logger, and memory doesn't grow
+3. The window never holds more than its limit of frames from either logger, and memory doesn't grow
    with the length of the run, or of a lead or a tail.
-5. The faster logger is held back, and none of its frames are discarded. The two are never both
+4. The faster logger is held back, and none of its frames are discarded. The two are never both
    held back, waiting for each other.
-6. No disagreement is hidden: a matched pair whose payloads differ is reported, and so is drift
+5. No disagreement is hidden: a matched pair whose payloads differ is reported, and so is drift
    beyond the tolerance.
-7. The report depends on what the loggers print, and not on which of them is faster.
-8. If the loggers print identical lines with rising timestamps, except that one lacks a single run
-   of frames, at most half a window long, the findings are exactly that run, less what `--margin`
-   excuses. At the start, the limits on a late start in README.md apply.
-9. Loggers that print identical frames have them all paired, in order.
-10. The summary counts the findings above it. For each logger, the matched, missing and excused
-    frames add up to those that were read.
-11. On one clock, with jitter under half the time between frames, a wider tolerance adds no false
-    finding around a gap. The owner has accepted these limits, where the frames fit either way:
-    - The window is less than twice `--reorder` plus 4, or holds just one burst of a longer gap.
-    - The first frame after the gap is damaged, or the other logger loses frames at about the same
-      time.
-    - The gap is a late start, and there's no `--offset`. The guess then depends on the tolerance if
-      the window is small, the late logger prints only a few dozen frames, or readings change more
-      slowly than the tolerance.
-12. With `--offset`, the first pair's offset is within the tolerance of it, inclusive. Rules 8 and 9
-    then apply after allowing for that offset, and without the limits on a late start.
-13. `--margin` never changes what's paired, and never excuses a frame that lies between two matched
+6. The report depends on what the loggers print, and not on which of them is faster.
+7. Lines that are identical are paired with each other. With `--offset`, that's after allowing for
+   it, and the first pair's offset is within the tolerance of it, inclusive. Without it, frames that
+   are lost at the very start have the limits on a late start in README.md.
+   - If all of the loggers' frames are identical, they're all paired, in order.
+   - If the timestamps rise, and one logger just lacks a single run of frames, at most half a window
+     long, the findings are exactly that run, less what `--margin` excuses.
+   - If the timestamps rise, and either logger loses frames or damages payloads in one stretch of the
+     bus, at most half a window long, every line outside that stretch is paired with its own, so long
+     as half a window of lines follows it.
+8. On one clock, with jitter under half the time between frames, a wider tolerance adds no false
+   finding around a gap, except where the frames fit either way:
+   - The window is less than twice `--reorder` plus 4, or holds just one burst of a longer gap.
+   - The first frame after the gap is damaged, or the other logger loses frames at about the same
+     time.
+   - The gap is a late start, and there's no `--offset`. The guess then depends on the tolerance if
+     the window is small, the late logger prints only a few dozen frames, or readings change more
+     slowly than the tolerance.
+9. If just one logger's clock is set back, and its next frames aren't in the other's window, it's
+   the one that lost frames. The other's are reported as missing until those turn up, however long
+   that takes. README.md gives the limits.
+10. `--margin` never changes what's paired, and never excuses a frame that lies between two matched
     frames of its logger.
-14. No pass without evidence. With `--for` or `--margin`, a run that matches no pair is trouble. With
+11. No pass without evidence. With `--for` or `--margin`, a run that matches no pair is trouble. With
     both, so is one whose time runs out while a logger is held back, and the other is running but has
     printed no frame for longer than the margin, not counting time that it was held back itself.
-    Otherwise a run may pass when both loggers fall silent, or finish, long before `--for` is up. The
-    owner has accepted that, since it looks just like a quiet bus.
-15. With `--by-id`, each count, added up over the `totals` lines, equals the summary's.
-16. `--by-id` changes no other line of the report, and never changes the exit code.
-17. With `--by-id`, identifiers after the first 1,000,000 share one last line, `totals id=other`, so
-    that rule 4 holds. The owner has accepted that.
-18. Say the loggers print identical lines with rising timestamps, except in one stretch of the bus,
-    at most half a window long, where either may lose frames or damage payloads. If half a window of
-    lines follows it, every line outside it is paired with its copy. Frames lost at the very start
-    keep the limits on a late start. With `--offset`, this applies after allowing for that offset.
-19. If just one logger's clock is set back, and its next frames aren't in the other's window, it's
-    the one that lost frames. The other's are reported as missing until those turn up, however long
-    that takes. README.md gives the limits.
+12. `--by-id` only adds the `totals` lines, and changes no other line, nor the exit code. Each count,
+    added up over those lines, equals the summary's. Identifiers after the first 1,000,000 share one
+    last line, `totals id=other`, so that rule 3 holds.
 
 ## Other rules
 
 ### Pairing
 - A frame's partner is the nearest in time of those with the same identifier and payload, after
   allowing for the clocks' offset, unless another frame fits that partner better.
-- Identical frames may be apart by the tolerance plus the time that the frames within the reorder
-  distance cover, and up to that time again just after other frames were reordered. Further apart,
-  they're paired only in the same position, with no gap after them.
+- Frames with the same payload may be apart by the tolerance plus the time that the frames within the
+  reorder distance cover, and up to that time again just after other frames were reordered. Further
+  apart, they're paired only in the same position, with no gap after them.
+- If they aren't on time, and either logger has that frame again about as soon, they're different
+  repeats. Each is then reported as missing, unless they're in the same position, with no gap after
+  them. So a constant frame that's stamped nearer to its next repeat than to its own time may be
+  reported as missing from both loggers.
+- Frames with different payloads are paired only within the tolerance, or within half of the time
+  between frames if that's more. Otherwise each is reported as missing.
 - Frames that are the same, one for one, are paired in order if their timestamps stay within the
   tolerance of the offset, or twice that if they're bunched up, and come back to it, as at the end of
   a batch. That's unless they fit a gap, with most of them just where the other has later repeats.
-- Frames with different payloads are paired only within the tolerance, or within half of the time
-  between frames if that's more. Otherwise each is reported as missing.
-- Identical frames that aren't on time are different repeats, if either logger has that frame again
-  about as soon. Each is then reported as missing, unless they're in the same position, with no gap
-  after them. So a constant frame that's stamped nearer to its next repeat than to its own time may
-  be reported as missing from both loggers.
 - A frame that's reordered too far is reported twice, once for each logger. So may one that's
   reordered and stamped late among a run's first or last few frames.
-- The clocks may start anywhere, drift and jump, within the limits in README.md. If a gap in one
-  stream looks the same as a jump of its clock, as when no payload ever changes, it's taken for a
-  gap. A jump may also be missed in a window of only a few dozen frames, if more than about 1
-  payload in 16 is damaged, or if it's shorter than a window covers and most payloads are the same
-  on both sides of it.
+- A frame is settled once 18 frames from it on have come from both loggers (twice `--reorder` plus
+  2, and at least 16, if the window allows). A frame that isn't on time may wait for its next repeat.
+  After a gap, a run of damage or a batch, or while the offset is in doubt, as when the first frames
+  are between ten seconds and an hour apart, that can take a full window. So on a bus that goes
+  quiet, the last few frames wait for more traffic or for the end.
+
+### Gaps
+- Around a gap, the tolerance counts for no more than the time between frames, or four times the
+  jitter of the latest pairs, unless the frames after the gap are further than that from their
+  partners. So a clock that skips ahead by more than a window covers has to pass for a jump, as
+  below, even if that's within the tolerance.
+- A gap with jitter, or one that's longer than the window, may be misplaced if the window is less
+  than twice `--reorder` plus 4, or holds just one burst that's all within the tolerance.
+- Where both loggers lose frames at about the same time, what's left of them may be paired, if it's
+  within the tolerance. So may the two halves of a reading that was only sent a few times.
+- After a gap that has one stray timestamp in it, the first few frames may be paired wrongly.
+
+### Clocks that jump
+- The clocks may start anywhere, drift and jump. If a gap in one stream looks the same as a jump of
+  its clock, as when no payload ever changes, it's taken for a gap.
+- A jump may also be missed in a window of only a few dozen frames, if more than about 1 payload in
+  16 is damaged, or if it's shorter than a window covers and most payloads are the same on both sides
+  of it. Soon after damaged payloads or a gap, it may be followed up to an eighth of a window late.
 - Frames that disagree are damage, and not a jump, if the offset in use fits the later half of the
-  window as well as a new one would. So a jump by whole periods of the bus may be taken for a gap,
-  and then for damage, if the readings change less often than every half window.
+  window as well as a new one would.
 - If a logger's timestamps skip ahead by more than a window covers, that's a jump only if its
   changing payloads carry on, with at most 32 frames lost unless the clock gained over an hour. So a
-  gap can pass for a jump if it's that long, or within 32 frames of whole turns of the counters.
-- So a gap wins over a jump: a clock that really jumps that far, and loses over 32 frames, isn't
-  followed unless `--window` is raised to cover the jump.
+  gap of over an hour can pass for a jump.
 - One logger's clock that's set back by more than a window covers is followed even if no payload
   changes.
 - A clock counts as set back if its logger's next 32 frames are all stamped before the last pair.
@@ -90,47 +100,29 @@ None.
   change.
 - The other logger is taken to have lost frames instead, if its first frames are in the set-back
   one's window. Where the frames fit as well either way, that's only for a loss of at most 16.
-- A jump soon after damaged payloads or a gap may be followed up to an eighth of a window late.
-- After a gap that has one stray timestamp in it, the first few frames may be paired wrongly. After
-  two in a row, nothing may be paired again.
-- Around a gap, the tolerance counts for no more than the time between frames, or four times the
-  jitter of the latest pairs, unless the frames after the gap are further than that from their copies.
-  So a clock that skips ahead by more than a window covers has to pass for a jump, as above, even if
-  that's within the tolerance.
-- A gap with jitter, or one that's longer than the window, may be misplaced if the window is less
-  than twice `--reorder` plus 4, or holds just one burst that's all within the tolerance.
-- Where both loggers lose frames at about the same time, what's left of them may be paired, if it's
-  within the tolerance. So may the two halves of a reading that was only sent a few times.
-- With `--offset`, the start is never guessed. Until the first pair, frames are reported as missing,
-  earliest first by the stated offset, to the end if need be. An earlier frame is only passed over
-  if it has a partner within the tolerance, and the other logger's first has none. After that pair,
-  drift and jumps are followed as usual.
+
+### The start
+- With `--offset`, the frames before the first pair are reported as missing earliest first by that
+  offset, to the end if need be. An earlier frame is only passed over if it has a partner within the
+  tolerance, and the other logger's first has none.
 - With `--offset`, first frames that are further apart than a window covers are a late start, even
   if that's within the tolerance.
-- Without `--offset`, the start is guessed. A logger's opening is its first window of frames.
-  Openings are different traffic if, paired as well as they can be, the identifiers whose payloads
-  change mostly disagree. A payload that differs between the loggers, but changes in neither
-  opening, doesn't count. If an identifier comes only a few times in an opening, that may be too
-  little to tell.
+- Without `--offset`, a logger's opening is its first window of frames. Openings are different
+  traffic if, paired as well as they can be, the identifiers whose payloads change mostly disagree. A
+  payload that differs between the loggers, but changes in neither opening, doesn't count. If an
+  identifier comes only a few times in an opening, that may be too little to tell.
 - If the late logger's opening also turns up earlier in the other's frames, as when a counter wraps:
   - In the first window, it's taken for clocks that are apart, unless that window also has 32 frames
     of it with the very same timestamps.
   - Later, with first frames within ten seconds, it's taken for the clocks too.
   - Later in a longer wait, it's ignored, and the start is late. So separate clocks aren't found
     after such a wait, if they're further apart than a window of frames covers.
-- Where counters that wrap quickly fit many offsets equally well, one is taken, with no warning.
-- A frame is settled once 18 frames from it on have come from both loggers (twice `--reorder` plus
-  2, and at least 16, if the window allows). A frame that isn't on time may wait for its next repeat.
-  After a gap, a run of damage or a batch, or while the offset is in doubt, as when
-  the first frames are between ten seconds and an hour apart, that can take a full window. So on a
-  bus that goes quiet, the last few frames wait for more traffic or for the end.
 
 ### The report
 - Lines come in the order that frames are settled, which can differ a little from the order of time.
 - If the clocks are apart by more than the tolerance at the first pair, an `offset` line says so.
   A steady offset isn't a disagreement.
 - One stray timestamp gives two `drift` lines, one away and one back.
-- `matched` counts the pairs whose payloads differ too.
 - If standard output closes, the loggers are stopped, and the exit code is 2. That goes for closing
   it partway through the `totals` lines too.
 - The identifiers that get their own `totals` lines are the first 1,000,000 in the order that frames
