@@ -49,11 +49,45 @@ test "each kind of disagreement is reported" {
   })
 }
 
+test "drift is reported once the offset is over the tolerance from where it was last reported" {
+  a = prints(
+    "1.000000 100 00\n1.100000 101 01\n1.200000 100 02\n1.300000 101 03\n"
+      + "1.400000 100 04\n1.500000 101 05\n1.600000 100 06\n1.700000 101 07\n"
+  )
+  b = prints(
+    "1.000000 100 00\n1.100500 101 01\n1.201000 100 02\n1.301001 101 03\n"
+      + "1.402001 100 04\n1.501000 101 05\n1.600000 100 06\n1.699999 101 07\n"
+  )
+  expected = """
+    drift id=101 A:4@1.300000 B:4@1.301001 offset=+0.001001 change=+0.001001
+    drift id=100 A:7@1.600000 B:7@1.600000 offset=+0.000000 change=-0.001001
+    summary matched=8 differs=0 only-A=0 only-B=0 drift=2
+    clocks first=+0.000000 last=-0.000001 min=-0.000001 max=+0.002001
+
+    """
+  with_loggers(a, b, () => {
+    expect run_command("a b") == CommandResult { exit_code: 1, stdout: expected }
+  })
+}
+
 test "a line that isn't a frame is trouble, and the rest are still compared" {
   with_loggers(prints("1 A\n"), prints("listening\n1 A\n"), () => {
     expect run_command("a b") == CommandResult {
       exit_code: 2,
       stdout: "summary matched=1 differs=0 only-A=0 only-B=0 drift=0\n{steady_clocks}",
+      stderr: "busdiff: logger B, line 1: expected a timestamp in seconds, such as 12.000345\n",
+    }
+  })
+}
+
+test "a frame may be written in any of its forms, and skipped lines count toward its number" {
+  a = prints("1.000000 1A0 DE AD\n1.01 200 01\n1.02 300\n")
+  b = prints("listening on can1\r\n\r\n1.000000999 0x1a0 dead\r\n1.01 200 02\r\n1.02 300")
+  with_loggers(a, b, () => {
+    expect run_command("a b") == CommandResult {
+      exit_code: 2,
+      stdout: "differs id=200 A:2@1.010000 B:4@1.010000 data-A=01 data-B=02\n"
+        + "summary matched=3 differs=1 only-A=0 only-B=0 drift=0\n{steady_clocks}",
       stderr: "busdiff: logger B, line 1: expected a timestamp in seconds, such as 12.000345\n",
     }
   })
@@ -95,6 +129,13 @@ test "bad options are refused before a logger is started" {
       "a b --margin 5",
     )
     expect run_command(bad).exit_code == 2 and Exec.calls.is_empty()
+  })
+}
+
+test "a window that's no larger than the reorder distance is refused by name" {
+  with_loggers(prints("1 100\n"), prints("1 100\n"), () => {
+    result = run_command("--window 8 a b")
+    expect result.exit_code == 2 and result.stdout == "" and result.stderr.contains("--window")
   })
 }
 
@@ -579,6 +620,64 @@ test "a logger that reboots and loses over a window of frames is paired again" {
     + "summary matched=1900 differs=0 only-A=1100 only-B=0 drift=1\n"
     + "clocks first=+0.000000 last=-1000.500000 min=-1000.500000 max=+0.000000\n"
   expect_report(a, b, "--reorder 0", 1, expected)
+}
+
+test "a frame that's reordered too far is reported for each logger, and a nearer one for neither" {
+  a = ten_ids(40, number => number / 10)
+  var b = copy a
+  for (from, to) in [(5, 7), (20, 23)] { b.insert(to, b.remove(from)) }
+  expected = """
+    only-A id=100 A:21@1000.020000 data=0002
+    only-B id=100 B:24@1000.020000 data=0002
+    summary matched=39 differs=0 only-A=1 only-B=1 drift=0
+
+    """
+  expect_report(a, b, "--reorder 2", 1, expected + steady_clocks)
+}
+
+test "a stray timestamp gives two drift lines, one away and one back" {
+  a = ten_ids(60, number => number / 10)
+  var b = copy a
+  b[30].time += 1h
+  expected = """
+    drift id=100 A:31@1000.030000 B:31@4600.030000 offset=+3600.000000 change=+3600.000000
+    drift id=101 A:32@1000.031000 B:32@1000.031000 offset=+0.000000 change=-3600.000000
+    summary matched=60 differs=0 only-A=0 only-B=0 drift=2
+    clocks first=+0.000000 last=+0.000000 min=+0.000000 max=+3600.000000
+
+    """
+  expect_report(a, b, "", 1, expected)
+}
+
+// Moves the timestamps of the frames from `start` on.
+fn shifted(seen: [Frame], start: Size, by: Duration) -> List<Frame> {
+  seen[..start] + seen[start..].map(one => Frame { ..one, time: one.time + by })
+}
+
+test "a clock that skips ahead and loses 32 frames gives those and one drift line" {
+  a = ten_ids(700, number => number / 10)
+  expected = only_lines(:a, a[200..232])
+    + "drift id=102 A:233@1000.232000 B:201@1060.232000 offset=+60.000000 change=+60.000000\n"
+    + "summary matched=668 differs=0 only-A=32 only-B=0 drift=1\n"
+    + "clocks first=+0.000000 last=+60.000000 min=+0.000000 max=+60.000000\n"
+  expect_report(a, shifted(without(a, 200, 232), 200, 1m), "--window 128 --reorder 0", 1, expected)
+}
+
+test "a few frames that one logger loses as the other is set back are reported as lost by it" {
+  all = ten_ids(700, number => number / 10)
+  (a, b) = (without(all, 200, 210), shifted(all, 200, -1m))
+  expected = only_lines(:b, b[200..210])
+    + "drift id=100 A:201@1000.210000 B:211@940.210000 offset=-60.000000 change=-60.000000\n"
+    + "summary matched=690 differs=0 only-A=0 only-B=10 drift=1\n"
+    + "clocks first=+0.000000 last=-60.000000 min=-60.000000 max=+0.000000\n"
+  expect_report(a, b, "--window 128 --reorder 0", 1, expected)
+}
+
+test "a shared clock that's set back isn't drift, and a drop after it is still found" {
+  a = shifted(ten_ids(500, number => number / 10), 200, -5s)
+  expected = "only-A id=100 A:301@995.300000 data=001E\n"
+    + "summary matched=499 differs=0 only-A=1 only-B=0 drift=0\n{steady_clocks}"
+  expect_report(a, without(a, 300, 301), "--window 128", 1, expected)
 }
 
 test "a shared clock that's stated settles a late start, though the counters wrap" {
