@@ -1,12 +1,12 @@
 // Aligns two streams of frames, one decision at a time. It uses no ports.
 import ./anchor { Anchor }
 import ./batches
+import ./clocks { Clocks }
 import ./frame { Frame, Pair, Side }
-import ./gauge { Gauge, LastTimes, Tolerance }
+import ./gauge { Tolerance }
 import ./jitter
 import ./opening { Reading }
 import ./pairing { Move, View }
-import ./resync { Basis, LastPair }
 import ./setback { Answer }
 import ./window { Limits, Window }
 
@@ -15,16 +15,7 @@ pub type Outcome = matched(Pair) | only(Side, Frame)
 
 pub type Aligner {
   pub readonly window: Window,
-  tolerance: Tolerance,
-  last_times: LastTimes = [none, none],
-  // The clocks' offsets at the latest five pairs. Their median follows drift, but not a stray one.
-  offsets: [Duration; 5]? = none,
-  // The offset at the latest pair whose frames had the same position. Reordered frames may be
-  // stamped early or late, and several in a row pull the median away from this.
-  level_offset: Duration? = none,
-  // How much jitter the latest pairs give reason to allow for.
-  recent_jitter: Duration = 0s,
-  basis: Basis = :opening(:guess(0s)),
+  clocks: Clocks,
   // How deep a search for the first offset or a new one has got, while it waits for more frames.
   search_depth: Size = 0,
   // How many moves to make before the next search, counting the one that the last search was for.
@@ -33,19 +24,18 @@ pub type Aligner {
   giving_up: Side? = none,
   // How many more frames to pair in the order that they came, whatever their timestamps.
   run_left: Size = 0,
-  anchor: Anchor = Anchor.new(none),
+  anchor: Anchor,
   // A rehearsal starts from an offset that it's given, which may not suit its frames.
   is_rehearsal: ProofOnly<Bool> = proof_only(false),
   // The offset that the user stated, for the claims.
   stated: ProofOnly<Duration?> = proof_only(none),
 }
   claim @search_depth <= @window.limits.limit
-  claim if @has_twin_streams() {
-    @window.is_in_step() and (@offsets is none or @offsets == [@start_offset(); 5])
+  claim if @has_twin_streams() { @window.is_in_step() and @clocks.rests_at(@start_offset()) }
+  claim if @stated is not none { @clocks.basis is not :unknown }
+  claim if @awaits_stated_pair() {
+    @clocks.basis is :stated and @clocks.rests_at(@start_offset())
   }
-
-  claim if @stated is not none { @offsets is not none }
-  claim if @awaits_stated_pair() { @basis is :stated and @offsets == [@start_offset(); 5] }
 
   // What's kept for getting through trouble leaves those two cases as they are.
   claim if @has_twin_streams() {
@@ -57,7 +47,7 @@ pub type Aligner {
     @is_rehearsal == old @is_rehearsal
       and @window.limits == old @window.limits
       and @stated == old @stated
-      and @tolerance == old @tolerance
+      and @clocks.tolerance == old @clocks.tolerance
   }
 
 spec fn Aligner.start_offset(self) -> Duration { @stated else 0s }
@@ -75,15 +65,12 @@ pub spec fn Aligner.has_twin_streams(self) -> Bool {
 // `stated` is how far B's clock is ahead of A's at the start. If it's none, that's guessed.
 pub fn Aligner.new(limits: Limits, tolerance: Tolerance, stated: Duration? = none) -> Aligner {
   claim result.window.limits == limits and result.window.is_new() and result.has_twin_streams()
-  claim result.stated == stated and result.tolerance == tolerance
+  claim result.stated == stated and result.clocks.tolerance == tolerance
 
-  offset = stated else return Aligner { window: Window.new(limits), tolerance }
   Aligner {
     window: Window.new(limits),
-    tolerance,
-    offsets: [offset; 5],
-    basis: :stated,
-    anchor: Anchor.new(offset),
+    clocks: Clocks.new(tolerance, stated),
+    anchor: Anchor.new(stated),
     stated: proof_only(stated),
   }
 }
@@ -121,7 +108,7 @@ pub fn Aligner.next(edit self) -> Outcome? {
     @is_as_stated(pair.a, pair.b)
   }
 
-  if @offsets is none { @begin(try @read_opening()) }
+  if @clocks.basis is :unknown { @begin(try @read_opening()) }
   @step()
 }
 
@@ -129,8 +116,7 @@ fn Aligner.begin(edit self, start: Reading) {
   proved require @stated is none
   proved require if @has_twin_streams() { start.offset() == 0s }
 
-  @basis = :opening(start)
-  @offsets = [start.offset(); 5]
+  @clocks.begin(start)
   @anchor = Anchor.new(start.offset())
 }
 
@@ -176,7 +162,11 @@ fn Aligner.decide(edit self) -> Choice? {
   choice = try @propose()
   if @moves_until_search > 0 or choice.is_certain { return choice }
   match try @search() {
-    :offset(offset) => if offset == @offset() { return choice } else { @offsets = [offset; 5] }
+    :offset(offset) => if offset == @clocks.offset() {
+      return choice
+    } else {
+      @clocks.move_to(offset)
+    }
     :give_up(side) => @giving_up = side
   }
 
@@ -189,7 +179,7 @@ fn Aligner.review(edit self, chosen: Move) -> Move? {
   claim if result is some(move) { @is_proper(move) } else { can_wait(@window) }
 
   ruling = try @anchor.review(@window, lookahead(@window.limits), chosen)
-  if ruling.offset is some(offset) { @offsets = [offset; 5] }
+  if ruling.offset is some(offset) { @clocks.move_to(offset) }
   ruling.move
 }
 
@@ -204,7 +194,7 @@ fn Aligner.note(edit self, outcome: Outcome, freed: [Size; 2]) {
   }
 
   @anchor.note(freed, paired_at)
-  if @anchor.is_stale(@window) { @anchor = Anchor.new(@offset()) }
+  if @anchor.is_stale(@window) { @anchor = Anchor.new(@clocks.offset()) }
 }
 
 // A running logger has room in the window, or there's nothing to settle.
@@ -218,7 +208,7 @@ spec fn Aligner.is_pair_of_twins(self, outcome: Outcome) -> Bool {
 
 // Whether a pair's offset is within the tolerance of the stated one, inclusive.
 spec fn Aligner.is_as_stated(self, a: Frame, b: Frame) -> Bool {
-  (b.time - a.time - @start_offset()).abs() <= @tolerance
+  (b.time - a.time - @start_offset()).abs() <= @clocks.tolerance
 }
 
 spec fn Aligner.keeps_to_stated(self, move: Move) -> Bool {
@@ -253,16 +243,8 @@ spec fn missed_by(outcome: Outcome?, side: Side) -> [Frame] {
 // Even with no reordering, it takes a few frames to see which side dropped some.
 fn lookahead(limits: Limits) -> Size { min(max(2 * limits.reorder + 2, 16), limits.limit) }
 
-fn Aligner.view(self, depth: Size, offset: Duration) -> View {
-  doubt = (offset - (@level_offset else offset)).abs()
-  var gauge = Gauge.new(@window, @last_times, offset, doubt, @recent_jitter, @tolerance)
-  if @basis is :stated { gauge.cap = @tolerance }
-  View { window: @window, depth, gauge }
-}
-
-// How far B's clock is thought to be ahead of A's.
-fn Aligner.offset(self) -> Duration {
-  (@offsets else panic("the offset was guessed before the first move")).sorted()[2]
+fn Aligner.view(self, depth: Size) -> View {
+  View { window: @window, depth, gauge: @clocks.gauge(@window) }
 }
 
 // Looks ever deeper at the first frames. Returns none if that takes more of them.
@@ -272,8 +254,8 @@ fn Aligner.read_opening(edit self) -> Reading? {
 
   var depth = max(@search_depth, lookahead(@window.limits))
   while @window.shows(depth) {
-    view = @view(depth, 0s)
-    if opening.read(view, guess => rehearse(view, @tolerance, guess)) is some(reading) {
+    view = @view(depth)
+    if opening.read(view, guess => rehearse(view, @clocks.tolerance, guess)) is some(reading) {
       @search_depth = 0
       return reading
     }
@@ -339,9 +321,9 @@ fn Aligner.find_run(self) -> Size? {
 
   var depth = lookahead(@window.limits)
   while @window.shows(depth) {
-    view = @view(depth, @offset())
-    if @basis is :stated and not view.agrees_at(0) { return 0 }
-    if batches.run_length(view, @tolerance) is some(length) { return length }
+    view = @view(depth)
+    if @clocks.basis is :stated and not view.agrees_at(0) { return 0 }
+    if batches.run_length(view, @clocks.tolerance) is some(length) { return length }
     depth = min(2 * depth, @window.limits.limit)
   }
 
@@ -360,12 +342,12 @@ fn Aligner.choose(self) -> (Move, Bool)? {
 
   var depth = lookahead(@window.limits)
   while @window.shows(depth) {
-    wide = @view(depth, @offset())
-    if jitter.needs_tolerance(wide, @basis is :pair(_)) is some(is_needed) {
+    wide = @view(depth)
+    if jitter.needs_tolerance(wide, @clocks.basis is :pair(_)) is some(is_needed) {
       view = if is_needed { wide } else { wide.narrowed() }
-      chosen = if @basis is :stated { view.choose_first() } else { view.choose() }
+      chosen = if @clocks.basis is :stated { view.choose_first() } else { view.choose() }
       is_enough = view.shows_first_pair() and view.shows_repeats()
-      if is_enough and view.confirm(try chosen, @last_times) is some(move) {
+      if is_enough and view.confirm(try chosen, @clocks.last_times) is some(move) {
         return (move, view.is_certain(move))
       }
     }
@@ -382,10 +364,10 @@ fn Aligner.search(edit self) -> Answer? {
 
   var depth = max(@search_depth, lookahead(@window.limits))
   while @window.shows(depth) {
-    if setback.search(@view(depth, @offset()), @basis) is some(answer) {
+    if setback.search(@view(depth), @clocks.basis) is some(answer) {
       // Resting after a deep search keeps the cost for each frame the same in any size of window.
       // The rest is shorter after a jump, which may be the first of two.
-      is_jump = answer is :offset(offset) and offset != @offset()
+      is_jump = answer is :offset(offset) and offset != @clocks.offset()
       @moves_until_search = 1 + max(depth - 32, 0) / (if is_jump { 64 } else { 8 })
       @search_depth = 0
       return answer
@@ -412,21 +394,12 @@ fn Aligner.make(edit self, move: Move) -> Outcome {
   match move {
     :pair(index_a, index_b) => {
       pair = @window.take_pair(index_a, index_b)
-      @last_times = [pair.a.time, pair.b.time]
-      @offsets = @offsets.map(last => [last[1], last[2], last[3], last[4], pair.offset()])
-      if index_a == index_b { @level_offset = pair.offset() }
-      if @basis is :pair(last) {
-        @recent_jitter =
-          jitter.after_step(@recent_jitter, pair.offset() - last.offset(), @tolerance)
-      }
-
-      @basis = :pair(LastPair { times: [pair.a.time, pair.b.time] })
+      @clocks.note_pair(pair, is_level: index_a == index_b)
       :matched(pair)
     }
     :give_up(side) => {
       frame = @window.take_missing(side)
-      @last_times[Int(side)] = frame.time
-      if edit @basis is :pair(last) { last.given_up[Int(side)] += 1 }
+      @clocks.note_given_up(side, frame)
       :only(side, frame)
     }
   }

@@ -2,10 +2,11 @@
 //
 // A clock that jumps ahead looks like a logger that dropped a run of frames, and a bus repeats
 // itself enough for a wrong offset to fit many of them. So a new offset needs good evidence.
+import ./clocks { Basis, LastPair }
 import ./frame { Frame, Side }
 import ./gauge { Gauge }
 import ./jitter
-import ./opening { Reading }
+import ./opening
 import ./pairing { View }
 import ./survey { Survey }
 
@@ -20,15 +21,6 @@ const max_candidates = 8
 
 // How many frames a logger may lose as its clock jumps ahead, and that not be taken for a gap.
 const max_lost_in_jump = 32
-
-// What the offset in use rests on. Until a pair has been matched, that's the user's word, or else
-// how the first frames were read.
-pub type Basis = stated | opening(Reading) | pair(LastPair)
-
-// Each side's timestamp in the last pair, and how many of its frames have been given up since.
-pub data LastPair { times: [Duration; 2], given_up: [Size; 2] = [0, 0] }
-
-pub fn LastPair.offset(self) -> Duration { @times[Int(Side.b)] - @times[Int(Side.a)] }
 
 // Returns the offset to go on with, or none if that takes a deeper view.
 pub fn search(view: View, basis: Basis) -> Duration? {
@@ -69,7 +61,7 @@ pub fn search(view: View, basis: Basis) -> Duration? {
   is_cut_short = match basis {
     :pair(_) => view.has_both_ends()
     :opening(:guess(_)) => Side.all.any(side => view.is_whole(side))
-    :opening(:late(_)) | :stated => false
+    :opening(:late(_)) | :unknown | :stated => false
   }
 
   // A side may also pass the time of the other's samples by having a gap there.

@@ -2,10 +2,11 @@
 //
 // Its timestamps then say nothing of how many frames it lost, and the window can't show who lost
 // them. So if its next frames aren't in the other's window, they're taken to be yet to come.
+import ./clocks { Basis, LastPair }
 import ./frame { Frame, Side }
 import ./gauge { Gauge }
 import ./pairing { View }
-import ./resync { Basis, LastPair, samples }
+import ./resync { samples }
 import ./survey { Survey }
 
 // Fewer frames than this may just have stray timestamps.
