@@ -6,8 +6,9 @@ import ./frame { Frame, Pair, Side }
 import ./gauge { Tolerance }
 import ./jitter
 import ./opening { Reading }
+import ./pacing { Pacing }
 import ./pairing { Move, View }
-import ./setback { Answer }
+import ./setback
 import ./window { Limits, Window }
 
 // What became of a frame. `only` has the logger that saw it.
@@ -16,12 +17,7 @@ pub type Outcome = matched(Pair) | only(Side, Frame)
 pub type Aligner {
   pub readonly window: Window,
   clocks: Clocks,
-  // How deep a search for the first offset or a new one has got, while it waits for more frames.
-  search_depth: Size = 0,
-  // How many moves to make before the next search, counting the one that the last search was for.
-  moves_until_search: Size = 0,
-  // The side whose frames are given up until then, if the last search said that they were lost.
-  giving_up: Side? = none,
+  pacing: Pacing = Pacing.new(),
   // How many more frames to pair in the order that they came, whatever their timestamps.
   run_left: Size = 0,
   anchor: Anchor,
@@ -30,7 +26,7 @@ pub type Aligner {
   // The offset that the user stated, for the claims.
   stated: ProofOnly<Duration?> = proof_only(none),
 }
-  claim @search_depth <= @window.limits.limit
+  claim @pacing.depth <= @window.limits.limit
   claim if @has_twin_streams() { @window.is_in_step() and @clocks.rests_at(@start_offset()) }
   claim if @stated is not none { @clocks.basis is not :unknown }
   claim if @awaits_stated_pair() {
@@ -39,7 +35,7 @@ pub type Aligner {
 
   // What's kept for getting through trouble leaves those two cases as they are.
   claim if @has_twin_streams() {
-    @giving_up is none and @run_left == 0 and @anchor.rests_at(@start_offset())
+    @pacing.giving_up is none and @run_left == 0 and @anchor.rests_at(@start_offset())
   }
   claim if @awaits_stated_pair() { @run_left == 0 and @anchor.keeps_to(@start_offset()) }
 
@@ -160,17 +156,9 @@ fn Aligner.decide(edit self) -> Choice? {
   claim if result is some(choice) { @is_proper_choice(choice) } else { can_wait(@window) }
 
   choice = try @propose()
-  if @moves_until_search > 0 or choice.is_certain { return choice }
-  match try @search() {
-    :offset(offset) => if offset == @clocks.offset() {
-      return choice
-    } else {
-      @clocks.move_to(offset)
-    }
-    :give_up(side) => @giving_up = side
-  }
-
-  @propose()
+  if @pacing.is_resting() or choice.is_certain { return choice }
+  has_news = try @search()
+  if has_news { @propose() } else { choice }
 }
 
 // Returns the move to make in place of one that was chosen, or none if that takes more frames.
@@ -185,8 +173,7 @@ fn Aligner.review(edit self, chosen: Move) -> Move? {
 
 // Counts a move that has been made, and that freed this many of each side's slots.
 fn Aligner.note(edit self, outcome: Outcome, freed: [Size; 2]) {
-  if @moves_until_search > 0 { @moves_until_search -= 1 }
-  if @moves_until_search == 0 { @giving_up = none }
+  @pacing.note_move()
   paired_at = if outcome is :matched(pair) and pair.a.is_like(pair.b) {
     some(pair.offset())
   } else {
@@ -243,8 +230,21 @@ spec fn missed_by(outcome: Outcome?, side: Side) -> [Frame] {
 // Even with no reordering, it takes a few frames to see which side dropped some.
 fn lookahead(limits: Limits) -> Size { min(max(2 * limits.reorder + 2, 16), limits.limit) }
 
-fn Aligner.view(self, depth: Size) -> View {
-  View { window: @window, depth, gauge: @clocks.gauge(@window) }
+// What came of looking ever deeper: an answer and the depth that gave it, or else the depth that
+// the window has yet to show.
+data Look<T> { answer: T?, depth: Size }
+
+// Doubles the depth of the view until `judge` has an answer. An unfinished look may go on `from`
+// where it stopped.
+inline fn Aligner.look_deeper<T>(self, judge: fn(View) -> T?, from: Size = 0) -> Look<T> {
+  var depth = max(from, lookahead(@window.limits))
+  while @window.shows(depth) {
+    answer = judge(View { window: @window, depth, gauge: @clocks.gauge(@window) })
+    if answer is not none { return Look { answer, depth } }
+    depth = min(2 * depth, @window.limits.limit)
+  }
+
+  Look { answer: none, depth }
 }
 
 // Looks ever deeper at the first frames. Returns none if that takes more of them.
@@ -252,19 +252,13 @@ fn Aligner.read_opening(edit self) -> Reading? {
   proved require @stated is none
   claim if @has_twin_streams() and result is some(reading) { reading.offset() == 0s }
 
-  var depth = max(@search_depth, lookahead(@window.limits))
-  while @window.shows(depth) {
-    view = @view(depth)
-    if opening.read(view, guess => rehearse(view, @clocks.tolerance, guess)) is some(reading) {
-      @search_depth = 0
-      return reading
-    }
+  look = @look_deeper(
+    view => opening.read(view, guess => rehearse(view, @clocks.tolerance, guess)),
+    from: @pacing.depth,
+  )
 
-    depth = min(2 * depth, @window.limits.limit)
-  }
-
-  @search_depth = depth
-  none
+  @pacing.resume_at(if look.answer is none { look.depth } else { 0 })
+  look.answer
 }
 
 // What would become of the frames in view, if no more came.
@@ -297,7 +291,7 @@ data Choice { move: Move, is_certain: Bool, run_left: Size = 0 }
 fn Aligner.propose(self) -> Choice? {
   claim if result is some(choice) { @is_proper_choice(choice) } else { can_wait(@window) }
 
-  if @giving_up is some(side) and @window.get(side, 0) is not none {
+  if @pacing.giving_up is some(side) and @window.get(side, 0) is not none {
     return Choice { move: :give_up(side), is_certain: true }
   }
 
@@ -319,15 +313,10 @@ fn Aligner.find_run(self) -> Size? {
     @keeps_to_stated(:pair(0, 0))
   }
 
-  var depth = lookahead(@window.limits)
-  while @window.shows(depth) {
-    view = @view(depth)
+  @look_deeper(view => {
     if @clocks.basis is :stated and not view.agrees_at(0) { return 0 }
-    if batches.run_length(view, @clocks.tolerance) is some(length) { return length }
-    depth = min(2 * depth, @window.limits.limit)
-  }
-
-  none
+    batches.run_length(view, @clocks.tolerance)
+  }).answer
 }
 
 // Looks as deep as it takes to choose a move, and says whether it's certain. Returns none if that
@@ -340,44 +329,35 @@ fn Aligner.choose(self) -> (Move, Bool)? {
 
   claim if @awaits_stated_pair() and result is some(choice) { @keeps_to_stated(choice.0) }
 
-  var depth = lookahead(@window.limits)
-  while @window.shows(depth) {
-    wide = @view(depth)
-    if jitter.needs_tolerance(wide, @clocks.basis is :pair(_)) is some(is_needed) {
-      view = if is_needed { wide } else { wide.narrowed() }
-      chosen = if @clocks.basis is :stated { view.choose_first() } else { view.choose() }
-      is_enough = view.shows_first_pair() and view.shows_repeats()
-      if is_enough and view.confirm(try chosen, @clocks.last_times) is some(move) {
-        return (move, view.is_certain(move))
-      }
-    }
-
-    depth = min(2 * depth, @window.limits.limit)
-  }
-
-  none
+  if @window.size(:a) == 0 and @window.size(:b) == 0 { return none }
+  @look_deeper(wide => {
+    is_needed = try jitter.needs_tolerance(wide, @clocks.basis is :pair(_))
+    view = if is_needed { wide } else { wide.narrowed() }
+    chosen = if @clocks.basis is :stated { view.choose_first() } else { view.choose() }
+    if not view.shows_first_pair() or not view.shows_repeats() { return none }
+    move = try view.confirm(try chosen, @clocks.last_times)
+    (move, view.is_certain(move))
+  }).answer
 }
 
-// Looks ever deeper for the offset to go on with. Returns none if that takes more frames.
-fn Aligner.search(edit self) -> Answer? {
-  claim if @awaits_stated_pair() and result is some(answer) { answer == :offset(@start_offset()) }
+// Looks for the offset to go on with, and returns whether that has changed how to go on. Returns
+// none if that takes more frames.
+fn Aligner.search(edit self) -> Bool? {
+  proved require not @has_twin_streams()
+  claim if @awaits_stated_pair() { result != true }
 
-  var depth = max(@search_depth, lookahead(@window.limits))
-  while @window.shows(depth) {
-    if setback.search(@view(depth), @clocks.basis) is some(answer) {
-      // Resting after a deep search keeps the cost for each frame the same in any size of window.
-      // The rest is shorter after a jump, which may be the first of two.
-      is_jump = answer is :offset(offset) and offset != @clocks.offset()
-      @moves_until_search = 1 + max(depth - 32, 0) / (if is_jump { 64 } else { 8 })
-      @search_depth = 0
-      return answer
-    }
-
-    depth = min(2 * depth, @window.limits.limit)
+  Look { answer, depth } =
+    @look_deeper(view => setback.search(view, @clocks.basis), from: @pacing.depth)
+  found = answer else {
+    @pacing.resume_at(depth)
+    return none
   }
 
-  @search_depth = depth
-  none
+  in_use = @clocks.offset()
+  @pacing.rest_after(found, depth, in_use)
+  if found == :offset(in_use) { return false }
+  if found is :offset(offset) { @clocks.move_to(offset) }
+  true
 }
 
 fn Aligner.make(edit self, move: Move) -> Outcome {
