@@ -1,4 +1,13 @@
 // Aligns two streams of frames, one decision at a time. It uses no ports.
+//
+// Four things have a say in each move, and each may overrule those before it:
+// 1. How the first frames fit, under the offset in use (pairing.stet). If they agree, the move is
+//    certain, and only the anchor is asked about it.
+// 2. A run of frames that were stamped in batches (batches.stet). Once it's found, its frames are
+//    paired in order, and those moves are certain too.
+// 3. A search for another offset (resync.stet). If it finds one, the move is chosen again by that.
+//    Or it may find that a logger's frames were lost, and have them given up until the next search.
+// 4. The anchor (anchor.stet), which keeps twins from being parted. It has the last word.
 import ./anchor { Anchor }
 import ./batches
 import ./clocks { Clocks }
@@ -7,7 +16,7 @@ import ./gauge { Tolerance }
 import ./jitter
 import ./opening { Reading }
 import ./pacing { Pacing }
-import ./pairing { Move, View }
+import ./pairing { Choice, Move, View }
 import ./setback
 import ./window { Limits, Window }
 
@@ -128,11 +137,10 @@ fn Aligner.step(edit self) -> Outcome? {
   claim if result is not none { @window.waiting() < old @window.waiting() }
 
   choice = try @decide()
-  move = try @review(choice.move)
   (size_a, size_b) = (@window.size(:a), @window.size(:b))
-  outcome = @make(move)
+  outcome = @make(choice.move)
   @note(outcome, [size_a - @window.size(:a), size_b - @window.size(:b)])
-  @run_left = if move == choice.move { choice.run_left } else { 0 }
+  @run_left = choice.run_left
   outcome
 }
 
@@ -150,25 +158,113 @@ spec fn Aligner.is_proper_choice(self, choice: Choice) -> Bool {
     and (choice.run_left == 0 or choice.move == :pair(0, 0))
 }
 
-// Chooses a move, and if that's doubtful, looks for another offset first. Returns none if that
-// takes more frames, or if there are none left.
+// Decides on the next move. Returns none if that takes more frames, or if there are none left.
 fn Aligner.decide(edit self) -> Choice? {
   claim if result is some(choice) { @is_proper_choice(choice) } else { can_wait(@window) }
 
-  choice = try @propose()
-  if @pacing.is_resting() or choice.is_certain { return choice }
-  has_news = try @search()
-  if has_news { @propose() } else { choice }
+  var choice = try @choose()
+  if not choice.is_certain and not @pacing.is_resting() {
+    has_news = try @search()
+    if has_news { choice = try @choose() }
+  }
+
+  ruling = try @anchor.review(@window, lookahead(@window.limits), choice.move)
+  if ruling.offset is some(offset) { @clocks.move_to(offset) }
+  if ruling.move == choice.move { choice } else { Choice { move: ruling.move, is_certain: true } }
 }
 
-// Returns the move to make in place of one that was chosen, or none if that takes more frames.
-fn Aligner.review(edit self, chosen: Move) -> Move? {
-  proved require @is_proper(chosen)
-  claim if result is some(move) { @is_proper(move) } else { can_wait(@window) }
+// Chooses a move under the offset in use. Returns none if that takes more frames, or if there are
+// none left.
+fn Aligner.choose(self) -> Choice? {
+  claim if result is some(choice) { @is_proper_choice(choice) } else { can_wait(@window) }
 
-  ruling = try @anchor.review(@window, lookahead(@window.limits), chosen)
-  if ruling.offset is some(offset) { @clocks.move_to(offset) }
-  ruling.move
+  if @pacing.giving_up is some(side) and @window.get(side, 0) is not none {
+    return Choice { move: :give_up(side), is_certain: true }
+  }
+
+  if @run_left > 0 { return @pair_in_run(@run_left) }
+  by_fit = try @choose_by_fit()
+  if by_fit.is_certain { return by_fit }
+  length = try @find_run()
+  if length > 0 { @pair_in_run(length) } else { by_fit }
+}
+
+// Chooses by how the first frames fit. Returns none if that takes more frames, or there are none.
+fn Aligner.choose_by_fit(self) -> Choice? {
+  claim if result is some(choice) { @is_proper_choice(choice) } else { can_wait(@window) }
+
+  if @window.size(:a) == 0 and @window.size(:b) == 0 { return none }
+  @look_deeper(wide => {
+    is_needed = try jitter.needs_tolerance(wide, @clocks.basis is :pair(_))
+    view = if is_needed { wide } else { wide.narrowed() }
+    view.choose(@clocks.last_times)
+  }).answer
+}
+
+// Looks ever deeper for a run of frames to pair in order. Returns none if that takes more frames.
+fn Aligner.find_run(self) -> Size? {
+  claim if result is none { can_wait(@window) }
+  claim if @awaits_stated_pair() and result is some(length) and length > 0 {
+    @keeps_to_stated(:pair(0, 0))
+  }
+
+  @look_deeper(view => {
+    if @clocks.basis is :stated and not view.agrees_at(0) { return 0 }
+    batches.run_length(view, @clocks.tolerance)
+  }).answer
+}
+
+// Pairs the first frames of a run that has `length` left on each side.
+fn Aligner.pair_in_run(self, length: Size) -> Choice {
+  proved require length > 0
+
+  if not @window.can_match(0, 0) { panic("a run's frames are the same, one for one") }
+  Choice { move: :pair(0, 0), is_certain: true, run_left: length - 1 }
+}
+
+// Looks for the offset to go on with, and returns whether that has changed how to go on. Returns
+// none if that takes more frames.
+fn Aligner.search(edit self) -> Bool? {
+  proved require not @has_twin_streams()
+  claim if @awaits_stated_pair() { result != true }
+
+  Look { answer, depth } =
+    @look_deeper(view => setback.search(view, @clocks.basis), from: @pacing.depth)
+  found = answer else {
+    @pacing.resume_at(depth)
+    return none
+  }
+
+  in_use = @clocks.offset()
+  @pacing.rest_after(found, depth, in_use)
+  if found == :offset(in_use) { return false }
+  if found is :offset(offset) { @clocks.move_to(offset) }
+  true
+}
+
+fn Aligner.make(edit self, move: Move) -> Outcome {
+  proved require move.is_allowed(@window)
+  proved require if @has_twin_streams() {
+    move == :pair(0, 0) and @window.starts_with_twins(@start_offset())
+  }
+
+  claim if old @has_twin_streams() { @is_pair_of_twins(result) }
+  claim if old @keeps_to_stated(move) and result is :matched(pair) { @is_as_stated(pair.a, pair.b) }
+  claim @window.waiting() < old @window.waiting()
+  claim if result is :matched(pair) { @window.allows(pair) }
+
+  match move {
+    :pair(index_a, index_b) => {
+      pair = @window.take_pair(index_a, index_b)
+      @clocks.note_pair(pair, is_level: index_a == index_b)
+      :matched(pair)
+    }
+    :give_up(side) => {
+      frame = @window.take_missing(side)
+      @clocks.note_given_up(side, frame)
+      :only(side, frame)
+    }
+  }
 }
 
 // Counts a move that has been made, and that freed this many of each side's slots.
@@ -282,105 +378,4 @@ fn rehearse(view: View, tolerance: Tolerance, start: Reading) -> List<Outcome> {
   }
 
   outcomes
-}
-
-// A move that's certain casts no doubt on the clocks. `run_left` pairs in order are to follow it.
-data Choice { move: Move, is_certain: Bool, run_left: Size = 0 }
-
-// Chooses the next move. Returns none if that takes more frames, or if there are none left.
-fn Aligner.propose(self) -> Choice? {
-  claim if result is some(choice) { @is_proper_choice(choice) } else { can_wait(@window) }
-
-  if @pacing.giving_up is some(side) and @window.get(side, 0) is not none {
-    return Choice { move: :give_up(side), is_certain: true }
-  }
-
-  var run_length = @run_left
-  if run_length == 0 {
-    (move, is_certain) = try @choose()
-    if not is_certain { run_length = try @find_run() }
-    if run_length == 0 { return Choice { move, is_certain } }
-  }
-
-  if not @window.can_match(0, 0) { panic("a run's frames are the same, one for one") }
-  Choice { move: :pair(0, 0), is_certain: true, run_left: run_length - 1 }
-}
-
-// Looks ever deeper for a run of frames to pair in order. Returns none if that takes more frames.
-fn Aligner.find_run(self) -> Size? {
-  claim if result is none { can_wait(@window) }
-  claim if @awaits_stated_pair() and result is some(length) and length > 0 {
-    @keeps_to_stated(:pair(0, 0))
-  }
-
-  @look_deeper(view => {
-    if @clocks.basis is :stated and not view.agrees_at(0) { return 0 }
-    batches.run_length(view, @clocks.tolerance)
-  }).answer
-}
-
-// Looks as deep as it takes to choose a move, and says whether it's certain. Returns none if that
-// takes more frames, or if there are none left.
-fn Aligner.choose(self) -> (Move, Bool)? {
-  claim if result is none { can_wait(@window) }
-  claim if @has_twin_streams() and result is some(choice) {
-    choice == (Move.pair(0, 0), true) and @window.starts_with_twins(@start_offset())
-  }
-
-  claim if @awaits_stated_pair() and result is some(choice) { @keeps_to_stated(choice.0) }
-
-  if @window.size(:a) == 0 and @window.size(:b) == 0 { return none }
-  @look_deeper(wide => {
-    is_needed = try jitter.needs_tolerance(wide, @clocks.basis is :pair(_))
-    view = if is_needed { wide } else { wide.narrowed() }
-    chosen = if @clocks.basis is :stated { view.choose_first() } else { view.choose() }
-    if not view.shows_first_pair() or not view.shows_repeats() { return none }
-    move = try view.confirm(try chosen, @clocks.last_times)
-    (move, view.is_certain(move))
-  }).answer
-}
-
-// Looks for the offset to go on with, and returns whether that has changed how to go on. Returns
-// none if that takes more frames.
-fn Aligner.search(edit self) -> Bool? {
-  proved require not @has_twin_streams()
-  claim if @awaits_stated_pair() { result != true }
-
-  Look { answer, depth } =
-    @look_deeper(view => setback.search(view, @clocks.basis), from: @pacing.depth)
-  found = answer else {
-    @pacing.resume_at(depth)
-    return none
-  }
-
-  in_use = @clocks.offset()
-  @pacing.rest_after(found, depth, in_use)
-  if found == :offset(in_use) { return false }
-  if found is :offset(offset) { @clocks.move_to(offset) }
-  true
-}
-
-fn Aligner.make(edit self, move: Move) -> Outcome {
-  proved require move.is_allowed(@window)
-  proved require if @has_twin_streams() {
-    move == :pair(0, 0) and @window.starts_with_twins(@start_offset())
-  }
-
-  claim if old @has_twin_streams() { @is_pair_of_twins(result) }
-  claim if old @keeps_to_stated(move) and result is :matched(pair) { @is_as_stated(pair.a, pair.b) }
-  claim @window.waiting() < old @window.waiting()
-  claim if result is :matched(pair) { @window.allows(pair) }
-
-  match move {
-    :pair(index_a, index_b) => {
-      pair = @window.take_pair(index_a, index_b)
-      @clocks.note_pair(pair, is_level: index_a == index_b)
-      :matched(pair)
-    }
-    :give_up(side) => {
-      frame = @window.take_missing(side)
-      @clocks.note_given_up(side, frame)
-      :only(side, frame)
-    }
-  }
 }

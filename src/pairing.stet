@@ -13,6 +13,9 @@ pub spec fn Move.is_allowed(self, window: Window) -> Bool {
   }
 }
 
+// A move is certain if it casts no doubt on the clocks. `run_left` pairs in order are to follow it.
+pub data Choice { move: Move, is_certain: Bool, run_left: Size = 0 }
+
 // The first `depth` slots on each side. A decision reads no further even if more has arrived, so it
 // doesn't depend on which logger is faster.
 pub data View { window: read Window, depth: Size, gauge: Gauge }
@@ -53,9 +56,6 @@ pub fn View.is_deepest(self) -> Bool { @depth >= @window.limits.limit or @has_bo
 // The same frames, judged as if the tolerance were no wider than the timestamps seem to need.
 pub fn View.narrowed(self) -> View { View { ..self, gauge: @gauge.without_slack() } }
 
-// Whether a move pairs identical frames, in order and on time, and so casts no doubt on the clocks.
-pub fn View.is_certain(self, move: Move) -> Bool { move is :pair(0, 0) and @agrees_at(0) }
-
 // Whether the two frames at an index are identical and on time.
 pub fn View.agrees_at(self, index: Size) -> Bool {
   if index >= @depth { return false }
@@ -82,10 +82,31 @@ pub spec fn View.is_within_cap(self, index_a: Size, index_b: Size) -> Bool {
     and (b.time - a.time - @gauge.offset).abs() <= cap
 }
 
-// Chooses a move, if there's any frame to make one with.
-pub fn View.choose(self) -> Move? {
-  claim (result is none) == (@window.get(:a, 0) is none and @window.get(:b, 0) is none)
-  claim if result is some(move) { move.is_allowed(@window) }
+spec fn View.has_first_frame(self) -> Bool {
+  @window.get(:a, 0) is not none or @window.get(:b, 0) is not none
+}
+
+// Chooses a move by how the first frames fit. Returns none if that takes a deeper view.
+pub fn View.choose(self, last: LastTimes) -> Choice? {
+  proved require @window.size(:a) > 0 or @window.size(:b) > 0
+  claim if @depth >= @window.limits.limit { result is not none }
+  claim if result is some(choice) { choice.move.is_allowed(@window) and choice.run_left == 0 }
+  claim if @starts_with_twins() and result is some(choice) {
+    choice.move == :pair(0, 0) and choice.is_certain
+  }
+
+  claim if result?.move is some(:pair(index_a, index_b)) { @is_within_cap(index_a, index_b) }
+
+  if not @shows_first_pair() or not @shows_repeats() { return none }
+  likeliest = if @gauge.cap is none { @likeliest_move() } else { @earliest_move() }
+  move = try @allow_for_gap(likeliest, last)
+  Choice { move, is_certain: move is :pair(0, 0) and @agrees_at(0) }
+}
+
+// Pairs one of the first frames with its partner, or else gives up on one of them.
+fn View.likeliest_move(self) -> Move {
+  proved require @has_first_frame()
+  claim result.is_allowed(@window)
   claim if @starts_with_twins() { result == :pair(0, 0) }
 
   partner_of_a = @partner_of_first(:a)
@@ -93,10 +114,7 @@ pub fn View.choose(self) -> Move? {
   partner_of_b = @partner_of_first(:b)
   if partner_of_b is some(index) and @window.can_match(index, 0) { return :pair(index, 0) }
 
-  first_a = @window.get(:a, 0) else {
-    return if @window.get(:b, 0) is none { none } else { :give_up(:b) }
-  }
-
+  first_a = @window.get(:a, 0) else return :give_up(:b)
   first_b = @window.get(:b, 0) else return :give_up(:a)
 
   // Identical frames in the same place, with no gap after them, only have a stray timestamp.
@@ -118,14 +136,14 @@ pub fn View.choose(self) -> Move? {
   :give_up(if @time_at(:a, 0) <= @time_at(:b, 0) { :a } else { :b })
 }
 
-// Chooses a move while a stated offset has yet to give a pair. Frames are settled earliest first.
-pub fn View.choose_first(self) -> Move? {
-  claim (result is none) == (@window.get(:a, 0) is none and @window.get(:b, 0) is none)
-  claim if result is some(move) { move.is_allowed(@window) }
+// The move while a stated offset has yet to give a pair. Frames are settled earliest first.
+fn View.earliest_move(self) -> Move {
+  proved require @has_first_frame()
+  claim result.is_allowed(@window)
   claim if @starts_with_twins() { result == :pair(0, 0) }
-  claim if result is some(:pair(index_a, index_b)) { @is_within_cap(index_a, index_b) }
+  claim if result is :pair(index_a, index_b) { @is_within_cap(index_a, index_b) }
 
-  if @window.get(:a, 0) is none or @window.get(:b, 0) is none { return @choose() }
+  if @window.get(:a, 0) is none or @window.get(:b, 0) is none { return @likeliest_move() }
   side = if @time_at(:a, 0) <= @time_at(:b, 0) { Side.a } else { Side.b }
   index = @partner_of_first(side) else return :give_up(side)
   (index_a, index_b) = if side is :a { (Size(0), index) } else { (index, Size(0)) }
@@ -135,9 +153,9 @@ pub fn View.choose_first(self) -> Move? {
   :give_up(if @partner_of_first(side.other()) is none { side.other() } else { side })
 }
 
-// Whether the view is deep enough for `choose_first`. No search will mend a stated offset that's a
+// Whether the view is deep enough for `earliest_move`. No search will mend a stated offset that's a
 // little out, so it has to show a later first frame, its partner, and a rival for that partner.
-pub fn View.shows_first_pair(self) -> Bool {
+fn View.shows_first_pair(self) -> Bool {
   cap = @gauge.cap else return true
   if @is_deepest() or @window.get(:a, 0) is none or @window.get(:b, 0) is none { return true }
   time = min(@time_at(:a, 0), @time_at(:b, 0)) + min(cap, @gauge.reach) * 3
@@ -157,8 +175,8 @@ pub fn View.time_at(self, side: Side, index: Size) -> Duration {
 }
 
 // After a gap, a frame's partner may be beyond the view, while an earlier repeat is in it. So this
-// checks a move that was chosen, and returns the one to make, or none if that takes a deeper view.
-pub fn View.confirm(self, move: Move, last: LastTimes) -> Move? {
+// returns the move to make in place of the likeliest one, or none if that takes a deeper view.
+fn View.allow_for_gap(self, move: Move, last: LastTimes) -> Move? {
   proved require move.is_allowed(@window)
   claim if result is some(confirmed) { confirmed.is_allowed(@window) }
   claim if result is some(:pair(_, _)) { result == move }
@@ -316,7 +334,7 @@ fn View.repeats_within(self, side: Side, own: Frame, cost: Cost) -> Bool {
 fn View.with_leeway(self, period: Duration) -> Duration { period + max(period / 4, @gauge.on_time) }
 
 // Whether the view is deep enough for `repeats_within` to judge the oldest frames' partners.
-pub fn View.shows_repeats(self) -> Bool {
+fn View.shows_repeats(self) -> Bool {
   if @is_deepest() or @agrees_at(0) { return true }
   Side.all.all(side => {
     index = @partner_of_first(side) else return true
