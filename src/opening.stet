@@ -4,8 +4,9 @@
 // open with the same traffic, and payloads that change can show that they don't.
 import ./aligner { Outcome }
 import ./frame { Frame, Side }
+import ./landmarks
 import ./pairing { View }
-import ./resync
+import ./sampling
 
 // First frames that are no further apart than this are presumed to be from clocks that agree.
 const max_prompt_start = 10s
@@ -53,7 +54,7 @@ pub fn read(view: View, rehearse: fn(Reading) -> List<Outcome>) -> Reading? {
   guess = Reading.guess(if is_prompt { 0s } else { apart })
 
   // The search for an offset can be trusted if it sees the sides meet before it sees one end.
-  is_cut_short = view.depth >= resync.min_depth and Side.all.any(side => view.is_whole(side))
+  is_cut_short = view.depth >= sampling.min_depth and Side.all.any(side => view.is_whole(side))
   have_met = a.any(frame => frame.time >= b[0].time) and b.any(frame => frame.time >= a[0].time)
   if is_prompt and have_met and not is_cut_short { return guess }
 
@@ -124,7 +125,7 @@ fn is_exactly_late(view: View) -> Bool {
 
 // Finds a steady offset that isn't small, at which the sides have the same changing payloads.
 fn offset_of_stretch(view: View, small: Duration) -> Duration? {
-  marks = resync.landmarks(view).filter(mark => mark.is_changing and mark.offset.abs() >= small)
+  marks = landmarks.find(view).filter(mark => mark.is_changing and mark.offset.abs() >= small)
   var steady = 0
   for index in 1..marks.size {
     if (marks[index].offset - marks[index - 1].offset).abs() <= view.gauge.on_time { steady += 1 }

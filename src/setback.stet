@@ -2,11 +2,13 @@
 //
 // Its timestamps then say nothing of how many frames it lost, and the window can't show who lost
 // them. So if its next frames aren't in the other's window, they're taken to be yet to come.
+import ./candidates
 import ./clocks { Basis, LastPair }
 import ./frame { Frame, Side }
 import ./gauge { Gauge }
 import ./pairing { View }
-import ./resync { samples }
+import ./resync
+import ./sampling { Fit, samples }
 import ./survey { Survey }
 
 // Fewer frames than this may just have stray timestamps.
@@ -77,16 +79,16 @@ fn offset_after(view: View, side: Side, best: Duration) -> Duration? {
   seen = Survey.of(view)
   of_best = seen.changes(side, best)
   is_sound =
-    (best != view.gauge.offset or resync.is_convincing(view, best)) and of_best.have_turned_up()
+    (best != view.gauge.offset or Fit.of(view, best).is_convincing()) and of_best.have_turned_up()
   if is_sound and best == view.gauge.offset { return best }
   if is_sound and lost_by(view, side.other(), best) <= max_lost_by_other { return best }
 
-  for offset in resync.candidates(view, is_established: true) {
+  for offset in candidates.anywhere(view, is_established: true) {
     if lost_by(view, side.other(), offset) > max_lost_by_other { continue }
     changes = seen.changes(side, offset)
     if not changes.have_turned_up() or not changes.are_unanimous { continue }
     if is_sound and changes.are_worse_than(of_best) { continue }
-    if changes.agreed >= min_evidence or resync.is_convincing(view.narrowed(), offset) {
+    if changes.agreed >= min_evidence or Fit.of(view.narrowed(), offset).is_convincing() {
       return offset
     }
   }
