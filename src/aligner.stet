@@ -17,7 +17,7 @@ import ./jitter
 import ./opening { Reading }
 import ./pacing { Pacing }
 import ./pairing { Choice, Move, View }
-import ./setback
+import ./resync
 import ./window { Limits, Window }
 
 // What became of a frame. `only` has the logger that saw it.
@@ -229,7 +229,7 @@ fn Aligner.search(edit self) -> Bool? {
   claim if @awaits_stated_pair() { result != true }
 
   Look { answer, depth } =
-    @look_deeper(view => setback.search(view, @clocks.basis), from: @pacing.depth)
+    @look_deeper(view => resync.search(view, @clocks.basis), from: @pacing.depth)
   found = answer else {
     @pacing.resume_at(depth)
     return none
@@ -335,6 +335,9 @@ data Look<T> { answer: T?, depth: Size }
 inline fn Aligner.look_deeper<T>(self, judge: fn(View) -> T?, from: Size = 0) -> Look<T> {
   var depth = max(from, lookahead(@window.limits))
   while @window.shows(depth) {
+    // Every judge has an answer for the deepest view.
+    decreases @window.limits.limit - depth
+
     answer = judge(View { window: @window, depth, gauge: @clocks.gauge(@window) })
     if answer is not none { return Look { answer, depth } }
     depth = min(2 * depth, @window.limits.limit)

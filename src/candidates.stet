@@ -1,5 +1,5 @@
 // Suggests the offsets for a search to try.
-import ./clocks { Basis, LastPair }
+import ./clocks { LastPair }
 import ./frame { Side }
 import ./landmarks { Landmark }
 import ./opening
@@ -7,6 +7,9 @@ import ./pairing { View }
 
 // How many offsets to try, of each kind.
 const max_candidates = 8
+
+// It takes this many frames that don't repeat to overrule an offset that has given pairs.
+const min_varied = 256
 
 // How many frames a logger may lose as its clock jumps ahead, and that not be taken for a gap.
 const max_lost_in_jump = 32
@@ -22,13 +25,13 @@ fn offsets_of(marks: [Landmark]) -> List<Duration> {
 
 // The offsets to try, if a gap would explain the first frames too. Constant frames look the same
 // after a gap as after a jump, so this goes by changing ones, unless the traffic hardly repeats at
-// all. It takes a long stretch of that to overrule a working offset.
-pub fn despite_gap(view: View, basis: Basis) -> List<Duration> {
-  marks = landmarks.find(view, is_established: basis is :pair(_))
-  is_varied = 2 * marks.size > view.size(:a) and (marks.size >= 256 or basis is :opening(_))
+// all.
+pub fn despite_gap(view: View, last: LastPair?) -> List<Duration> {
+  marks = landmarks.find(view, is_established: last is not none)
+  is_varied = 2 * marks.size > view.size(:a) and (marks.size >= min_varied or last is none)
   telling = marks.filter(mark => mark.is_changing or is_varied)
-  :pair(last) = basis else return offsets_of(telling)
-  offsets_of(telling.filter(mark => shows_jump(mark, last, view.gauge.offset)))
+  pair = last else return offsets_of(telling)
+  offsets_of(telling.filter(mark => shows_jump(mark, pair, view.gauge.offset)))
 }
 
 // A counter may wrap during a gap, and so make a landmark of two frames that are whole turns apart.

@@ -2,7 +2,7 @@
 // that's in step with how deep it went. That keeps the cost for each frame the same in any size of
 // window.
 import ./frame { Side }
-import ./setback { Answer }
+import ./resync { Answer }
 
 // A search that goes no deeper than this is cheap enough to make before every move.
 const cheap_depth = 32

@@ -118,13 +118,19 @@ pub fn Survey.recovers_without(self, offset: Duration) -> Bool {
   })
 }
 
-// How a side's changing identifiers fare: how many there are, how many of their frames the other
-// side covers, how many of those have copies, and whether that's three quarters for each
-// identifier.
-pub data Changes { ids: Int = 0, covered: Int = 0, agreed: Int = 0, are_unanimous: Bool = true }
+// How far the other side bears out the frames of some identifiers.
+pub data Agreement {
+  ids: Int = 0,
+  // How many of their frames the other side covers, and how many of those it agrees with.
+  covered: Int = 0,
+  agreed: Int = 0,
+  // Whether it agrees with three quarters of them, for each identifier.
+  is_unanimous: Bool = true,
+}
 
-pub fn Survey.changes(self, side: Side, offset: Duration) -> Changes {
-  var total = Changes {}
+// Constant frames agree under many offsets, so this counts only identifiers whose payloads change.
+pub fn Survey.agreement_of_changing_ids(self, side: Side, offset: Duration) -> Agreement {
+  var total = Agreement {}
   for _, frames in @frames[Int(side)].group_by(frame => frame.id) {
     if frames.all(frame => frame.is_like(frames[0])) { continue }
     agreed = frames.count(frame => @agrees(side, frame, offset))
@@ -132,17 +138,18 @@ pub fn Survey.changes(self, side: Side, offset: Duration) -> Changes {
     total.ids += 1
     total.covered += covered
     total.agreed += agreed
-    if 4 * agreed < 3 * covered { total.are_unanimous = false }
+    if 4 * agreed < 3 * covered { total.is_unanimous = false }
   }
 
   total
 }
 
-pub fn Changes.have_turned_up(self) -> Bool { @agreed > 0 or @ids == 0 }
+// Whether any changing payload is where it should be, if there are any.
+pub fn Agreement.has_turned_up(self) -> Bool { @agreed > 0 or @ids == 0 }
 
 // Whether a smaller share has copies, by more than the odd flaw would explain.
-pub fn Changes.are_worse_than(self, other: Changes) -> Bool { @percent() < other.percent() - 2 }
+pub fn Agreement.is_worse_than(self, other: Agreement) -> Bool { @percent() < other.percent() - 2 }
 
-fn Changes.percent(self) -> Int {
+fn Agreement.percent(self) -> Int {
   if @covered == 0 { 100 } else { 100 * @agreed / @covered }
 }
