@@ -8,6 +8,8 @@
 // 3. A search for another offset (resync.stet). If it finds one, the move is chosen again by that.
 //    Or it may find that a logger's frames were lost, and have them given up until the next search.
 // 4. The anchor (anchor.stet), which keeps twins from being parted. It has the last word.
+//
+// likeness.stet says what it means for frames to be alike, to agree, or to be twins.
 import ./anchor { Anchor }
 import ./batches
 import ./clocks { Clocks }
@@ -62,7 +64,7 @@ spec fn Aligner.awaits_stated_pair(self) -> Bool {
   @stated is not none and @window.matched(:a).is_empty()
 }
 
-// Whether the loggers have printed identical frames so far, after allowing for any stated offset.
+// Whether the loggers have printed only twins so far, by any stated offset.
 pub spec fn Aligner.has_twin_streams(self) -> Bool {
   not @is_rehearsal and @window.has_twin_streams(@start_offset())
 }
@@ -105,7 +107,7 @@ pub fn Aligner.next(edit self) -> Outcome? {
   // A pair has one identifier, and is within the reorder distance.
   claim if result is some(:matched(pair)) { @window.allows(pair) }
 
-  // Identical streams are paired frame by frame, and none of their frames is given up.
+  // Twin streams are paired frame by frame, and none of their frames is given up.
   claim if old @has_twin_streams() and result is some(outcome) { @is_pair_of_twins(outcome) }
 
   // With a stated offset, the first pair is within the tolerance of it.
@@ -144,7 +146,7 @@ fn Aligner.step(edit self) -> Outcome? {
   outcome
 }
 
-// Whether a move can be made, and keeps what's claimed for identical streams and a stated offset.
+// Whether a move can be made, and keeps what's claimed for twin streams and a stated offset.
 spec fn Aligner.is_proper(self, move: Move) -> Bool {
   move.is_allowed(@window)
     and (not @has_twin_streams()
@@ -218,7 +220,7 @@ fn Aligner.find_run(self) -> Size? {
 fn Aligner.pair_in_run(self, length: Size) -> Choice {
   proved require length > 0
 
-  if not @window.can_match(0, 0) { panic("a run's frames are the same, one for one") }
+  if not @window.can_match(0, 0) { panic("a run's frames are alike, one for one") }
   Choice { move: :pair(0, 0), is_certain: true, run_left: length - 1 }
 }
 

@@ -1,9 +1,10 @@
 // Keeps a stretch of trouble from costing the frames that come after it.
 //
 // What's left of a stretch may fit a wrong offset well enough to move the one in use. So this
-// remembers the offset from before, and steps in when a move would part twins: frames that are
-// identical by that offset, timestamps and all.
-import ./frame { Frame, Side }
+// remembers the offset from before, and steps in when a move would part frames that are twins
+// by that offset.
+import ./frame { Side }
+import ./likeness { are_twins, are_twins_or_empty, lag }
 import ./pairing { Move }
 import ./window { Window }
 
@@ -74,7 +75,7 @@ pub fn Anchor.review(edit self, window: Window, depth: Size, move: Move) -> Ruli
   }
 }
 
-// Notes a move that freed these slots, and may have paired identical frames at some offset.
+// Notes a move that freed these slots, and may have paired alike frames at some offset.
 pub fn Anchor.note(edit self, freed: [Size; 2], paired_at: Duration?) {
   if edit @stretch is some(left) {
     for index in 0..2 { left[index] = max(left[index] - freed[index], 0) }
@@ -87,18 +88,6 @@ pub fn Anchor.note(edit self, freed: [Size; 2], paired_at: Duration?) {
 
 // A stretch takes no more than a window of moves. After more with no twins, the clocks have moved.
 pub fn Anchor.is_stale(self, window: Window) -> Bool { @moves_since_twins > window.limits.limit }
-
-// How many microseconds after `own`, which is from `side`, a frame from the other logger came.
-fn lag(side: Side, own: Frame, other: Frame, offset: Duration) -> Int {
-  apart = other.time.micros() - own.time.micros()
-  if side is :a { apart - offset.micros() } else { apart + offset.micros() }
-}
-
-fn are_twins(window: Window, side: Side, index: Size, other_index: Size, offset: Duration) -> Bool {
-  own = window.get(side, index) else return false
-  other = window.get(side.other(), other_index) else return false
-  lag(side, own, other, offset) == 0 and own.is_like(other)
-}
 
 // Timestamps only tell frames apart if they rise, so this leaves other streams alone.
 fn may_part_twins(window: Window, depth: Size, move: Move, offset: Duration) -> Bool {
@@ -117,7 +106,7 @@ fn may_have_twin(window: Window, depth: Size, side: Side, index: Size, offset: D
   own = window.get(side, index) else panic("a move takes a frame")
   for at in 0..min(depth, window.size(side.other())) {
     other = window.get(side.other(), at) else continue
-    if lag(side, own, other, offset) >= 0 { return are_twins(window, side, index, at, offset) }
+    if lag(side, own, other, offset) >= 0s { return are_twins(window, side, index, at, offset) }
   }
 
   window.size(side.other()) >= depth
@@ -139,9 +128,7 @@ fn is_rising(window: Window, depth: Size, side: Side) -> Bool {
 fn find_stretch(window: Window, offset: Duration) -> [Size; 2]? {
   ends = try last_twins(window, offset)
   var [a, b] = ends
-  while a > 0 and b > 0 {
-    were_paired = window.get(:a, a - 1) is none and window.get(:b, b - 1) is none
-    if not were_paired and not are_twins(window, :a, a - 1, b - 1, offset) { break }
+  while a > 0 and b > 0 and are_twins_or_empty(window, :a, a - 1, b - 1, offset) {
     a -= 1
     b -= 1
   }

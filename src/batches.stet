@@ -1,10 +1,11 @@
 // Tells when frames belong together in the order that they came, though their timestamps wander.
 //
 // A logger that stamps frames in batches puts some of them nearer to a repeat than to their own
-// copies. But its frames are the same as the other's, one for one, and each batch ends on time.
-// After a gap they may be the same too, on a bus that repeats, but they stay late.
+// partners. But its frames are like the other's, one for one, and each batch ends on time.
+// After a gap they may be alike too, on a bus that repeats, but they stay late.
 import ./frame { Frame, Side }
 import ./gauge { Tolerance }
+import ./likeness
 import ./pairing { View }
 
 // How many of the first frames to pair in order, which may be 0. Returns none if that takes a
@@ -40,13 +41,13 @@ pub fn run_length(view: View, tolerance: Tolerance) -> Size? {
   if lags.size > 2 and is_one_tiny(a.span, b.span) { lags.size } else { 0 }
 }
 
-// How far from the offset in use each pair would be, for as long as the frames are the same.
+// How far from the offset in use each pair would be, for as long as the frames are alike.
 fn lags_in_order(view: View, tolerance: Tolerance) -> List<Duration> {
   var lags = List<Duration>()
   for index in 0..view.depth {
     a = view.window.get(:a, index) else break
     b = view.window.get(:b, index) else break
-    lag = b.time - a.time - view.gauge.offset
+    lag = likeness.lag(:a, a, b, view.gauge.offset)
 
     // Drift is measured from one pair, and the others may be the tolerance to either side of that.
     if not a.is_like(b) or lag.abs() > tolerance * 2 { break }
@@ -88,25 +89,25 @@ fn is_like_gap(view: View, count: Size, is_bunched: Bool) -> Bool? {
   others = view.frames(side.other())
   times = others.map(other => view.gauge.time_of(side.other(), other.time))
   margin = max(Rhythm.of(view.frames(side)).shortest, Rhythm.of(others).shortest) / 2
-  var at = 0, reached = 0, moved = 0, strays = 0
+  var at = 0, reached = 0, moved = 0, lone = 0
   for index, own in view.first_frames(side, count) {
     time = view.gauge.time_of(side, own.time)
     while at < times.size and times[at] < time - margin { at += 1 }
     if at == times.size { break }
     reached += 1
     if times[at] > time + margin or not others[at].is_like(own) {
-      strays += 1
+      lone += 1
       continue
     }
 
-    // A copy that's in the same position says nothing about a gap.
+    // An alike frame that's in the same position says nothing about a gap.
     if at != index { moved += 1 }
     at += 1
   }
 
   is_informed = 2 * reached >= count or view.is_deepest() or view.is_whole(side.other())
   if is_informed {
-    moved > 0 and moved + 1 >= (if is_bunched { 3 } else { 1 }) * strays
+    moved > 0 and moved + 1 >= (if is_bunched { 3 } else { 1 }) * lone
   } else {
     none
   }

@@ -17,8 +17,7 @@ pub data Frame { line: Size, time: Duration, id: u32, payload: List<u8> }
 // Whether two frames have the same identifier and payload.
 pub fn Frame.is_like(self, other: Frame) -> Bool { @id == other.id and @payload == other.payload }
 
-// Whether two frames are identical, though they may be on different lines, and the other's clock is
-// `offset` ahead.
+// Whether two frames are alike, and the other's timestamp is exactly `offset` ahead.
 pub spec fn Frame.is_twin_of(self, other: Frame, offset: Duration) -> Bool {
   other.time.micros() - @time.micros() == offset.micros()
     and @id == other.id

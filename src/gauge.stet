@@ -1,6 +1,7 @@
 // Judges whether two frames could be the same one. Most of a bus's traffic repeats, often with the
 // same payload, so it takes the timestamps to tell one repeat from the next.
 import ./frame { Frame, Side }
+import ./likeness { lag }
 import ./window { Window }
 
 // How far the clocks may move apart before that counts as drift.
@@ -11,7 +12,7 @@ pub data Gauge {
   offset: Duration,
   // Frames that are this close are on time, and may be the same one even if their payloads differ.
   on_time: Duration,
-  // Identical frames may be this far apart, since a logger may stamp a reordered frame late.
+  // Alike frames may be this far apart, since a logger may stamp a reordered frame late.
   reach: Duration,
   // How much of those two is tolerance beyond both the time between frames and the recent jitter.
   slack: Duration,
@@ -106,13 +107,12 @@ pub fn Gauge.cost(self, side: Side, own: Frame, other: Frame) -> Cost? {
   claim if result is not none { own.id == other.id }
 
   if own.id != other.id { return none }
-  apart = if side is :a { other.time - own.time } else { own.time - other.time }
-  gap = (apart - @offset).abs()
+  gap = lag(side, own, other, @offset).abs()
   if @cap is some(cap) and gap > cap { return none }
   payloads_differ = own.payload != other.payload
   if gap > (if payloads_differ { @on_time } else { @reach }) { return none }
   Cost { payloads_differ, gap }
 }
 
-// Whether two frames that fit at this cost are identical and on time.
+// Whether two frames that fit at this cost are alike and on time.
 pub fn Gauge.agrees(self, cost: Cost) -> Bool { not cost.payloads_differ and cost.gap <= @on_time }

@@ -38,12 +38,12 @@ pub fn needs_tolerance(view: View, is_established: Bool) -> Bool? {
   reached = samples.filter(frame => view.gauge.time_of(side, frame.time) <= end)
 
   // If it did, its frames are just where the other side has them.
-  strays = reached.count(frame => is_stray(narrow, side, frame))
-  is_first_stray = (view.time_at(side, start) <= end or view.is_whole(other))
-    and is_stray(narrow, side, samples[0])
+  lone = reached.count(frame => is_lone(narrow, side, frame))
+  is_first_lone = (view.time_at(side, start) <= end or view.is_whole(other))
+    and is_lone(narrow, side, samples[0])
     and not is_damaged(narrow, side, samples[0], reached)
-  if is_first_stray or 2 * strays >= samples.size {
-    // They're strays too if the other side lost them in its turn, but then they aren't in place.
+  if is_first_lone or 2 * lone >= samples.size {
+    // They're lone too if the other side lost them in its turn, but then they aren't in place.
     near = view.first_frames(other, start + max_samples + view.window.limits.reorder)
     flaws = samples.count(own => not near.any(each => each.is_like(own)))
     if flaws <= max_flaws or not is_established { return true }
@@ -73,20 +73,21 @@ fn latest_time(view: View, side: Side) -> Duration {
   latest else panic("the side has a frame")
 }
 
-fn is_stray(view: View, side: Side, own: Frame) -> Bool {
+// Whether no frame that's like `own` is within the gauge's reach.
+fn is_lone(view: View, side: Side, own: Frame) -> Bool {
   view.costs(side, own).all(cost => cost.payloads_differ)
 }
 
-fn has_copy_on_time(view: View, side: Side, own: Frame) -> Bool {
+fn has_agreeing_frame(view: View, side: Side, own: Frame) -> Bool {
   view.costs(side, own).any(cost => view.gauge.agrees(cost))
 }
 
-// Whether a differing frame is on time for `own`, and is no other's copy. That may be chance,
+// Whether a differing frame is on time for `own`, and agrees with no other. That may be chance,
 // unless its neighbors are on time too.
 fn is_damaged(view: View, side: Side, own: Frame, neighbors: [read Frame]) -> Bool {
-  on_time = neighbors.count(frame => has_copy_on_time(view, side, frame))
+  on_time = neighbors.count(frame => has_agreeing_frame(view, side, frame))
   2 * (on_time + 1) > neighbors.size and view.frames(side.other()).any(other => {
     view.gauge.cost(side, own, other) is not none
-      and not has_copy_on_time(view, side.other(), other)
+      and not has_agreeing_frame(view, side.other(), other)
   })
 }

@@ -20,8 +20,8 @@ const max_cycle = 16
 // Fewer frames than this may agree by luck, or all be damaged.
 const min_evidence = 8
 
-// This many frames in a row aren't the same by luck, if their timestamps are the same too.
-const min_copy = 32
+// This many frames in a row aren't twins by luck.
+const min_twins = 32
 
 pub type Reading =
   // Nothing shows a late start, and B's clock is guessed to be this far ahead of A's.
@@ -59,7 +59,7 @@ pub fn read(view: View, rehearse: fn(Reading) -> List<Outcome>) -> Reading? {
   if is_prompt and have_met and not is_cut_short { return guess }
 
   changing = changing_ids(a, b)
-  is_alike = are_alike(a, b)
+  is_alike = are_alike_in_order(a, b)
   if is_alike and changing.any((_, values) => values > max_cycle) { return guess }
   if not view.is_deepest() { return none }
   if is_alike or changing.is_empty() { return guess }
@@ -105,21 +105,21 @@ fn changing_ids(a: [read Frame], b: [read Frame]) -> Map<u32, Size> {
   changing
 }
 
-// Whether the frames are the same but for their timestamps, as far as both sides go.
-fn are_alike(a: [read Frame], b: [read Frame]) -> Bool {
+// Whether the frames are alike, one for one, as far as both sides go.
+fn are_alike_in_order(a: [read Frame], b: [read Frame]) -> Bool {
   for index in 0..min(a.size, b.size) {
-    if a[index].id != b[index].id or a[index].payload != b[index].payload { return false }
+    if not a[index].is_like(b[index]) { return false }
   }
 
   true
 }
 
-// Whether one side is a copy of the other without its first frames, for long enough to be sure.
+// Whether one side has twins of all but the other's first frames, for long enough to be sure.
 fn is_exactly_late(view: View) -> Bool {
   Side.all.any(side => {
     count = view.skipped(side) else return false
     overlap = view.size(side) - count
-    overlap >= min(view.size(side.other()), min_copy) or 2 * overlap >= view.window.limits.limit
+    overlap >= min(view.size(side.other()), min_twins) or 2 * overlap >= view.window.limits.limit
   })
 }
 
@@ -153,8 +153,7 @@ fn disagree(view: View, changing: Map<u32, Size>, outcomes: [Outcome]) -> Bool {
 
   // Rolling counters agree under many offsets, and all at once, so they can't outvote a denial.
   // Nor can the constant pages of an identifier, so only the values that agreed are counted.
-  are_all_rolling =
-    not witnesses.any(each => each.agrees() and each.identical.values.size > max_cycle)
+  are_all_rolling = not witnesses.any(each => each.agrees() and each.alike.values.size > max_cycle)
   if are_all_rolling and witnesses.any(each => each.denies()) { return true }
   witnesses.sum(each => if each.agrees() { each.values } else { -each.values }) < 0
 }
@@ -164,28 +163,28 @@ data Witness {
   id: u32,
   frames: Size,
   values: Size,
-  // Its identical pairs.
-  identical: Payloads,
+  // Its pairs whose frames are alike.
+  alike: Payloads,
   // How many of those kept the offset of the pair before them.
   steady: Int,
 }
 
 // A quarter has to agree, beyond what would by chance, which leaves room for a lot of damage. If a
-// few values keep recurring, any frame has an identical one nearby, and one in `values` is on time.
+// few values keep recurring, any frame has an alike one nearby, and one in `values` is on time.
 fn Witness.agrees(self) -> Bool {
-  if @values == 1 { return 4 * @identical.count > @frames }
-  if 4 * @values > @frames { return 4 * @identical.values.size > @values }
+  if @values == 1 { return 4 * @alike.count > @frames }
+  if 4 * @values > @frames { return 4 * @alike.values.size > @values }
   4 * (@steady - @frames / @values) > @frames
 }
 
 // It changes for both loggers and never agrees, for longer than damage would explain.
 fn Witness.denies(self) -> Bool {
-  @values > 1 and @identical.count == 0 and @frames >= min_evidence
+  @values > 1 and @alike.count == 0 and @frames >= min_evidence
 }
 
 fn witnesses_of(outcomes: [Outcome], on_time: Duration) -> List<Witness> {
   var frames = [List<read Frame>(), List<read Frame>()], previous: Duration? = none
-  var identical = List<read Frame>(), steady = Map<u32, Int>()
+  var alike = List<read Frame>(), steady = Map<u32, Int>()
   for outcome in outcomes {
     match outcome {
       :only(side, frame) => frames[Int(side)].push(frame)
@@ -195,21 +194,21 @@ fn witnesses_of(outcomes: [Outcome], on_time: Duration) -> List<Witness> {
         step = pair.offset() - (previous else pair.offset())
         previous = pair.offset()
         if pair.a.payload != pair.b.payload { continue }
-        identical.push(pair.a)
+        alike.push(pair.a)
         if step.abs() <= on_time { steady.increment(pair.a.id) }
       }
     }
   }
 
   payloads_b = payloads_by_id(frames[1])
-  agreed = payloads_by_id(identical)
+  agreed = payloads_by_id(alike)
   payloads_by_id(frames[0]).filter_map((id, a) => {
     b = try payloads_b.get(id)
     Witness {
       id,
       frames: min(a.count, b.count),
       values: min(a.values.size, b.values.size),
-      identical: agreed.get(id) else Payloads {},
+      alike: agreed.get(id) else Payloads {},
       steady: steady.get(id) else 0,
     }
   })

@@ -1,6 +1,7 @@
 // Decides what becomes of the frames at the front of the window.
 import ./frame { Frame, Side }
 import ./gauge { Cost, Gauge, LastTimes }
+import ./likeness { are_twins_or_empty }
 import ./window { Window }
 
 // `pair` has an index from each side. `give_up` is for that side's oldest frame.
@@ -56,7 +57,7 @@ pub fn View.is_deepest(self) -> Bool { @depth >= @window.limits.limit or @has_bo
 // The same frames, judged as if the tolerance were no wider than the timestamps seem to need.
 pub fn View.narrowed(self) -> View { View { ..self, gauge: @gauge.without_slack() } }
 
-// Whether the two frames at an index are identical and on time.
+// Whether the two frames at an index are alike and on time.
 pub fn View.agrees_at(self, index: Size) -> Bool {
   if index >= @depth { return false }
   a = @window.get(:a, index) else return false
@@ -64,8 +65,7 @@ pub fn View.agrees_at(self, index: Size) -> Bool {
   @gauge.cost(:a, a, b) is some(cost) and @gauge.agrees(cost)
 }
 
-// Whether the oldest frames are identical, even in their timestamps, after allowing for the
-// offset that's in use.
+// Whether the oldest frames are twins, by the offset that's in use.
 pub spec fn View.starts_with_twins(self) -> Bool {
   @depth > 0
     and @gauge.on_time >= 0s
@@ -117,11 +117,10 @@ fn View.likeliest_move(self) -> Move {
   first_a = @window.get(:a, 0) else return :give_up(:b)
   first_b = @window.get(:b, 0) else return :give_up(:a)
 
-  // Identical frames in the same place, with no gap after them, only have a stray timestamp.
+  // Alike frames in the same place, with no gap after them, only have a stray timestamp.
   is_stray = partner_of_a is none
     and partner_of_b is none
-    and first_a.id == first_b.id
-    and first_a.payload == first_b.payload
+    and first_a.is_like(first_b)
     and (@agrees_at(1) or @has_both_ends())
   if is_stray { return :pair(0, 0) }
 
@@ -231,8 +230,7 @@ fn View.extends_to(self, side: Side, time: Duration) -> Bool {
   @is_whole(side)
 }
 
-// How many of `side`'s first slots the other logger skipped, if that's the only difference in view,
-// even in the timestamps.
+// How many of `side`'s first slots the other logger skipped, if the rest in view are twins.
 pub fn View.skipped(self, side: Side) -> Size? {
   first = try @window.get(side, 0)
   other = side.other()
@@ -243,22 +241,15 @@ pub fn View.skipped(self, side: Side) -> Size? {
   }
 
   for count in 1..@size(side) {
-    if not @is_copy(side, count, 0) { continue }
+    if not are_twins_or_empty(@window, side, count, 0, @gauge.offset) { continue }
     for index in 1..min(@size(side) - count, @size(other)) {
-      if not @is_copy(side, count + index, index) { return none }
+      if not are_twins_or_empty(@window, side, count + index, index, @gauge.offset) { return none }
     }
 
     return count
   }
 
   none
-}
-
-// Whether one of `side`'s slots has just what one of the other's has, at just the same time.
-fn View.is_copy(self, side: Side, index: Size, other_index: Size) -> Bool {
-  own = @window.get(side, index) else return @window.get(side.other(), other_index) is none
-  other = @window.get(side.other(), other_index) else return false
-  @gauge.cost(side, own, other) == Cost { payloads_differ: false, gap: 0s }
 }
 
 // Finds the other side's best fit for a side's oldest frame, among those that no rival fits better.

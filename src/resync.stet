@@ -152,7 +152,7 @@ fn second_opinion(view: View, offset: Duration) -> Duration? {
 
   if offset == view.gauge.offset { return offset }
   seen = Survey.of(view)
-  if seen.pairs_spare_frames(offset, sample_count(view)) { return offset }
+  if seen.pairs_lone_frames(offset, sample_count(view)) { return offset }
   if not view.is_deepest() { return none }
   if seen.recovers_without(offset) { view.gauge.offset } else { offset }
 }

@@ -32,8 +32,8 @@ pub fn overlaps(view: View) -> Bool {
   })
 }
 
-// How a side's samples fare under an offset. Each has an identical frame that's on time, or else a
-// conflicting one that's on time, or else an identical one that's further off, or none of those.
+// How a side's samples fare under an offset. Each has an alike frame that's on time, or else a
+// conflicting one that's on time, or else an alike one that's further off, or none of those.
 pub data Fit {
   offset: Duration,
   samples: Size,

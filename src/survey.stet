@@ -4,47 +4,47 @@
 // itself, they may fit a wrong one well. The frames that follow tell the two apart.
 import ./frame { Frame, Side }
 import ./gauge { Gauge }
+import ./likeness { time_across }
 import ./pairing { View }
 
-// A working offset may have another gap for each time that this many frames have their copies.
+// A working offset may have another gap for each time that this many frames agree.
 const frames_per_gap = 128
 
 // The times at which a logger printed each identifier and payload, in rising order.
-type Copies { times: Map<(u32, List<u8>), List<Duration>> }
+type Repeats { times: Map<(u32, List<u8>), List<Duration>> }
 
-fn Copies.of(frames: [read Frame]) -> Copies {
+fn Repeats.of(frames: [read Frame]) -> Repeats {
   var times = Map<(u32, List<u8>), List<Duration>>()
   for frame in frames {
     times.get_or_insert((frame.id, frame.payload), []).push(frame.time)
   }
 
   for _, edit list in times { list.sort() }
-  Copies { times }
+  Repeats { times }
 }
 
-fn Copies.has(self, frame: Frame, time: Duration, margin: Duration) -> Bool {
+fn Repeats.has(self, frame: Frame, time: Duration, margin: Duration) -> Bool {
   times = @times.get((frame.id, frame.payload)) else return false
   next = times.get(times.partition_point(each => each < time - margin)) else return false
   next <= time + margin
 }
 
-pub type Survey { gauge: Gauge, frames: [List<read Frame>; 2], copies: [Copies; 2] }
+pub type Survey { gauge: Gauge, frames: [List<read Frame>; 2], repeats: [Repeats; 2] }
 
 pub fn Survey.of(view: View) -> Survey {
   (a, b) = (view.frames(:a), view.frames(:b))
 
   // A wide tolerance would find a repeat of each frame on time, under any offset.
-  Survey { gauge: view.gauge.without_slack(), copies: [Copies.of(a), Copies.of(b)], frames: [a, b] }
+  Survey {
+    gauge: view.gauge.without_slack(),
+    repeats: [Repeats.of(a), Repeats.of(b)],
+    frames: [a, b],
+  }
 }
 
-// When the other logger would have stamped one of `side`'s frames.
-fn time_across(side: Side, frame: Frame, offset: Duration) -> Duration {
-  if side is :a { frame.time + offset } else { frame.time - offset }
-}
-
-// Whether the other side has an identical frame that's on time.
+// Whether the other side has an alike frame that's on time.
 fn Survey.agrees(self, side: Side, frame: Frame, offset: Duration) -> Bool {
-  @copies[Int(side.other())].has(frame, time_across(side, frame, offset), @gauge.on_time)
+  @repeats[Int(side.other())].has(frame, time_across(side, frame, offset), @gauge.on_time)
 }
 
 // Whether the other side goes as far as a frame's time, under the offset in use.
@@ -60,15 +60,15 @@ fn Survey.covers(self, side: Side, frame: Frame, offset: Duration) -> Bool {
   first.time - @gauge.on_time <= time_across(side, frame, offset) <= last.time + @gauge.on_time
 }
 
-// Whether a frame is seen to have no copy, under the offset in use.
-fn Survey.is_spare(self, side: Side, frame: Frame) -> Bool {
+// Whether a frame is seen to agree with none, under the offset in use.
+fn Survey.is_lone(self, side: Side, frame: Frame) -> Bool {
   @reaches(side, frame) and not @agrees(side, frame, @gauge.offset)
 }
 
 // Whether the offset in use calls for no more than a gap in each logger, and the odd lost frame.
 // Under a wrong one, the sides keep taking turns to have frames that the other lacks.
 pub fn Survey.shows_only_gaps(self) -> Bool {
-  // Each frame's time by A's clock, and its side if it has no copy.
+  // Each frame's time by A's clock, and its side if it's lone.
   var merged = List<(Duration, Side?)>()
   for side in Side.all {
     for frame in @frames[Int(side)] {
@@ -87,20 +87,20 @@ pub fn Survey.shows_only_gaps(self) -> Bool {
   runs.size > 1 and gaps <= 2 + agreed / frames_per_gap
 }
 
-// Whether a new offset pairs a quarter of a side's first `count` frames, and takes only spare ones
-// for that. After a jump, it does. After damage, it takes frames that have copies already.
-pub fn Survey.pairs_spare_frames(self, offset: Duration, count: Size) -> Bool {
+// Whether a new offset pairs a quarter of a side's first `count` frames, and takes only lone ones
+// for that. After a jump, it does. After damage, it takes frames that agree with others already.
+pub fn Survey.pairs_lone_frames(self, offset: Duration, count: Size) -> Bool {
   Side.all.any(side => {
-    spare = Copies.of(@frames[Int(side.other())].filter(frame => @is_spare(side.other(), frame)))
+    lone = Repeats.of(@frames[Int(side.other())].filter(frame => @is_lone(side.other(), frame)))
     samples = @frames[Int(side)].first_items(count)
     paired = samples
-      .filter(frame => @is_spare(side, frame))
-      .count(frame => spare.has(frame, time_across(side, frame, offset), @gauge.on_time))
+      .filter(frame => @is_lone(side, frame))
+      .count(frame => lone.has(frame, time_across(side, frame, offset), @gauge.on_time))
     4 * paired >= samples.size
   })
 }
 
-// Whether the offset in use finds copies in the later half of a side, and a new one does no better.
+// Whether the later half of a side agrees under the offset in use, and no better under a new one.
 pub fn Survey.recovers_without(self, offset: Duration) -> Bool {
   Side.all.any(side => {
     frames = @frames[Int(side)]
@@ -147,7 +147,7 @@ pub fn Survey.agreement_of_changing_ids(self, side: Side, offset: Duration) -> A
 // Whether any changing payload is where it should be, if there are any.
 pub fn Agreement.has_turned_up(self) -> Bool { @agreed > 0 or @ids == 0 }
 
-// Whether a smaller share has copies, by more than the odd flaw would explain.
+// Whether a smaller share agrees, by more than the odd flaw would explain.
 pub fn Agreement.is_worse_than(self, other: Agreement) -> Bool { @percent() < other.percent() - 2 }
 
 fn Agreement.percent(self) -> Int {

@@ -125,7 +125,7 @@ pub spec fn Window.allows(self, pair: Pair) -> Bool {
   }
 }
 
-// Whether the loggers have printed identical frames in the same order, as far as both have got, and
+// Whether the loggers have printed twins in the same order, as far as both have got, and
 // neither has ended short of the other. B's clock is `offset` ahead.
 pub spec fn Window.has_twin_streams(self, offset: Duration) -> Bool {
   (every number in 0..min(@a.received.size, @b.received.size) {
