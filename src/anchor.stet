@@ -4,7 +4,7 @@
 // remembers the offset from before, and steps in when a move would part frames that are twins
 // by that offset.
 import ./frame { Side }
-import ./likeness { are_twins, are_twins_or_empty, lag }
+import ./likeness { are_twins, are_twins_or_empty, time_across }
 import ./pairing { Move }
 import ./window { Window }
 
@@ -104,9 +104,10 @@ fn may_part_twins(window: Window, depth: Size, move: Move, offset: Duration) -> 
 // Whether a frame's twin is in the other side's first `depth` slots, or could be beyond them.
 fn may_have_twin(window: Window, depth: Size, side: Side, index: Size, offset: Duration) -> Bool {
   own = window.get(side, index) else panic("a move takes a frame")
+  due = time_across(side, own, offset)
   for at in 0..min(depth, window.size(side.other())) {
     other = window.get(side.other(), at) else continue
-    if lag(side, own, other, offset) >= 0s { return are_twins(window, side, index, at, offset) }
+    if other.time >= due { return are_twins(window, side, index, at, offset) }
   }
 
   window.size(side.other()) >= depth

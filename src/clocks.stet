@@ -54,7 +54,19 @@ pub fn Clocks.begin(edit self, start: Reading) {
 }
 
 // How far B's clock is thought to be ahead of A's.
-pub fn Clocks.offset(self) -> Duration { @offsets.sorted()[2] }
+pub fn Clocks.offset(self) -> Duration { median(@offsets) }
+
+// This is asked for with every view, so it doesn't sort. Neither the least nor the greatest of the
+// first four can be the median, which leaves the middle one of the other three.
+fn median(values: [Duration; 5]) -> Duration {
+  [a, b, c, d, last] = values
+  (one, other) = (max(min(a, b), min(c, d)), min(max(a, b), max(c, d)))
+  last.clamp(min(one, other), max(one, other))
+}
+
+test "the median is the middle one in sorted order" (values: [Duration; 5]) {
+  expect median(values) == values.sorted()[2]
+}
 
 // Goes on with this offset, whatever those of the latest pairs were.
 pub fn Clocks.move_to(edit self, offset: Duration) { @offsets = [offset; 5] }

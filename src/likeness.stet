@@ -28,7 +28,7 @@ pub fn lag(side: Side, own: Frame, other: Frame, offset: Duration) -> Duration {
 }
 
 // Whether one of `side`'s slots and one of the other's hold twins.
-pub fn are_twins(
+pub inline fn are_twins(
   window: Window,
   side: Side,
   index: Size,
@@ -37,11 +37,11 @@ pub fn are_twins(
 ) -> Bool {
   own = window.get(side, index) else return false
   other = window.get(side.other(), other_index) else return false
-  lag(side, own, other, offset) == 0s and own.is_like(other)
+  other.time.micros() == micros_across(side, own, offset) and own.is_like(other)
 }
 
 // Slots that are both empty, since their frames have been paired, don't break a run of twins.
-pub fn are_twins_or_empty(
+pub inline fn are_twins_or_empty(
   window: Window,
   side: Side,
   index: Size,
