@@ -1,4 +1,9 @@
 import ./frame
+import ./tests/buses {
+  Bus, Content, Few, Hold, Latenesses, Length, LongGap, Message, Pause, Pauses, Schedule,
+  ShortCycle, Stretch, Wait, constant, counter, damaged, held, jittered, numbers, running_fast,
+  shifted, ten_counters, traffic, without, wrapping,
+}
 
 // Aligns two whole streams, with each side of the window kept as full as it can be.
 fn align(
@@ -94,17 +99,7 @@ test "drops are found even if the timestamps are all the same" {
   expect outline("0 D, 0 E", "0 A, 0 B, 0 C, 0 D, 0 E", reorder: 0) == "B1 B2 B3 1=4 2=5"
 }
 
-// A bus with a frame every 2 ms. Two of its three identifiers never change their payload.
-fn traffic(count: Size) -> List<Frame> {
-  List.filled_by(count, index => Frame {
-    line: index + 1,
-    time: 2ms * index,
-    id: u32(index % 3),
-    payload: if index % 3 == 0 { [u8(index / 256), u8(index % 256)] } else { [0] },
-  })
-}
-
-// Expects that each frame of `traffic` was paired with itself if both loggers saw it, and was
+// Expects that each frame of a bus was paired with itself if both loggers saw it, and was
 // reported otherwise.
 fn expect_the_truth(
   a: [Frame],
@@ -126,8 +121,8 @@ fn expect_the_truth(
 
 test "a gap is found exactly, even if it's longer than the window" {
   size = each(1, 3, 5, 30, 31, 200)
-  all = traffic(300)
-  with_gap = all[..50] + all[50 + size..]
+  all = traffic.frames(300)
+  with_gap = without(all, 50, 50 + size)
   limits = Limits { limit: 32, reorder: each(0, 4) }
   expect_the_truth(all, with_gap, limits)
   expect_the_truth(with_gap, all, limits)
@@ -138,7 +133,7 @@ type Mishaps = List<Mishap> where it.size <= 60
 
 test "a bus with known mishaps is aligned exactly" (mishaps: Mishaps) {
   var streams = [List<Frame>(), List<Frame>()]
-  all = traffic(2 * mishaps.size)
+  all = traffic.frames(2 * mishaps.size)
 
   // Each mishap befalls the first of two frames.
   for index, mishap in mishaps {
@@ -156,13 +151,8 @@ test "a bus with known mishaps is aligned exactly" (mishaps: Mishaps) {
   expect_the_truth(streams[0], streams[1], Limits { limit: 32, reorder: 4 })
 }
 
-// Moves the timestamps of the frames from `start` on.
-fn shifted(frames: [Frame], start: Size, by: Duration) -> List<Frame> {
-  frames[..start] + frames[start..].map(frame => Frame { ..frame, time: frame.time + by })
-}
-
 test "the clocks may start anywhere, and either logger may start late" {
-  all = traffic(400)
+  all = traffic.frames(400)
   late = shifted(all[each(0, 1, 7, 60)..], 0, each(0s, 3ms, 6ms, -120ms, 5s, 24h))
   limits = Limits { limit: 256, reorder: each(0, 4) }
   expect_the_truth(all, late, limits)
@@ -174,7 +164,7 @@ test "a short run with clocks that are apart is aligned despite its flaws" {
 }
 
 test "a clock that jumps is followed" {
-  all = traffic(600)
+  all = traffic.frames(600)
   jumped = shifted(all, each(100..103), each(3ms, 6ms, -6ms, 60ms, -60ms, 1s, 1h, -1h))
   limits = Limits { limit: 256, reorder: each(0, 4) }
   expect_the_truth(all, jumped, limits)
@@ -182,24 +172,22 @@ test "a clock that jumps is followed" {
 }
 
 test "so is one that also loses 32 frames, or more if it goes back or gains over an hour" {
-  all = traffic(600)
+  all = traffic.frames(600)
   (lost, by) = each((32, 1m), (100, -1m), (100, 1h + 1ms))
-  jumped = shifted(all[..100] + all[100 + lost..], 100, by)
+  jumped = shifted(without(all, 100, 100 + lost), 100, by)
   expect_the_truth(all, jumped, Limits { limit: 256, reorder: 4 })
   expect_the_truth(jumped, all, Limits { limit: 256, reorder: 4 })
 }
 
 test "a clock that runs fast is followed through many periods of the traffic" {
-  all = traffic(2000)
-  fast = all
-    .filter(frame => frame.line % 17 != 0)
-    .map(frame => Frame { ..frame, time: frame.time * 101 / 100 })
+  all = traffic.frames(2000)
+  fast = running_fast(all.filter(frame => frame.line % 17 != 0))
   expect_the_truth(all, fast, Limits { limit: 64, reorder: 4 })
 }
 
 test "a gap in traffic that never changes isn't taken for a clock that jumped" {
-  all = traffic(600).map(frame => Frame { ..frame, payload: [] })
-  expect_the_truth(all, all[..50] + all[50 + each(3, 30, 120, 300)..], Limits {
+  all = Bus { ..traffic, contents: [constant] }.frames(600)
+  expect_the_truth(all, without(all, 50, 50 + each(3, 30, 120, 300)), Limits {
     limit: 128,
     reorder: 4,
   })
@@ -210,55 +198,25 @@ test "swapped frames that were stamped on arrival aren't taken for damaged ones"
 }
 
 test "nor is a gap in constant frames that repeat too slowly for the window to show it" {
-  all = traffic(600).map(frame => Frame { ..frame, id: u32(frame.line % 100), payload: [] })
+  all = Bus { ..traffic, ids: numbers(0, 100), contents: [constant] }.frames(600)
   limits = Limits { limit: each(9, 64), reorder: 4 }
-  expect_the_truth(all, all[..50] + all[350..], limits)
+  expect_the_truth(all, without(all, 50, 350), limits)
 }
 
 test "a frame with a stray timestamp is still paired" {
   expect outline("1 A, 2 B, 3 C, 4 D", "1 A, 500 B, 3 C, 4 D") == "1=1 2=2 3=3 4=4"
   expect outline("1 A, 2 B, 3 C, 4 D", "1 A, 2 B, 3 C, 500 D") == "1=1 2=2 3=3 4=4"
-  all = traffic(100)
+  all = traffic.frames(100)
   var stray = copy all
   stray[each(40..43)].time += 1h
   expect_the_truth(all, stray, Limits { limit: 32, reorder: 4 })
 }
 
 test "a clock's jump is followed in traffic that never repeats" {
-  all = traffic(600).map(frame => Frame { ..frame, id: u32(frame.line) })
+  all = Bus { ..traffic, ids: numbers(0, 600) }.frames(600)
   expect_the_truth(all, shifted(all, each(0, 100, 590), 5s), Limits { limit: 300, reorder: 4 })
 }
 
-// A bus that sends these messages in turn, over and over.
-type Schedule = List<Message> where 1 <= it.size <= 12
-data Message { id: Few, content: Content, pause: Pause }
-type Few = Int where 0 <= it <= 9
-type Content = constant | rolling | counter
-
-table Pause | length: Duration {
-  burst     | 10us
-  short     | 250us
-  usual     | 1ms
-  long      | 700ms
-}
-
-fn scheduled(schedule: [Message], count: Size) -> List<Frame> {
-  var time = 0s
-  List.filled_by(count, index => {
-    message = schedule[index % schedule.size]
-    round = index / schedule.size
-    time += message.pause.length
-    payload: List<u8> = match message.content {
-      :constant => [0]
-      :rolling => [u8(round % 4)]
-      :counter => [u8(round / 256), u8(round % 256)]
-    }
-
-    Frame { line: index + 1, time, id: u32(message.id), payload }
-  })
-}
-
-type Length = Int where 1 <= it <= 64
 type Reorder = Int where 0 <= it <= 12
 
 // A window that's at least twice as long as a gap.
@@ -274,33 +232,25 @@ test "on any bus, a gap of up to half a window is all that's found" (
   spare: Few,
   reorder: Reorder,
 ) {
-  all = scheduled(schedule, before + gap + after)
-  with_gap = all[..before] + all[before + gap..]
+  all = Bus.of(schedule).frames(before + gap + after)
+  with_gap = without(all, before, before + gap)
   expect_the_truth(all, with_gap, limits_for(gap, spare, reorder))
   expect_the_truth(with_gap, all, limits_for(gap, spare, reorder))
 }
 
 test "a gap of any length is found though the clocks are apart and jitter" {
   gap = each(1..=130)
-  schedule = List.filled_by(10, id => Message {
-    id,
-    content: if id == 0 { :counter } else { :constant },
-    pause: :usual,
-  })
-
-  all = scheduled(schedule, 400)
-  with_gap = (all[..50] + all[50 + gap..]).map(frame => Frame {
-    ..frame,
-    time: frame.time + 24h + 70us * (frame.line % 5),
-  })
+  all = Bus {}.sending(id => if id == 0 { counter } else { constant }).frames(400)
+  with_gap = without(all, 50, 50 + gap)
+    .map(frame => Frame { ..frame, time: frame.time + 24h + 70us * (frame.line % 5) })
 
   expect_the_truth(all, with_gap, Limits { limit: 256, reorder: 8 })
   expect_the_truth(with_gap, all, Limits { limit: 256, reorder: 8 })
 }
 
 test "a gap just before the end isn't taken for a clock that jumped" {
-  all = traffic(60).map(frame => Frame { ..frame, id: 1, payload: [] })
-  expect_the_truth(all, all[..5] + all[58..], Limits { limit: 128, reorder: 8 })
+  all = Bus { ..traffic, ids: [1], contents: [constant] }.frames(60)
+  expect_the_truth(all, without(all, 5, 58), Limits { limit: 128, reorder: 8 })
 }
 
 // From the smallest window in which jumps are looked for.
@@ -313,93 +263,78 @@ test "on any bus, a clock that's set back by more than a window covers is follow
   limit: Roomy,
   reorder: Reorder,
 ) {
-  all = scheduled(schedule, before + 2 * limit)
+  all = Bus.of(schedule).frames(before + 2 * limit)
   by = all[all.size - 1].time + 1s + 1ms * Int(further_ms)
   set_back = shifted(all, before, -by)
   expect_the_truth(all, set_back, Limits { limit, reorder })
   expect_the_truth(set_back, all, Limits { limit, reorder })
 }
 
-type Wait = Int where 1 <= it <= 1200
-
 test "on any bus with a counter, a late start is all that's found" (
   schedule: Schedule,
   late: Wait,
 ) {
-  counter = Message { id: 9, content: :counter, pause: :long }
+  count = Message { id: 9, kind: :counter, pause: :long }
   others = schedule.map(message => Message { ..message, id: message.id % 9 })
-  all = scheduled(others + [counter], late + 300)
+  all = Bus.of(others + [count]).frames(late + 300)
   limits = Limits { limit: 256, reorder: 8 }
   expect_the_truth(all, all[late..], limits)
   expect_the_truth(all[late..], all, limits)
 }
 
 test "and if an identifier's constant pages agree, though its counter doesn't" {
-  page = Message { id: 0, content: :constant, pause: :burst }
-  counter = Message { id: 0, content: :counter, pause: :long }
-  pages = [counter, Message { ..page, content: :rolling }, page, page, page]
-  all = scheduled(pages + [Message { ..counter, id: 9 }], 762)
+  page = Message { id: 0, kind: :constant, pause: :burst }
+  count = Message { id: 0, kind: :counter, pause: :long }
+  pages = [count, Message { ..page, kind: :rolling }, page, page, page]
+  all = Bus.of(pages + [Message { ..count, id: 9 }]).frames(762)
   expect_the_truth(all, all[462..], Limits { limit: 256, reorder: 8 })
 }
 
 test "and if a few frames of the two openings agree by luck" {
-  rolling = Message { id: 0, content: :rolling, pause: :short }
-  counter = Message { id: 0, content: :counter, pause: :long }
+  rolling = Message { id: 0, kind: :rolling, pause: :short }
+  count = Message { id: 0, kind: :counter, pause: :long }
   schedule = [
     rolling,
-    counter,
-    Message { ..counter, pause: :short },
+    count,
+    Message { ..count, pause: :short },
     Message { ..rolling, pause: :burst },
-    Message { id: 0, content: :constant, pause: :burst },
-    Message { ..counter, pause: :short },
+    Message { id: 0, kind: :constant, pause: :burst },
+    Message { ..count, pause: :short },
     Message { ..rolling, id: 1, pause: :long },
     Message { ..rolling, id: 1, pause: :long },
     Message { ..rolling, id: 1 },
-    Message { ..counter, id: 9 },
+    Message { ..count, id: 9 },
   ]
 
   shorter = [
     Message { ..rolling, pause: :long },
-    Message { ..counter, content: :constant },
+    Message { ..count, kind: :constant },
     rolling,
-    Message { ..counter, id: 9 },
+    Message { ..count, id: 9 },
   ]
 
-  (all, late) = each((scheduled(schedule, 501), 201), (scheduled(shorter, 477), 177))
+  (all, late) = each((Bus.of(schedule).frames(501), 201), (Bus.of(shorter).frames(477), 177))
   expect_the_truth(all, all[late..], Limits { limit: 256, reorder: 8 })
   expect_the_truth(all[late..], all, Limits { limit: 256, reorder: 8 })
 }
 
-// `traffic`, with a frame every second.
-fn slow_traffic(count: Size) -> List<Frame> {
-  traffic(count).map(frame => Frame { ..frame, time: frame.time * 500 })
-}
-
-// Damages the payload of every frame whose line is a multiple of `period`.
-fn damaged(frames: [Frame], period: Int) -> List<Frame> {
-  frames.map(frame => if frame.line % period == 0 {
-    Frame { ..frame, payload: [0xEE] }
-  } else {
-    frame
-  })
-}
+const slow_traffic = Bus { ..traffic, pauses: [1s] }
 
 test "a late start is found despite drops, damage and clocks that are a little apart" {
-  all = slow_traffic(900)
-  late = damaged(shifted(all[each(30, 100, 600)..], 0, each(0s, 50ms)), 23)
+  all = slow_traffic.frames(900)
+  late = damaged(shifted(all[each(30, 100, 600)..], 0, each(0s, 50ms)), line => line % 23 == 0)
     .filter(frame => frame.line % 29 != 0)
   expect_the_truth(all, late, Limits { limit: 128, reorder: 4 })
   expect_the_truth(late, all, Limits { limit: 128, reorder: 4 })
 }
 
 test "a counter that wraps during the wait doesn't end it early" {
-  all = slow_traffic(1400)
-    .map(frame => Frame { ..frame, payload: copy frame.payload.last_items(1) })
+  all = Bus { ..slow_traffic, contents: [wrapping(256), constant, constant] }.frames(1400)
   expect_the_truth(all, all[1000..], Limits { limit: 64, reorder: 4 })
 }
 
 test "a late start is found if an identifier's constant pages outnumber its changing one" {
-  all = slow_traffic(900).map(frame => Frame { ..frame, id: 1 })
+  all = Bus { ..slow_traffic, ids: [1, 1, 1] }.frames(900)
   expect_the_truth(all, all[600..], Limits { limit: 128, reorder: 4 })
 }
 
@@ -411,26 +346,25 @@ fn first_offset(a: [Frame], b: [Frame]) -> Duration? {
 }
 
 test "a start is late up to an hour, and beyond that the clocks are apart" {
-  all = slow_traffic(3700)
+  all = slow_traffic.frames(3700)
   expect first_offset(all, all[3600..]) == 0s and first_offset(all[3600..], all) == 0s
   expect first_offset(all, shifted(all[3600..], 0, 1us)) == 1h + 1us
   expect first_offset(shifted(all[3600..], 0, 1us), all) == -1h - 1us
 }
 
 test "if no payload changes, first frames over ten seconds apart are from clocks that are" {
-  all = slow_traffic(400).map(frame => Frame { ..frame, payload: [] })
+  all = Bus { ..slow_traffic, contents: [constant] }.frames(400)
   late = each(12, 30, 300)
   expect first_offset(all, all[late..]) == 1s * late
 }
 
 test "openings of the same traffic aren't taken for a late start, whatever their flaws" {
-  plain = traffic(600)
-  all = if each(true, false) { plain } else { plain.map(frame => Frame { ..frame, payload: [] }) }
+  all = each(traffic, Bus { ..traffic, contents: [constant] }).frames(600)
   flawed = match each(0..5) {
     0 => all
-    1 => damaged(all, 5)
-    2 => damaged(all, 4).filter(frame => frame.line % 17 != 0)
-    3 => all[..40] + all[400..]
+    1 => damaged(all, line => line % 5 == 0)
+    2 => damaged(all, line => line % 4 == 0).filter(frame => frame.line % 17 != 0)
+    3 => without(all, 40, 400)
     else => all[..100]
   }
 
@@ -440,11 +374,11 @@ test "openings of the same traffic aren't taken for a late start, whatever their
 }
 
 test "nor are they if the clocks are apart and one starts a little late, drifts or is set right" {
-  all = traffic(600)
+  all = traffic.frames(600)
   apart = shifted(all, 0, 30s)
   other = match each(0..3) {
     0 => apart[each(1, 7, 60)..]
-    1 => apart.map(frame => Frame { ..frame, time: frame.time * 101 / 100 })
+    1 => running_fast(apart)
     else => shifted(apart, 100, -30s)
   }
 
@@ -452,18 +386,8 @@ test "nor are they if the clocks are apart and one starts a little late, drifts 
   expect_the_truth(other, all, Limits { limit: 256, reorder: 4 })
 }
 
-type Pauses = List<Pause> where 1 <= it.size <= 12
-type Stretch = Int where 1 <= it <= 300
-
 // How the late logger's clock was set: to the other's first timestamp, or some way off.
 type Setting = restarted | micros_off(i32) | millis_off(i32)
-
-// A bus with an identifier for each pause, and the same kind of content in them all.
-fn uniform_bus(pauses: [Pause], content: Content, count: Size) -> List<Frame> {
-  schedule = List.filled_by(pauses.size, id => Message { id: 0, content, pause: pauses[id] })
-  scheduled(schedule, count)
-    .map(frame => Frame { ..frame, id: u32((frame.line - 1) % pauses.size) })
-}
 
 test "if every payload is new, a window of the head start plus 32 lines up separate clocks" (
   pauses: Pauses,
@@ -473,7 +397,7 @@ test "if every payload is new, a window of the head start plus 32 lines up separ
 ) {
   limits = Limits { limit: head_start + 32 + spare * spare, reorder: 8 }
   spaced = pauses.map(pause => if pause is :burst { Pause.short } else { pause })
-  all = uniform_bus(spaced, :counter, head_start + limits.limit)
+  all = Bus.paced(spaced).frames(head_start + limits.limit)
   late = shifted(all[head_start..], 0, match setting {
     :restarted => all[0].time - all[head_start].time
     :micros_off(count) => 1us * Int(count)
@@ -485,12 +409,6 @@ test "if every payload is new, a window of the head start plus 32 lines up separ
 }
 
 type Cycle = Int where 2 <= it <= 256
-type LongGap = Int where 1 <= it <= 1500
-
-// Makes a `counter` go back to zero after this many values.
-fn wrapped(frame: Frame, cycle: Cycle) -> Frame {
-  Frame { ..frame, payload: [u8((256 * Int(frame.payload[0]) + frame.payload[1]) % cycle)] }
-}
 
 test "a gap of any length is all that's found, however soon the counters wrap" (
   pauses: Pauses,
@@ -503,29 +421,14 @@ test "a gap of any length is all that's found, however soon the counters wrap" (
   turn = cycle * pauses.size
   if gap > limit / 2 and min(gap % turn, turn - gap % turn) <= 32 and turn > limit / 2 { return }
 
-  all = uniform_bus(pauses, :counter, before + gap + limit).map(frame => wrapped(frame, cycle))
+  all = Bus.paced(pauses, wrapping(cycle)).frames(before + gap + limit)
 
   // If a whole window goes by within the tolerance, an earlier turn is on time too.
   if all[limit - pauses.size].time - all[0].time <= 1ms { return }
 
-  with_gap = all[..before] + all[before + gap..]
+  with_gap = without(all, before, before + gap)
   expect_the_truth(all, with_gap, Limits { limit, reorder: 8 })
   expect_the_truth(with_gap, all, Limits { limit, reorder: 8 })
-}
-
-// How late each frame is stamped, in turn, in hundredths of the shortest time between frames.
-type Lateness = Int where 0 <= it <= 49
-type Latenesses = List<Lateness> where 1 <= it.size <= 7
-
-fn jittered(frames: [Frame], spacing: Duration, pattern: Latenesses) -> List<Frame> {
-  frames.map(frame => Frame {
-    ..frame,
-    time: frame.time + spacing * pattern[frame.line % pattern.size] / 100,
-  })
-}
-
-fn shortest(pauses: [Pause]) -> Duration {
-  pauses.map(pause => pause.length).min() else panic("a bus has a message")
 }
 
 // A tolerance is the shortest time between frames, doubled this many times.
@@ -541,9 +444,9 @@ test "on any bus with a little jitter, a gap is all that's found, however wide t
   spare: Few,
   reorder: Reorder,
 ) {
-  spacing = shortest(schedule.map(message => message.pause))
-  all = scheduled(schedule, before + gap + after)
-  with_gap = jittered(all[..before] + all[before + gap..], spacing, pattern)
+  bus = Bus.of(schedule)
+  (all, spacing) = (bus.frames(before + gap + after), bus.shortest_pause())
+  with_gap = jittered(without(all, before, before + gap), spacing, pattern)
 
   // With jitter, a window that's too small for a frame's partner and that one's rival can mislead
   // at any tolerance.
@@ -569,14 +472,9 @@ test "a gap or a late start of any length that a narrow tolerance gets right, a 
   limit: Roomy,
 ) {
   start = before else 0
-  all = uniform_bus(pauses, :counter, start + gap + limit).map(frame => if frame.id % 2 == 0 {
-    wrapped(frame, cycle)
-  } else {
-    Frame { ..frame, payload: [] }
-  })
-
-  spacing = shortest(pauses)
-  with_gap = jittered(all[..start] + all[start + gap..], spacing, pattern)
+  bus = Bus.paced(pauses).sending(id => if id % 2 == 0 { wrapping(cycle) } else { constant })
+  (all, spacing) = (bus.frames(start + gap + limit), bus.shortest_pause())
+  with_gap = jittered(without(all, start, start + gap), spacing, pattern)
   limits = Limits { limit, reorder: 8 }
   for (a, b) in [(all, with_gap), (with_gap, all)] {
     if is_true(align(a, b, limits, spacing), with_gap.size) {
@@ -586,7 +484,7 @@ test "a gap or a late start of any length that a narrow tolerance gets right, a 
 }
 
 test "a wide tolerance still pairs frames whose timestamps need it" {
-  all = uniform_bus(List.filled(40, Pause.usual), :counter, 600)
+  all = Bus { ids: numbers(0, 40), start: 1ms }.frames(600)
 
   // The logger jitters, stamps in batches, is late twice, or stalls for more or less than a window.
   flaw = each(0..5)
@@ -606,7 +504,7 @@ test "a wide tolerance still pairs frames whose timestamps need it" {
 }
 
 test "and from the first frame on, though jitter puts it where another with its identifier is" {
-  all = uniform_bus(List.filled(10, Pause.usual), :counter, 100)
+  all = ten_counters.frames(100)
   delays = [20, 3, 12, 5, 7, 2, 14, 4]
   late = all.map(frame => Frame { ..frame, time: frame.time + 1ms * delays[(frame.line - 1) % 8] })
   expect_the_truth(
@@ -619,7 +517,6 @@ test "and from the first frame on, though jitter puts it where another with its 
 }
 
 type IdCount = Int where 2 <= it <= 20
-type ShortCycle = Int where 2 <= it <= 16
 
 test "one counter that doesn't wrap shows a late start, however many rolling ones there are" (
   ids: IdCount,
@@ -629,13 +526,12 @@ test "one counter that doesn't wrap shows a late start, however many rolling one
 ) {
   // However far the rolling counters are moved to agree, the openings overlap by eight rounds.
   limits = Limits { limit: ids * (cycle + 8 + spare), reorder: 8 }
-  all = uniform_bus(List.filled(ids, Pause.long), :counter, late + limits.limit)
-    .map(frame => if frame.id == 0 { frame } else { wrapped(frame, cycle) })
+  all = Bus.paced(List.filled(ids, Pause.long))
+    .sending(id => if id == 0 { counter } else { wrapping(cycle) })
+    .frames(late + limits.limit)
   expect_the_truth(all, all[late..], limits)
   expect_the_truth(all[late..], all, limits)
 }
-
-type Hold = Int where 1 <= it <= 10
 
 test "a clock's jump is followed however long each reading lasts, if the window shows it change" (
   pauses: Pauses,
@@ -645,11 +541,7 @@ test "a clock's jump is followed however long each reading lasts, if the window 
   limit: Roomy,
 ) {
   limits = Limits { limit: max(limit, 4 * hold * pauses.size), reorder: 8 }
-  all = uniform_bus(pauses, :constant, before + 2 * limits.limit).map(frame => {
-    reading = (frame.line - 1) / pauses.size / hold
-    Frame { ..frame, payload: [u8(reading / 256), u8(reading % 256)] }
-  })
-
+  all = Bus.paced(pauses, held(hold)).frames(before + 2 * limits.limit)
   jumped = shifted(all, before, all[all.size - 1].time + 1s + 1ms * Int(further_ms))
   expect_the_truth(all, jumped, limits)
   expect_the_truth(jumped, all, limits)
@@ -664,7 +556,7 @@ fn reordered(frames: [Frame], moves: [(Size, Size)]) -> List<Frame> {
 }
 
 test "a frame is matched at the reorder distance just after another was reordered" {
-  all = uniform_bus([:usual, :long, :long], :counter, 40)
+  all = Bus.paced([:usual, :long, :long]).frames(40)
   expect_the_truth(all, reordered(all, [(5, 2), (14, 6)]), default_limits)
 }
 
@@ -686,7 +578,7 @@ test "frames within the reorder distance are all matched, though they're stamped
     count = last + 1
   }
 
-  all = uniform_bus(pauses, :counter, count + 32)
+  all = Bus.paced(pauses).frames(count + 32)
   expect_the_truth(all, reordered(all, moves), default_limits)
   expect_the_truth(reordered(all, moves), all, default_limits)
 }
@@ -700,12 +592,12 @@ test "on any bus, the frames after a gap are paired though one in it has a stray
   spare: Few,
 ) {
   limits = Limits { limit: 128 + spare * spare, reorder: 8 }
-  var all = scheduled(schedule, before + gap + 300)
+  var all = Bus.of(schedule).frames(before + gap + 300)
 
   // If a whole window goes by within a few tolerances, any repeat is a fair partner.
   if all[limits.limit].time - all[0].time <= 8ms { return }
 
-  with_gap = all[..before] + all[before + gap..]
+  with_gap = without(all, before, before + gap)
   all[before + Int(place) % gap].time += 1ms * Int(by_ms)
 
   // The stray may pass for one of the first few, or widen their reach to an earlier repeat.
@@ -724,9 +616,9 @@ test "a jump is followed at once, however much damage ended a few frames before 
   lull: Lull,
   by_ms: i32,
 ) {
-  all = traffic(before + lull + 300)
+  all = traffic.frames(before + lull + 300)
   by = 1ms * Int(by_ms) + (if by_ms < 0 { -1s } else { 1s })
-  flawed = shifted(damaged(all[..before], spacing) + all[before..], before + lull, by)
+  flawed = shifted(damaged(all, line => line <= before and line % spacing == 0), before + lull, by)
   expect_the_truth(all, flawed, Limits { limit: 256, reorder: 8 })
   expect_the_truth(flawed, all, Limits { limit: 256, reorder: 8 })
 }
@@ -735,7 +627,7 @@ const default_limits = Limits { limit: 1024, reorder: 8 }
 
 test "so the default window lines up a head start of 992 frames" {
   head_start = each(900, 992)
-  all = uniform_bus(List.filled(10, Pause.usual), :counter, head_start + 1024)
+  all = ten_counters.frames(head_start + 1024)
   late = shifted(all[head_start..], 0, each(3s, -3s, 30m))
   expect_the_truth(all, late, default_limits)
   expect_the_truth(late, all, default_limits)
@@ -744,8 +636,7 @@ test "so the default window lines up a head start of 992 frames" {
 // This is a limit that README.md gives. The whole bus repeats every 160 ms, so an offset that's
 // wrong by a multiple of that fits the payloads as well as the right one does.
 test "with four-bit counters, that run is out of step, and no payload differs to show it" {
-  all = uniform_bus(List.filled(10, Pause.usual), :counter, 6000)
-    .map(frame => Frame { ..frame, payload: [frame.payload[1] % 16] })
+  all = Bus { contents: [wrapping(16)] }.frames(6000)
   outcomes = align(all, shifted(all[900..], 0, 3s), default_limits)
   pairs = outcomes.filter_map(outcome => if outcome is :matched(pair) { pair } else { none })
   expect pairs.size == 3000
@@ -763,7 +654,7 @@ test "with a stated offset, a late start is all that's found, on any bus and at 
 ) {
   offset = 1ms * Int(offset_ms)
   tolerance = doublings.map(count => 10us * 2.pow(count)) else 0s
-  all = scheduled(schedule, late + after)
+  all = Bus.of(schedule).frames(late + after)
 
   // A window that's all within reach of an earlier repeat can hide a frame's own partner.
   limits = Limits { limit: 2 * reorder + 16 + spare * spare, reorder }
@@ -782,14 +673,14 @@ test "and so is a gap of up to half a window, at the start or later" (
 ) {
   offset = 1ms * Int(offset_ms)
   start = before else 0
-  all = scheduled(schedule, start + gap + after)
-  with_gap = shifted(all[..start] + all[start + gap..], 0, offset)
+  all = Bus.of(schedule).frames(start + gap + after)
+  with_gap = shifted(without(all, start, start + gap), 0, offset)
   expect_the_truth(all, with_gap, limits_for(gap, spare, reorder), stated: offset)
   expect_the_truth(with_gap, all, limits_for(gap, spare, reorder), stated: -offset)
 }
 
 test "a stated offset may be out by the tolerance, though that covers many frames" {
-  all = uniform_bus(List.filled(10, Pause.usual), :counter, 400)
+  all = ten_counters.frames(400)
   late = shifted(all[each(0, 5, 25, 100)..], 0, 1h + each(-50ms, -20ms, 30ms, 50ms))
   expect_the_truth(all, late, default_limits, 50ms, 1h)
   expect_the_truth(late, all, default_limits, 50ms, -1h)
@@ -803,7 +694,7 @@ test "if it's out by more, every frame is missing, earliest first by that offset
   reorder: Reorder,
 ) {
   offset = 1ms * Int(offset_ms)
-  all = uniform_bus(pauses, :constant, 100).map(frame => Frame { ..frame, id: u32(frame.line) })
+  all = Bus { ..Bus.paced(pauses, constant), ids: numbers(0, 100) }.frames(100)
   apart = shifted(all, 0, offset + 1001us + 1us * Int(further_us))
   timed = all.map(frame => (frame.time, Outcome.only(:a, frame)))
     + apart.map(frame => (frame.time - offset, Outcome.only(:b, frame)))
@@ -812,24 +703,14 @@ test "if it's out by more, every frame is missing, earliest first by that offset
 }
 
 test "after the first pair, a clock that drifts or jumps is followed from a stated offset" {
-  all = traffic(1200)
+  all = traffic.frames(1200)
   moved = if each(true, false) {
-    all.map(frame => Frame { ..frame, time: frame.time * 101 / 100 })
+    running_fast(all)
   } else {
     shifted(all, each(1, 100), each(-1m, 60ms, 1m))
   }
 
   expect_the_truth(all, shifted(moved, 0, -37s), Limits { limit: 256, reorder: 4 }, stated: -37s)
-}
-
-// A bus on which every counter goes back to zero after `cycle` values, and only the first
-// `counting` identifiers have one.
-fn wrapping_bus(pauses: [Pause], cycle: Cycle, counting: Int, count: Size) -> List<Frame> {
-  uniform_bus(pauses, :counter, count).map(frame => if frame.id < counting {
-    wrapped(frame, cycle)
-  } else {
-    Frame { ..frame, payload: [] }
-  })
 }
 
 // Expects the truth, whichever logger is A, if the second stream's clock is `offset` ahead and has
@@ -858,16 +739,13 @@ test "on any bus, a run of damaged payloads never parts a frame from its copy" (
   limit: Roomy,
 ) {
   start = before else 0
-  all = wrapping_bus(pauses, cycle, pauses.size - constants, start + length + limit)
-  flawed = all.map(frame => if start < frame.line <= start + length {
-    Frame { ..frame, payload: [0xEE] }
-  } else {
-    frame
-  })
-
+  counters = pauses.size - constants
+  bus = Bus.paced(pauses).sending(id => if id < counters { wrapping(cycle) } else { constant })
+  all = bus.frames(start + length + limit)
+  flawed = damaged(all, line => start < line <= start + length)
   offset = offset_ms.map(count => 1ms * Int(count))
   limits = Limits { limit, reorder: 8 }
-  expect_the_truth_by_any_clock(all, flawed, limits, shortest(pauses), pattern, offset)
+  expect_the_truth_by_any_clock(all, flawed, limits, bus.shortest_pause(), pattern, offset)
 }
 
 // How many frames there are from the end of one gap to the start of another. They may overlap.
@@ -884,10 +762,10 @@ test "on any bus, a gap of any length in each logger is all that's found" (
   limit: Roomy,
 ) {
   // With one identifier, the frames on either side of a gap are within the tolerance.
-  spaced = pauses + [Pause.usual]
+  bus = Bus.paced(pauses + [Pause.usual])
+    .sending(id => if id < counters { counter } else { constant })
+  all = bus.frames(before + gaps[0] + gaps[1] + 40 + limit)
   second = before + max(gaps[0] + interval, 0)
-  all = uniform_bus(spaced, :counter, before + gaps[0] + gaps[1] + 40 + limit)
-    .map(frame => if frame.id < counters { frame } else { Frame { ..frame, payload: [] } })
 
   // Gaps that overlap may leave one frame on each side, identical and in the same position. That's
   // just what a stray timestamp looks like, and those are paired.
@@ -896,28 +774,28 @@ test "on any bus, a gap of any length in each logger is all that's found" (
   if is_one_left and all[second - 1].is_like(all[first_end]) { return }
 
   expect_the_truth_by_any_clock(
-    all[..before] + all[before + gaps[0]..],
-    all[..second] + all[second + gaps[1]..],
+    without(all, before, first_end),
+    without(all, second, second + gaps[1]),
     Limits { limit, reorder: 8 },
-    shortest(spaced),
+    bus.shortest_pause(),
     pattern,
     offset_ms.map(count => 1ms * Int(count)),
   )
 }
 
 test "so it is if jitter brings a frame nearer to a repeat than the bus's period" {
-  all = uniform_bus([:usual, :usual], :constant, 100)
-  (first, second) = (all[..1] + all[2..], all[..2] + all[4..])
+  all = Bus.paced([:usual, :usual], constant).frames(100)
+  (first, second) = (without(all, 1, 2), without(all, 2, 4))
   expect_the_truth_by_any_clock(first, second, default_limits, 1ms, [40], none)
 }
 
 test "and if the gaps leave the same frames on both sides, twice the tolerance apart" {
-  all = uniform_bus([:usual, :usual], :constant, 100)
-  expect_the_truth(all[..1] + all[3..], all[..3] + all[5..], default_limits)
+  all = Bus.paced([:usual, :usual], constant).frames(100)
+  expect_the_truth(without(all, 1, 3), without(all, 3, 5), default_limits)
 }
 
 test "frames that the loggers lose in turn aren't taken for a jump of the clock" {
-  all = uniform_bus([:usual], :constant, 200)
+  all = Bus.paced([:usual], constant).frames(200)
   (a, b) = (
     all.filter(frame => not (50 < frame.line <= 80 and frame.line % 2 == 0)),
     all.filter(frame => not (50 < frame.line <= 80 and frame.line % 2 == 1)),
@@ -961,7 +839,7 @@ test "whatever is lost or damaged in half a window, the frames outside it are pa
   limit = 2 * fates.size + spare * spare
   limits = Limits { limit, reorder: Int(reorder) % limit }
   start = before else 0
-  all = scheduled(schedule, start + fates.size + limit.ceil_div(2) + (after else 0))
+  all = Bus.of(schedule).frames(start + fates.size + limit.ceil_div(2) + (after else 0))
   (a, b) = (fated(all, :a, start, fates), fated(all, :b, start, fates))
 
   // Frames that are lost at the very start are a late start, which has limits of its own.
@@ -973,7 +851,7 @@ test "whatever is lost or damaged in half a window, the frames outside it are pa
     if outcome is :matched(pair) and pair.a.line == pair.b.line { pair.a.line } else { none }
   }))
 
-  for frame in all[..start] + all[start + fates.size..] { expect paired.has(frame.line) }
+  for frame in without(all, start, start + fates.size) { expect paired.has(frame.line) }
 }
 
 type Polls = Int where 2 <= it <= 300
@@ -988,13 +866,7 @@ test "on any bus, batches that the tolerance covers are paired in order, whateve
   spare: Few,
   reorder: Reorder,
 ) {
-  all = scheduled(schedule, 400).map(frame => {
-    if frame.payload.size < 2 {
-      frame
-    } else {
-      Frame { ..frame, payload: [frame.payload[1] / u8(hold)] }
-    }
-  })
+  all = Bus.of(schedule, counting: Content { cycle: 256, hold }).frames(400)
 
   // The logger is polled at no more than half of the rate at which the frames come.
   period = all[schedule.size - 1].time * polls / schedule.size
@@ -1014,8 +886,8 @@ test "on any bus, batches that the tolerance covers are paired in order, whateve
 }
 
 test "a constant frame that each logger drops isn't taken for a batch" {
-  all = uniform_bus([:usual], :constant, 80)
-  expect_the_truth(all[..26] + all[27..], all[..24] + all[25..], default_limits, 50ms)
+  all = Bus.paced([:usual], constant).frames(80)
+  expect_the_truth(without(all, 26, 27), without(all, 24, 25), default_limits, 50ms)
 }
 
 test "on any bus with a counter, a logger whose clock is set back may lose any number of frames" (
@@ -1032,47 +904,40 @@ test "on any bus with a counter, a logger whose clock is set back may lose any n
 
   // Half a window shows each reading change.
   limits = Limits { limit: max(limit, 4 * hold * pauses.size), reorder: 8 }
-  all = uniform_bus(pauses, :constant, before + lost + limits.limit).map(frame => {
-    reading = (frame.line - 1) / pauses.size / hold
-    is_constant = 0 < frame.id <= constants
-    if is_constant {
-      frame
-    } else {
-      Frame { ..frame, payload: [u8(reading / 256), u8(reading % 256)] }
-    }
-  })
-
+  bus = Bus.paced(pauses).sending(id => if 0 < id <= constants { constant } else { held(hold) })
+  all = bus.frames(before + lost + limits.limit)
   by = all[all.size - 1].time * 2 + 1ms * Int(further_ms)
-  rebooted = shifted(all[..before] + all[before + lost..], before, -by)
-  expect_the_truth_by_any_clock(all, rebooted, limits, shortest(pauses), pattern, 0s)
+  rebooted = shifted(without(all, before, before + lost), before, -by)
+  expect_the_truth_by_any_clock(all, rebooted, limits, bus.shortest_pause(), pattern, 0s)
 }
 
 // The logger loses `lost` frames after the first 500, and its clock is set back by a minute.
 fn rebooted(all: [Frame], lost: Size) -> List<Frame> {
-  shifted(all[..500] + all[500 + lost..], 500, -1m)
+  shifted(without(all, 500, 500 + lost), 500, -1m)
 }
 
 test "constant frames don't show that its next ones have turned up, however many there are" {
-  all = wrapping_bus(List.filled(40, Pause.usual), 256, 1, 3000)
+  bus = Bus { ids: numbers(0, 40) }.sending(id => if id == 0 { wrapping(256) } else { constant })
+  all = bus.frames(3000)
   expect_the_truth(all, rebooted(all, 1500), default_limits)
 }
 
 test "nor are they given up because of a flaw just before the clock is set back" {
-  all = uniform_bus(List.filled(10, Pause.usual), :counter, 3000)
+  all = ten_counters.frames(3000)
   var flawed = rebooted(all, 1500)
   flawed[each(480, 495, 499)].payload = [0xEE]
   expect_the_truth(all, flawed, default_limits)
 }
 
 test "frames that a later pair has overtaken aren't from a clock that was set back" {
-  all = uniform_bus([:usual, :burst], :constant, 32)
-  with_gap = shifted(all[..5] + all[30..], 0, 1us)
+  all = Bus.paced([:usual, :burst], constant).frames(32)
+  with_gap = shifted(without(all, 5, 30), 0, 1us)
   expect_the_truth(with_gap, all, Limits { limit: 50, reorder: 7 }, 2560us)
 }
 
 test "nor are those after a stray timestamp, if the offset in use still fits" {
-  var all = scheduled([Message { id: 0, content: :rolling, pause: :short }], 346)
-  with_gap = all[..1] + all[46..]
+  var all = Bus.of([Message { id: 0, kind: :rolling, pause: :short }]).frames(346)
+  with_gap = without(all, 1, 46)
   all[1].time += 16ms
   outcomes = align(all, with_gap, Limits { limit: 128, reorder: 8 })
   for frame in with_gap[33..] { expect outcomes.has(:matched(Pair { a: frame, b: frame })) }
@@ -1080,15 +945,15 @@ test "nor are those after a stray timestamp, if the offset in use still fits" {
 
 // This is a limit that README.md gives. The bus repeats every 160 frames.
 test "four-bit counters line it up some turns early, and the other logger still lacks nothing" {
-  all = wrapping_bus(List.filled(10, Pause.usual), 16, 10, 3000)
+  all = Bus { contents: [wrapping(16)] }.frames(3000)
   outcomes = align(all, rebooted(all, 1100), default_limits)
   pairs = outcomes.filter_map(outcome => if outcome is :matched(pair) { pair } else { none })
   expect pairs.size == 1900 and pairs[500..].all(pair => pair.b.line - pair.a.line == 6 * 160)
 }
 
 test "the other logger may be the one to lose frames, or be set back in its turn" {
-  all = uniform_bus(List.filled(10, Pause.usual), :counter, 3000)
-  other = each(all[..500] + all[800..], shifted(all, 540, -1m), shifted(all, 1200, -1m))
+  all = ten_counters.frames(3000)
+  other = each(without(all, 500, 800), shifted(all, 540, -1m), shifted(all, 1200, -1m))
   expect_the_truth(other, rebooted(all, 0), default_limits)
   expect_the_truth(rebooted(all, 0), other, default_limits)
 }
@@ -1167,7 +1032,7 @@ test "the outcomes are the same whether frames come all at once or one at a time
   doublings: Few,
   stated_ms: i16?,
 ) {
-  all = scheduled(schedule, 400)
+  all = Bus.of(schedule).frames(400)
   limits = Limits { limit: reorder + room, reorder }
   (a, b) = (with_flaws(all, :a, flaws), with_flaws(all, :b, flaws))
   expect_same_at_any_pace(
@@ -1181,12 +1046,12 @@ test "the outcomes are the same whether frames come all at once or one at a time
 
 // It takes a long run of the test above to draw cases like these two.
 test "they are if a logger's last frame just fills the window" {
-  all = scheduled([Message { id: 0, content: :counter, pause: :long }], 400)
+  all = Bus.of([Message { id: 0, kind: :counter, pause: :long }]).frames(400)
   expect_same_at_any_pace(shifted(all[..4], 0, 2100ms), all, Limits { limit: 4, reorder: 0 })
 }
 
 test "and if frames just beyond a deep search would have changed its answer" {
-  all = scheduled([Message { id: 0, content: :constant, pause: :burst }], 400)
+  all = Bus.of([Message { id: 0, kind: :constant, pause: :burst }]).frames(400)
   var b = shifted(all, 19, 1ms)
   b[33].time += 25ms
   expect_same_at_any_pace(shifted(all, 95, 2ms), b, Limits { limit: 89, reorder: 10 })
