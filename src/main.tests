@@ -6,6 +6,10 @@ import server/scenarios { CommandResult, run_command, start_command, wait }
 import ./aligner { Outcome }
 import ./frame { Frame, Pair, Side, seconds_text }
 import ./report { Finding }
+import ./tests/buses {
+  Bus, Content, constant, counter, damaged, every_other_late, half_constant, held, numbers,
+  renumbered, shifted, ten_counters, without, wrapping,
+}
 
 with scenarios
 
@@ -237,11 +241,11 @@ test "whenever a logger fails, the run ends when the other has printed no frame 
 
 test "the time that the other was held back isn't counted, nor is it said to be silent" {
   failing = Script { steps: [:sleep(4s), :stdout(frames(1, 40))], code: 3 }
-  held = Script {
+  waiting = Script {
     steps: [:stdout(frames(1, 11)), :sleep(5.9s), :stdout(frames(11, 12)), :sleep(24h)],
   }
 
-  with_loggers(failing, held, () => {
+  with_loggers(failing, waiting, () => {
     process = start_command("a b --window 10")
     expect process.wait_for_exit(8s) == 2
     expect process.stdout().contains("summary matched=11 differs=0 only-A=28 only-B=0 ")
@@ -353,22 +357,6 @@ test "a logger is only said to be silent if the time limit leaves 5 s for that" 
   })
 }
 
-// Frame `number` of a bus with `ids` identifiers, of which every other one counts.
-fn bus_frame(number: Int, time: Duration, ids: Int = 10) -> Frame {
-  count = if number % 2 == 0 { 0 } else { number / ids }
-  Frame {
-    line: number + 1,
-    time,
-    id: u32(0x100 + number % ids),
-    payload: [u8(count / 256), u8(count % 256)],
-  }
-}
-
-// That bus's frames with these numbers, `step` apart.
-fn bus(from: Int, to: Int, step: Duration = 1ms, ids: Int = 10) -> List<Frame> {
-  List.filled_by(to - from, index => bus_frame(from + index, step * (from + index), ids))
-}
-
 fn text_of(seen: [Frame]) -> Text {
   seen.map(one => "{seconds_text(one.time)} {one.id_text()} {one.payload_text()}\n").join("")
 }
@@ -380,34 +368,29 @@ fn expect_only(all: [Frame], from: Int, to: Int, options: Str = "") {
     + "summary matched={all.size - (to - from)} differs=0"
     + (if side is :a { " only-A={to - from} only-B=0" } else { " only-A=0 only-B={to - from}" })
     + " drift=0\n{steady_clocks}"
-  with_loggers(prints(text_of(all)), prints(text_of(all[..from] + all[to..])), () => {
+  with_loggers(prints(text_of(all)), prints(text_of(without(all, from, to))), () => {
     expect run_command((if side is :a { "a b" } else { "b a" }) + options)
       == CommandResult { exit_code: 1, stdout: expected }
   })
 }
 
 test "the frame after a gap isn't paired with an earlier repeat" {
-  expect_only(bus(0, 120), 50, 70)
+  expect_only(half_constant.frames(120), 50, 70)
 }
 
 test "nor is it with an earlier turn of a counter, if the gap is longer than the window" {
-  all = bus(0, 4000).map(one => Frame { ..one, payload: [one.payload[1]] })
+  all = Bus { contents: [constant, wrapping(256)] }.frames(4000)
   expect_only(all, 100, 100 + each(2000, 3000))
 }
 
 test "nor is the first frame of a logger that starts late" {
   late = each(20, 100, 1000)
-  expect_only(bus(0, late + 100), 0, late)
+  expect_only(half_constant.frames(late + 100), 0, late)
 }
 
 // Expects the same of a logger that also stamps some frames late, by less than the tolerance.
 fn expect_only_despite_jitter(all: [Frame], from: Int, to: Int, late: Duration, options: Str) {
-  lacking = (all[..from] + all[to..]).map(one => if one.line % 2 == 0 {
-    Frame { ..one, time: one.time + late }
-  } else {
-    one
-  })
-
+  lacking = every_other_late(without(all, from, to), late)
   side = each(Side.all)
   expected = all[from..to].map(lacked => Finding.only(side, lacked).line()).join("")
     + "summary matched={lacking.size} differs=0"
@@ -421,49 +404,55 @@ fn expect_only_despite_jitter(all: [Frame], from: Int, to: Int, late: Duration, 
 test "a tolerance that covers several repeats doesn't end the pairing at a gap or a late start" {
   (from, to) = each((50, 75), (0, 25))
   tolerance = each("1ms", "50ms", "1s")
-  expect_only_despite_jitter(bus(0, 300, ids: 40), from, to, 100us, "--tolerance {tolerance}")
+  expect_only_despite_jitter(
+    Bus { ..half_constant, ids: numbers(0, 40) }.frames(300),
+    from,
+    to,
+    100us,
+    "--tolerance {tolerance}",
+  )
 }
 
 test "nor does a few milliseconds on a busy bus" {
-  expect_only_despite_jitter(bus(0, 300, 100us, ids: 40), 50, 75, 10us, "--tolerance 5ms")
+  expect_only_despite_jitter(
+    Bus { ..half_constant, ids: numbers(0, 40), pauses: [100us] }.frames(300),
+    50,
+    75,
+    10us,
+    "--tolerance 5ms",
+  )
 }
 
 test "a stray timestamp in a long gap doesn't keep the rest of the run from being paired" {
-  var all = bus(0, 3000)
+  var all = half_constant.frames(3000)
   all[61].time += 1h
-  with_loggers(prints(text_of(all)), prints(text_of(all[..50] + all[1500..])), () => {
+  with_loggers(prints(text_of(all)), prints(text_of(without(all, 50, 1500))), () => {
     expect run_command("a b").stdout.contains("matched=1550 differs=0 only-A=1450 only-B=0 ")
   })
 }
 
 test "a start more than ten seconds late isn't blamed on payloads and clocks" {
-  expect_only(bus(0, 13_000), 0, 11_000)
+  expect_only(half_constant.frames(13_000), 0, 11_000)
 }
 
 test "nor is it if other identifiers have four-bit counters, which agree at the wrong offset" {
-  all = bus(0, 3000, 10ms, ids: 40).map(one => {
-    round = (one.line - 1) / 40
-    Frame { ..one, payload: [u8(if one.id == 0x100 { round } else { round % 16 })] }
-  })
-
+  all = Bus { ids: numbers(0, 40), pauses: [10ms] }
+    .sending(id => if id == 0 { counter } else { wrapping(16) })
+    .frames(3000)
   expect_only(all, 0, 1500)
 }
 
 test "nor is it on a slow bus, whether or not the window spans the wait" {
   (count, step, late, options) = each((120, 500ms, 24, ""), (320, 5s, 120, " --window 64"))
-  expect_only(bus(0, count, step, ids: each(4, 10)), 0, late, options)
+  bus = Bus { ..half_constant, ids: numbers(0, each(4, 10)), pauses: [step] }
+  expect_only(bus.frames(count), 0, late, options)
 }
 
 test "clocks that are apart are still only that, with constant payloads or damaged ones" {
   (is_constant, count, seconds, differing) = each((true, 200, 30, 0), (false, 100, 86400, 20))
-  a = bus(0, count, 10ms, ids: 4)
-    .map(one => if is_constant { Frame { ..one, payload: [0, 0] } } else { one })
-  var b = copy a
-  for edit one in b {
-    one.time += 1s * seconds
-    if not is_constant and one.line % 5 == 0 { one.payload = [0xFF, 0xFF] }
-  }
-
+  contents: List<Content> = if is_constant { [constant] } else { [constant, counter] }
+  a = Bus { ids: numbers(0, 4), pauses: [10ms], contents }.frames(count)
+  b = damaged(shifted(a, 0, 1s * seconds), line => not is_constant and line % 5 == 0)
   var expected = "offset id=100 A:1@0.000000 B:1@{seconds}.000000 offset=+{seconds}.000000\n"
   for index in 0..differing {
     expected.add(Finding.differs(Pair { a: a[5 * index + 4], b: b[5 * index + 4] }).line())
@@ -481,7 +470,7 @@ test "clocks that are apart are still only that, with constant payloads or damag
 // Expects that every frame is paired with itself, when B's clock jumps at the frame with index
 // `at`.
 fn expect_jump(all: [Frame], at: Size, by: Duration) {
-  jumped = all[..at] + all[at..].map(one => Frame { ..one, time: one.time + by })
+  jumped = shifted(all, at, by)
   drift = Finding.drift(Pair { a: all[at], b: jumped[at] }, 0s).line()
   with_loggers(prints(text_of(all)), prints(text_of(jumped)), () => {
     expect run_command("a b").stdout
@@ -490,40 +479,28 @@ fn expect_jump(all: [Frame], at: Size, by: Duration) {
 }
 
 test "a clock that's set back is followed, though no payload changes" {
-  all = bus(0, 3000).map(one => Frame { ..one, time: one.time + 1m, payload: [0] })
+  all = Bus { contents: [constant], start: 1m }.frames(3000)
   expect_jump(all, 1000, -1m)
 }
 
 test "so is one that jumps ahead, if the payloads are readings that each last a few frames" {
-  all = bus(0, 3000).map(one => Frame { ..one, payload: [one.payload[1] / 7] })
+  all = Bus { contents: [constant, Content { cycle: 256, hold: 7 }] }.frames(3000)
   expect_jump(all, 1000, 1m)
 }
 
 test "a jump costs no pairs for coming soon after two damaged payloads" {
-  all = bus(0, 2000)
-  var flawed = all[..550] + all[550..].map(one => Frame { ..one, time: one.time + 1m })
-  for index in [500, 505] { flawed[index].payload = [0xFF] }
+  all = half_constant.frames(2000)
+  flawed = damaged(shifted(all, 550, 1m), line => line is 501 | 506)
   with_loggers(prints(text_of(all)), prints(text_of(flawed)), () => {
     expect run_command("a b").stdout.contains("matched=2000 differs=2 only-A=0 only-B=0 drift=1")
   })
 }
 
-// A frame each millisecond from 1,000 s on, with ten identifiers in turn. `reading` gives each
-// frame's payload from its number.
-fn ten_ids(count: Int, reading: fn(Int) -> Int) -> List<Frame> {
-  List.filled_by(count, number => {
-    value = reading(number)
-    Frame { ..bus_frame(number, 1000s + 1ms * number), payload: [u8(value / 256), u8(value % 256)] }
-  })
-}
-
-fn with_damage(seen: [Frame], from: Int, to: Int) -> List<Frame> {
-  seen.map(one => if from < one.line <= to { Frame { ..one, payload: [0, 0xFF] } } else { one })
-}
+const four_bit_counters = Bus { ..ten_counters, contents: [wrapping(16)] }
 
 // The same frames by a clock that's 37 s behind, and stamps every other one 100 us late.
 fn behind_with_jitter(seen: [Frame]) -> List<Frame> {
-  seen.map(one => Frame { ..one, time: one.time - 37s + 100us * (1 - one.line % 2) })
+  every_other_late(shifted(seen, 0, -37s), 100us)
 }
 
 const behind = "offset id=100 A:1@1000.000000 B:1@963.000000 offset=-37.000000\n"
@@ -540,8 +517,8 @@ fn expect_report(a: [Frame], b: [Frame], options: Str, exit_code: Int, stdout: T
 }
 
 test "damage at the start isn't excused as a lead, though the counters wrap" {
-  a = ten_ids(2000, number => number / 10 % 16)
-  b = with_damage(a, 0, 2)
+  a = four_bit_counters.frames(2000)
+  b = damaged(a, line => line <= 2)
   expected = differs_lines(a, b, 0, 2)
     + "summary matched=2000 differs=2 only-A=0 only-B=0 drift=0\n{steady_clocks}"
     + "edges lead-A=0 lead-B=0 tail-A=0 tail-B=0 head-start=0.000000\n"
@@ -549,16 +526,16 @@ test "damage at the start isn't excused as a lead, though the counters wrap" {
 }
 
 test "nor is later damage blamed on the clock" {
-  a = ten_ids(2000, number => number / 10 % 16)
-  b = with_damage(a, 500, 510)
+  a = four_bit_counters.frames(2000)
+  b = damaged(a, line => 500 < line <= 510)
   expected = differs_lines(a, b, 500, 510)
     + "summary matched=2000 differs=10 only-A=0 only-B=0 drift=0\n{steady_clocks}"
   expect_report(a, b, "--offset 0s", 1, expected)
 }
 
 test "nor is it if the clocks are apart and jitter" {
-  all = ten_ids(2000, number => number / 10 % 16)
-  (a, b) = (with_damage(all, 500, 530), behind_with_jitter(all))
+  all = four_bit_counters.frames(2000)
+  (a, b) = (damaged(all, line => 500 < line <= 530), behind_with_jitter(all))
   expected = behind
     + differs_lines(a, b, 500, 530)
     + "summary matched=2000 differs=30 only-A=0 only-B=0 drift=0\n{behind_clocks}"
@@ -566,11 +543,7 @@ test "nor is it if the clocks are apart and jitter" {
 }
 
 test "but a clock that does jump by whole periods of that bus is followed" {
-  expect_jump(ten_ids(2000, number => number / 10 % 16), 500, 50ms)
-}
-
-fn without(seen: [Frame], from: Int, to: Int) -> List<Frame> {
-  seen[..from] + seen[to..].map(one => Frame { ..one, line: one.line - (to - from) })
+  expect_jump(four_bit_counters.frames(2000), 500, 50ms)
 }
 
 fn only_lines(side: Side, seen: [Frame]) -> Text {
@@ -579,8 +552,9 @@ fn only_lines(side: Side, seen: [Frame]) -> Text {
 
 test "a gap in each logger is all that's found, though most payloads are constant" {
   gap = each(10, 20, 1500)
-  all = ten_ids(1980 + 2 * gap, number => if number % 10 == 0 { number / 10 } else { 0 })
-  (a, b) = (without(all, 500, 500 + gap), without(all, 500 + gap, 500 + 2 * gap))
+  all = ten_counters.sending(id => if id == 0 { counter } else { constant }).frames(1980 + 2 * gap)
+  a = renumbered(without(all, 500, 500 + gap))
+  b = renumbered(without(all, 500 + gap, 500 + 2 * gap))
   expected = only_lines(:b, b[500..500 + gap])
     + only_lines(:a, a[500..500 + gap])
     + "summary matched=1980 differs=0 only-A={gap} only-B={gap} drift=0\n{steady_clocks}"
@@ -591,8 +565,9 @@ test "a gap in each logger is all that's found, though most payloads are constan
 }
 
 test "so it is if the counters wrap, and the clocks are apart and jitter" {
-  all = ten_ids(2000, number => number / 10 % 16)
-  (a, b) = (without(all, 700, 900), without(behind_with_jitter(all), 500, 700))
+  all = four_bit_counters.frames(2000)
+  a = renumbered(without(all, 700, 900))
+  b = renumbered(without(behind_with_jitter(all), 500, 700))
   expected = behind
     + only_lines(:a, a[500..700])
     + only_lines(:b, b[500..700])
@@ -604,7 +579,7 @@ test "so it is if the counters wrap, and the clocks are apart and jitter" {
 }
 
 test "timestamps in batches that the tolerance covers give no finding" {
-  a = ten_ids(1200, number => number / 20)
+  a = Bus { ..ten_counters, contents: [held(2)] }.frames(1200)
   b = a.map(one => Frame { ..one, time: one.time.round_down(16ms) + 16ms })
   expected = "summary matched=1200 differs=0 only-A=0 only-B=0 drift=0\n"
     + "clocks first=+0.016000 last=+0.001000 min=+0.001000 max=+0.016000\n"
@@ -612,9 +587,8 @@ test "timestamps in batches that the tolerance covers give no finding" {
 }
 
 test "a logger that reboots and loses over a window of frames is paired again" {
-  a = ten_ids(3000, number => number / 10)
-  b = without(a, 500, 1600)
-    .map(one => if one.line > 500 { Frame { ..one, time: one.time - 1000.5s } } else { one })
+  a = ten_counters.frames(3000)
+  b = shifted(without(a, 500, 1600), 500, -1000.5s)
   expected = only_lines(:a, a[500..1600])
     + "drift id=100 A:1601@1001.600000 B:501@1.100000 offset=-1000.500000 change=-1000.500000\n"
     + "summary matched=1900 differs=0 only-A=1100 only-B=0 drift=1\n"
@@ -623,7 +597,7 @@ test "a logger that reboots and loses over a window of frames is paired again" {
 }
 
 test "a frame that's reordered too far is reported for each logger, and a nearer one for neither" {
-  a = ten_ids(40, number => number / 10)
+  a = ten_counters.frames(40)
   var b = copy a
   for (from, to) in [(5, 7), (20, 23)] { b.insert(to, b.remove(from)) }
   expected = """
@@ -636,7 +610,7 @@ test "a frame that's reordered too far is reported for each logger, and a nearer
 }
 
 test "a stray timestamp gives two drift lines, one away and one back" {
-  a = ten_ids(60, number => number / 10)
+  a = ten_counters.frames(60)
   var b = copy a
   b[30].time += 1h
   expected = """
@@ -649,13 +623,8 @@ test "a stray timestamp gives two drift lines, one away and one back" {
   expect_report(a, b, "", 1, expected)
 }
 
-// Moves the timestamps of the frames from `start` on.
-fn shifted(seen: [Frame], start: Size, by: Duration) -> List<Frame> {
-  seen[..start] + seen[start..].map(one => Frame { ..one, time: one.time + by })
-}
-
 test "a clock that skips ahead and loses 32 frames gives those and one drift line" {
-  a = ten_ids(700, number => number / 10)
+  a = ten_counters.frames(700)
   expected = only_lines(:a, a[200..232])
     + "drift id=102 A:233@1000.232000 B:201@1060.232000 offset=+60.000000 change=+60.000000\n"
     + "summary matched=668 differs=0 only-A=32 only-B=0 drift=1\n"
@@ -664,7 +633,7 @@ test "a clock that skips ahead and loses 32 frames gives those and one drift lin
 }
 
 test "a few frames that one logger loses as the other is set back are reported as lost by it" {
-  all = ten_ids(700, number => number / 10)
+  all = ten_counters.frames(700)
   (a, b) = (without(all, 200, 210), shifted(all, 200, -1m))
   expected = only_lines(:b, b[200..210])
     + "drift id=100 A:201@1000.210000 B:211@940.210000 offset=-60.000000 change=-60.000000\n"
@@ -674,21 +643,21 @@ test "a few frames that one logger loses as the other is set back are reported a
 }
 
 test "a shared clock that's set back isn't drift, and a drop after it is still found" {
-  a = shifted(ten_ids(500, number => number / 10), 200, -5s)
+  a = shifted(ten_counters.frames(500), 200, -5s)
   expected = "only-A id=100 A:301@995.300000 data=001E\n"
     + "summary matched=499 differs=0 only-A=1 only-B=0 drift=0\n{steady_clocks}"
   expect_report(a, without(a, 300, 301), "--window 128", 1, expected)
 }
 
 test "a shared clock that's stated settles a late start, though the counters wrap" {
-  all = bus(0, 1700, ids: 40).map(one => Frame { ..one, payload: [0, one.payload[1] % 16] })
+  all = Bus { ids: numbers(0, 40), contents: [constant, wrapping(16)] }.frames(1700)
   expect_only(all, 0, 1300, " --offset 0s")
 }
 
 test "so does any other offset, and the report has the loggers' own timestamps" {
-  all = bus(0, 60, 1s, ids: 4)
-    .map(one => Frame { ..one, time: one.time + 63s, payload: [0, one.payload[1] % 4] })
-  late = all[16..].map(one => Frame { ..one, time: one.time + 37s })
+  bus = Bus { ids: numbers(0, 4), pauses: [1s], contents: [constant, wrapping(4)], start: 63s }
+  all = bus.frames(60)
+  late = shifted(all[16..], 0, 37s)
   expected = all[..16].map(lacked => Finding.only(:b, lacked).line()).join("")
     + "offset id=100 A:1@116.000000 B:17@79.000000 offset=-37.000000\n"
     + "summary matched=44 differs=0 only-A=0 only-B=16 drift=0\n"
@@ -718,12 +687,10 @@ const out_of_step = "busdiff: many payloads differ, or each logger lacks many fr
   + " loggers may not be lined up. A larger --window may help, or --offset if you know their clocks\n"
 
 // The bus from frame 2,000 on, by a clock that counts from there.
-fn restarted_bus(to: Int) -> List<Frame> {
-  List.filled_by(to - 2000, index => bus_frame(2000 + index, 1ms * index))
-}
+fn restarted(to: Int) -> List<Frame> { shifted(half_constant.frames(to)[2000..], 0, -2s) }
 
 test "a run that's out of step gets one warning, while the loggers are still running" {
-  with_loggers(live(text_of(bus(0, 4500))), live(text_of(restarted_bus(6500))), () => {
+  with_loggers(live(text_of(half_constant.frames(4500))), live(text_of(restarted(6500))), () => {
     process = start_command("a b")
     wait(1s)
     expect process.stderr() == out_of_step and process.exit_code() is none
@@ -731,26 +698,24 @@ test "a run that's out of step gets one warning, while the loggers are still run
 }
 
 test "a window that spans the head start and 32 frames more lines the loggers up" {
-  with_loggers(prints(text_of(bus(0, 4500))), prints(text_of(restarted_bus(4500))), () => {
-    result = run_command("a b --window 2032")
-    expect result.stdout.contains("matched=2500 differs=0 only-A=2000 only-B=0")
-    expect result.stderr == ""
-  })
+  with_loggers(
+    prints(text_of(half_constant.frames(4500))),
+    prints(text_of(restarted(4500))),
+    () => {
+      result = run_command("a b --window 2032")
+      expect result.stdout.contains("matched=2500 differs=0 only-A=2000 only-B=0")
+      expect result.stderr == ""
+    },
+  )
 }
 
 // Runs the bus against a copy that lacks the first `lacked` frames, and has damage in the pairs
 // that `damage` picks, counting from 0. Expects `count` warnings, and just the findings that are
 // due.
 fn expect_warnings(count: Int, lacked: Int, pairs: Int, damage: fn(Int) -> Bool) {
-  all = bus(0, lacked + pairs)
-  var flawed = copy all[lacked..], differing = 0
-  for index in 0..pairs {
-    if damage(index) {
-      flawed[index].payload = [0xFF, 0xFF]
-      differing += 1
-    }
-  }
-
+  all = half_constant.frames(lacked + pairs)
+  flawed = damaged(all[lacked..], line => damage(line - 1 - lacked))
+  differing = numbers(0, pairs).count(index => damage(index))
   with_loggers(prints(text_of(all)), prints(text_of(flawed)), () => {
     result = run_command("a b")
     expect result.stderr == out_of_step.repeat(count) and result.exit_code == 1
@@ -784,8 +749,9 @@ test "any block can give it, from its first pair to its last, and only one does"
 
 test "a run that pairs nothing gets the warning, once each logger lacks 101 frames" {
   (count_a, count_b) = each((101, 101), (100, 101), (101, 100), (300, 300))
-  ahead = bus(2000, 2000 + count_b, ids: 40).map(one => Frame { ..one, time: one.time + 10m })
-  with_loggers(prints(text_of(bus(0, count_a, ids: 40))), prints(text_of(ahead)), () => {
+  all = Bus { ..half_constant, ids: numbers(0, 40) }.frames(2000 + count_b)
+  ahead = shifted(all[2000..], 0, 10m)
+  with_loggers(prints(text_of(all[..count_a])), prints(text_of(ahead)), () => {
     result = run_command("a b")
     expect result.stderr == (if min(count_a, count_b) > 100 { out_of_step } else { "" })
     expect result.exit_code == 1 and result.stdout.lines().size == count_a + count_b + 1
@@ -793,7 +759,7 @@ test "a run that pairs nothing gets the warning, once each logger lacks 101 fram
 }
 
 test "so does one whose stated offset is wrong" {
-  all = bus(0, 101, ids: 40).map(one => Frame { ..one, time: one.time + 5000s })
+  all = Bus { ..half_constant, ids: numbers(0, 40), start: 5000s }.frames(101)
   expected = [Side.b, :a].flat_map(side => all.map(one => Finding.only(side, one).line())).join("")
     + "summary matched=0 differs=0 only-A=101 only-B=101 drift=0\n"
   with_loggers(prints(text_of(all)), prints(text_of(all)), () => {
@@ -802,17 +768,18 @@ test "so does one whose stated offset is wrong" {
   })
 }
 
-// The frames with these numbers, 10 ms apart, by a clock that starts at `start`.
-fn rig(numbers: [Int], start: Duration = 1s) -> Text {
-  text_of(numbers.map(number => Frame {
-    line: 0,
-    time: start + 10ms * number,
-    id: u32(0x100 + number % 4),
-    payload: [u8(number)],
-  }))
+// Each payload is the frame's own number.
+const numbered_bus = Bus {
+  ids: numbers(0, 4),
+  pauses: [10ms],
+  contents: [Content { cycle: 256, counts_frames: true }],
 }
 
-fn numbers(from: Int, to: Int) -> List<Int> { List.filled_by(to - from, index => from + index) }
+// The lines for that bus's frames with these numbers, from 0, by a clock that starts at `start`.
+fn picked(indexes: [Int], start: Duration = 1s) -> Text {
+  all = Bus { ..numbered_bus, start }.frames((indexes.max() else 0) + 1)
+  text_of(indexes.map(index => all[index]))
+}
 
 fn late_start(head_start: Str, margin: Str) -> Text {
   "busdiff: one logger had a head start of {head_start} s, which is beyond the --margin of"
@@ -820,7 +787,7 @@ fn late_start(head_start: Str, margin: Str) -> Text {
 }
 
 test "loggers that start and stop within the margin agree" {
-  with_loggers(prints(rig(numbers(0, 8))), prints(rig(numbers(3, 11))), () => {
+  with_loggers(prints(picked(numbers(0, 8))), prints(picked(numbers(3, 11))), () => {
     expect run_command("--margin 30ms a b") == CommandResult {
       stdout: "summary matched=5 differs=0 only-A=0 only-B=0 drift=0\n{steady_clocks}"
         + "edges lead-A=3 lead-B=0 tail-A=0 tail-B=3 head-start=0.030000\n",
@@ -838,7 +805,7 @@ test "frames beyond the margin are missing" {
     edges lead-A=2 lead-B=0 tail-A=0 tail-B=1 head-start=0.030000
 
     """
-  with_loggers(prints(rig(numbers(0, 8))), prints(rig(numbers(3, 11))), () => {
+  with_loggers(prints(picked(numbers(0, 8))), prints(picked(numbers(3, 11))), () => {
     expect run_command("--margin 10ms a b")
       == CommandResult { exit_code: 1, stdout: expected, stderr: late_start("0.030000", "10ms") }
   })
@@ -856,16 +823,16 @@ test "so are those between pairs, and those at an end while the other logger was
     edges lead-A=2 lead-B=0 tail-A=2 tail-B=0 head-start=0.040000
 
     """
-  a = prints(rig([0, 1, 3, 4, 5, 6, 7, 8, 9, 11, 12]))
-  with_loggers(a, prints(rig([2, 4, 5, 7, 8, 10])), () => {
+  a = prints(picked([0, 1, 3, 4, 5, 6, 7, 8, 9, 11, 12]))
+  with_loggers(a, prints(picked([2, 4, 5, 7, 8, 10])), () => {
     expect run_command("--offset 0s --margin 1s a b")
       == CommandResult { exit_code: 1, stdout: expected }
   })
 }
 
 test "a head start beyond the margin is a disagreement, even if the bus was quiet" {
-  later = rig(numbers(3, 7), 600.97s)
-  with_loggers(prints(rig([0, 1, 2]) + later), prints(later), () => {
+  later = picked(numbers(3, 7), 600.97s)
+  with_loggers(prints(picked([0, 1, 2]) + later), prints(later), () => {
     expect run_command("--offset 0s --margin 2s a b") == CommandResult {
       exit_code: 1,
       stdout: "summary matched=4 differs=0 only-A=0 only-B=0 drift=0\n{steady_clocks}"
@@ -883,13 +850,17 @@ test "the margin is on each logger's own clock" {
     edges lead-A=0 lead-B=2 tail-A=1 tail-B=0 head-start=0.020000
 
     """
-  with_loggers(prints(rig([2, 3, 4, 5, 7, 6, 8], 40s)), prints(rig(numbers(0, 8), 3s)), () => {
-    expect run_command("--offset -37s --margin 20ms a b") == CommandResult { stdout: expected }
-  })
+  with_loggers(
+    prints(picked([2, 3, 4, 5, 7, 6, 8], 40s)),
+    prints(picked(numbers(0, 8), 3s)),
+    () => {
+      expect run_command("--offset -37s --margin 20ms a b") == CommandResult { stdout: expected }
+    },
+  )
 }
 
 test "it applies when time runs out" {
-  with_loggers(live(rig(numbers(0, 8))), live(rig(numbers(2, 6)) + "1.060000 10"), () => {
+  with_loggers(live(picked(numbers(0, 8))), live(picked(numbers(2, 6)) + "1.060000 10"), () => {
     expect run_command("--for 1s --margin 500ms a b") == CommandResult {
       stdout: "summary matched=4 differs=0 only-A=0 only-B=0 drift=0\n{steady_clocks}"
         + "edges lead-A=2 lead-B=0 tail-A=2 tail-B=0 head-start=0.020000\n",
@@ -898,8 +869,9 @@ test "it applies when time runs out" {
 }
 
 test "and after a signal or a failure" {
-  (b, exit_code) = each((live(rig([2, 3])), 130), (Script { ..prints(rig([2, 3])), code: 3 }, 2))
-  with_loggers(live(rig(numbers(0, 5))), b, () => {
+  (b, exit_code) =
+    each((live(picked([2, 3])), 130), (Script { ..prints(picked([2, 3])), code: 3 }, 2))
+  with_loggers(live(picked(numbers(0, 5))), b, () => {
     process = start_command("--margin 10ms a b")
     wait(3s)
     if process.exit_code() is none { process.signal(:int) }
@@ -921,8 +893,8 @@ test "a drop within the margin of the last pair is reported while the loggers ar
 
 test "excused frames don't count toward the warning" {
   // A has a lead of 150 frames that are 10 ms apart, and B a tail of 150 that are 20 ms apart.
-  a = bus(0, 200, 10ms)
-  b = a[150..] + List.filled_by(150, at => bus_frame(200 + at, 2010ms + 20ms * at))
+  all = Bus { ..half_constant, pauses: List.filled(200, 10ms) + List.filled(150, 20ms) }.frames(350)
+  (a, b) = (all[..200], all[150..])
   (margin, only_a, only_b, warning) =
     each(("480ms", 101, 126, out_of_step), ("490ms", 100, 126, ""))
   with_loggers(prints(text_of(a)), prints(text_of(b)), () => {
@@ -945,7 +917,7 @@ test "a timed run that pairs nothing is trouble" {
 }
 
 test "so is one with a margin, or that ends early, but not one with neither option" {
-  with_loggers(prints(rig([0, 1, 3])), prints(rig([2])), () => {
+  with_loggers(prints(picked([0, 1, 3])), prints(picked([2])), () => {
     expect run_command("--margin 1s a b") == CommandResult {
       exit_code: 2,
       stdout: "only-B id=102 B:1@1.020000 data=02\nonly-A id=103 A:3@1.030000 data=03\n"
@@ -983,7 +955,7 @@ test "a logger that's silent when time runs out is trouble, though the other's t
     ("b a", "tail-A=0 tail-B=17")
   }
 
-  with_loggers(live(rig(numbers(0, 20))), live(rig(numbers(0, 3))), () => {
+  with_loggers(live(picked(numbers(0, 20))), live(picked(numbers(0, 3))), () => {
     expect run_command("--reorder 2 --window 8 --for 2s --margin 500ms {loggers}")
       == CommandResult {
         exit_code: 2,
@@ -996,11 +968,15 @@ test "a logger that's silent when time runs out is trouble, though the other's t
 
 test "that takes a silence of longer than the margin, which only a frame ends" {
   sim.set_max_delay(0ms)  // The silence is exactly the margin, so starting can take no time.
-  (output, margin, exit_code) =
-    each((rig([3]), "1s", 0), (rig([3]), "999ms", 2), ("\n", "1s", 2), ("1.030000 103", "1s", 2))
+  (output, margin, exit_code) = each(
+    (picked([3]), "1s", 0),
+    (picked([3]), "999ms", 2),
+    ("\n", "1s", 2),
+    ("1.030000 103", "1s", 2),
+  )
 
-  b = Script { steps: [:stdout(rig(numbers(0, 3))), :sleep(1s), :stdout(output), :sleep(24h)] }
-  with_loggers(live(rig(numbers(0, 20))), b, () => {
+  b = Script { steps: [:stdout(picked(numbers(0, 3))), :sleep(1s), :stdout(output), :sleep(24h)] }
+  with_loggers(live(picked(numbers(0, 20))), b, () => {
     result = run_command("--window 10 --for 2s --margin {margin} a b")
     expect result.exit_code == exit_code
     expect result.stderr == if exit_code == 2 { stalled(:b, margin) } else { "" }
@@ -1010,15 +986,15 @@ test "that takes a silence of longer than the margin, which only a frame ends" {
 test "the time that it was held back itself doesn't count" {
   // B is held back for 3 s, and then A is for exactly the last second.
   sim.set_max_delay(0ms)
-  a = Script { steps: [:sleep(3s), :stdout(rig(numbers(0, 40))), :sleep(24h)] }
+  a = Script { steps: [:sleep(3s), :stdout(picked(numbers(0, 40))), :sleep(24h)] }
   (margin, exit_code) = each(("1s", 0), ("999ms", 2))
-  with_loggers(a, live(rig(numbers(0, 10))), () => {
+  with_loggers(a, live(picked(numbers(0, 10))), () => {
     expect run_command("--window 10 --for 4s --margin {margin} a b").exit_code == exit_code
   })
 }
 
 test "a silence isn't trouble if nothing is held back, if the logger finished, or with one option" {
-  few = rig(numbers(0, 3))
+  few = picked(numbers(0, 3))
   (b, options, exit_code) = each(
     (live(few), "--window 21 --for 2s --margin 500ms", 0),
     (prints(few), "--window 10 --for 2s --margin 500ms", 0),
@@ -1026,7 +1002,7 @@ test "a silence isn't trouble if nothing is held back, if the logger finished, o
     (Script { steps: [:stdout(few), :sleep(2s)] }, "--window 10 --margin 500ms", 0),
   )
 
-  with_loggers(Script { steps: [:stdout(rig(numbers(0, 20))), :sleep(3s)] }, b, () => {
+  with_loggers(Script { steps: [:stdout(picked(numbers(0, 20))), :sleep(3s)] }, b, () => {
     result = run_command("{options} a b")
     expect result.exit_code == exit_code and result.stderr == ""
   })
@@ -1351,9 +1327,10 @@ data Rig { skipped: Count, opening: Slips, closing: Slips, extra: Count }
 
 fn Rig.log(self, middle: Count) -> List<Frame> {
   slips = @opening + List.filled(4 * middle, Slip.kept) + @closing + List.filled(@extra, Slip.kept)
+  all = Bus { ..half_constant, ids: [0, 1, 2] }.frames(@skipped + slips.size)
   var log = List<Frame>()
   for at, slip in slips {
-    seen = bus_frame(@skipped + at, 1ms * (@skipped + at), ids: 3)
+    seen = all[@skipped + at]
     match slip {
       :kept => log.push(seen)
       :dropped => {}
@@ -1362,8 +1339,7 @@ fn Rig.log(self, middle: Count) -> List<Frame> {
     }
   }
 
-  for at in 0..log.size { log[at].line = at + 1 }
-  log
+  renumbered(log)
 }
 
 test "the margin takes just the model's frames out of the report, and changes nothing else" (

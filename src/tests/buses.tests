@@ -53,6 +53,9 @@ pub const ten_counters = Bus { start: 1000s }
 // Two of its three identifiers never change their payload.
 pub const traffic = Bus { ids: [0, 1, 2], pauses: [2ms], contents: [counter, constant, constant] }
 
+// Every other one of its ten identifiers counts.
+pub const half_constant = Bus { contents: [constant, counter] }
+
 // Generated tests draw their buses from these.
 pub table Pause | length: Duration {
   burst         | 10us
@@ -125,4 +128,18 @@ pub fn jittered(frames: [Frame], spacing: Duration, pattern: Latenesses) -> List
     ..frame,
     time: frame.time + spacing * pattern[frame.line % pattern.size] / 100,
   })
+}
+
+// Stamps the frames with even numbers this much late.
+pub fn every_other_late(frames: [Frame], by: Duration) -> List<Frame> {
+  frames.map(frame => if frame.line % 2 == 0 {
+    Frame { ..frame, time: frame.time + by }
+  } else {
+    frame
+  })
+}
+
+// Gives each frame the line that a logger would print it on.
+pub fn renumbered(frames: [Frame]) -> List<Frame> {
+  List.filled_by(frames.size, index => Frame { ..frames[index], line: index + 1 })
 }
