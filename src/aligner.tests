@@ -1,53 +1,11 @@
-import ./frame
+import ./tests/aligning {
+  Doublings, Reorder, Roomy, align, default_limits, expect_the_truth, expect_the_truth_by_any_clock,
+  expect_true_outcomes, limits_for, outline,
+}
 import ./tests/buses {
   Bus, Content, Few, Hold, Latenesses, Length, LongGap, Message, Pause, Pauses, Schedule,
   ShortCycle, Stretch, Wait, constant, counter, damaged, held, jittered, numbers, running_fast,
   shifted, ten_counters, traffic, without, wrapping,
-}
-
-// Aligns two whole streams, with each side of the window kept as full as it can be.
-fn align(
-  a: [Frame],
-  b: [Frame],
-  limits: Limits,
-  tolerance: Tolerance = 1ms,
-  stated: Duration? = none,
-) -> List<Outcome> {
-  var aligner = Aligner.new(limits, tolerance, stated), outcomes = List<Outcome>(), given = [0, 0]
-  loop {
-    for side in Side.all {
-      frames = if side is :a { a } else { b }
-      edit count = given[Int(side)]
-      while count < frames.size and not aligner.window.is_full(side) {
-        aligner.add(side, frames[count])
-        count += 1
-      }
-
-      if count == frames.size { aligner.end(side) }
-    }
-
-    outcomes.push(aligner.next() else return outcomes)
-  }
-}
-
-// Reads frames that have commas between them.
-fn frames_of(text: Str) -> List<Frame> {
-  var frames = List<Frame>()
-  for line in text.split(',') {
-    if not line.is_blank() { frames.push(frame.parse(line, frames.size + 1)) }
-  }
-
-  frames
-}
-
-// Names frames by their lines: "1=2" is a pair, and "A3" is a frame that only A saw.
-fn outline(a: Str, b: Str, reorder: Size = 2) -> Text {
-  align(frames_of(a), frames_of(b), Limits { limit: 32, reorder })
-    .map(outcome => match outcome {
-      :matched(pair) => "{pair.a.line}={pair.b.line}"
-      :only(side, frame) => "{side.label}{frame.line}"
-    })
-    .join(" ")
 }
 
 test "streams that agree are paired in order" {
@@ -99,33 +57,12 @@ test "drops are found even if the timestamps are all the same" {
   expect outline("0 D, 0 E", "0 A, 0 B, 0 C, 0 D, 0 E", reorder: 0) == "B1 B2 B3 1=4 2=5"
 }
 
-// Expects that each frame of a bus was paired with itself if both loggers saw it, and was
-// reported otherwise.
-fn expect_the_truth(
-  a: [Frame],
-  b: [Frame],
-  limits: Limits,
-  tolerance: Tolerance = 1ms,
-  stated: Duration? = none,
-) {
-  lines = [Set.of(a.map(frame => frame.line)), Set.of(b.map(frame => frame.line))]
-  outcomes = align(a, b, limits, tolerance, stated)
-  expect outcomes.size == lines[0].union(lines[1]).size
-  for outcome in outcomes {
-    match outcome {
-      :matched(pair) => expect pair.a.line == pair.b.line
-      :only(side, frame) => expect not lines[Int(side.other())].has(frame.line)
-    }
-  }
-}
-
 test "a gap is found exactly, even if it's longer than the window" {
   size = each(1, 3, 5, 30, 31, 200)
   all = traffic.frames(300)
   with_gap = without(all, 50, 50 + size)
   limits = Limits { limit: 32, reorder: each(0, 4) }
   expect_the_truth(all, with_gap, limits)
-  expect_the_truth(with_gap, all, limits)
 }
 
 type Mishap = nothing | dropped(Side) | damaged | swapped(Side)
@@ -156,7 +93,6 @@ test "the clocks may start anywhere, and either logger may start late" {
   late = shifted(all[each(0, 1, 7, 60)..], 0, each(0s, 3ms, 6ms, -120ms, 5s, 24h))
   limits = Limits { limit: 256, reorder: each(0, 4) }
   expect_the_truth(all, late, limits)
-  expect_the_truth(late, all, limits)
 }
 
 test "a short run with clocks that are apart is aligned despite its flaws" {
@@ -168,7 +104,6 @@ test "a clock that jumps is followed" {
   jumped = shifted(all, each(100..103), each(3ms, 6ms, -6ms, 60ms, -60ms, 1s, 1h, -1h))
   limits = Limits { limit: 256, reorder: each(0, 4) }
   expect_the_truth(all, jumped, limits)
-  expect_the_truth(jumped, all, limits)
 }
 
 test "so is one that also loses 32 frames, or more if it goes back or gains over an hour" {
@@ -176,7 +111,6 @@ test "so is one that also loses 32 frames, or more if it goes back or gains over
   (lost, by) = each((32, 1m), (100, -1m), (100, 1h + 1ms))
   jumped = shifted(without(all, 100, 100 + lost), 100, by)
   expect_the_truth(all, jumped, Limits { limit: 256, reorder: 4 })
-  expect_the_truth(jumped, all, Limits { limit: 256, reorder: 4 })
 }
 
 test "a clock that runs fast is followed through many periods of the traffic" {
@@ -217,13 +151,6 @@ test "a clock's jump is followed in traffic that never repeats" {
   expect_the_truth(all, shifted(all, each(0, 100, 590), 5s), Limits { limit: 300, reorder: 4 })
 }
 
-type Reorder = Int where 0 <= it <= 12
-
-// A window that's at least twice as long as a gap.
-fn limits_for(gap: Length, spare: Few, reorder: Reorder) -> Limits {
-  Limits { limit: max(2 * gap + spare * spare, reorder + 1), reorder }
-}
-
 test "on any bus, a gap of up to half a window is all that's found" (
   schedule: Schedule,
   before: Length,
@@ -235,7 +162,6 @@ test "on any bus, a gap of up to half a window is all that's found" (
   all = Bus.of(schedule).frames(before + gap + after)
   with_gap = without(all, before, before + gap)
   expect_the_truth(all, with_gap, limits_for(gap, spare, reorder))
-  expect_the_truth(with_gap, all, limits_for(gap, spare, reorder))
 }
 
 test "a gap of any length is found though the clocks are apart and jitter" {
@@ -245,16 +171,12 @@ test "a gap of any length is found though the clocks are apart and jitter" {
     .map(frame => Frame { ..frame, time: frame.time + 24h + 70us * (frame.line % 5) })
 
   expect_the_truth(all, with_gap, Limits { limit: 256, reorder: 8 })
-  expect_the_truth(with_gap, all, Limits { limit: 256, reorder: 8 })
 }
 
 test "a gap just before the end isn't taken for a clock that jumped" {
   all = Bus { ..traffic, ids: [1], contents: [constant] }.frames(60)
   expect_the_truth(all, without(all, 5, 58), Limits { limit: 128, reorder: 8 })
 }
-
-// From the smallest window in which jumps are looked for.
-type Roomy = Int where 64 <= it <= 200
 
 test "on any bus, a clock that's set back by more than a window covers is followed" (
   schedule: Schedule,
@@ -267,7 +189,6 @@ test "on any bus, a clock that's set back by more than a window covers is follow
   by = all[all.size - 1].time + 1s + 1ms * Int(further_ms)
   set_back = shifted(all, before, -by)
   expect_the_truth(all, set_back, Limits { limit, reorder })
-  expect_the_truth(set_back, all, Limits { limit, reorder })
 }
 
 test "on any bus with a counter, a late start is all that's found" (
@@ -279,7 +200,6 @@ test "on any bus with a counter, a late start is all that's found" (
   all = Bus.of(others + [count]).frames(late + 300)
   limits = Limits { limit: 256, reorder: 8 }
   expect_the_truth(all, all[late..], limits)
-  expect_the_truth(all[late..], all, limits)
 }
 
 test "and if an identifier's constant pages agree, though its counter doesn't" {
@@ -315,7 +235,6 @@ test "and if a few frames of the two openings agree by luck" {
 
   (all, late) = each((Bus.of(schedule).frames(501), 201), (Bus.of(shorter).frames(477), 177))
   expect_the_truth(all, all[late..], Limits { limit: 256, reorder: 8 })
-  expect_the_truth(all[late..], all, Limits { limit: 256, reorder: 8 })
 }
 
 const slow_traffic = Bus { ..traffic, pauses: [1s] }
@@ -325,7 +244,6 @@ test "a late start is found despite drops, damage and clocks that are a little a
   late = damaged(shifted(all[each(30, 100, 600)..], 0, each(0s, 50ms)), line => line % 23 == 0)
     .filter(frame => frame.line % 29 != 0)
   expect_the_truth(all, late, Limits { limit: 128, reorder: 4 })
-  expect_the_truth(late, all, Limits { limit: 128, reorder: 4 })
 }
 
 test "a counter that wraps during the wait doesn't end it early" {
@@ -370,7 +288,6 @@ test "openings of the same traffic aren't taken for a late start, whatever their
 
   apart = shifted(flawed, 0, each(11s, 30m))
   expect_the_truth(all, apart, Limits { limit: 256, reorder: 4 })
-  expect_the_truth(apart, all, Limits { limit: 256, reorder: 4 })
 }
 
 test "nor are they if the clocks are apart and one starts a little late, drifts or is set right" {
@@ -383,7 +300,6 @@ test "nor are they if the clocks are apart and one starts a little late, drifts 
   }
 
   expect_the_truth(all, other, Limits { limit: 256, reorder: 4 })
-  expect_the_truth(other, all, Limits { limit: 256, reorder: 4 })
 }
 
 // How the late logger's clock was set: to the other's first timestamp, or some way off.
@@ -405,7 +321,6 @@ test "if every payload is new, a window of the head start plus 32 lines up separ
   })
 
   expect_the_truth(all, late, limits)
-  expect_the_truth(late, all, limits)
 }
 
 type Cycle = Int where 2 <= it <= 256
@@ -428,11 +343,7 @@ test "a gap of any length is all that's found, however soon the counters wrap" (
 
   with_gap = without(all, before, before + gap)
   expect_the_truth(all, with_gap, Limits { limit, reorder: 8 })
-  expect_the_truth(with_gap, all, Limits { limit, reorder: 8 })
 }
-
-// A tolerance is the shortest time between frames, doubled this many times.
-type Doublings = Int where 0 <= it <= 20
 
 test "on any bus with a little jitter, a gap is all that's found, however wide the tolerance" (
   schedule: Schedule,
@@ -452,7 +363,6 @@ test "on any bus with a little jitter, a gap is all that's found, however wide t
   // at any tolerance.
   limits = Limits { limit: max(2 * gap + spare * spare, 2 * reorder + 4), reorder }
   expect_the_truth(all, with_gap, limits, spacing * 2.pow(doublings))
-  expect_the_truth(with_gap, all, limits, spacing * 2.pow(doublings))
 }
 
 // Whether each frame that both streams have was paired with itself, and no other frame was paired.
@@ -478,7 +388,7 @@ test "a gap or a late start of any length that a narrow tolerance gets right, a 
   limits = Limits { limit, reorder: 8 }
   for (a, b) in [(all, with_gap), (with_gap, all)] {
     if is_true(align(a, b, limits, spacing), with_gap.size) {
-      expect_the_truth(a, b, limits, spacing * 2.pow(doublings))
+      expect_true_outcomes(a, b, align(a, b, limits, spacing * 2.pow(doublings)))
     }
   }
 }
@@ -500,7 +410,6 @@ test "a wide tolerance still pairs frames whose timestamps need it" {
   })
 
   expect_the_truth(all, late, Limits { limit: 128, reorder: 8 }, 1s)
-  expect_the_truth(late, all, Limits { limit: 128, reorder: 8 }, 1s)
 }
 
 test "and from the first frame on, though jitter puts it where another with its identifier is" {
@@ -530,7 +439,6 @@ test "one counter that doesn't wrap shows a late start, however many rolling one
     .sending(id => if id == 0 { counter } else { wrapping(cycle) })
     .frames(late + limits.limit)
   expect_the_truth(all, all[late..], limits)
-  expect_the_truth(all[late..], all, limits)
 }
 
 test "a clock's jump is followed however long each reading lasts, if the window shows it change" (
@@ -544,7 +452,6 @@ test "a clock's jump is followed however long each reading lasts, if the window 
   all = Bus.paced(pauses, held(hold)).frames(before + 2 * limits.limit)
   jumped = shifted(all, before, all[all.size - 1].time + 1s + 1ms * Int(further_ms))
   expect_the_truth(all, jumped, limits)
-  expect_the_truth(jumped, all, limits)
 }
 
 // Moves each frame from one index to another, for a logger that stamps frames as it prints them.
@@ -580,7 +487,6 @@ test "frames within the reorder distance are all matched, though they're stamped
 
   all = Bus.paced(pauses).frames(count + 32)
   expect_the_truth(all, reordered(all, moves), default_limits)
-  expect_the_truth(reordered(all, moves), all, default_limits)
 }
 
 test "on any bus, the frames after a gap are paired though one in it has a stray timestamp" (
@@ -620,17 +526,13 @@ test "a jump is followed at once, however much damage ended a few frames before 
   by = 1ms * Int(by_ms) + (if by_ms < 0 { -1s } else { 1s })
   flawed = shifted(damaged(all, line => line <= before and line % spacing == 0), before + lull, by)
   expect_the_truth(all, flawed, Limits { limit: 256, reorder: 8 })
-  expect_the_truth(flawed, all, Limits { limit: 256, reorder: 8 })
 }
-
-const default_limits = Limits { limit: 1024, reorder: 8 }
 
 test "so the default window lines up a head start of 992 frames" {
   head_start = each(900, 992)
   all = ten_counters.frames(head_start + 1024)
   late = shifted(all[head_start..], 0, each(3s, -3s, 30m))
   expect_the_truth(all, late, default_limits)
-  expect_the_truth(late, all, default_limits)
 }
 
 // This is a limit that README.md gives. The whole bus repeats every 160 ms, so an offset that's
@@ -659,7 +561,6 @@ test "with a stated offset, a late start is all that's found, on any bus and at 
   // A window that's all within reach of an earlier repeat can hide a frame's own partner.
   limits = Limits { limit: 2 * reorder + 16 + spare * spare, reorder }
   expect_the_truth(all, shifted(all[late..], 0, offset), limits, tolerance, offset)
-  expect_the_truth(shifted(all[late..], 0, offset), all, limits, tolerance, -offset)
 }
 
 test "and so is a gap of up to half a window, at the start or later" (
@@ -676,14 +577,12 @@ test "and so is a gap of up to half a window, at the start or later" (
   all = Bus.of(schedule).frames(start + gap + after)
   with_gap = shifted(without(all, start, start + gap), 0, offset)
   expect_the_truth(all, with_gap, limits_for(gap, spare, reorder), stated: offset)
-  expect_the_truth(with_gap, all, limits_for(gap, spare, reorder), stated: -offset)
 }
 
 test "a stated offset may be out by the tolerance, though that covers many frames" {
   all = ten_counters.frames(400)
   late = shifted(all[each(0, 5, 25, 100)..], 0, 1h + each(-50ms, -20ms, 30ms, 50ms))
   expect_the_truth(all, late, default_limits, 50ms, 1h)
-  expect_the_truth(late, all, default_limits, 50ms, -1h)
 }
 
 test "if it's out by more, every frame is missing, earliest first by that offset" (
@@ -711,21 +610,6 @@ test "after the first pair, a clock that drifts or jumps is followed from a stat
   }
 
   expect_the_truth(all, shifted(moved, 0, -37s), Limits { limit: 256, reorder: 4 }, stated: -37s)
-}
-
-// Expects the truth, whichever logger is A, if the second stream's clock is `offset` ahead and has
-// a little jitter. If the offset is none, the loggers share a clock, but the user doesn't say so.
-fn expect_the_truth_by_any_clock(
-  first: [Frame],
-  second: [Frame],
-  limits: Limits,
-  spacing: Duration,
-  pattern: Latenesses,
-  offset: Duration?,
-) {
-  other = jittered(shifted(second, 0, offset else 0s), spacing, pattern)
-  expect_the_truth(first, other, limits, spacing, offset)
-  expect_the_truth(other, first, limits, spacing, offset.map(ahead => -ahead))
 }
 
 test "on any bus, a run of damaged payloads never parts a frame from its copy" (
@@ -882,7 +766,6 @@ test "on any bus, batches that the tolerance covers are paired in order, whateve
   limits = Limits { limit: reorder + 16 + spare * spare, reorder }
   tolerance = period * 2.pow(doublings)
   expect_the_truth(all, polled, limits, tolerance, stated)
-  expect_the_truth(polled, all, limits, tolerance, stated.map(ahead => -ahead))
 }
 
 test "a constant frame that each logger drops isn't taken for a batch" {
@@ -955,7 +838,6 @@ test "the other logger may be the one to lose frames, or be set back in its turn
   all = ten_counters.frames(3000)
   other = each(without(all, 500, 800), shifted(all, 540, -1m), shifted(all, 1200, -1m))
   expect_the_truth(other, rebooted(all, 0), default_limits)
-  expect_the_truth(rebooted(all, 0), other, default_limits)
 }
 
 // Aligns two streams with as few frames in the window as the aligner will settle for. Whenever it

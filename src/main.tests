@@ -6,6 +6,7 @@ import server/scenarios { CommandResult, run_command, start_command, wait }
 import ./aligner { Outcome }
 import ./frame { Frame, Pair, Side, seconds_text }
 import ./report { Finding }
+import ./tests/aligning { align }
 import ./tests/buses {
   Bus, Content, constant, counter, damaged, every_other_late, half_constant, held, numbers,
   renumbered, shifted, ten_counters, without, wrapping,
@@ -362,17 +363,30 @@ fn text_of(seen: [Frame]) -> Text {
 }
 
 // Expects that a logger that lacks these frames, and prints the rest, gives just them as findings.
-fn expect_only(all: [Frame], from: Int, to: Int, options: Str = "") {
+// It may stamp every other frame late, by a `jitter` that's within the tolerance.
+fn expect_only(all: [Frame], from: Int, to: Int, options: Str = "", jitter: Duration = 0s) {
   side = each(Side.all)
-  expected = all[from..to].map(lacked => Finding.only(side, lacked).line()).join("")
-    + "summary matched={all.size - (to - from)} differs=0"
+  lacking = every_other_late(without(all, from, to), jitter)
+  offsets =
+    lacking.map(one => (one.time - all[one.line - 1].time) * (if side is :a { 1 } else { -1 }))
+  expected = only_lines(side, all[from..to])
+    + "summary matched={lacking.size} differs=0"
     + (if side is :a { " only-A={to - from} only-B=0" } else { " only-A=0 only-B={to - from}" })
-    + " drift=0\n{steady_clocks}"
-  with_loggers(prints(text_of(all)), prints(text_of(without(all, from, to))), () => {
-    expect run_command((if side is :a { "a b" } else { "b a" }) + options)
+    + " drift=0\n{clocks_line(offsets)}"
+  with_loggers(prints(text_of(all)), prints(text_of(lacking)), () => {
+    expect run_command("{if side is :a { "a b" } else { "b a" }} {options}")
       == CommandResult { exit_code: 1, stdout: expected }
   })
 }
+
+// The line for pairs with these offsets.
+fn clocks_line(offsets: [Duration]) -> Text {
+  rising = offsets.sorted()
+  "clocks first={signed(offsets[0])} last={signed(offsets[offsets.size - 1])}"
+    + " min={signed(rising[0])} max={signed(rising[rising.size - 1])}\n"
+}
+
+fn signed(time: Duration) -> Text { "{if time < 0s { "" } else { "+" }}{seconds_text(time)}" }
 
 test "the frame after a gap isn't paired with an earlier repeat" {
   expect_only(half_constant.frames(120), 50, 70)
@@ -388,39 +402,16 @@ test "nor is the first frame of a logger that starts late" {
   expect_only(half_constant.frames(late + 100), 0, late)
 }
 
-// Expects the same of a logger that also stamps some frames late, by less than the tolerance.
-fn expect_only_despite_jitter(all: [Frame], from: Int, to: Int, late: Duration, options: Str) {
-  lacking = every_other_late(without(all, from, to), late)
-  side = each(Side.all)
-  expected = all[from..to].map(lacked => Finding.only(side, lacked).line()).join("")
-    + "summary matched={lacking.size} differs=0"
-  with_loggers(prints(text_of(all)), prints(text_of(lacking)), () => {
-    result = run_command((if side is :a { "a b " } else { "b a " }) + options)
-    expect result.stdout.starts_with(expected) and result.stdout.contains(" drift=0\n")
-    expect result.exit_code == 1 and result.stderr == ""
-  })
-}
-
 test "a tolerance that covers several repeats doesn't end the pairing at a gap or a late start" {
   (from, to) = each((50, 75), (0, 25))
   tolerance = each("1ms", "50ms", "1s")
-  expect_only_despite_jitter(
-    Bus { ..half_constant, ids: numbers(0, 40) }.frames(300),
-    from,
-    to,
-    100us,
-    "--tolerance {tolerance}",
-  )
+  all = Bus { ..half_constant, ids: numbers(0, 40) }.frames(300)
+  expect_only(all, from, to, "--tolerance {tolerance}", jitter: 100us)
 }
 
 test "nor does a few milliseconds on a busy bus" {
-  expect_only_despite_jitter(
-    Bus { ..half_constant, ids: numbers(0, 40), pauses: [100us] }.frames(300),
-    50,
-    75,
-    10us,
-    "--tolerance 5ms",
-  )
+  all = Bus { ..half_constant, ids: numbers(0, 40), pauses: [100us] }.frames(300)
+  expect_only(all, 50, 75, "--tolerance 5ms", jitter: 10us)
 }
 
 test "a stray timestamp in a long gap doesn't keep the rest of the run from being paired" {
@@ -443,7 +434,7 @@ test "nor is it if other identifiers have four-bit counters, which agree at the 
 }
 
 test "nor is it on a slow bus, whether or not the window spans the wait" {
-  (count, step, late, options) = each((120, 500ms, 24, ""), (320, 5s, 120, " --window 64"))
+  (count, step, late, options) = each((120, 500ms, 24, ""), (320, 5s, 120, "--window 64"))
   bus = Bus { ..half_constant, ids: numbers(0, each(4, 10)), pauses: [step] }
   expect_only(bus.frames(count), 0, late, options)
 }
@@ -651,14 +642,14 @@ test "a shared clock that's set back isn't drift, and a drop after it is still f
 
 test "a shared clock that's stated settles a late start, though the counters wrap" {
   all = Bus { ids: numbers(0, 40), contents: [constant, wrapping(16)] }.frames(1700)
-  expect_only(all, 0, 1300, " --offset 0s")
+  expect_only(all, 0, 1300, "--offset 0s")
 }
 
 test "so does any other offset, and the report has the loggers' own timestamps" {
   bus = Bus { ids: numbers(0, 4), pauses: [1s], contents: [constant, wrapping(4)], start: 63s }
   all = bus.frames(60)
   late = shifted(all[16..], 0, 37s)
-  expected = all[..16].map(lacked => Finding.only(:b, lacked).line()).join("")
+  expected = only_lines(:b, all[..16])
     + "offset id=100 A:1@116.000000 B:17@79.000000 offset=-37.000000\n"
     + "summary matched=44 differs=0 only-A=0 only-B=16 drift=0\n"
     + "clocks first=-37.000000 last=-37.000000 min=-37.000000 max=-37.000000\n"
@@ -760,7 +751,8 @@ test "a run that pairs nothing gets the warning, once each logger lacks 101 fram
 
 test "so does one whose stated offset is wrong" {
   all = Bus { ..half_constant, ids: numbers(0, 40), start: 5000s }.frames(101)
-  expected = [Side.b, :a].flat_map(side => all.map(one => Finding.only(side, one).line())).join("")
+  expected = only_lines(:b, all)
+    + only_lines(:a, all)
     + "summary matched=0 differs=0 only-A=101 only-B=101 drift=0\n"
   with_loggers(prints(text_of(all)), prints(text_of(all)), () => {
     expect run_command("--offset 1h a b")
@@ -1296,26 +1288,6 @@ fn model_ends(settled: [Outcome], side: Side, margin: Duration) -> Ends {
   }
 }
 
-// What becomes of each frame, in the order that they're settled.
-fn settle(logs: [List<Frame>; 2], take aligner: Aligner) -> List<Outcome> {
-  var settled = List<Outcome>(), counts = [0, 0]
-  loop {
-    for side in Side.all {
-      edit count = counts[Int(side)]
-      while aligner.window.awaits(side) {
-        if logs[Int(side)].get(count) is some(next) {
-          aligner.add(side, next)
-          count += 1
-        } else {
-          aligner.end(side)
-        }
-      }
-    }
-
-    settled.push(aligner.next() else return settled)
-  }
-}
-
 // What a logger does with a frame on a bus that has one each millisecond.
 type Slip = kept | dropped | swapped | stamped(Millis)
 type Millis = Int where 0 <= it <= 40
@@ -1352,7 +1324,7 @@ test "the margin takes just the model's frames out of the report, and changes no
 ) {
   logs = [rigs[0].log(middle), rigs[1].log(middle)]
   (limits, margin) = (Limits { limit: reorder + 1 + room, reorder }, 1ms * margin_ms)
-  settled = settle(logs, Aligner.new(limits, 1ms, if is_stated { 0s } else { none }))
+  settled = align(logs[0], logs[1], limits, stated: if is_stated { 0s } else { none })
   (a, b) = (model_ends(settled, :a, margin), model_ends(settled, :b, margin))
   excused = (a.lead + a.tail).map(one => Finding.only(:a, one).line())
     + (b.lead + b.tail).map(one => Finding.only(:b, one).line())
