@@ -106,7 +106,7 @@ test "a clock that jumps is followed" {
   expect_the_truth(all, jumped, limits)
 }
 
-test "so is one that also loses 32 frames, or more if it goes back or gains over an hour" {
+test "a jump is followed if 32 frames are lost, or more if the clock goes back or gains an hour" {
   all = traffic.frames(600)
   (lost, by) = each((32, 1m), (100, -1m), (100, 1h + 1ms))
   jumped = shifted(without(all, 100, 100 + lost), 100, by)
@@ -131,7 +131,7 @@ test "swapped frames that were stamped on arrival aren't taken for damaged ones"
   expect outline("1 A 01, 2 A 02, 3 A 03", "1 A 02, 2 A 01, 3 A 03") == "1=2 2=1 3=3"
 }
 
-test "nor is a gap in constant frames that repeat too slowly for the window to show it" {
+test "a gap isn't taken for a jump if constant frames repeat too slowly for the window to show" {
   all = Bus { ..traffic, ids: numbers(0, 100), contents: [constant] }.frames(600)
   limits = Limits { limit: each(9, 64), reorder: 4 }
   expect_the_truth(all, without(all, 50, 350), limits)
@@ -202,7 +202,7 @@ test "on any bus with a counter, a late start is all that's found" (
   expect_the_truth(all, all[late..], limits)
 }
 
-test "and if an identifier's constant pages agree, though its counter doesn't" {
+test "a late start is found if an identifier's constant pages agree, though its counter doesn't" {
   page = Message { id: 0, kind: :constant, pause: :burst }
   count = Message { id: 0, kind: :counter, pause: :long }
   pages = [count, Message { ..page, kind: :rolling }, page, page, page]
@@ -210,7 +210,7 @@ test "and if an identifier's constant pages agree, though its counter doesn't" {
   expect_the_truth(all, all[462..], Limits { limit: 256, reorder: 8 })
 }
 
-test "and if a few frames of the two openings agree by luck" {
+test "a late start is found though a few frames of the two openings agree by luck" {
   rolling = Message { id: 0, kind: :rolling, pause: :short }
   count = Message { id: 0, kind: :counter, pause: :long }
   schedule = [
@@ -246,7 +246,7 @@ test "a late start is found despite drops, damage and clocks that are a little a
   expect_the_truth(all, late, Limits { limit: 128, reorder: 4 })
 }
 
-test "a counter that wraps during the wait doesn't end it early" {
+test "a counter that wraps during the wait for a late logger doesn't end that wait early" {
   all = Bus { ..slow_traffic, contents: [wrapping(256), constant, constant] }.frames(1400)
   expect_the_truth(all, all[1000..], Limits { limit: 64, reorder: 4 })
 }
@@ -270,7 +270,7 @@ test "a start is late up to an hour, and beyond that the clocks are apart" {
   expect first_offset(shifted(all[3600..], 0, 1us), all) == -1h - 1us
 }
 
-test "if no payload changes, first frames over ten seconds apart are from clocks that are" {
+test "if no payload changes, first frames over ten seconds apart are taken for separate clocks" {
   all = Bus { ..slow_traffic, contents: [constant] }.frames(400)
   late = each(12, 30, 300)
   expect first_offset(all, all[late..]) == 1s * late
@@ -290,7 +290,7 @@ test "openings of the same traffic aren't taken for a late start, whatever their
   expect_the_truth(all, apart, Limits { limit: 256, reorder: 4 })
 }
 
-test "nor are they if the clocks are apart and one starts a little late, drifts or is set right" {
+test "separate clocks aren't taken for a late start if one is a little late, drifts or is reset" {
   all = traffic.frames(600)
   apart = shifted(all, 0, 30s)
   other = match each(0..3) {
@@ -412,7 +412,7 @@ test "a wide tolerance still pairs frames whose timestamps need it" {
   expect_the_truth(all, late, Limits { limit: 128, reorder: 8 }, 1s)
 }
 
-test "and from the first frame on, though jitter puts it where another with its identifier is" {
+test "a wide tolerance pairs a first frame that jitter puts on another with its identifier" {
   all = ten_counters.frames(100)
   delays = [20, 3, 12, 5, 7, 2, 14, 4]
   late = all.map(frame => Frame { ..frame, time: frame.time + 1ms * delays[(frame.line - 1) % 8] })
@@ -528,7 +528,7 @@ test "a jump is followed at once, however much damage ended a few frames before 
   expect_the_truth(all, flawed, Limits { limit: 256, reorder: 8 })
 }
 
-test "so the default window lines up a head start of 992 frames" {
+test "the default window lines up separate clocks after a head start of 992 frames" {
   head_start = each(900, 992)
   all = ten_counters.frames(head_start + 1024)
   late = shifted(all[head_start..], 0, each(3s, -3s, 30m))
@@ -537,7 +537,7 @@ test "so the default window lines up a head start of 992 frames" {
 
 // This is a limit that README.md gives. The whole bus repeats every 160 ms, so an offset that's
 // wrong by a multiple of that fits the payloads as well as the right one does.
-test "with four-bit counters, that run is out of step, and no payload differs to show it" {
+test "with four-bit counters, a head start leaves separate clocks out of step, and none differs" {
   all = Bus { contents: [wrapping(16)] }.frames(6000)
   outcomes = align(all, shifted(all[900..], 0, 3s), default_limits)
   pairs = outcomes.filter_map(outcome => if outcome is :matched(pair) { pair } else { none })
@@ -563,7 +563,7 @@ test "with a stated offset, a late start is all that's found, on any bus and at 
   expect_the_truth(all, shifted(all[late..], 0, offset), limits, tolerance, offset)
 }
 
-test "and so is a gap of up to half a window, at the start or later" (
+test "with a stated offset, a gap of up to half a window is all that's found, even at the start" (
   schedule: Schedule,
   before: Length?,
   gap: Length,
@@ -585,7 +585,7 @@ test "a stated offset may be out by the tolerance, though that covers many frame
   expect_the_truth(all, late, default_limits, 50ms, 1h)
 }
 
-test "if it's out by more, every frame is missing, earliest first by that offset" (
+test "a stated offset that's out by over the tolerance leaves every frame missing, earliest first" (
   pauses: Pauses,
   offset_ms: i32,
   further_us: u16,
@@ -612,7 +612,7 @@ test "after the first pair, a clock that drifts or jumps is followed from a stat
   expect_the_truth(all, shifted(moved, 0, -37s), Limits { limit: 256, reorder: 4 }, stated: -37s)
 }
 
-test "on any bus, a run of damaged payloads never parts a frame from its copy" (
+test "on any bus, a run of damaged payloads never parts a frame from its partner" (
   pauses: Pauses,
   cycle: ShortCycle,
   constants: Few,
@@ -667,13 +667,13 @@ test "on any bus, a gap of any length in each logger is all that's found" (
   )
 }
 
-test "so it is if jitter brings a frame nearer to a repeat than the bus's period" {
+test "a gap in each logger is found though jitter brings a frame nearer a repeat than a period" {
   all = Bus.paced([:usual, :usual], constant).frames(100)
   (first, second) = (without(all, 1, 2), without(all, 2, 4))
   expect_the_truth_by_any_clock(first, second, default_limits, 1ms, [40], none)
 }
 
-test "and if the gaps leave the same frames on both sides, twice the tolerance apart" {
+test "a gap in each logger is found though they leave alike frames twice the tolerance apart" {
   all = Bus.paced([:usual, :usual], constant).frames(100)
   expect_the_truth(without(all, 1, 3), without(all, 3, 5), default_limits)
 }
@@ -799,13 +799,13 @@ fn rebooted(all: [Frame], lost: Size) -> List<Frame> {
   shifted(without(all, 500, 500 + lost), 500, -1m)
 }
 
-test "constant frames don't show that its next ones have turned up, however many there are" {
+test "constant frames, however many, don't show that a rebooted logger's next ones have turned up" {
   bus = Bus { ids: numbers(0, 40) }.sending(id => if id == 0 { wrapping(256) } else { constant })
   all = bus.frames(3000)
   expect_the_truth(all, rebooted(all, 1500), default_limits)
 }
 
-test "nor are they given up because of a flaw just before the clock is set back" {
+test "a rebooted logger's frames aren't given up for a flaw just before its clock is set back" {
   all = ten_counters.frames(3000)
   var flawed = rebooted(all, 1500)
   flawed[each(480, 495, 499)].payload = [0xEE]
@@ -818,7 +818,7 @@ test "frames that a later pair has overtaken aren't from a clock that was set ba
   expect_the_truth(with_gap, all, Limits { limit: 50, reorder: 7 }, 2560us)
 }
 
-test "nor are those after a stray timestamp, if the offset in use still fits" {
+test "frames after a stray timestamp aren't from a set-back clock, if the offset in use fits" {
   var all = Bus.of([Message { id: 0, kind: :rolling, pause: :short }]).frames(346)
   with_gap = without(all, 1, 46)
   all[1].time += 16ms
@@ -827,14 +827,14 @@ test "nor are those after a stray timestamp, if the offset in use still fits" {
 }
 
 // This is a limit that README.md gives. The bus repeats every 160 frames.
-test "four-bit counters line it up some turns early, and the other logger still lacks nothing" {
+test "four-bit counters line a rebooted logger up some turns early, and all its frames are paired" {
   all = Bus { contents: [wrapping(16)] }.frames(3000)
   outcomes = align(all, rebooted(all, 1100), default_limits)
   pairs = outcomes.filter_map(outcome => if outcome is :matched(pair) { pair } else { none })
   expect pairs.size == 1900 and pairs[500..].all(pair => pair.b.line - pair.a.line == 6 * 160)
 }
 
-test "the other logger may be the one to lose frames, or be set back in its turn" {
+test "when one logger reboots, the other may be the one to lose frames, or be set back too" {
   all = ten_counters.frames(3000)
   other = each(without(all, 500, 800), shifted(all, 540, -1m), shifted(all, 1200, -1m))
   expect_the_truth(other, rebooted(all, 0), default_limits)
@@ -926,13 +926,13 @@ test "the outcomes are the same whether frames come all at once or one at a time
   )
 }
 
-// It takes a long run of the test above to draw cases like these two.
-test "they are if a logger's last frame just fills the window" {
+// It takes a long run of the generated test to draw cases like these two.
+test "the outcomes are the same at any pace if a logger's last frame just fills the window" {
   all = Bus.of([Message { id: 0, kind: :counter, pause: :long }]).frames(400)
   expect_same_at_any_pace(shifted(all[..4], 0, 2100ms), all, Limits { limit: 4, reorder: 0 })
 }
 
-test "and if frames just beyond a deep search would have changed its answer" {
+test "the outcomes are the same at any pace if frames just past a deep search would change it" {
   all = Bus.of([Message { id: 0, kind: :constant, pause: :burst }]).frames(400)
   var b = shifted(all, 19, 1ms)
   b[33].time += 25ms

@@ -23,7 +23,7 @@ test "a lead is excused within the margin either way, up to the first frame that
   expect edges.line() == "edges lead-A=0 lead-B=3 tail-A=0 tail-B=0 head-start=0.000000\n"
 }
 
-test "so is a tail, from its own logger's last matched frame" {
+test "a tail is excused within the margin of its own logger's last matched frame" {
   var edges = Edges.new(10ms)
   edges.pair(frame_at(2, 100), frame_at(1, 5000))
   edges.pair(frame_at(1, 300), frame_at(2, 5001))

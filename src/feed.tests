@@ -24,7 +24,7 @@ test "an interrupted logger's unfinished line isn't a frame" {
   expect read_all("1 A 01\n", 100, :interrupted) == ["1 01"]
 }
 
-test "it's ignored if the run's time ran out, but a whole line that isn't a frame is not" {
+test "an unfinished line is ignored if time ran out, but a whole line that isn't a frame is not" {
   expect read_all("1 A 01\nhello\n2 A 02", each(1..24), :out_of_time) == ["1 01", "2 bad_time"]
 }
 

@@ -186,7 +186,7 @@ test "when one logger fails, the other is stopped once the failed one's frames a
   })
 }
 
-test "or when the bus goes quiet, so that they never would be" {
+test "when one logger fails, the other is stopped if the bus goes quiet with frames unsettled" {
   with_loggers(Script { ..prints(frames(1, 4)), code: 3 }, live(frames(1, 5)), () => {
     process = start_command("a b")
     expect process.wait_for_exit(3s) == 2
@@ -240,7 +240,7 @@ test "whenever a logger fails, the run ends when the other has printed no frame 
   })
 }
 
-test "the time that the other was held back isn't counted, nor is it said to be silent" {
+test "after a failure, the time that the other logger was held back isn't counted as silence" {
   failing = Script { steps: [:sleep(4s), :stdout(frames(1, 40))], code: 3 }
   waiting = Script {
     steps: [:stdout(frames(1, 11)), :sleep(5.9s), :stdout(frames(11, 12)), :sleep(24h)],
@@ -297,7 +297,7 @@ test "--for stops both loggers on time, and the exit code is as usual" {
   })
 }
 
-test "traffic doesn't put that off" {
+test "traffic doesn't put off the stop for --for" {
   steps = List.filled_by(100, at => [ScriptStep.stdout(frames(at + 1, at + 2)), :sleep(100ms)])
   busy = Script { steps: steps.flat_map(pair => pair) }
   with_loggers(busy, busy, () => {
@@ -306,7 +306,7 @@ test "traffic doesn't put that off" {
   })
 }
 
-test "that stop isn't a failure, however the logger ends, and a line that it cuts off is ignored" {
+test "a stop for --for isn't a failure, however the logger ends, and a cut-off line is ignored" {
   // It dies of SIGTERM, exits with a code of its own, or has to be killed.
   (ignores_signals, lifetime, code) =
     each((false, 24h, 0), (true, 2s, 0), (true, 2s, 3), (true, 24h, 0))
@@ -328,7 +328,7 @@ test "a line that a failure cut off is still trouble, though it's only read afte
   })
 }
 
-test "so is one that a signal cut off, though time runs out while the logger is being stopped" {
+test "a line that a signal cut off is trouble, though time runs out while the logger is stopped" {
   with_loggers(live("1 1\n"), Script { ..live("1 1\n2 2"), ignores_signals: true }, () => {
     process = start_command("a b --for 2s")
     wait(1s)
@@ -339,7 +339,7 @@ test "so is one that a signal cut off, though time runs out while the logger is 
   })
 }
 
-test "loggers that finish or fail still end the run sooner" {
+test "loggers that finish or fail end the run before --for is up" {
   (code, other, exit_code) = each((0, prints("1 1"), 0), (3, live("1 1\n"), 2))
   with_loggers(Script { ..prints("1 1\n"), code }, other, () => {
     process = start_command("a b --for {each("1h", "999999999999s")}")
@@ -392,12 +392,12 @@ test "the frame after a gap isn't paired with an earlier repeat" {
   expect_only(half_constant.frames(120), 50, 70)
 }
 
-test "nor is it with an earlier turn of a counter, if the gap is longer than the window" {
+test "the frame after a gap longer than the window isn't paired with an earlier turn of a counter" {
   all = Bus { contents: [constant, wrapping(256)] }.frames(4000)
   expect_only(all, 100, 100 + each(2000, 3000))
 }
 
-test "nor is the first frame of a logger that starts late" {
+test "the first frame of a logger that starts late isn't paired with an earlier repeat" {
   late = each(20, 100, 1000)
   expect_only(half_constant.frames(late + 100), 0, late)
 }
@@ -409,7 +409,7 @@ test "a tolerance that covers several repeats doesn't end the pairing at a gap o
   expect_only(all, from, to, "--tolerance {tolerance}", jitter: 100us)
 }
 
-test "nor does a few milliseconds on a busy bus" {
+test "a tolerance of a few milliseconds on a busy bus doesn't end the pairing at a gap" {
   all = Bus { ..half_constant, ids: numbers(0, 40), pauses: [100us] }.frames(300)
   expect_only(all, 50, 75, "--tolerance 5ms", jitter: 10us)
 }
@@ -426,20 +426,20 @@ test "a start more than ten seconds late isn't blamed on payloads and clocks" {
   expect_only(half_constant.frames(13_000), 0, 11_000)
 }
 
-test "nor is it if other identifiers have four-bit counters, which agree at the wrong offset" {
+test "a late start is found though four-bit counters agree at the wrong offset" {
   all = Bus { ids: numbers(0, 40), pauses: [10ms] }
     .sending(id => if id == 0 { counter } else { wrapping(16) })
     .frames(3000)
   expect_only(all, 0, 1500)
 }
 
-test "nor is it on a slow bus, whether or not the window spans the wait" {
+test "a late start is found on a slow bus, whether or not the window spans the wait" {
   (count, step, late, options) = each((120, 500ms, 24, ""), (320, 5s, 120, "--window 64"))
   bus = Bus { ..half_constant, ids: numbers(0, each(4, 10)), pauses: [step] }
   expect_only(bus.frames(count), 0, late, options)
 }
 
-test "clocks that are apart are still only that, with constant payloads or damaged ones" {
+test "separate clocks aren't taken for a late start, with constant payloads or damaged ones" {
   (is_constant, count, seconds, differing) = each((true, 200, 30, 0), (false, 100, 86400, 20))
   contents: List<Content> = if is_constant { [constant] } else { [constant, counter] }
   a = Bus { ids: numbers(0, 4), pauses: [10ms], contents }.frames(count)
@@ -474,7 +474,7 @@ test "a clock that's set back is followed, though no payload changes" {
   expect_jump(all, 1000, -1m)
 }
 
-test "so is one that jumps ahead, if the payloads are readings that each last a few frames" {
+test "a clock that jumps ahead is followed if the payloads are readings that last a few frames" {
   all = Bus { contents: [constant, Content { cycle: 256, hold: 7 }] }.frames(3000)
   expect_jump(all, 1000, 1m)
 }
@@ -516,7 +516,7 @@ test "damage at the start isn't excused as a lead, though the counters wrap" {
   expect_report(a, b, "--margin 1s", 1, expected)
 }
 
-test "nor is later damage blamed on the clock" {
+test "damage partway through isn't blamed on the clock, though the counters wrap" {
   a = four_bit_counters.frames(2000)
   b = damaged(a, line => 500 < line <= 510)
   expected = differs_lines(a, b, 500, 510)
@@ -524,7 +524,7 @@ test "nor is later damage blamed on the clock" {
   expect_report(a, b, "--offset 0s", 1, expected)
 }
 
-test "nor is it if the clocks are apart and jitter" {
+test "damage isn't blamed on the clock though the clocks are apart and jitter" {
   all = four_bit_counters.frames(2000)
   (a, b) = (damaged(all, line => 500 < line <= 530), behind_with_jitter(all))
   expected = behind
@@ -533,7 +533,7 @@ test "nor is it if the clocks are apart and jitter" {
   expect_report(a, b, "--offset -37s", 1, expected)
 }
 
-test "but a clock that does jump by whole periods of that bus is followed" {
+test "a clock that jumps by whole periods of a bus with four-bit counters is followed" {
   expect_jump(four_bit_counters.frames(2000), 500, 50ms)
 }
 
@@ -555,7 +555,7 @@ test "a gap in each logger is all that's found, though most payloads are constan
   })
 }
 
-test "so it is if the counters wrap, and the clocks are apart and jitter" {
+test "a gap in each logger is all that's found, with counters that wrap and clocks that jitter" {
   all = four_bit_counters.frames(2000)
   a = renumbered(without(all, 700, 900))
   b = renumbered(without(behind_with_jitter(all), 500, 700))
@@ -645,7 +645,7 @@ test "a shared clock that's stated settles a late start, though the counters wra
   expect_only(all, 0, 1300, "--offset 0s")
 }
 
-test "so does any other offset, and the report has the loggers' own timestamps" {
+test "a stated offset settles a late start, and the report has the loggers' own timestamps" {
   bus = Bus { ids: numbers(0, 4), pauses: [1s], contents: [constant, wrapping(4)], start: 63s }
   all = bus.frames(60)
   late = shifted(all[16..], 0, 37s)
@@ -720,7 +720,7 @@ test "the 101st differing pair of a block gives the warning, and nothing else ch
   expect_warnings(if pairs == 303 { 1 } else { 0 }, 0, pairs, index => index % 3 == 2)
 }
 
-test "100 in every block give none, though they come together where two blocks meet" {
+test "100 differing pairs in every block give no warning, even where two blocks meet" {
   expect_warnings(0, each(0, 50), 3000, index => if index < 2000 {
     800 <= index < 1200 and index % 2 == 1
   } else {
@@ -728,7 +728,7 @@ test "100 in every block give none, though they come together where two blocks m
   })
 }
 
-test "any block can give it, from its first pair to its last, and only one does" {
+test "any block can give the warning, from its first pair to its last, and only one does" {
   blocks = each([0, 0], [1, 1], [1, 2])
   expect_warnings(
     1,
@@ -749,7 +749,7 @@ test "a run that pairs nothing gets the warning, once each logger lacks 101 fram
   })
 }
 
-test "so does one whose stated offset is wrong" {
+test "a run whose stated offset is wrong gets the warning" {
   all = Bus { ..half_constant, ids: numbers(0, 40), start: 5000s }.frames(101)
   expected = only_lines(:b, all)
     + only_lines(:a, all)
@@ -803,7 +803,7 @@ test "frames beyond the margin are missing" {
   })
 }
 
-test "so are those between pairs, and those at an end while the other logger was printing" {
+test "frames between pairs are missing, and so are those at an end while the other was printing" {
   expected = """
     only-B id=102 B:1@1.020000 data=02
     only-A id=103 A:3@1.030000 data=03
@@ -851,7 +851,7 @@ test "the margin is on each logger's own clock" {
   )
 }
 
-test "it applies when time runs out" {
+test "the margin applies when time runs out" {
   with_loggers(live(picked(numbers(0, 8))), live(picked(numbers(2, 6)) + "1.060000 10"), () => {
     expect run_command("--for 1s --margin 500ms a b") == CommandResult {
       stdout: "summary matched=4 differs=0 only-A=0 only-B=0 drift=0\n{steady_clocks}"
@@ -860,7 +860,7 @@ test "it applies when time runs out" {
   })
 }
 
-test "and after a signal or a failure" {
+test "the margin applies after a signal or a failure" {
   (b, exit_code) =
     each((live(picked([2, 3])), 130), (Script { ..prints(picked([2, 3])), code: 3 }, 2))
   with_loggers(live(picked(numbers(0, 5))), b, () => {
@@ -908,7 +908,7 @@ test "a timed run that pairs nothing is trouble" {
   })
 }
 
-test "so is one with a margin, or that ends early, but not one with neither option" {
+test "pairing nothing is trouble with --margin, or --for and an early end, but not with neither" {
   with_loggers(prints(picked([0, 1, 3])), prints(picked([2])), () => {
     expect run_command("--margin 1s a b") == CommandResult {
       exit_code: 2,
@@ -925,7 +925,7 @@ test "so is one with a margin, or that ends early, but not one with neither opti
   })
 }
 
-test "a run that a signal ends says so too, and still ends by that signal" {
+test "a run that a signal ends says that nothing was compared, and still ends by that signal" {
   with_loggers(live("1 1\n"), live(""), () => {
     process = start_command("--margin 0s a b")
     wait(1s)
@@ -958,7 +958,7 @@ test "a logger that's silent when time runs out is trouble, though the other's t
   })
 }
 
-test "that takes a silence of longer than the margin, which only a frame ends" {
+test "a silence is trouble only if it's longer than the margin, and only a frame ends it" {
   sim.set_max_delay(0ms)  // The silence is exactly the margin, so starting can take no time.
   (output, margin, exit_code) = each(
     (picked([3]), "1s", 0),
@@ -975,7 +975,7 @@ test "that takes a silence of longer than the margin, which only a frame ends" {
   })
 }
 
-test "the time that it was held back itself doesn't count" {
+test "the time that a logger was held back doesn't count toward its silence when time runs out" {
   // B is held back for 3 s, and then A is for exactly the last second.
   sim.set_max_delay(0ms)
   a = Script { steps: [:sleep(3s), :stdout(picked(numbers(0, 40))), :sleep(24h)] }
@@ -1019,7 +1019,7 @@ test "--by-id puts each identifier's totals just before the summary" {
   })
 }
 
-test "those that agree get a line too, in rising order, however the loggers write them" {
+test "every identifier gets a totals line, in rising order, however the loggers write them" {
   a = "1.00 18FEF100 01\n1.01 7FF 02\n1.02 1A0 03\n1.03 5 04\n1.04 FFFFFFFF 05\n"
     + "1.05 000001A0 06\n1.06 0 07\n"
   b = "4.00 0x18fef100 01\n4.01 0x7ff 02\n4.02 0x1a0 03\n4.03 0x005 04\n4.04 0xffffffff 05\n"
@@ -1081,7 +1081,7 @@ test "the totals are printed after a failure" {
   })
 }
 
-test "and when time runs out, or a signal comes" {
+test "the totals are printed when time runs out, or a signal comes" {
   (options, signal, exit_code) =
     each(("--for 1s", none, 1), ("", some(unix.SignalKind.int), 130), ("", some(:term), 143))
   b = live("1.00 200 01\n1.01 100 02\n1.02 100 03\n1.03 200 04\n1.04 300 0")
@@ -1232,7 +1232,7 @@ test "the report reads back as the frames that it names, and hides none" (
   })
 }
 
-// What follows is a slow model of --margin, in the ticket's words. It sees the whole run at once.
+// What follows is a slow model of --margin, from README.md's rules. It sees the whole run at once.
 data Ends { lead: List<Frame>, tail: List<Frame>, head_start: Duration }
 
 fn frame_of(outcome: Outcome, side: Side) -> Frame? {
@@ -1371,7 +1371,7 @@ fn count_lines(report: Str, kind: Str, id: Int) -> Int {
     .count(line => line.starts_with("{kind} ") and field(line, "id=").parse_digits(16) == id)
 }
 
-// A slow model of --by-id, in the ticket's words. It works from the report without the flag, and
+// A slow model of --by-id, from README.md's rules. It works from the report without the flag, and
 // from the identifiers of each logger's frames. `margin` is that option, or is empty.
 fn expect_model_totals(ids: [List<Int>; 2], options: Str, margin: Str) {
   unexcused = run_command(options).stdout
@@ -1414,7 +1414,11 @@ test "--by-id adds just the model's lines, which add up to the summary" (
   })
 }
 
-test "so it does with a margin" (rigs: [Rig; 2], middle: Count, margin_ms: Count) {
+test "--by-id adds just the model's lines when there's a margin" (
+  rigs: [Rig; 2],
+  middle: Count,
+  margin_ms: Count,
+) {
   (a, b) = (rigs[0].log(middle), rigs[1].log(middle))
   ids = [a.map(one => Int(one.id)), b.map(one => Int(one.id))]
   with_loggers(prints(text_of(a)), prints(text_of(b)), () => {

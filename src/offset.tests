@@ -11,7 +11,7 @@ test duration_of {
   "-99999999999.999999s" => -99_999_999_999_999_999us
 }
 
-test "anything else is refused" {
+test "an offset that isn't a signed length of time below 10^11 seconds is refused" {
   text = each(
     "",
     "-",

@@ -155,7 +155,7 @@ test "the outcomes don't depend on the pace" (
     == outcomes(limits, script(text_a, 1 << 16, 0s), script(text_b, 1 << 16, 0s))
 }
 
-test "nor do they if one logger starts late" (
+test "the outcomes don't depend on the pace if one logger starts late" (
   early: Samples,
   rest: Samples,
   paces: [Pacing; 2],
