@@ -49,6 +49,7 @@ pub fn Bus.sending(self, content_of: fn(Int) -> Content) -> Bus {
 
 // Ten counters, with a frame each millisecond.
 pub const ten_counters = Bus { start: 1000s }
+pub const four_bit_counters = Bus { ..ten_counters, contents: [wrapping(16)] }
 
 // Two of its three identifiers never change their payload.
 pub const traffic = Bus { ids: [0, 1, 2], pauses: [2ms], contents: [counter, constant, constant] }
@@ -97,6 +98,7 @@ pub type Stretch = Int where 1 <= it <= 300
 pub type Wait = Int where 1 <= it <= 1200
 pub type LongGap = Int where 1 <= it <= 1500
 pub type Hold = Int where 1 <= it <= 10
+pub type Cycle = Int where 2 <= it <= 256
 pub type ShortCycle = Int where 2 <= it <= 16
 
 // Leaves out the frames from index `from` up to `to`. The rest keep their numbers.
