@@ -4,12 +4,20 @@ import subprocess
 
 PROGRAM = os.environ["PROGRAM"]
 
+# A change for `bus` that leaves every other identifier with a constant payload.
+HALF_CONSTANT = "if (n % 2 == 0) d = 0;"
 
-def bus(first, end, epoch=0):
-    """A command that prints a frame each millisecond. Its counters wrap every 11 minutes."""
+
+def bus(first, end, change=""):
+    """A command that prints the frames numbered from `first` up to `end`, as fast as it can.
+
+    There's one each millisecond, from ten identifiers whose counters wrap every 11 minutes. `change`
+    is awk code that may skip frame n, or set its time t, its identifier id or its payload d.
+    """
     return (
-        f"awk 'BEGIN {{ for (n = {first}; n < {end}; n++) printf \"%.6f %X %04X\\n\","
-        f" (n - {epoch}) / 1000, 256 + n % 10, n % 2 ? int(n / 10) % 65536 : 0 }}'"
+        f"awk 'BEGIN {{ for (n = {first}; n < {end}; n++) {{"
+        " t = 1000 + n / 1000; id = 256 + n % 10; d = int(n / 10) % 65536;"
+        f" {change} printf \"%.6f %X %04X\\n\", t, id, d }} }}'"
     )
 
 

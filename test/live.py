@@ -4,15 +4,10 @@ import os
 import signal
 import time
 
-from harness import bus, finish, start
+from harness import HALF_CONSTANT, bus, finish, start
 
-
-def logger(count, drop_every=0):
-    """A command that prints 4,000 frames for each second of its clock, as fast as it can."""
-    return (
-        f"awk 'BEGIN {{ for (i = 1; i <= {count}; i++) if (!{drop_every} || i % {drop_every or 1})"
-        ' printf "%.6f %X %04X\\n", i / 4000, i % 40, i % 4 ? 0 : i % 65536 }\''
-    )
+# A change for `bus` that gives 4,000 frames a second, from 40 identifiers that are mostly constant.
+BUSY = "t = n / 4000; id = n % 40; d = n % 4 ? 0 : n % 65536;"
 
 
 def wait_until(condition):
@@ -23,8 +18,8 @@ def wait_until(condition):
 
 
 def faster_logger_is_held_back():
-    fast = f"{logger(200_000)}; touch finished"
-    slow = f"while [ ! -e go ]; do sleep 0.05; done; {logger(200_000)}"
+    fast = f"{bus(0, 200_000, BUSY)}; touch finished"
+    slow = f"while [ ! -e go ]; do sleep 0.05; done; {bus(0, 200_000, BUSY)}"
     process = start(fast, slow)
     wait_until(lambda: "logger A is being held back" in open("err").read())
     assert not os.path.exists("finished"), "the faster logger ran ahead"
@@ -35,7 +30,8 @@ def faster_logger_is_held_back():
 
 def memory_stays_bounded():
     # Each logger prints about 90 MB, which is 20 minutes of a busy bus.
-    code, summary, memory = finish(start(logger(4_800_000), logger(4_800_000, drop_every=1000)))
+    lossy = bus(1, 4_800_001, BUSY + "if (n % 1000 == 0) continue;")
+    code, summary, memory = finish(start(bus(1, 4_800_001, BUSY), lossy))
     assert code == 1, code
     assert summary == ["summary matched=4795200 differs=0 only-A=4800 only-B=0 drift=0"], summary
     assert memory < 50, f"{memory} MiB"
@@ -43,7 +39,8 @@ def memory_stays_bounded():
 
 def late_start_is_found():
     for late in (11_000, 3_600_000):
-        code, summary, memory = finish(start(bus(0, late + 19_000), bus(late, late + 19_000)))
+        loggers = (bus(first, late + 19_000, HALF_CONSTANT) for first in (0, late))
+        code, summary, memory = finish(start(*loggers))
         assert code == 1 and open("err").read() == "", code
         assert summary == [f"summary matched=19000 differs=0 only-A={late} only-B=0 drift=0"], summary
         assert memory < 50, f"{memory} MiB"
@@ -52,7 +49,8 @@ def late_start_is_found():
 def stated_offset_allows_any_wait():
     # That's over an hour, which would otherwise be taken for clocks that are apart.
     late = 3_700_000
-    loggers = bus(0, late + 19_000), bus(late, late + 19_000, epoch=37_000)
+    end = late + 19_000
+    loggers = bus(0, end, HALF_CONSTANT), bus(late, end, HALF_CONSTANT + "t -= 37;")
     code, summary, memory = finish(start("--offset", "-37s", "--tolerance", "1s", *loggers))
     assert code == 1 and open("err").read() == "", code
     assert summary == [f"summary matched=19000 differs=0 only-A={late} only-B=0 drift=0"], summary
@@ -60,7 +58,8 @@ def stated_offset_allows_any_wait():
 
 
 def run_out_of_step_is_warned_of_once():
-    code, summary, _ = finish(start(bus(0, 30_000), bus(2000, 30_000, epoch=2000)))
+    loggers = bus(0, 30_000, HALF_CONSTANT), bus(2000, 30_000, HALF_CONSTANT + "t -= 2;")
+    code, summary, _ = finish(start(*loggers))
     assert (code, summary) == (1, ["summary matched=28000 differs=14000 only-A=2000 only-B=0 drift=0"])
     assert open("err").read().count("--window") == 1
 

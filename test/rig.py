@@ -4,7 +4,7 @@ import collections
 import sys
 import time
 
-from harness import bus, finish, start
+from harness import HALF_CONSTANT, bus, finish, start
 
 
 def live_bus(epoch, delay=0, dropped=-1):
@@ -37,8 +37,8 @@ def live_run_gets_a_verdict():
 
 def long_edges_take_no_memory():
     # A's lead, a gap in B and B's tail are all within the margin, and only the gap is reported.
-    a = bus(0, 2_520_000)
-    b = f"{bus(2_000_000, 2_010_000)}; {bus(2_510_000, 4_520_000)}"
+    a = bus(0, 2_520_000, HALF_CONSTANT)
+    b = f"{bus(2_000_000, 2_010_000, HALF_CONSTANT)}; {bus(2_510_000, 4_520_000, HALF_CONSTANT)}"
     code, summary, memory = finish(start("--offset", "0s", "--margin", "1h", a, b))
     assert (code, summary) == (1, ["summary matched=20000 differs=0 only-A=500000 only-B=0 drift=0"])
     assert last_line() == "edges lead-A=2000000 lead-B=0 tail-A=0 tail-B=2000000 head-start=2000.000000"

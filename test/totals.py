@@ -1,6 +1,6 @@
 #!/usr/bin/env python3
 """Runs the built program with --by-id, on a bus that keeps sending new identifiers."""
-from harness import finish, start
+from harness import bus, finish, start
 
 LIMIT = 1_000_000
 
@@ -12,10 +12,7 @@ def fuzzed_id(number):
 
 def fuzzed_bus(count):
     """A command that prints a frame with each of the first `count` of those, and then repeats one."""
-    return (
-        f"awk 'BEGIN {{ for (n = 0; n <= {count}; n++)"
-        f" printf \"%.6f %X\\n\", n / 4000, n % {count} * 1000003 % 2^29 }}'"
-    )
+    return bus(0, count + 1, f"t = n / 4000; id = n % {count} * 1000003 % 2^29;")
 
 
 def line(name, matched):

@@ -1,14 +1,10 @@
 #!/usr/bin/env python3
 """Runs the built program, $PROGRAM, on long buses that have a moment's trouble."""
-from harness import finish, start
+from harness import bus, finish, start
 
 
 def logger(change, count=20_000):
-    """A command that prints frame n at time t with payload d, after `change` has had its say."""
-    return (
-        f"awk 'BEGIN {{ for (n = 0; n < {count}; n++) {{ t = 1000 + n / 1000; d = int(n / 10) % 65536;"
-        f" {change} printf \"%.6f %X %04X\\n\", t, 256 + n % 10, d }} }}'"
-    )
+    return bus(0, count, change)
 
 
 def expect(code, counts, *args):
