@@ -120,8 +120,6 @@ None.
 
 ### The report
 - Lines come in the order that frames are settled, which can differ a little from the order of time.
-- If the clocks are apart by more than the tolerance at the first pair, an `offset` line says so.
-  A steady offset isn't a disagreement.
 - One stray timestamp gives two `drift` lines, one away and one back.
 - If standard output closes, the loggers are stopped, and the exit code is 2. That goes for closing
   it partway through the `totals` lines too.

@@ -1,9 +1,14 @@
 # busdiff
 
-Runs two bus loggers, pairs up their frames as they come, and reports where they disagree: frames
-that only one saw, payloads that differ, and drift between their clocks.
+busdiff is for an engineer who has two loggers on the same bus, such as a vehicle's CAN bus, and
+wants to know where they disagree. It starts both loggers and pairs up their frames as they come. It
+reports the frames that only one logger saw, the payloads that differ, and any drift between the two
+clocks. A run can last for hours, since busdiff holds only a window of frames from each logger, and
+makes the faster one wait.
 
-Build it with `stet build`, which writes tmp/main. Each logger is a shell command:
+## A first run
+Build it with `stet build`, which writes tmp/main. Each logger is a shell command, so `cat` will do
+for a saved log:
 
     $ printf '1.00 100 01\n1.01 200 AA\n1.02 300 FF\n1.04 100 02\n' > tmp/a.log
     $ printf '1.02 300 FE\n1.00 100 01\n1.042 100 02\n' > tmp/b.log
@@ -13,53 +18,73 @@ Build it with `stet build`, which writes tmp/main. Each logger is a shell comman
     drift id=100 A:4@1.040000 B:3@1.042000 offset=+0.002000 change=+0.002000
     summary matched=3 differs=1 only-A=1 only-B=0 drift=1
     clocks first=+0.000000 last=+0.002000 min=+0.000000 max=+0.002000
+    $ echo $?
+    1
 
-A logger prints one frame on each line: a timestamp in seconds, an identifier in hex, and payload
-bytes in hex, as in `12.000345 1A0 DE AD BE EF` or `12.000345 0x1a0 deadbeef`. In the report,
-`A:3@1.020000` is line 3 of logger A's output and its timestamp, and an offset is B's clock minus A's.
+The first logger is called A, and the second is B. A logger prints one frame on each line: a
+timestamp in seconds, an identifier in hex, and payload bytes in hex, as in
+`12.000345 1A0 DE AD BE EF` or `12.000345 0x1a0 deadbeef`.
 
+The run lasts until both loggers end, or until you press Ctrl-C or `--for` is up. Those two stop the
+loggers, and busdiff then deals with the remaining frames and prints the summary. If one logger
+fails, the other is stopped in the same way, at the latest when it has printed no frame for 2 seconds.
+
+The exit code is 0 if the loggers agree, and 1 if they don't. It's 2 if there was trouble, such as a
+logger that failed or a line that isn't a frame, and standard error then says what it was.
+
+## Reading the report
+In the report, `A:3@1.020000` means line 3 of logger A's output, which had that timestamp. An
+*offset* is B's clock minus A's, in seconds.
+
+| Line | What it means |
+|-|-|
+| `only-A`, `only-B` | Only that logger saw this frame, so it's *missing* from the other. |
+| `differs` | Both loggers saw this frame, but with different payloads. |
+| `drift` | At this pair, the offset is more than `--tolerance` from where it was at the last `drift` line, or else at the first pair. `change` says by how much. |
+| `offset` | The clocks were already more than `--tolerance` apart at the first pair. That isn't a disagreement. |
+| `totals` | These are the summary's counts for one identifier. They're printed only with `--by-id`. |
+| `summary` | `matched` is the number of pairs, including those that differ. The other four count the lines of those kinds, and each such line is a disagreement. |
+| `clocks` | These are the first, last, lowest and highest offsets of the pairs. It's left out if nothing was paired. |
+| `edges` | This counts the frames that were excused at each end of the run. It's printed only with `--margin`. |
+
+If many frames disagree, standard error warns that the loggers may not be lined up. The report is
+then probably wrong, and `--offset` or a larger `--window` may help.
+
+## Options
 | Option | Default | Meaning |
 |-|-|-|
-| `--reorder N` | 8 | How many positions apart a frame may be in the two streams. Frames that have been reported missing don't count. |
-| `--window FRAMES` | 1024 | The most frames to hold from each logger. At that point, the logger is held back. |
-| `--tolerance DURATION` | 1ms | How far the offset may move before that's reported as drift. Set it above the loggers' jitter, and above the length of a batch if one stamps frames in batches. |
-| `--offset DURATION` | guessed | B's clock minus A's at the start, such as `0s` or `-37s`. Its size is below 10^11 seconds. |
-| `--for DURATION` | no limit | Stop both loggers after this much real time. It can't be zero. |
-| `--margin DURATION` | none | How far apart the loggers may start, and how far apart they may stop. |
-| `--by-id` | off | Before the summary, print its counts for each identifier. |
+| `--reorder N` | 8 | A frame may be this many positions apart in the two streams. Frames that have been reported missing don't count. |
+| `--window FRAMES` | 1024 | At most this many frames are held from each logger. At that point, the logger is held back. |
+| `--tolerance DURATION` | 1ms | The offset may move this far before that's reported as drift. Set it above the loggers' jitter, and above the length of a batch if one stamps frames in batches. |
+| `--offset DURATION` | guessed | This is B's clock minus A's at the start, such as `0s` or `-37s`. Its size is below 10^11 seconds. |
+| `--for DURATION` | no limit | Both loggers are stopped after this much real time. It can't be zero. |
+| `--margin DURATION` | none | The loggers may start this far apart, and stop this far apart. |
+| `--by-id` | off | The summary's counts are also printed for each identifier. |
 
-The run lasts until both loggers end, or until `--for` is up or Ctrl-C, which stops them, settles the
-remaining frames and prints the summary. If a logger fails, the other is stopped in the same way, at
-the latest when it has printed no frame for 2 seconds. The exit code is 0 if they agree, 1 if they
-don't, and 2 if there was trouble, such as a logger that failed or a line that isn't a frame.
-
-## Totals for each identifier
-To see whether a logger loses a little of everything or all of one message, add `--by-id`:
-
-    $ tmp/main --by-id --reorder 2 'cat tmp/a.log' 'cat tmp/b.log' | tail -n 5
-    totals id=100 matched=2 differs=0 only-A=0 only-B=0 drift=1
-    totals id=200 matched=0 differs=0 only-A=1 only-B=0 drift=0
-    totals id=300 matched=1 differs=1 only-A=0 only-B=0 drift=0
-    summary matched=3 differs=1 only-A=1 only-B=0 drift=1
-    clocks first=+0.000000 last=+0.002000 min=+0.000000 max=+0.002000
-
-The lines come just before the summary, however the run ends, in rising order of the identifier's
-number. Each count means what it does in the summary, and adds up to the summary's. So `matched`
-includes pairs whose payloads differ, and an `offset` line isn't counted. A drift counts for the
-identifier on its `drift` line. Frames that `--margin` excuses aren't counted, and an identifier with
-no others gets no line. The rest of the report and the exit code stay as they are.
-
-So that memory stays bounded, **only the first 1,000,000 identifiers get their own lines.** If there
-are more, as when a fuzzer is on the bus, the rest are added up in one last line, `totals id=other`.
+**Give `--offset` whenever you know how the clocks stand,** as with `--offset 0s` for a shared clock.
+On a bus whose payloads repeat, the frames alone can't tell a logger that started late from a clock
+that's apart. With it, the start is never guessed, however late either logger is. The first pair's
+offset is within `--tolerance` of the one you gave, and until there's such a pair, frames are reported
+as missing. After it, drift and jumps are followed as usual. Your value may be out by up to the
+tolerance, so long as that's less than a window of frames covers, and less than half of the time in
+which a frame repeats.
 
 ## A verdict on a live run
-Two live loggers never start or stop on the same frame. For an exit code that a rig can go by, give
-the run a length and a margin. Here the bus has 1,000 frames a second, and B starts 0.3 s late:
+Two live loggers never start or stop on the same frame. For an exit code that a test rig can go by,
+give the run a length and a margin. The script here stands in for a live logger. It prints some
+frames of a bus that has 1,000 a second, and then keeps running. B starts 0.293 s late, and gets 10
+frames further than A:
 
-    $ tmp/main --for 10s --margin 1s --offset 0s './logger can0' './logger can1'
-    summary matched=9586 differs=0 only-A=0 only-B=0 drift=0
+    $ cat > tmp/logger <<'END'
+    awk -v first="$1" -v last="$2" 'BEGIN {
+      for (n = first; n <= last; n++) printf "%.6f %X %04X\n", n / 1000, 256 + n % 10, n / 10
+    }'
+    exec sleep 60
+    END
+    $ tmp/main --for 3s --margin 1s --offset 0s 'sh tmp/logger 0 2990' 'sh tmp/logger 293 3000'
+    summary matched=2698 differs=0 only-A=0 only-B=0 drift=0
     clocks first=+0.000000 last=+0.000000 min=+0.000000 max=+0.000000
-    edges lead-A=293 lead-B=0 tail-A=0 tail-B=0 head-start=0.293000
+    edges lead-A=293 lead-B=0 tail-A=0 tail-B=10 head-start=0.293000
     $ echo $?
     0
 
@@ -68,8 +93,8 @@ cuts off is ignored. Either option also works alone, and `--margin` applies howe
 
 A logger's *lead* is its frames before its first matched one, and its *tail* is its frames after its
 last. If both loggers have such frames at one end, only those before the other's first frame, or
-after its last, count, in the order that frames are settled. With no pair, the lead is judged that
-way too, and there's no tail.
+after its last, count, in the order that busdiff deals with them. With no pair, the lead is judged
+that way too, and there's no tail.
 - A lead is excused while it's stamped within the margin of its first frame, and a tail while it's
   stamped within the margin of its logger's last matched frame. That's inclusive, in either
   direction, on that logger's own clock. From the first frame that isn't, the rest are missing.
@@ -84,62 +109,32 @@ A run doesn't pass without evidence. These are trouble, and leave standard outpu
   frame for longer than the margin, not counting time that it was held back itself. Standard error
   names the silent one.
 
-The limits:
-- **A drop near either end may be excused,** since it looks like a late start or an early stop. So
-  keep the margin as small as the rig allows.
-- **Reordering near either end may leave frames missing.** A frame whose partner came just before the
-  other logger started, or just after it stopped, may lie between two matched frames, or at an end
-  where both loggers have frames.
-- If both loggers fall silent or finish early, that looks like a quiet bus, and the run can pass.
-  `matched` says how much was compared.
+## Totals for each identifier
+To see whether a logger loses a little of everything or all of one message, add `--by-id`:
 
-## Loggers that start at different moments
-Give `--offset` whenever you know how the clocks stand, as with `--offset 0s` for a shared clock. It
-matters most when a logger starts late on a bus whose payloads repeat, since the frames alone can't
-tell that from clocks that are apart. The start is then never guessed, however late either logger is.
-The first pair's offset is within `--tolerance` of the one you gave, and until there's such a pair,
-frames are reported as missing. After it, drift and jumps are followed as usual.
+    $ tmp/main --by-id --reorder 2 'cat tmp/a.log' 'cat tmp/b.log' | tail -n 5
+    totals id=100 matched=2 differs=0 only-A=0 only-B=0 drift=1
+    totals id=200 matched=0 differs=0 only-A=1 only-B=0 drift=0
+    totals id=300 matched=1 differs=1 only-A=0 only-B=0 drift=0
+    summary matched=3 differs=1 only-A=1 only-B=0 drift=1
+    clocks first=+0.000000 last=+0.002000 min=+0.000000 max=+0.002000
 
-**A wrong value gives a wrong report.** Either nothing is paired, or frames are paired with the wrong
-repeats, perhaps with no warning. A value may be out by up to the tolerance, so long as that's less
-than a window of frames covers, and less than half of the time in which a frame repeats.
+The lines come just before the summary, however the run ends, in rising order of the identifier's
+number. Each count means what it does in the summary, and adds up to the summary's. A drift counts
+for the identifier on its `drift` line. Frames that `--margin` excuses aren't counted, and an
+identifier with no others gets no line. The rest of the report and the exit code stay as they are.
 
-### Without `--offset`
-If the loggers share a clock, either may start up to an hour late, and the frames that it missed are
-reported as only the other's. That takes payloads that change within the first window of frames, to
-show that the two openings aren't the same traffic. Where the openings can be read either way, as
-when no payload changes, first frames that are over ten seconds apart are taken for clocks that are
-apart. First frames that are over an hour apart always are.
-
-If the only payloads that change are counters of a byte or less, the late logger's opening has often
-come before, on an earlier turn of the counters. A start that's more than a window of frames late is
-then usually taken for clocks that are apart, with no warning. So if the loggers share a clock, a large
-`offset` means that the run is out of step, and needs `--offset 0s`.
-
-If the loggers have separate clocks, give `--window` at least the number of frames that one prints
-before the other starts, plus 32. For a head start of 2 s on a bus with 1,000 frames a second,
-that's 2032. With less, the whole run may be paired out of step.
-
-That window isn't always enough. It's been shown to be on generated buses that send up to 12
-identifiers in turn, at up to 4,000 frames a second, where every payload has a counter that doesn't
-wrap, nothing is dropped, and the head start is up to 300 frames. Single cases with longer head
-starts are tested too. On other buses, check the `offset` line against what you know of the clocks:
-- If the counters wrap quickly, as four-bit ones do, the frames can be paired some whole turns of
-  the counters apart, in any window. Then no payload differs, so there's no warning either.
-- If some payloads are constant, the first few pairs may be false, and now and then the whole run
-  is out of step, or nothing is paired. The fewer that change, the likelier that is.
-
-### The warning
-Matched pairs are counted in blocks of 1,000, and a missing frame is counted in the block that the
-next pair would belong to, unless it's excused. As soon as one block has 101 pairs whose payloads
-differ, or both 101 `only-A` and 101 `only-B` frames, standard error says that the loggers may not be
-lined up, and that `--offset` or a larger `--window` may help. That's said once in a run, and changes
-neither the report nor the exit code.
+So that memory stays bounded, **only the first 1,000,000 identifiers get their own lines.** If there
+are more, as when a fuzzer is on the bus, the rest are added up in one last line, `totals id=other`.
 
 ## Trouble partway through a run
-Lost frames and damaged payloads are reported where they are, and the run goes on in step. If the
-loggers' lines are otherwise identical, with rising timestamps, that holds for any mix of the two in
-a stretch of up to half a window, so long as half a window of lines follows it.
+Say the loggers print identical lines with rising timestamps, except in one stretch of the bus that's
+at most half a window long. Frames lost at the very start count as a late start instead.
+- If one logger just lost that whole stretch, the report names exactly those frames.
+- If either logger loses frames or damages payloads there, in any mix, the run goes on in step. Every
+  line outside the stretch is paired with the same line from the other logger, so long as half a
+  window of lines follows the stretch. **Nothing is promised about which frames are paired inside
+  it,** so some of the loss may go unseen, as the known limits say.
 
 A logger that stamps frames in batches, as a polled adapter does, gives no finding if no frame is
 lost and the tolerance covers a batch. It needs no larger `--reorder`.
@@ -150,21 +145,41 @@ up, however long that takes, and the rebooted logger is held back meanwhile.
 
 ## Known limits
 ### A bad run can pass
+- **Drops of a repeating frame can go unseen,** if each logger has some nearby, since what's left of
+  them may be paired with each other. Take one constant frame every 10 ms, with each logger losing
+  alternate ones for 30 frames. That gives two `drift` lines and no missing frame, and with
+  `--tolerance 10ms`, no finding at all. Drops can also go unseen if one logger stamps frames in
+  batches. So keep the tolerance below the time in which a frame repeats where you can.
+- **Frames lost within the margin of either end may be excused,** since that looks like a late start
+  or an early stop. So keep the margin as small as the rig allows.
+- **Two loggers that both hang or finish early can pass,** since that looks like a quiet bus. So have
+  the rig check that `matched` is about what the bus carries in the time of the run.
 - **A logger that falls ever further behind can pass `--for` with `--margin`,** since it's never silent
-  for long and the other's tail is only what the window and the pipe hold, so have the rig check that
-  `matched` is about what the bus carries in that time.
-- **So can two loggers that both hang or finish early,** which the same check catches.
-- **Frames lost within the margin of either end are excused,** so keep the margin small.
+  for long, and the other's tail is only what the window and the pipe hold. The same check on
+  `matched` catches that.
 - **A logger whose payloads are all one message out of step can pass for one whose clock is apart,**
   unless you give `--offset`, and a tolerance below the time in which a frame repeats.
-- **With counters of a byte or less, a late start can leave the wrong turns compared for the whole
-  run,** unless you give `--offset`.
-- **Drops of a repeating frame can go unseen,** if each logger has one nearby or one stamps frames in
-  batches, so keep the tolerance below the time in which a frame repeats where you can.
+- **Without `--offset`, counters that wrap can leave the wrong turns compared for the whole run.** No
+  payload differs then, so there's no warning. With a shared clock, that's usual if the only payloads
+  that change are counters of a byte or less, and a logger starts more than a window of frames late.
+  A large `offset` shows it, and `--offset 0s` mends it. With separate clocks, it can happen in any
+  window if the counters wrap quickly, as four-bit ones do.
+- **A wrong `--offset` gives a wrong report.** Either nothing is paired, or frames are paired with the
+  wrong repeats, perhaps with no warning.
 - **`100` and `00000100` are one identifier,** so to tell standard CAN frames from extended ones, have
   the loggers set the top bit for an extended one.
 
 ### Good frames can be reported as missing or differing
+At the start or the end of a run:
+- With separate clocks and no `--offset`, a late start can make the first few pairs false if some
+  payloads are constant. Now and then the whole run is out of step, or nothing is paired. The fewer
+  payloads change, the likelier that is.
+- With damaged payloads and no `--offset`, separate clocks may be found late or never.
+- Reordering near either end may leave frames missing despite `--margin`. A frame whose partner came
+  just before the other logger started, or just after it stopped, may lie between two matched frames,
+  or at an end where both loggers have frames.
+
+When a clock jumps:
 - **After a clock is set back, counters that wrap may line up some turns early,** with no warning, so
   the wrong frames are compared from there on, and the rest of the loss is reported at the end.
 - A logger whose clock is set back may never be paired again if the window is under 5 frames, if one
@@ -172,17 +187,17 @@ up, however long that takes, and the rebooted logger is held back meanwhile.
   frames, which a larger `--window` mends.
 - If a shared clock is set back or wraps during a gap, thousands of frames after it may be reported as
   missing, and no option helps.
-- Two stray timestamps in a row, during the other logger's gap, can end all pairing, and no option helps.
 - A clock that skips ahead and loses over 32 frames is never paired again, unless `--window` covers
   the skip.
-- With damaged payloads and no `--offset`, separate clocks may be found late or never, so give `--offset`.
-- A late start with separate clocks can pair nothing, unless you give `--offset`.
-- With jitter, a stretch in which both loggers lose many scattered frames can leave the run a period
-  out of step, if most payloads are constant, and no option helps.
-- A gap within 32 frames of whole turns of the counters can pass for a jump of the clock, unless
-  `--window` is at least twice the gap.
 - A jump by whole periods of the bus may be reported as a gap and then as damage, if the readings
   change less often than every half window, which a larger `--window` mends.
+
+When frames are lost or stamped unevenly:
+- A gap within 32 frames of whole turns of the counters can pass for a jump of the clock, unless
+  `--window` is at least twice the gap.
+- Two wild timestamps in a row, during the other logger's gap, can end all pairing, and no option helps.
+- With jitter, a stretch in which both loggers lose many scattered frames can leave the run a period
+  out of step, if most payloads are constant, and no option helps.
 - Batches may give false findings if frames are also lost or damaged, or on a bus whose payloads
   repeat, if both loggers use them or each holds about one frame, and no option helps.
 - A frame that's reordered and stamped as it arrives may be reported as missing though it's within
@@ -190,11 +205,36 @@ up, however long that takes, and the rebooted logger is held back meanwhile.
 - Clocks that drift while the bus sleeps may cost the first frame after that, unless the tolerance
   covers the drift.
 
+## The fine print
+### How the start is guessed without `--offset`
+If the loggers share a clock, either may start up to an hour late, and the frames that it missed are
+reported as only the other's. That takes payloads that change within the first window of frames, to
+show that the two loggers don't open with the same traffic. Where that can be read either way, as
+when no payload changes, first frames that are over ten seconds apart are taken for clocks that are
+apart. First frames that are over an hour apart always are.
+
+If the loggers have separate clocks, give `--window` at least the number of frames that one prints
+before the other starts, plus 32. For a head start of 2 s on a bus with 1,000 frames a second,
+that's 2032. With less, the whole run may be paired out of step.
+
+That window isn't always enough. It's been shown to be on generated buses that send up to 12
+identifiers in turn, at up to 4,000 frames a second, where every payload has a counter that doesn't
+wrap, nothing is dropped, and the head start is up to 300 frames. Single cases with longer head
+starts are tested too. On other buses, check the `offset` line against what you know of the clocks.
+
+### When the warning is given
+Matched pairs are counted in blocks of 1,000, and a missing frame is counted in the block that the
+next pair would belong to, unless it's excused. The warning that the loggers may not be lined up
+comes as soon as one block has 101 pairs whose payloads differ, or both 101 `only-A` and 101 `only-B`
+frames. It's given once in a run, and changes neither the report nor the exit code.
+
 ## What's proved
+The Stet compiler proves the claims in the source for every input, and `stet prove` checks them.
+
 The proofs show that every frame is accounted for, and that the report is true to the pairs that were
 made. **They don't show that the right frames are paired,** unless the loggers' frames are identical,
-timestamps included. So a frame that's reported as missing or as differing may have had an identical
-partner. The limits above are cases where that happens.
+timestamps included. So a frame that's reported as missing or as differing may have had a true
+partner. The known limits are cases where that happens.
 
 The proofs start once a line has been read as a frame. They end before the report's lines are
 written, except that they cover the text of the `summary` and `clocks` lines. They're about runs in
@@ -245,6 +285,7 @@ With `--margin`:
   rule would crash it.
 
 ## What's only tested
+`stet test --scripts` tries these on chosen and generated cases, which can't cover every input.
 - That the *right* frames are paired when the streams aren't identical. Traffic repeats, so this is
   a judgment from payloads and timestamps (see NOTES.md). It's tested on streams with known drops,
   swaps, damage and clock jumps, and on generated buses with a gap, a late start, separate clocks, a
@@ -269,6 +310,7 @@ With `--margin`:
 - Printing the findings, and the exit code. The reports of generated traffic are read back, and
   compared with the lines that they name and with the summary.
 - That the warning is printed when it's due, and only once.
+- That the examples here run as shown.
 - That the findings don't depend on which logger is faster.
 - That the tool doesn't crash. Some of its own assumptions are checked as it runs.
 - That a paused logger really is held back, and that memory stays bounded. Three hours of a bus at

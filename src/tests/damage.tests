@@ -1,6 +1,7 @@
 // Damaged payloads, and stretches that mix damage with loss.
-import server/scenarios
+import server/scenarios { run_command }
 import ../frame { Frame, Pair, Side }
+import ../main { prints, with_loggers }
 import ../window { Limits }
 import ./aligning { Doublings, Roomy, align, expect_the_truth_by_any_clock }
 import ./buses {
@@ -8,7 +9,7 @@ import ./buses {
   four_bit_counters, shifted, without, wrapping,
 }
 import ./command {
-  behind, behind_clocks, behind_with_jitter, differs_lines, expect_report, steady_clocks,
+  behind, behind_clocks, behind_with_jitter, differs_lines, expect_report, steady_clocks, text_of,
 }
 
 with scenarios
@@ -68,6 +69,19 @@ test "frames that the loggers lose in turn aren't taken for a jump of the clock"
 
   outcomes = align(a, b, Limits { limit: 64, reorder: 8 })
   for frame in all[80..] { expect outcomes.has(:matched(Pair { a: frame, b: frame })) }
+}
+
+// This is a limit that README.md gives.
+test "constant frames that the loggers lose in turn are paired with each other" {
+  all = Bus { ids: [0], pauses: [10ms], contents: [constant] }.frames(200)
+  a = all.filter(frame => not (50 < frame.line <= 80 and frame.line % 2 == 0))
+  b = all.filter(frame => not (50 < frame.line <= 80 and frame.line % 2 == 1))
+  (options, drifts, exit_code) = each(("", 2, 1), ("--tolerance 10ms", 0, 0))
+  with_loggers(prints(text_of(a)), prints(text_of(b)), () => {
+    result = run_command("a b {options}")
+    expect result.stdout.contains("matched=185 differs=0 only-A=0 only-B=0 drift={drifts}\n")
+    expect result.exit_code == exit_code
+  })
 }
 
 // What the loggers make of some frames in a row.
